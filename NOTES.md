@@ -1,0 +1,18 @@
+# Notes
+
+## Open questions about the spec
+- **Is the container already loaded when someone asks about extra chairs?** We assume not, since the order is still open. No carton changes its place, but the extra ones may come anywhere in the loading sequence.
+- **What is a stacking limit?** We take it as the weight that a carton may carry, and not as a number of layers. A carton's weight, and all that's on it, is shared among the cartons right under it by contact area.
+- **How much support is required?** The spec gives no figure. Each carton says what percentage of its base has to rest on something, and it's 75 if it doesn't.
+- **What makes an arrangement better?** We take it to be more volume loaded, and not more value or more pieces.
+- **Do the door frame and the balance matter?** The spec names neither. We take the door to be as wide and high as the inside, and don't look at axle loads.
+- **Must a handle outlast a restart?** We assume not. Arrangements are kept in memory.
+
+## Rules that must always hold
+1. Cartons never overlap, and never stick out of the container, to the millimeter.
+2. Every carton stands a way that I permitted, and has the support that it needs.
+3. No carton is crushed, and no container is overweight.
+4. All the cartons of one bed or table travel in the same container, and whatever isn't loaded is listed.
+5. The crew can follow the loading sequence: no carton has to go under or behind one that's already in.
+6. If I'm told that more chairs fit, they do, and nothing that was there has moved.
+7. A search only sends me better arrangements, and nobody's search keeps my question from being answered.
