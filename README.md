@@ -1,0 +1,3 @@
+# Furniture container loading
+
+A TCP server that fits cartons into shipping containers. It speaks JSON, one message to a line.

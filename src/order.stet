@@ -1,0 +1,75 @@
+// What a salesperson sends: the containers, and the pieces of furniture with their cartons.
+import json { Json }
+
+pub const max_cartons = 10_000  // in an order or an arrangement
+pub const max_carton_kinds = 500
+pub const max_containers = 20
+
+pub type Millimeters = Int where 1 <= it <= 20_000
+pub type Grams = Int where 0 <= it <= 100_000_000
+pub type Weight = Int where 1 <= it <= 100_000_000
+pub type Percent = Int where 1 <= it <= 100
+pub type Quantity = Int where 0 <= it <= max_cartons
+pub type Name = Text where 1 <= it.size <= 64, "must be 1 to 64 bytes long"
+
+// Names the carton's sides that lie along the container's length, width and height, in that order.
+pub type Orientation = lwh | wlh | lhw | hlw | whl | hwl
+
+pub data Carton {
+  name: Name,
+  length: Millimeters,
+  width: Millimeters,
+  height: Millimeters,
+  weight: Weight,
+  max_load: Grams,            // the most that may rest on it
+  min_support: Percent = 75,  // how much of its base has to rest on something
+  orientations: List<Orientation> = [:lwh, :wlh],
+} where not orientations.is_empty(), "needs at least one orientation"
+
+// A product, such as a bed. One piece of it is one of each of its cartons.
+pub data Piece { name: Name, quantity: Quantity, cartons: List<Carton> }
+
+// These are the inside measurements.
+pub data Container { length: Millimeters, width: Millimeters, height: Millimeters, payload: Grams }
+
+pub data Order { containers: List<Container>, pieces: List<Piece> }
+
+pub Order is Json
+pub Carton is Json
+
+pub data InvalidOrder { reason: Text }
+
+// Tests what the types of single fields can't.
+pub fn Order.validate(self) {
+  if not 1 <= @containers.size <= max_containers {
+    fail InvalidOrder { reason: "an order needs 1 to {max_containers} containers" }
+  }
+
+  if @pieces.sum(piece => piece.cartons.size) > max_carton_kinds {
+    fail InvalidOrder { reason: "an order may describe at most {max_carton_kinds} cartons" }
+  }
+
+  if @pieces.sum(piece => piece.quantity * piece.cartons.size) > max_cartons {
+    fail InvalidOrder { reason: "an order may have at most {max_cartons} cartons in all" }
+  }
+
+  if first_repeated(@pieces.map(piece => piece.name)) is some(name) {
+    fail InvalidOrder { reason: "two pieces are named {name}" }
+  }
+
+  for piece in @pieces {
+    if piece.cartons.is_empty() { fail InvalidOrder { reason: "{piece.name} has no cartons" } }
+    if first_repeated(piece.cartons.map(carton => carton.name)) is some(name) {
+      fail InvalidOrder { reason: "two cartons of {piece.name} are named {name}" }
+    }
+  }
+}
+
+fn first_repeated(names: [Name]) -> Name? {
+  var seen = Set<Text>()
+  for name in names {
+    if not seen.add(name) { return name }
+  }
+
+  none
+}
