@@ -1,0 +1,55 @@
+import ./geometry { Offset }
+import ./order { Quantity }
+import ./samples { carton, container, piece }
+
+const room = container(1000, 1000, 1000)
+
+fn beds(quantity: Quantity) -> Order {
+  Order {
+    containers: [room, room],
+    pieces: [piece("bed", quantity, [carton(100, 200, 300), carton(100, 400, 50)])],
+  }
+}
+
+fn on_floor(index: Size, x: Offset, orientation: Orientation = :lwh) -> Placement {
+  described = beds(1).pieces[0].cartons[index]
+  Placement {
+    piece: 0,
+    carton: index,
+    orientation,
+    box: geometry.turned(described, orientation).at(x, 0, 0),
+    weight: described.weight,
+    max_load: described.max_load,
+    min_support: described.min_support,
+    load: 0,
+  }
+}
+
+fn arrange(quantity: Quantity, first: [Placement], second: [Placement]) -> Arrangement? {
+  cargoes = [first, second].map(each => cargo.check(room, each) else panic("it isn't safe"))
+  check(beds(quantity), cargoes)
+}
+
+test "what isn't loaded is left behind, and no more is loaded than was ordered" {
+  bed = [on_floor(0, 0), on_floor(1, 100)]
+  expect arrange(5, bed, bed)?.left_behind(0) == 3
+  expect arrange(2, bed, bed)?.left_behind(0) == 0
+  expect arrange(1, bed, bed) is none
+}
+
+test "a bed can't be split between containers, or lack a carton" {
+  expect arrange(1, [on_floor(0, 0)], [on_floor(1, 0)]) is none
+  expect arrange(1, [on_floor(each(0, 1), 0)], []) is none
+}
+
+test "a carton has to be as it was ordered, and stand a permitted way" {
+  expect arrange(1, [on_floor(0, 0, :wlh), on_floor(1, 500)], []) is not none
+  wrong = each(
+    on_floor(0, 0, :lhw),
+    Placement { ..on_floor(0, 0, :wlh), orientation: :lwh },
+    Placement { ..on_floor(0, 0), weight: 1 },
+    Placement { ..on_floor(0, 0), piece: 1 },
+  )
+
+  expect arrange(1, [wrong, on_floor(1, 500)], []) is none
+}
