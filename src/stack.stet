@@ -1,0 +1,147 @@
+// A cargo that's being built, a carton at a time. It keeps the loads and the loading sequence up to
+// date, and refuses a carton that would break a rule.
+import ./cargo { Cargo, Placement }
+import ./geometry { Area, Cuboid }
+import ./order { Container }
+
+pub type Stack {
+  pub readonly container: Container,
+
+  // These are in the order in which they were added. A carton only rests on earlier ones.
+  pub readonly placements: List<Placement> = [],
+  pub readonly weight: Int = 0,
+  pub readonly volume: Int = 0,
+  footings: List<Footing> = [],  // one for each placement
+  contacts: List<Contact> = [],
+  sequence: List<Size> = [],  // indexes of placements, in the order of loading
+}
+
+// What a carton rests on. `start` and `end` are a range of the Stack's contacts.
+data Footing { start: Size, end: Size, area: Int }
+data Contact { lower: Size, area: Area }
+data Burden { index: Size, weight: Int }
+
+pub fn Stack.new(container: Container) -> Stack { Stack { container } }
+
+// Returns the indexes of the cartons whose tops are part of this region's floor.
+pub fn Stack.floor_of(self, region: Cuboid) -> List<Size> {
+  var floor = List<Size>()
+  if region.z == 0 { return floor }
+  for index, placement in @placements {
+    if region.contact_with(placement.box) > 0 { floor.push(index) }
+  }
+
+  floor
+}
+
+// Adds a carton with nothing on it, or returns false and changes nothing. `floor` has to include
+// every carton that it would rest on.
+pub fn Stack.add(edit self, placement: Placement, floor: [Size]) -> Bool {
+  box = placement.box
+  if @weight + placement.weight > @container.payload { return false }
+  if not geometry.inside_of(@container).contains(box) { return false }
+
+  area = floor.sum(lower => box.contact_with(@placements[lower].box))
+  if box.z > 0 and 100 * area < placement.min_support * box.base_area() { return false }
+
+  var contacts = List<Contact>()
+  for lower in floor {
+    touching = box.contact_with(@placements[lower].box)
+    if touching > 0 { contacts.push(Contact { lower, area: touching }) }
+  }
+
+  burdens = @spread(placement.weight, contacts, area) else return false
+  turn = @make_turn_for(box) else return false
+
+  for burden in burdens { @placements[burden.index].load += burden.weight }
+  @sequence.insert(turn, @placements.size)
+  @placements.push(Placement { ..placement, load: 0 })
+  @footings.push(Footing { start: @contacts.size, end: @contacts.size + contacts.size, area })
+  @contacts.append(contacts)
+  @weight += placement.weight
+  @volume += box.volume()
+  true
+}
+
+pub fn Stack.to_cargo(self) -> Cargo {
+  cargo.check(@container, @sequence.map(index => @placements[index]))
+    else panic("the packer built a cargo that breaks a rule")
+}
+
+// Returns what a new weight would add to each carton below it, or none if it would crush one.
+fn Stack.spread(self, weight: Int, contacts: [Contact], area: Int) -> List<Burden>? {
+  var pending = List<Burden>(), settled = List<Burden>()
+  pass_down(edit pending, contacts, area, 0, weight)
+
+  // The latest carton goes first, so each has all of its burden before it passes that on.
+  while pending.find_max_by(burden => burden.index) is some(latest) {
+    burden = pending.swap_remove(latest)
+    bearer = @placements[burden.index]
+    if bearer.load + burden.weight > bearer.max_load { return none }
+
+    footing = @footings[burden.index]
+    before = bearer.weight + bearer.load
+    pass_down(
+      edit pending,
+      @contacts[footing.start..footing.end],
+      footing.area,
+      before,
+      before + burden.weight,
+    )
+    settled.push(burden)
+  }
+
+  settled
+}
+
+fn pass_down(edit pending: List<Burden>, contacts: [Contact], area: Int, before: Int, after: Int) {
+  for contact in contacts {
+    weight = cargo.share_of(after, contact.area, area) - cargo.share_of(before, contact.area, area)
+    if pending.find_where(burden => burden.index == contact.lower) is some(at) {
+      pending[at].weight += weight
+    } else if weight > 0 {
+      pending.push(Burden { index: contact.lower, weight })
+    }
+  }
+}
+
+// Returns where in the sequence a new box can go, after putting off the cartons that would be in
+// its way. Returns none, and changes nothing, if its place is taken or no sequence would work.
+fn Stack.make_turn_for(edit self, box: Cuboid) -> Size? {
+  var earliest: Size = 0, latest: Size = @sequence.size
+  for turn, index in @sequence {
+    other = @placements[index].box
+    if other.overlaps(box) { return none }
+    if other.must_precede(box) { earliest = turn + 1 }
+    if box.must_precede(other) {
+      // Propping up an overhang would change how that carton's weight is shared.
+      if other.contact_with(box) > 0 { return none }
+      latest = min(latest, turn)
+    }
+  }
+
+  if earliest > latest { return @put_off_followers(box, latest, earliest) }
+
+  // Where there's a choice, the crew works from the front wall to the door.
+  var turn = earliest
+  while turn < latest and @placements[@sequence[turn]].box.x <= box.x { turn += 1 }
+  turn
+}
+
+// Within `start..end` of the sequence, moves the cartons that have to follow `box` after the rest,
+// and returns the first one's turn. Returns none if one of them also has to precede it.
+fn Stack.put_off_followers(edit self, box: Cuboid, start: Size, end: Size) -> Size? {
+  var leaders = List<Size>(), followers = List<Size>()
+  for index in @sequence[start..end] {
+    other = @placements[index].box
+    if box.must_precede(other) or followers.any(each => @placements[each].box.must_precede(other)) {
+      if other.must_precede(box) { return none }
+      followers.push(index)
+    } else {
+      leaders.push(index)
+    }
+  }
+
+  @sequence[start..end].copy_from(leaders + followers)
+  start + leaders.size
+}
