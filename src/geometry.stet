@@ -34,6 +34,10 @@ pub fn Extent.at(self, x: Offset, y: Offset, z: Offset) -> Cuboid {
   Cuboid { x, y, z, length: @length, width: @width, height: @height }
 }
 
+pub fn Extent.fits_in(self, space: Cuboid) -> Bool {
+  @length <= space.length and @width <= space.width and @height <= space.height
+}
+
 pub fn inside_of(container: Container) -> Cuboid {
   Extent { length: container.length, width: container.width, height: container.height }.at(0, 0, 0)
 }
