@@ -1,0 +1,159 @@
+// One try at packing one container. It fills space after space with the block of like cartons that
+// suits it best, takes out the cartons of pieces that it couldn't finish, and tops up.
+import random { Rng }
+import ./cargo { Placement }
+import ./catalog { Catalog, Shape }
+import ./geometry
+import ./hold { Block, Hold, Site }
+import ./spaces { Sweep }
+import ./tally { Tally }
+
+// The choices that make one try differ from another.
+pub data Style {
+  fill_percent: Int,  // how much of the container is promised to pieces, before topping up
+  sweep: Sweep = :front_first,
+  max_rows: Int = 1,      // how long a block may be
+  is_flat: Bool = false,  // whether a block grows across before it grows up
+  snugness: Int = 4,      // how much a block's fit counts, against its size
+  urgency: F64 = 2.0,     // how much a carton is favored if a begun piece lacks it
+  noise: F64 = 0.0,
+}
+
+pub fn Style.random(edit rng: Rng, fill_percent: Int) -> Style {
+  Style {
+    fill_percent,
+    sweep: if rng.chance(0.8) { :front_first } else { :floor_first },
+    max_rows: if rng.chance(0.5) { 1 } else { rng.between(2, 12) },
+    is_flat: rng.chance(0.3),
+    snugness: rng.between(0, 16),
+    urgency: 1.0 + 8.0 * rng.float() * rng.float(),
+    noise: 2.0 * rng.float() * rng.float(),
+  }
+}
+
+// Adds whole pieces to `base`, whose own cartons stay where they are. It starts by putting back
+// those of `kept` that it can. `limits` has the most to add of each piece, counting `kept`.
+pub fn pack(
+  base: Hold,
+  kept: [Placement],
+  catalog: Catalog,
+  limits: [Int],
+  style: Style,
+  edit rng: Rng,
+) -> Hold {
+  var hold = base, tally = tally_for(base, catalog, limits, style.fill_percent)
+  for placement in kept {
+    if hold.restore(placement) { tally.add(placement.piece, placement.carton, 1) }
+  }
+
+  fill(edit hold, edit tally, catalog.shapes, style, edit rng)
+
+  // Taking a carton out can leave others without support, and so break up more pieces.
+  while not tally.is_settled() {
+    added = copy hold.stack.placements[base.stack.placements.size..]
+    hold = base
+    tally = tally_for(base, catalog, tally.whole(), 100)
+    for placement in added {
+      if tally.available(placement.piece, placement.carton) > 0 and hold.restore(placement) {
+        tally.add(placement.piece, placement.carton, 1)
+      }
+    }
+  }
+
+  loaded = tally.whole()
+  var pieces = List.filled_by(limits.size, piece => piece)
+  rng.shuffle(edit pieces)
+  for piece in pieces {
+    top_up(edit hold, catalog, piece, limits[piece] - loaded[piece], style, edit rng)
+  }
+
+  hold
+}
+
+fn tally_for(hold: Hold, catalog: Catalog, limits: [Int], fill_percent: Int) -> Tally {
+  stack = hold.stack
+  volume = geometry.inside_of(stack.container).volume() * fill_percent / 100
+  Tally.new(catalog.pieces, limits, volume - stack.volume, stack.container.payload - stack.weight)
+}
+
+// Adds batches of one piece, each whole or not at all. They double in size until one doesn't fit,
+// and then halve.
+fn top_up(edit hold: Hold, catalog: Catalog, piece: Size, limit: Int, style: Style, edit rng: Rng) {
+  if limit == 0 { return }
+  shapes = catalog.shapes.filter(shape => shape.piece == piece)
+  var left = limit, batch = 1, is_growing = true
+  while left > 0 and batch > 0 {
+    batch = min(batch, left)
+    limits = List.filled_by(catalog.pieces.size, each => if each == piece { batch } else { 0 })
+    var trial = hold, tally = tally_for(hold, catalog, limits, 100)
+    fill(edit trial, edit tally, shapes, style, edit rng)
+    if tally.whole()[piece] == batch {
+      hold = trial
+      left -= batch
+    } else {
+      is_growing = false
+      batch /= 2
+    }
+
+    if is_growing { batch *= 2 }
+  }
+}
+
+data Choice { shape: Size, block: Block, merit: F64 }
+
+fn fill(edit hold: Hold, edit tally: Tally, shapes: [Shape], style: Style, edit rng: Rng) {
+  hold.reopen()
+  while hold.next_space(style.sweep) is some(space) {
+    fitting = shapes.filter(shape => {
+      shape.extent.fits_in(space) and tally.available(shape.piece, shape.carton) > 0
+    })
+
+    if fitting.is_empty() { continue }
+    site = hold.site(space) else continue
+
+    var choices = List<Choice>()
+    for index, shape in fitting {
+      if not site.might_carry(shape) { continue }
+      block = largest_block(site, shape, tally.available(shape.piece, shape.carton), style)
+      urgency = if tally.owed(shape.piece, shape.carton) > 0 { style.urgency } else { 1.0 }
+      luck = (style.noise * rng.normal()).exp()
+      choices.push(Choice {
+        shape: index,
+        block,
+        merit: merit(site, shape, block, style) * urgency * luck,
+      })
+    }
+
+    choices.sort_by(choice => -choice.merit)
+    for choice in choices {
+      shape = fitting[choice.shape]
+      added = hold.add_block(site, shape, choice.block)
+      tally.add(shape.piece, shape.carton, added)
+      if added > 0 { break }
+    }
+  }
+}
+
+// A single carton may overhang the site's floor, but a longer row stays within it.
+fn largest_block(site: Site, shape: Shape, available: Int, style: Style) -> Block {
+  max_high = min(site.space.height / shape.extent.height, shape.max_load / shape.weight + 1)
+  max_wide = max(site.footprint.width / shape.extent.width, 1)
+  max_long = max(site.footprint.length / shape.extent.length, 1)
+  wide = min(max_wide, if style.is_flat { available } else { max(available / max_high, 1) })
+  high = min(max_high, available / wide)
+  Block { long: min(min(max_long, style.max_rows), available / (wide * high)), wide, high }
+}
+
+// Large blocks are best, unless they leave gaps that no more of the same carton could use.
+fn merit(site: Site, shape: Shape, block: Block, style: Style) -> F64 {
+  extent = shape.extent
+  fit = use_of(site.space.width, extent.width, site.space.width / extent.width)
+    * use_of(
+      site.space.height,
+      extent.height,
+      min(site.space.height / extent.height, shape.max_load / shape.weight + 1),
+    ) * use_of(site.space.length, extent.length, site.space.length / extent.length)
+  F64(block.count() * extent.length * extent.width * extent.height) * fit.powi(style.snugness)
+}
+
+fn use_of(room: Int, side: Int, count: Int) -> F64 { F64(side * count) / F64(room) }
