@@ -53,3 +53,37 @@ pub fn random_order(seed: u32) -> Order {
 
   Order { containers, pieces }
 }
+
+fn packed(
+  name: Str,
+  size: (Millimeters, Millimeters, Millimeters),
+  kg: Int,
+  max_kg: Int,
+) -> Carton {
+  Carton { ..carton(size.0, size.1, size.2), name, weight: kg * 1000, max_load: max_kg * 1000 }
+}
+
+fn on_edge_too(described: Carton) -> Carton {
+  Carton { ..described, orientations: [:lwh, :wlh, :lhw, :hlw] }
+}
+
+// About 4.4 cubic meters for each `lot`.
+pub fn furniture(lots: Int) -> List<Piece> {
+  [
+    piece("bed", 2 * lots, [
+      on_edge_too(packed("headboard", (1680, 1150, 120), 32, 250)),
+      on_edge_too(packed("rails", (2080, 260, 140), 18, 300)),
+      on_edge_too(packed("slats", (1560, 320, 110), 12, 200)),
+    ]),
+    piece("table", 2 * lots, [
+      on_edge_too(packed("top", (1860, 960, 110), 38, 300)),
+      on_edge_too(packed("legs", (780, 240, 240), 11, 150)),
+    ]),
+    piece("chair", 8 * lots, [packed("chair", (560, 520, 920), 8, 30)]),
+    piece("nightstand", 3 * lots, [packed("nightstand", (520, 450, 590), 17, 90)]),
+    piece("dresser", lots, [
+      packed("body", (1240, 520, 860), 55, 160),
+      on_edge_too(packed("mirror", (1050, 780, 70), 12, 0)),
+    ]),
+  ]
+}

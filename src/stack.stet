@@ -63,9 +63,10 @@ pub fn Stack.add(edit self, placement: Placement, floor: [Size]) -> Bool {
   true
 }
 
+pub fn Stack.in_sequence(self) -> List<Placement> { @sequence.map(index => @placements[index]) }
+
 pub fn Stack.to_cargo(self) -> Cargo {
-  cargo.check(@container, @sequence.map(index => @placements[index]))
-    else panic("the packer built a cargo that breaks a rule")
+  cargo.check(@container, @in_sequence()) else panic("the packer built a cargo that breaks a rule")
 }
 
 // Returns what a new weight would add to each carton below it, or none if it would crush one.

@@ -1,0 +1,144 @@
+// Looks for better and better arrangements of an order. Each try unloads part of a container and
+// packs it again in a random style, and is kept unless it's worse.
+import random { Rng }
+import ./arrangement { Arrangement }
+import ./cargo { Placement }
+import ./catalog { Catalog }
+import ./geometry
+import ./hold { Hold }
+import ./order { Order }
+import ./packer { Style }
+import ./stack { Stack }
+
+// A higher score is better. Its fields are compared in order.
+pub data Score {
+  volume: Int,
+  spare_containers: Int,  // empty ones, at the end of the list
+  volume_before_last: Int,
+  free_length: Int,  // at the door of the last container that's used
+}
+
+pub Score is Ordered
+
+pub type Search {
+  order: Order,
+  catalog: Catalog,
+  rng: Rng,
+  stacks: List<Frozen<Stack>>,  // one for each container
+  pub readonly score: Score,
+  pub readonly tries: Int = 0,
+}
+
+// The same order and seed always give the same tries.
+pub fn Search.new(take order: Order, seed: Int) -> Search {
+  stacks = order.containers.map(container => Frozen.of(Stack.new(container)))
+  Search {
+    catalog: Catalog.new(order.pieces),
+    order,
+    rng: random.new(seed),
+    score: score_of(stacks),
+    stacks,
+  }
+}
+
+pub fn Search.try_once(edit self) {
+  claim @score >= old @score
+
+  proposal = if @tries == 0 { @pack_all() } else { @repack_some() }
+  score = score_of(proposal)
+  if score >= @score { (@stacks, @score) = (proposal, score) }
+  @tries += 1
+}
+
+pub fn Search.best(self) -> Arrangement {
+  arrangement.check(@order, @stacks.map(stack => stack.to_cargo()))
+    else panic("the search split a piece, or loaded one that wasn't ordered")
+}
+
+fn Search.pack_all(edit self) -> List<Frozen<Stack>> {
+  var stacks = @stacks
+  for index in 0..stacks.size { @repack(edit stacks, index, [], Style { fill_percent: 80 }) }
+  stacks
+}
+
+fn Search.repack_some(edit self) -> List<Frozen<Stack>> {
+  var stacks = @stacks
+  used = used_count(stacks)
+  index = @rng.below(min(used + 1, stacks.size))
+  before = stacks[index]
+
+  // Emptying a later container too lets its pieces move forward.
+  later = if index + 1 < used and @rng.chance(0.5) {
+    @rng.between(index + 1, used - 1)
+  } else {
+    index
+  }
+
+  stacks[later] = Frozen.of(Stack.new(@order.containers[later]))
+
+  fill_percent = max(fill_percent_of(before), 50) + @rng.between(-3, 10)
+  @repack(
+    edit stacks,
+    index,
+    part_to_keep(before, edit @rng),
+    Style.random(edit @rng, fill_percent),
+  )
+  if later != index {
+    @repack(edit stacks, later, [], Style.random(edit @rng, fill_percent))
+  }
+
+  stacks
+}
+
+// Packs one container with the pieces that the others don't hold.
+fn Search.repack(
+  edit self,
+  edit stacks: [Frozen<Stack>],
+  index: Size,
+  kept: [Placement],
+  style: Style,
+) {
+  var limits: List<Int> = @order.pieces.map(piece => piece.quantity)
+  for other, stack in stacks {
+    if other == index { continue }
+    for placement in stack.placements {
+      if placement.carton == 0 { limits[placement.piece] -= 1 }
+    }
+  }
+
+  empty = Hold.new(@order.containers[index], @catalog.shapes)
+  stacks[index] = Frozen.of(packer.pack(empty, kept, @catalog, limits, style, edit @rng).stack)
+}
+
+// Keeps nothing, or what's in front of some point, or what's below some level.
+fn part_to_keep(stack: Stack, edit rng: Rng) -> List<Placement> {
+  placements = stack.in_sequence()
+  mark = (rng.choice(placements) else return []).box
+  match rng.below(10) {
+    0 => []
+    1 | 2 =>
+      placements.filter(placement => placement.box.top() <= mark.top() and placement.box != mark)
+    else => placements.filter(placement => placement.box.x < mark.x)
+  }
+}
+
+fn fill_percent_of(stack: Stack) -> Int {
+  100 * stack.volume / geometry.inside_of(stack.container).volume()
+}
+
+fn used_count(stacks: [Frozen<Stack>]) -> Size {
+  (stacks.find_last_where(stack => stack.volume > 0) else return 0) + 1
+}
+
+fn score_of(stacks: [Frozen<Stack>]) -> Score {
+  used = used_count(stacks)
+  volume = stacks.sum(stack => stack.volume)
+  last = stacks[max(used - 1, 0)]
+  used_length = last.placements.map(placement => placement.box.end_x()).max() else 0
+  Score {
+    volume,
+    spare_containers: stacks.size - used,
+    volume_before_last: volume - last.volume,
+    free_length: last.container.length - used_length,
+  }
+}

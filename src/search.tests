@@ -1,0 +1,49 @@
+import ./samples { carton, container, piece, twenty_foot }
+
+fn search(take order: Order, tries: Int, seed: Int = 0) -> Search {
+  var run = Search.new(order, seed)
+  for _ in 0..tries { run.try_once() }
+  run
+}
+
+test "every try keeps the rules, and the score is that of the arrangement" (seed: u32) {
+  var run = Search.new(samples.random_order(seed), seed)
+  for _ in 0..6 {
+    run.try_once()
+    expect run.best().cargoes.sum(held => held.volume()) == run.score.volume
+  }
+}
+
+test "a piece that only fits the second container goes there" {
+  order = Order {
+    containers: [container(500, 500, 500), container(2000, 500, 500)],
+    pieces: [piece("bed", 1, [carton(2000, 500, 400), carton(100, 100, 100)])],
+  }
+
+  expect search(order, 1).best().cargoes.map(held => held.placements.size) == [0, 2]
+}
+
+test "the search finds that two smaller cartons beat the largest" {
+  order = Order {
+    containers: [container(1000, 100, 100)],
+    pieces: [
+      piece("long", 1, [carton(750, 100, 100)]),
+      piece("a", 1, [carton(600, 100, 100)]),
+      piece("b", 1, [carton(400, 100, 100)]),
+    ],
+  }
+
+  expect search(order, 1).score.volume == 750 * 100 * 100
+  expect search(order, 100).score.volume == 1000 * 100 * 100
+}
+
+test "a seed repeats its search" {
+  order = samples.random_order(5)
+  expect search(order, 10, seed: 3).best() == search(order, 10, seed: 3).best()
+}
+
+test "a container of mixed furniture is filled well" {
+  set_time_limit(120s)
+  run = search(Order { containers: [twenty_foot], pieces: samples.furniture(8) }, 200)
+  expect fill_percent_of(run.stacks[0]) >= 80
+}
