@@ -46,7 +46,9 @@ pub fn Hold.restore(edit self, placement: Placement) -> Bool {
 // Each space is offered once, until a new carton changes it or `reopen` is called.
 pub fn Hold.next_space(edit self, sweep: Sweep) -> Cuboid? { @spaces.close_next(sweep) }
 
-pub fn Hold.reopen(edit self) { @spaces.open_all() }
+pub fn Hold.reopen(edit self, shapes: [Shape]) {
+  @spaces.open_only(space => shapes.any(shape => shape.extent.fits_in(space)))
+}
 
 // Returns none if nothing in this space could be held up.
 pub fn Hold.site(self, space: Cuboid) -> Site? {

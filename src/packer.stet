@@ -58,6 +58,8 @@ pub fn pack(
         tally.add(placement.piece, placement.carton, 1)
       }
     }
+
+    fill(edit hold, edit tally, catalog.shapes, style, edit rng)
   }
 
   loaded = tally.whole()
@@ -102,7 +104,7 @@ fn top_up(edit hold: Hold, catalog: Catalog, piece: Size, limit: Int, style: Sty
 data Choice { shape: Size, block: Block, merit: F64 }
 
 fn fill(edit hold: Hold, edit tally: Tally, shapes: [Shape], style: Style, edit rng: Rng) {
-  hold.reopen()
+  hold.reopen(shapes.filter(shape => tally.available(shape.piece, shape.carton) > 0))
   while hold.next_space(style.sweep) is some(space) {
     fitting = shapes.filter(shape => {
       shape.extent.fits_in(space) and tally.available(shape.piece, shape.carton) > 0

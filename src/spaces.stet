@@ -3,16 +3,13 @@
 import ./geometry { Cuboid }
 
 pub type Spaces {
-  spaces: List<Space>,
+  open: List<Cuboid>,
+  closed: List<Cuboid> = [],  // those that were offered, and haven't changed since
 
   // A space that's too small for every carton is forgotten.
   min_side: Int,
   min_height: Int,
 }
-
-// A space is closed once nothing could be put in it, and isn't offered again unless that may
-// change.
-data Space { box: Cuboid, is_open: Bool = true }
 
 // Which part of the container is filled first.
 pub type Sweep = front_first | floor_first
@@ -20,46 +17,46 @@ pub type Sweep = front_first | floor_first
 pub fn Spaces.new(inside: Cuboid, min_side: Int, min_height: Int) -> Spaces {
   require min_side > 0, min_height > 0
 
-  Spaces { spaces: [Space { box: inside }], min_side, min_height }
+  Spaces { open: [inside], min_side, min_height }
 }
 
 // Closes the next open space, and returns it.
 pub fn Spaces.close_next(edit self, sweep: Sweep) -> Cuboid? {
-  next = try @spaces.find_min_by(space => {
-    box = space.box
-    match sweep {
-      :front_first => (not space.is_open, box.x, box.z, box.y)
-      :floor_first => (not space.is_open, box.z, box.x, box.y)
-    }
-  })
+  next = try match sweep {
+    :front_first => @open.find_min_by(space => (space.x, space.z, space.y))
+    :floor_first => @open.find_min_by(space => (space.z, space.x, space.y))
+  }
 
-  if not replace(edit @spaces[next].is_open, false) { return none }
-  @spaces[next].box
+  space = @open.swap_remove(next)
+  @closed.push(space)
+  space
 }
 
-pub fn Spaces.open_all(edit self) {
-  for edit space in @spaces { space.is_open = true }
+// Opens the spaces that are wanted, and closes the rest.
+pub fn Spaces.open_only(edit self, is_wanted: fn(Cuboid) -> Bool) {
+  @closed.append(replace(edit @open, []))
+  @open = extract(edit @closed, is_wanted)
 }
 
 // Takes a carton's box out of the empty room.
 pub fn Spaces.occupy(edit self, box: Cuboid) {
-  var parts = List<Cuboid>(), neighbors = List<Cuboid>(), at = 0
-  while at < @spaces.size {
-    space = @spaces[at].box
+  was_open = extract(edit @open, space => touches(space, box))
+  was_closed = extract(edit @closed, space => touches(space, box))
+
+  var parts = List<Cuboid>(), neighbors = List<Cuboid>()
+  for index, space in was_open + was_closed {
     if space.overlaps(box) {
       @split(space, box, edit parts)
-      _ = @spaces.swap_remove(at)
       continue
     }
 
-    if touches(space, box) {
-      neighbors.push(space)
-
-      // The carton gives this space more floor.
-      if space.contact_with(box) > 0 { @spaces[at].is_open = true }
+    // A closed space is opened if the carton gives it more floor.
+    neighbors.push(space)
+    if index < was_open.size or space.contact_with(box) > 0 {
+      @open.push(space)
+    } else {
+      @closed.push(space)
     }
-
-    at += 1
   }
 
   // Every part touches the box, so only a neighbor or a part that's no smaller can contain it.
@@ -67,8 +64,18 @@ pub fn Spaces.occupy(edit self, box: Cuboid) {
   for part in parts {
     if neighbors.any(neighbor => neighbor.contains(part)) { continue }
     neighbors.push(part)
-    @spaces.push(Space { box: part })
+    @open.push(part)
   }
+}
+
+// Removes the spaces that match, and returns them.
+fn extract(edit spaces: List<Cuboid>, matches: fn(Cuboid) -> Bool) -> List<Cuboid> {
+  var found = List<Cuboid>()
+  for at in reverse 0..spaces.size {
+    if matches(spaces[at]) { found.push(spaces.swap_remove(at)) }
+  }
+
+  found
 }
 
 // Adds what's left of `space` on each of the six sides of `box`.

@@ -13,14 +13,16 @@ test "a box is empty exactly if a space contains it, and no space contains anoth
   for _ in 0..60 {
     box = random_box(edit rng)
     is_empty = not taken.any(other => other.overlaps(box))
-    expect room.spaces.any(space => space.box.contains(box)) == is_empty
+    expect (room.open + room.closed).any(space => space.contains(box)) == is_empty
     if is_empty {
       room.occupy(box)
       taken.push(box)
+      _ = room.close_next(:front_first)
     }
   }
 
-  expect room.spaces.all(space => room.spaces.count(other => other.box.contains(space.box)) == 1)
+  spaces = room.open + room.closed
+  expect spaces.all(space => spaces.count(other => other.contains(space)) == 1)
 }
 
 test "a closed space is offered again once it has more floor" {

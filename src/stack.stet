@@ -12,6 +12,7 @@ pub type Stack {
   pub readonly weight: Int = 0,
   pub readonly volume: Int = 0,
   footings: List<Footing> = [],  // one for each placement
+  tops: List<u16> = [],          // each placement's top, where it's quick to scan
   contacts: List<Contact> = [],
   sequence: List<Size> = [],  // indexes of placements, in the order of loading
 }
@@ -27,8 +28,8 @@ pub fn Stack.new(container: Container) -> Stack { Stack { container } }
 pub fn Stack.floor_of(self, region: Cuboid) -> List<Size> {
   var floor = List<Size>()
   if region.z == 0 { return floor }
-  for index, placement in @placements {
-    if region.contact_with(placement.box) > 0 { floor.push(index) }
+  for index, top in @tops {
+    if top == region.z and region.contact_with(@placements[index].box) > 0 { floor.push(index) }
   }
 
   floor
@@ -57,6 +58,7 @@ pub fn Stack.add(edit self, placement: Placement, floor: [Size]) -> Bool {
   @sequence.insert(turn, @placements.size)
   @placements.push(Placement { ..placement, load: 0 })
   @footings.push(Footing { start: @contacts.size, end: @contacts.size + contacts.size, area })
+  @tops.push(u16(box.top()))
   @contacts.append(contacts)
   @weight += placement.weight
   @volume += box.volume()
