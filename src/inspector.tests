@@ -1,0 +1,80 @@
+// A slow, plain model that goes over a report as the crew would. It loads the container one cubic
+// millimeter at a time, so it only suits tiny orders. It calls none of the program's code.
+import ./order { Carton, Container, Order }
+import ./report { Contents, Report, Step }
+
+pub fn inspect(order: Order, report: Report) {
+  expect report.containers.size == order.containers.size
+  for index, contents in report.containers { load(order, order.containers[index], contents) }
+  expect report.volume == report.containers.sum(contents => contents.volume)
+
+  for piece in order.pieces {
+    var numbers = List<Int>()
+    for contents in report.containers {
+      steps = contents.sequence.filter(step => step.piece == piece.name)
+      for number in Set.of(steps.map(step => step.number)) {
+        numbers.push(number)
+        found = steps.filter(step => step.number == number).map(step => step.carton)
+        expect found.sorted() == piece.cartons.map(carton => "{carton.name}").sorted()
+      }
+    }
+
+    expect numbers.sorted() == List.filled_by(numbers.size, i => i + 1)
+    listed = report.left_behind.filter(left => left.piece == piece.name)
+    expect listed.all(left => left.quantity > 0)
+    expect numbers.size + listed.sum(left => left.quantity) == piece.quantity
+  }
+}
+
+fn load(order: Order, container: Container, contents: Contents) {
+  var filled = Map<(Int, Int, Int), Int>(), resting_on = List<List<Int>>()
+  for turn, step in contents.sequence {
+    carton = carton_of(order, step)
+    expect carton.orientations.has(step.orientation)
+    expect [step.length, step.width, step.height][..] == step.orientation.name.bytes.map(letter => {
+      Int(match letter {
+        'l' => carton.length
+        'w' => carton.width
+        else => carton.height
+      })
+    })
+
+    var below = List<Int>()
+    for x in step.x..step.x + step.length {
+      for y in step.y..step.y + step.width {
+        if filled.get((x, y, step.z - 1)) is some(other) { below.push(other) }
+        for z in step.z..container.height { expect not filled.has((x, y, z)) }
+        for z in step.z..step.z + step.height {
+          expect 0 <= x < container.length
+            and 0 <= y < container.width
+            and 0 <= z < container.height
+          for nearer in x..container.length { expect not filled.has((nearer, y, z)) }
+          filled[(x, y, z)] = turn
+        }
+      }
+    }
+
+    expect step.z == 0 or 100 * below.size >= carton.min_support * step.length * step.width
+    resting_on.push(below)
+  }
+
+  // Each square millimeter that a carton rests on takes an equal part of its weight.
+  var loads = List.filled(contents.sequence.size, 0.0)
+  for turn, step in reverse contents.sequence {
+    carton = carton_of(order, step)
+    expect loads[turn] - 0.000001 <= F64(step.load) and step.load <= carton.max_load
+    part = (F64(carton.weight) + loads[turn]) / F64(resting_on[turn].size)
+    for other in resting_on[turn] { loads[other] += part }
+  }
+
+  expect contents.volume == filled.size
+  expect contents.weight == contents.sequence.sum(step => carton_of(order, step).weight)
+  expect contents.weight <= container.payload
+  expect contents.free_length
+    == container.length - (filled.keys().map(cell => cell.0 + 1).max() else 0)
+}
+
+fn carton_of(order: Order, step: Step) -> Carton {
+  piece = order.pieces.first_where(each => each.name == step.piece) else panic("no such piece")
+  piece.cartons.first_where(each => each.name == step.carton) else panic("no such carton")
+}
