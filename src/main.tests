@@ -1,8 +1,11 @@
 // These tests run the real main on a simulated network and clock.
 import json
-import server/scenarios { checkpoint, send_sigterm, write_bytes }
+import tasks
+import server/scenarios { checkpoint, send_sigterm, write_bytes, write_bytes_until }
+import ./inspector
 import ./order { Order }
-import ./protocol { Pack, Reply, Request }
+import ./protocol { Done, Pack, Refusal, Reply, Request, Stop }
+import ./report { LeftBehind, Report }
 import ./samples { carton, container, piece }
 
 fn with_server(scenario: fn()) {
@@ -14,8 +17,25 @@ fn send_text(connection: Str, text: Str) -> Text {
   write_bytes(connection, text, 1s).bytes().utf8_lossy()
 }
 
+fn replies_in(text: [u8]) -> List<Reply> {
+  text.utf8_lossy().lines().map(line => json.decode<Reply>(line))
+}
+
 fn send(connection: Str, request: Request) -> List<Reply> {
-  send_text(connection, "{json.encode(request)}\n").lines().map(line => json.decode<Reply>(line))
+  replies_in(send_text(connection, "{json.encode(request)}\n"))
+}
+
+// Returns all that arrives until a search ends.
+fn send_until_done(connection: Str, request: Request) -> List<Reply> {
+  reply = write_bytes_until(connection, "{json.encode(request)}\n", 30s, so_far => {
+    so_far.bytes().contains(`"type":"done"`) and so_far.bytes().ends_with("\n")
+  })
+
+  replies_in(reply.bytes())
+}
+
+fn reports_in(replies: [Reply]) -> List<Report> {
+  replies.filter_map(reply => if reply is :arrangement(found) { found.arrangement } else { none })
 }
 
 // The container has room for eight chairs.
@@ -26,9 +46,73 @@ fn chairs(quantity: order.Quantity) -> Order {
   }
 }
 
-test "an order is accepted" with scenarios {
+fn long_search(id: Str) -> Request { :pack(Pack { id, order: chairs(1), seconds: 600 }) }
+
+test "a search sends an arrangement, lists what's left behind, and ends" with scenarios {
   with_server(() => {
-    expect send("a", :pack(Pack { id: "1", order: chairs(1) })) is [:done(_)]
+    replies = send_until_done("a", :pack(Pack { id: "1", order: chairs(11), tries: 5 }))
+    [:arrangement(found), :done(done)] = replies else panic("wrong replies")
+    expect found.arrangement.containers[0].sequence.size == 8
+    expect found.arrangement.left_behind == [LeftBehind { piece: "chair", quantity: 3 }]
+    expect (found.id, done.id, done.reason, done.tries) == ("1", "1", :out_of_tries, 5)
+  })
+}
+
+test "a better arrangement follows the first" with scenarios {
+  order = Order {
+    containers: [container(10, 1, 1)],
+    pieces: [7, 6, 4].map(length => piece("shelf {length}", 1, [carton(length, 1, 1)])),
+  }
+
+  with_server(() => {
+    reports = reports_in(send_until_done("a", :pack(Pack { id: "1", order, tries: 100 })))
+    expect reports.map(report => report.volume) == [7, 10]
+    for report in reports { inspector.inspect(order, report) }
+  })
+}
+
+test "a search ends when its time is up" with scenarios {
+  with_server(() => {
+    since = checkpoint()
+    replies = send_until_done("a", :pack(Pack { id: "1", order: chairs(1), seconds: 2 }))
+    expect replies.last() is some(:done(Done { reason: :out_of_time, .. }))
+    expect 2000 <= checkpoint().at - since.at < 2300
+  })
+}
+
+test "a stop ends just that search, and frees its id" with scenarios {
+  with_server(() => {
+    expect send("a", long_search("1")) is [:arrangement(_)]
+    expect send("a", long_search("2")) is [:arrangement(_)]
+    expect send("b", long_search("1")) is [:arrangement(_)]
+    expect send("a", long_search("1")) is [:error(Refusal { code: :id_in_use, .. })]
+    expect send("a", :stop(Stop { id: "1" })) is [:done(Done { id: "1", reason: :stopped, .. })]
+    expect send("a", long_search("1")) is [:arrangement(_)]
+    expect send("b", :stop(Stop { id: "2" })) == []
+    expect send("a", :stop(Stop { id: "2" })) is [:done(Done { id: "2", reason: :stopped, .. })]
+  })
+}
+
+test "a connection may run sixteen calls at once" with scenarios {
+  with_server(() => {
+    text = List.filled_by(17, i => "{json.encode(long_search("{i}"))}\n").join("")
+    replies = replies_in(send_text("a", text))
+    expect reports_in(replies).size == 16
+    expect replies.filter(reply => reply is :error(_))
+      is [:error(Refusal { id: "16", code: :busy, .. })]
+  })
+}
+
+test "clients that search at once each get their own order's arrangement" with scenarios {
+  with_server(() => {
+    replies = simulate(only: [], () => tasks.map_index(3, i => {
+      send_until_done("client-{i}", :pack(Pack { id: "1", order: chairs(i + 1), tries: 3 }))
+    }))
+
+    for i, own in replies {
+      expect reports_in(own).last()?.containers.first()?.sequence.size == i + 1
+      expect own.last() is some(:done(_))
+    }
   })
 }
 
@@ -67,9 +151,9 @@ test "a line that's too long closes the connection" with scenarios {
   })
 }
 
-test "a shutdown doesn't wait for an idle client" with scenarios {
+test "a shutdown doesn't wait for a search" with scenarios {
   with_server(() => {
-    _ = send("a", :pack(Pack { id: "1", order: chairs(1) }))
+    _ = send("a", long_search("1"))
     since = checkpoint()
     send_sigterm()
     expect since.exit_codes() == [0]

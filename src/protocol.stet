@@ -1,17 +1,24 @@
 // The messages that clients send and receive. Each is one line of JSON.
 import json { Json }
 import ./order { Name, Order }
+import ./report { Report }
 
-pub type Request = pack(Pack)
+pub type Request = pack(Pack) | stop(Stop)
+
+pub type Seconds = Int where 1 <= it <= 600
+pub type Tries = Int where 1 <= it
 
 // The client chooses each call's `id`, and every reply to the call carries it.
-pub data Pack { id: Name, order: Order }
+pub data Pack { id: Name, order: Order, seconds: Seconds = 10, tries: Tries? = none, seed: Int = 0 }
+pub data Stop { id: Name }
 
-pub type Reply = done(Done) | error(Refusal)
+pub type Reply = arrangement(Found) | done(Done) | error(Refusal)
 
-pub data Done { id: Text }
+pub data Found { id: Text, arrangement: Report }
+pub data Done { id: Text, reason: EndReason, tries: Int }
+pub type EndReason = out_of_time | out_of_tries | stopped
 pub data Refusal { id: Text?, code: Code, message: Text }
-pub type Code = bad_request | busy | too_long | idle | shutting_down
+pub type Code = bad_request | id_in_use | busy | too_long | idle | shutting_down | internal_error
 
 pub Request is Json { tag = :member("type") }
 pub Reply is Json { tag = :member("type") }
@@ -22,9 +29,10 @@ pub fn parse_request(line: [u8]) -> Request fails Refusal {
     fail Refusal { id: id_in(line), code: :bad_request, message: "{e}" }
   }
 
-  :pack(pack) = request
-  pack.order.validate() catch e {
-    fail Refusal { id: pack.id, code: :bad_request, message: e.reason }
+  if request is :pack(pack) {
+    pack.order.validate() catch e {
+      fail Refusal { id: pack.id, code: :bad_request, message: e.reason }
+    }
   }
 
   request

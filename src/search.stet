@@ -41,7 +41,15 @@ pub fn Search.new(take order: Order, seed: Int) -> Search {
   }
 }
 
-pub fn Search.try_once(edit self) {
+pub fn Search.after(self, tries: Int) -> Search {
+  claim result.score >= @score
+
+  var next = self
+  for _ in 0..tries { next.try_once() }
+  next
+}
+
+fn Search.try_once(edit self) {
   claim @score >= old @score
 
   proposal = if @tries == 0 { @pack_all() } else { @repack_some() }

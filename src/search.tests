@@ -1,9 +1,7 @@
 import ./samples { carton, container, piece, twenty_foot }
 
 fn search(take order: Order, tries: Int, seed: Int = 0) -> Search {
-  var run = Search.new(order, seed)
-  for _ in 0..tries { run.try_once() }
-  run
+  Search.new(order, seed).after(tries)
 }
 
 test "every try keeps the rules, and the score is that of the arrangement" (seed: u32) {

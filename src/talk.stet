@@ -1,33 +1,108 @@
-// Handles one connection: it reads each request, and sends the replies.
+// Handles one connection: it reads each request, starts its call, and sends the replies.
 import net
+import shared_state
 import tasks
 import server/listener
-import ./protocol { Done, Refusal, Reply }
+import ./calls
+import ./protocol { Pack, Refusal, Reply }
+import ./session { Calls, Session }
 
 const max_line_size = 1 << 20
 
 pub const options: listener.Options = listener.Options {
   shutdown_timeout: 4s,
-  idle_timeout: 30m,
+  idle_timeout: 30m,  // This is longer than any search, since a client is silent during one.
   read_timeout: 60s,
   limits: tasks.Limits { cpu: :per_slice(10s), memory: 256 << 20 },
 }
 
+shared port Waiting = WaitingCalls { add, next }
+
+type WaitingCalls { requests: Deque<Pack> = Deque(), added: tasks.Notify }
+
+fn WaitingCalls.add(edit self, take request: Pack) {
+  @requests.push_back(request)
+  @added.wake_all()
+}
+
+fn WaitingCalls.next(edit self) -> Pack? { @requests.pop_front() }
+
+// Each call runs in a task of its own, and they're all canceled when the connection ends.
 pub fn handle_connection(edit connection: listener.Connection) {
+  added = tasks.Notify.new()
+  with Calls = shared_state.new(Session.new()), Waiting = WaitingCalls { added } {
+    tasks.cancel_when(
+      () => converse(edit connection),
+      () => tasks.workers(() => added.wait_for_item(() => Waiting.next()), call => run(call)),
+    )
+  }
+}
+
+fn converse(edit connection: listener.Connection) {
+  changed = shared_state.read(Calls, session => session.changed)
   loop {
+    for reply in shared_state.change(Calls, (session, _) => session.take_output()) {
+      connection.send(reply.value)
+    }
+
     connection.mark_idle()
-    line = connection.read_line(max_line_size)
+    line = connection.read_line_or(
+      max_line_size,
+      changed,
+      () => shared_state.read(Calls, session => session.has_output()),
+    ) else continue
+
     if line.trim().is_empty() { continue }
-    :pack(pack) = protocol.parse_request(line) catch refusal {
+    accept(line) catch refusal {
       connection.send(Reply.error(refusal).line())
 
       // The client may be speaking some other protocol.
       if refusal.id is none { return }
-      continue
     }
-
-    connection.send(Reply.done(Done { id: pack.id }).line())
   }
+}
+
+fn accept(line: [u8]) fails Refusal {
+  match protocol.parse_request(line) {
+    :stop(stop) =>
+      shared_state.change(Calls, (session, tx) => session.ask_to_stop(edit tx, stop.id))
+    :pack(call) => {
+      shared_state.change(Calls, (session, _) => session.begin(call.id)) catch e {
+        fail match e {
+          :id_in_use => Refusal {
+            id: call.id,
+            code: :id_in_use,
+            message: "a running call has this id",
+          }
+          :too_many_calls => Refusal {
+            id: call.id,
+            code: :busy,
+            message: "this connection has too many calls running",
+          }
+        }
+      }
+
+      Waiting.add(call)
+    }
+  }
+}
+
+// Every call gets exactly one last reply, even if it panics.
+fn run(call: Pack) {
+  changed = shared_state.read(Calls, session => session.changed)
+  reply = tasks.isolated(
+    () => tasks.cancel_when(
+      () => calls.pack(call),
+      () => _ =
+        changed.wait_until(() => shared_state.read(Calls, session => session.should_stop(call.id))),
+    )
+  ) catch why {
+    Log.line("a call failed: {why}")
+    Reply.error(Refusal { id: call.id, code: :internal_error, message: "the call failed" })
+  }
+
+  line = Frozen.of(reply.line())
+  shared_state.change(Calls, (session, tx) => session.finish(edit tx, call.id, line))
 }
 
 // The listener calls this whenever a connection ends, unless handle_connection returned normally.

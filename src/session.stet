@@ -1,0 +1,63 @@
+// The state that one connection shares with its calls. Only the connection's own task writes to the
+// socket, so a call leaves its replies here.
+import shared_state { SharedState, Tx }
+import tasks
+
+pub const max_calls = 16
+
+pub shared port Calls = SharedState<Session>
+
+pub type Session {
+  pub readonly changed: tasks.Notify,
+  calls: Map<Text, CallState> = Map(),
+  outbox: List<Letter> = [],
+}
+  claim @calls.size <= max_calls
+
+type CallState = running | asked_to_stop
+
+data Letter { id: Text, is_last: Bool, line: Frozen<Text> }
+
+pub type CannotBegin = id_in_use | too_many_calls
+
+pub fn Session.new() -> Session { Session { changed: tasks.Notify.new() } }
+
+pub fn Session.begin(edit self, id: Str) fails CannotBegin {
+  if @calls.has(id) { fail CannotBegin.id_in_use }
+  if @calls.size >= max_calls { fail CannotBegin.too_many_calls }
+  @calls[id] = :running
+}
+
+// A stop may cross the call's last reply on the wire, so an unknown id isn't a mistake.
+pub fn Session.ask_to_stop(edit self, edit tx: Tx, id: Str) {
+  edit state = @calls.get(id) else return
+  state = :asked_to_stop
+  tx.wake_all(@changed)
+}
+
+pub fn Session.should_stop(self, id: Str) -> Bool { @calls.get(id) is some(:asked_to_stop) }
+
+// Replaces any earlier arrangement of this call's that hasn't been sent, so that a slow client
+// skips ahead to the best one.
+pub fn Session.offer(edit self, edit tx: Tx, id: Str, line: Frozen<Text>) {
+  @outbox.retain(letter => letter.id != id)
+  @outbox.push(Letter { id, is_last: false, line })
+  tx.wake_all(@changed)
+}
+
+pub fn Session.finish(edit self, edit tx: Tx, id: Str, line: Frozen<Text>) {
+  @outbox.push(Letter { id, is_last: true, line })
+  tx.wake_all(@changed)
+}
+
+pub fn Session.has_output(self) -> Bool { not @outbox.is_empty() }
+
+// A call keeps its id and its place until its last reply has been taken.
+pub fn Session.take_output(edit self) -> List<Frozen<Text>> {
+  letters = replace(edit @outbox, [])
+  for letter in letters {
+    if letter.is_last { @calls.swap_remove(letter.id) }
+  }
+
+  letters.map(letter => letter.line)
+}
