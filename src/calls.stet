@@ -1,9 +1,12 @@
 // Carries out a call. Its long work runs on helper threads, so the server goes on answering.
+import codec
 import cores
 import semaphore { Semaphore }
 import shared_state
 import tasks
-import ./protocol { Done, EndReason, Found, Pack, Reply }
+import ./archive { Client, Shelf }
+import ./arrangement { Arrangement }
+import ./protocol { Done, EndReason, Found, Pack, Refusal, Reply, Request }
 import ./report
 import ./search { Search }
 import ./session { Calls }
@@ -18,28 +21,47 @@ const usual_turn = 50ms
 const shortest_turn = 20ms  // This also limits how often a client is sent an arrangement.
 const max_tries_in_turn = 128
 
-// Sends each better arrangement, and returns the call's last reply.
-pub fn pack(request: Pack) -> Reply {
-  var search = Search.new(request.order, request.seed)
-  reason = run_search(request, edit search)
-  :done(Done { id: request.id, reason, tries: search.tries })
+// Returns the call's last reply, as a line.
+pub fn carry_out(request: Request, client: Client) -> Frozen<Text> fails Refusal {
+  match request {
+    :pack(pack) => Frozen.of(Reply.done(search_for(pack, client)).line())
+    :show(show) => {
+      found = look_up(show.id, show.handle)
+      cores.compute(() => describe(show.id, show.handle, found)) else stopped(show.id)
+    }
+    :stop(_) => panic("a stop isn't a call")
+  }
+}
+
+// A search, and the handle of the last arrangement that it sent.
+type Progress { search: Search, handle: Text? = none }
+
+fn search_for(request: Pack, client: Client) -> Done {
+  var progress = Progress { search: Search.new(request.order, request.seed) }
+  reason = run_search(request, client, edit progress)
+  Done { id: request.id, reason, tries: progress.search.tries, handle: progress.handle }
 }
 
 // The time is only looked at between turns, so there's a first arrangement however long that takes.
-fn run_search(request: Pack, edit search: Search) -> EndReason {
+fn run_search(request: Pack, client: Client, edit progress: Progress) -> EndReason {
   deadline = Clock.monotonic() + Duration.from_seconds(request.seconds)
   var batch = 1
   loop {
-    tries = if request.tries is some(limit) { min(batch, limit - search.tries) } else { batch }
+    tries = if request.tries is some(limit) {
+      min(batch, limit - progress.search.tries)
+    } else {
+      batch
+    }
+
     took = semaphore.with_permit(
       Turns,
-      () => take_turn(request.id, edit search, tries),
+      () => take_turn(request.id, client, edit progress, tries),
     ) catch tasks.CancelReason(_) {
       none
     }
 
     duration = took else return :stopped
-    if search.tries == request.tries { return :out_of_tries }
+    if progress.search.tries == request.tries { return :out_of_tries }
     if Clock.monotonic() >= deadline { return :out_of_time }
     if duration < shortest_turn and tasks.sleep(shortest_turn - duration) is not :woke {
       return :stopped
@@ -49,19 +71,48 @@ fn run_search(request: Pack, edit search: Search) -> EndReason {
   }
 }
 
-// Returns how long the tries took, or none if the call is canceled.
-fn take_turn(id: Str, edit search: Search, tries: Int) -> Duration? {
+// Makes some tries, and sends the result if it's better. Returns how long the tries took, or none
+// if the call is canceled.
+fn take_turn(id: Str, client: Client, edit progress: Progress, tries: Int) -> Duration? {
   start = Clock.monotonic()
-  next = try cores.compute(() => search.after(tries))
+  next = try cores.compute(() => progress.search.after(tries))
   duration = Clock.monotonic() - start
-  if search.tries == 0 or next.score > search.score {
-    line = try cores.compute(() => {
-      Frozen.of(Reply.arrangement(Found { id, arrangement: report.of(next.best()) }).line())
+  if progress.handle is none or next.score > progress.search.score {
+    handle = new_handle()
+    (best, line) = try cores.compute(() => {
+      found = Frozen.of(next.best())
+      (found, describe(id, handle, found))
+    })
+
+    shared_state.change(Shelf, (archive, _) => {
+      if progress.handle is some(previous) { archive.mark_superseded(previous) }
+      archive.keep(handle, best, client, Clock.monotonic())
     })
 
     shared_state.change(Calls, (session, tx) => session.offer(edit tx, id, line))
+    progress.handle = handle
   }
 
-  search = next
+  progress.search = next
   duration
+}
+
+// Whoever has a handle may use it, so it mustn't be guessed.
+fn new_handle() -> Text { codec.hex(Random.bytes(16)) }
+
+fn look_up(id: Str, handle: Str) -> Frozen<Arrangement> fails Refusal {
+  shared_state.change(Shelf, (archive, _) => archive.use(handle, Clock.monotonic()))
+    else fail Refusal {
+      id,
+      code: :unknown_handle,
+      message: "this handle is wrong, or was forgotten",
+    }
+}
+
+fn describe(id: Str, handle: Str, found: Arrangement) -> Frozen<Text> {
+  Frozen.of(Reply.arrangement(Found { id, handle, arrangement: report.of(found) }).line())
+}
+
+fn stopped(id: Str) -> never fails Refusal {
+  fail Refusal { id, code: :stopped, message: "the call was stopped" }
 }

@@ -1,4 +1,4 @@
-// stowage --listen HOST:PORT
+// stowage --listen HOST:PORT [--archive-mb N]
 //
 // Fits furniture cartons into shipping containers. README.md describes the protocol.
 
@@ -6,17 +6,21 @@ import cli
 import net
 import tasks
 import server/listener
+import ./archive { Shelf }
 import ./calls { Turns }
 import ./talk
 
+type Megabytes = Int where 1 <= it <= 1_000_000
+
 data Options is cli.Cli {
-  listen: net.Address,  // where clients connect
+  listen: net.Address,          // where clients connect
+  archive_mb: Megabytes = 512,  // the memory for arrangements that have handles
 }
 
 // The exit code is 2 for a bad option, and 1 for any other failure.
 fn main() {
-  Options { listen: address } = cli.read<Options>("stowage")
-  with Turns = calls.new_turns() {
+  Options { listen: address, archive_mb } = cli.read<Options>("stowage")
+  with Turns = calls.new_turns(), Shelf = archive.new(archive_mb << 20) {
     has_listened = listener.serve(
       address.host,
       address.port,

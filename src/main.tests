@@ -4,7 +4,7 @@ import tasks
 import server/scenarios { checkpoint, send_sigterm, write_bytes, write_bytes_until }
 import ./inspector
 import ./order { Order }
-import ./protocol { Done, Pack, Refusal, Reply, Request, Stop }
+import ./protocol { Done, Pack, Refusal, Reply, Request, Show, Stop }
 import ./report { LeftBehind, Report }
 import ./samples { carton, container, piece }
 
@@ -90,6 +90,19 @@ test "a stop ends just that search, and frees its id" with scenarios {
     expect send("a", long_search("1")) is [:arrangement(_)]
     expect send("b", :stop(Stop { id: "2" })) == []
     expect send("a", :stop(Stop { id: "2" })) is [:done(Done { id: "2", reason: :stopped, .. })]
+  })
+}
+
+test "a handle outlasts its connection, and only the right one works" with scenarios {
+  with_server(() => {
+    replies = send_until_done("a", :pack(Pack { id: "1", order: chairs(3), tries: 1 }))
+    [:arrangement(found), :done(done)] = replies else panic("wrong replies")
+    expect done.handle == found.handle
+    scenarios.close("a")
+
+    expect send("b", :show(Show { id: "1", handle: found.handle })) == [:arrangement(found)]
+    expect send("b", :show(Show { id: "1", handle: "guess" }))
+      is [:error(Refusal { code: :unknown_handle, .. })]
   })
 }
 

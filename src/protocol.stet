@@ -3,22 +3,33 @@ import json { Json }
 import ./order { Name, Order }
 import ./report { Report }
 
-pub type Request = pack(Pack) | stop(Stop)
+pub type Request = pack(Pack) | show(Show) | stop(Stop)
 
 pub type Seconds = Int where 1 <= it <= 600
 pub type Tries = Int where 1 <= it
 
 // The client chooses each call's `id`, and every reply to the call carries it.
 pub data Pack { id: Name, order: Order, seconds: Seconds = 10, tries: Tries? = none, seed: Int = 0 }
+pub data Show { id: Name, handle: Name }
 pub data Stop { id: Name }
 
 pub type Reply = arrangement(Found) | done(Done) | error(Refusal)
 
-pub data Found { id: Text, arrangement: Report }
-pub data Done { id: Text, reason: EndReason, tries: Int }
+pub data Found { id: Text, handle: Text, arrangement: Report }
+pub data Done { id: Text, reason: EndReason, tries: Int, handle: Text? }
 pub type EndReason = out_of_time | out_of_tries | stopped
 pub data Refusal { id: Text?, code: Code, message: Text }
-pub type Code = bad_request | id_in_use | busy | too_long | idle | shutting_down | internal_error
+
+pub type Code =
+  | bad_request
+  | unknown_handle
+  | id_in_use
+  | stopped
+  | busy
+  | too_long
+  | idle
+  | shutting_down
+  | internal_error
 
 pub Request is Json { tag = :member("type") }
 pub Reply is Json { tag = :member("type") }
@@ -36,6 +47,14 @@ pub fn parse_request(line: [u8]) -> Request fails Refusal {
   }
 
   request
+}
+
+pub fn Request.id(self) -> Str {
+  match self {
+    :pack(pack) => pack.id
+    :show(show) => show.id
+    :stop(stop) => stop.id
+  }
 }
 
 data AnyRequest is Json { id: Name }

@@ -3,8 +3,9 @@ import net
 import shared_state
 import tasks
 import server/listener
+import ./archive { Client }
 import ./calls
-import ./protocol { Pack, Refusal, Reply }
+import ./protocol { Refusal, Reply, Request }
 import ./session { Calls, Session }
 
 const max_line_size = 1 << 20
@@ -18,22 +19,26 @@ pub const options: listener.Options = listener.Options {
 
 shared port Waiting = WaitingCalls { add, next }
 
-type WaitingCalls { requests: Deque<Pack> = Deque(), added: tasks.Notify }
+type WaitingCalls { requests: Deque<Request> = Deque(), added: tasks.Notify }
 
-fn WaitingCalls.add(edit self, take request: Pack) {
+fn WaitingCalls.add(edit self, take request: Request) {
   @requests.push_back(request)
   @added.wake_all()
 }
 
-fn WaitingCalls.next(edit self) -> Pack? { @requests.pop_front() }
+fn WaitingCalls.next(edit self) -> Request? { @requests.pop_front() }
 
 // Each call runs in a task of its own, and they're all canceled when the connection ends.
 pub fn handle_connection(edit connection: listener.Connection) {
+  client = connection.source()
   added = tasks.Notify.new()
   with Calls = shared_state.new(Session.new()), Waiting = WaitingCalls { added } {
     tasks.cancel_when(
       () => converse(edit connection),
-      () => tasks.workers(() => added.wait_for_item(() => Waiting.next()), call => run(call)),
+      () => tasks.workers(
+        () => added.wait_for_item(() => Waiting.next()),
+        call => run(call, client),
+      ),
     )
   }
 }
@@ -63,46 +68,45 @@ fn converse(edit connection: listener.Connection) {
 }
 
 fn accept(line: [u8]) fails Refusal {
-  match protocol.parse_request(line) {
-    :stop(stop) =>
-      shared_state.change(Calls, (session, tx) => session.ask_to_stop(edit tx, stop.id))
-    :pack(call) => {
-      shared_state.change(Calls, (session, _) => session.begin(call.id)) catch e {
-        fail match e {
-          :id_in_use => Refusal {
-            id: call.id,
-            code: :id_in_use,
-            message: "a running call has this id",
-          }
-          :too_many_calls => Refusal {
-            id: call.id,
-            code: :busy,
-            message: "this connection has too many calls running",
-          }
-        }
-      }
+  request = protocol.parse_request(line)
+  id = request.id()
+  if request is :stop(_) {
+    return shared_state.change(Calls, (session, tx) => session.ask_to_stop(edit tx, id))
+  }
 
-      Waiting.add(call)
+  shared_state.change(Calls, (session, _) => session.begin(id)) catch e {
+    fail match e {
+      :id_in_use => Refusal { id, code: :id_in_use, message: "a running call has this id" }
+      :too_many_calls => Refusal { id, code: :busy, message: "this connection has too many calls" }
     }
   }
+
+  Waiting.add(request)
 }
 
 // Every call gets exactly one last reply, even if it panics.
-fn run(call: Pack) {
-  changed = shared_state.read(Calls, session => session.changed)
-  reply = tasks.isolated(
-    () => tasks.cancel_when(
-      () => calls.pack(call),
-      () => _ =
-        changed.wait_until(() => shared_state.read(Calls, session => session.should_stop(call.id))),
-    )
-  ) catch why {
-    Log.line("a call failed: {why}")
-    Reply.error(Refusal { id: call.id, code: :internal_error, message: "the call failed" })
+fn run(request: Request, client: Client) {
+  id = request.id()
+  line = tasks.isolated(() => {
+    tasks.cancel_when(() => calls.carry_out(request, client), () => wait_for_stop(id))
+  }) catch e {
+    refusal = match e {
+      Refusal(refused) => refused
+      tasks.StopReport(why) => {
+        Log.line("a call failed: {why}")
+        Refusal { id, code: :internal_error, message: "the call failed" }
+      }
+    }
+
+    Frozen.of(Reply.error(refusal).line())
   }
 
-  line = Frozen.of(reply.line())
-  shared_state.change(Calls, (session, tx) => session.finish(edit tx, call.id, line))
+  shared_state.change(Calls, (session, tx) => session.finish(edit tx, id, line))
+}
+
+fn wait_for_stop(id: Str) {
+  changed = shared_state.read(Calls, session => session.changed)
+  _ = changed.wait_until(() => shared_state.read(Calls, session => session.should_stop(id)))
 }
 
 // The listener calls this whenever a connection ends, unless handle_connection returned normally.

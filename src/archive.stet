@@ -1,0 +1,86 @@
+// The arrangements that have handles. All connections share it, and it holds as many as its memory
+// allows.
+import shared_state { SharedState, Table, Visitor }
+import ./arrangement { Arrangement }
+
+pub shared port Shelf = SharedState<Archive>
+
+// Stands for a client's address.
+pub type Client = u64
+
+pub type Archive {
+  entries: Table<Text, Entry> = Table(),
+  bytes_by_client: Table<Client, Int> = Table(),
+  bytes: Int = 0,
+  max_bytes: Int,
+}
+
+data Entry {
+  arrangement: Frozen<Arrangement>,
+  client: Client,
+  bytes: Int,
+  used_at: MonotonicTime,
+  is_superseded: Bool = false,  // Its search has found a better one since it was last used.
+}
+
+const superseded_grace = 10m
+
+fn Archive.visit_tables(edit self, edit visitor: Visitor) {
+  @entries.visit(edit visitor)
+  @bytes_by_client.visit(edit visitor)
+}
+
+pub fn new(max_bytes: Int) -> SharedState<Archive> {
+  shared_state.new(Archive { max_bytes }, Archive.visit_tables)
+}
+
+// Forgets older arrangements if it has to, but never this one.
+pub fn Archive.keep(
+  edit self,
+  handle: Str,
+  arrangement: Frozen<Arrangement>,
+  client: Client,
+  now: MonotonicTime,
+) {
+  bytes = estimate_bytes(arrangement)
+  while @bytes + bytes > @max_bytes and not @entries.is_empty() { @forget(@least_wanted(now)) }
+  @entries.put(handle, Entry { arrangement, client, bytes, used_at: now })
+  @bytes_by_client.get_or_insert(client, 0) += bytes
+  @bytes += bytes
+}
+
+pub fn Archive.mark_superseded(edit self, handle: Str) {
+  if edit @entries.get_to_edit(handle) is some(entry) { entry.is_superseded = true }
+}
+
+pub fn Archive.use(edit self, handle: Str, now: MonotonicTime) -> Frozen<Arrangement>? {
+  edit entry = @entries.get_to_edit(handle) else return none
+  entry.used_at = now
+  entry.is_superseded = false
+  entry.arrangement
+}
+
+// The client that holds the most gives way, so that a busy one can't push out another's few.
+fn Archive.least_wanted(self, now: MonotonicTime) -> Text {
+  heaviest = @bytes_by_client.keys().max_by(client => @bytes_by_client.at(client))
+  handles = @entries.keys_where((_, entry) => entry.client == heaviest)
+  handles.min_by(handle => {
+    entry = @entries.at(handle)
+    is_stale = entry.is_superseded and now - entry.used_at >= superseded_grace
+    (not is_stale, entry.used_at)
+  }) else panic("a client has bytes but no arrangements")
+}
+
+fn Archive.forget(edit self, handle: Str) {
+  Entry { client, bytes, .. } = @entries.at(handle)
+  @entries.remove(handle)
+  @bytes -= bytes
+  @bytes_by_client.at_to_edit(client) -= bytes
+  if @bytes_by_client.at(client) == 0 { @bytes_by_client.remove(client) }
+}
+
+// The fixed part is generous, which keeps the entries few enough to scan.
+fn estimate_bytes(arrangement: Arrangement) -> Int {
+  kinds = arrangement.order.pieces.sum(piece => piece.cartons.size)
+  (16 << 10) + 128 * arrangement.carton_count() + 512 * kinds
+}

@@ -1,0 +1,40 @@
+import ./order { Order }
+
+fn empty() -> Frozen<Arrangement> {
+  Frozen.of(arrangement.check(Order { containers: [], pieces: [] }, []) else panic("not valid"))
+}
+
+fn with_room_for(count: Int) -> Archive { Archive { max_bytes: count * estimate_bytes(empty()) } }
+
+fn Archive.handles(self) -> List<Text> { @entries.keys().sorted() }
+
+test "the arrangement that was used longest ago is forgotten first" {
+  var archive = with_room_for(2)
+  now = Clock.monotonic()
+  archive.keep("a", empty(), 1, now)
+  archive.keep("b", empty(), 1, now + 1s)
+  expect archive.use("a", now + 2s) is not none
+  archive.keep("c", empty(), 1, now + 3s)
+  expect archive.handles() == ["a", "c"]
+  expect archive.use("b", now + 4s) is none
+}
+
+test "a superseded arrangement goes before an older one, but not right away" {
+  (later, kept) = each((10m, "final"), (9m, "draft"))
+  var archive = with_room_for(2)
+  now = Clock.monotonic()
+  archive.keep("final", empty(), 1, now)
+  archive.keep("draft", empty(), 1, now + 1s)
+  archive.mark_superseded("draft")
+  archive.keep("new", empty(), 1, now + 1s + later)
+  expect archive.handles() == [kept, "new"]
+}
+
+test "a flood from one client leaves another's handle alone" {
+  var archive = with_room_for(4)
+  now = Clock.monotonic()
+  archive.keep("mine", empty(), 1, now)
+  for i in 1..=20 { archive.keep("flood {i}", empty(), 2, now + 1s * i) }
+  expect archive.handles() == ["flood 18", "flood 19", "flood 20", "mine"]
+  expect archive.bytes == archive.max_bytes
+}
