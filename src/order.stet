@@ -45,19 +45,22 @@ pub fn Order.validate(self) {
     fail InvalidOrder { reason: "an order needs 1 to {max_containers} containers" }
   }
 
-  if @pieces.sum(piece => piece.cartons.size) > max_carton_kinds {
-    fail InvalidOrder { reason: "an order may describe at most {max_carton_kinds} cartons" }
-  }
-
+  validate_pieces(@pieces)
   if @pieces.sum(piece => piece.quantity * piece.cartons.size) > max_cartons {
     fail InvalidOrder { reason: "an order may have at most {max_cartons} cartons in all" }
   }
+}
 
-  if first_repeated(@pieces.map(piece => piece.name)) is some(name) {
+pub fn validate_pieces(pieces: [Piece]) {
+  if pieces.sum(piece => piece.cartons.size) > max_carton_kinds {
+    fail InvalidOrder { reason: "an order may describe at most {max_carton_kinds} cartons" }
+  }
+
+  if first_repeated(pieces.map(piece => piece.name)) is some(name) {
     fail InvalidOrder { reason: "two pieces are named {name}" }
   }
 
-  for piece in @pieces {
+  for piece in pieces {
     if piece.cartons.is_empty() { fail InvalidOrder { reason: "{piece.name} has no cartons" } }
     if first_repeated(piece.cartons.map(carton => carton.name)) is some(name) {
       fail InvalidOrder { reason: "two cartons of {piece.name} are named {name}" }

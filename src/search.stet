@@ -4,7 +4,6 @@ import random { Rng }
 import ./arrangement { Arrangement }
 import ./cargo { Placement }
 import ./catalog { Catalog }
-import ./geometry
 import ./hold { Hold }
 import ./order { Order }
 import ./packer { Style }
@@ -84,7 +83,7 @@ fn Search.repack_some(edit self) -> List<Frozen<Stack>> {
 
   stacks[later] = Frozen.of(Stack.new(@order.containers[later]))
 
-  fill_percent = max(fill_percent_of(before), 50) + @rng.between(-3, 10)
+  fill_percent = max(before.fill_percent(), 50) + @rng.between(-3, 10)
   @repack(
     edit stacks,
     index,
@@ -128,10 +127,6 @@ fn part_to_keep(stack: Stack, edit rng: Rng) -> List<Placement> {
       placements.filter(placement => placement.box.top() <= mark.top() and placement.box != mark)
     else => placements.filter(placement => placement.box.x < mark.x)
   }
-}
-
-fn fill_percent_of(stack: Stack) -> Int {
-  100 * stack.volume / geometry.inside_of(stack.container).volume()
 }
 
 fn used_count(stacks: [Frozen<Stack>]) -> Size {

@@ -43,5 +43,5 @@ test "a seed repeats its search" {
 test "a container of mixed furniture is filled well" {
   set_time_limit(120s)
   run = search(Order { containers: [twenty_foot], pieces: samples.furniture(8) }, 200)
-  expect fill_percent_of(run.stacks[0]) >= 80
+  expect run.stacks[0].fill_percent() >= 80
 }

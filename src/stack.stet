@@ -65,6 +65,8 @@ pub fn Stack.add(edit self, placement: Placement, floor: [Size]) -> Bool {
   true
 }
 
+pub fn Stack.fill_percent(self) -> Int { 100 * @volume / geometry.inside_of(@container).volume() }
+
 pub fn Stack.in_sequence(self) -> List<Placement> { @sequence.map(index => @placements[index]) }
 
 pub fn Stack.to_cargo(self) -> Cargo {

@@ -1,0 +1,136 @@
+// Finds room for more of one piece in an arrangement, without moving anything.
+import random
+import ./arrangement { Arrangement }
+import ./cargo { Cargo, Placement }
+import ./catalog { Catalog }
+import ./hold { Hold }
+import ./order { Carton, InvalidOrder, Name, Order, Piece, Quantity }
+import ./packer { Style }
+
+const max_tries = 32
+
+// A try's work grows with the square of the number of cartons. This much takes a fraction of a
+// second.
+const max_work = 10_000_000
+
+// `cartons` may be left out for a piece that's in the order.
+pub data Question {
+  piece: Name,
+  cartons: List<Carton>? = none,
+  up_to: Quantity = order.max_cartons,
+}
+
+// `is_at_limit` means that the count ended at `up_to` or at the most cartons that an arrangement
+// may have, and not for lack of room.
+pub data Answer { arrangement: Arrangement, extra: List<Int>, is_at_limit: Bool }
+
+// The pieces that it counts do fit. It isn't exhaustive, so a cleverer packer might fit more.
+pub fn find_room(before: Arrangement, question: Question) -> Answer fails InvalidOrder {
+  claim if succeeds { nothing_moved(before.cargoes, result.arrangement.cargoes) }
+
+  var wider = before.order
+  piece = find_or_add(edit wider, question)
+  limit = min(
+    question.up_to,
+    (order.max_cartons - before.carton_count()) / wider.pieces[piece].cartons.size,
+  )
+  cargoes = add_pieces(before.cargoes, wider.pieces, piece, limit)
+
+  extra = List.filled_by(cargoes.size, i => {
+    arrangement.count_pieces(cargoes[i].placements, piece)
+      - arrangement.count_pieces(before.cargoes[i].placements, piece)
+  })
+
+  // The extra pieces come out of what was left behind, and the order only grows beyond that.
+  wider.pieces[piece].quantity =
+    max(wider.pieces[piece].quantity, before.loaded(piece) + extra.sum())
+  after = arrangement.check(wider, cargoes) else panic("the packer split an extra piece")
+  if not check_unmoved(before.cargoes, after.cargoes) { panic("the packer moved a carton") }
+  Answer { arrangement: after, extra, is_at_limit: extra.sum() == limit }
+}
+
+// Returns the piece's index.
+fn find_or_add(edit wider: Order, question: Question) -> Size fails InvalidOrder {
+  name = question.piece
+  if wider.pieces.find_where(piece => piece.name == name) is some(index) {
+    if question.cartons is some(cartons) and cartons != wider.pieces[index].cartons {
+      fail InvalidOrder { reason: "the order's {name} has other cartons" }
+    }
+
+    return index
+  }
+
+  cartons = question.cartons
+    else fail InvalidOrder { reason: "the order has no {name}, so give its cartons" }
+  wider.pieces.push(Piece { name, quantity: 0, cartons })
+  order.validate_pieces(wider.pieces)
+  wider.pieces.size - 1
+}
+
+fn add_pieces(cargoes: [Cargo], pieces: [Piece], piece: Size, limit: Int) -> List<Cargo> {
+  var catalog = Catalog.new(pieces), left = limit
+  catalog.shapes.retain(shape => shape.piece == piece)
+  cargoes.map(held => {
+    if left == 0 { return held }
+    fuller = add_to(held, catalog, piece, left, max_work / cargoes.size)
+    left -= (fuller.placements.size - held.placements.size) / pieces[piece].cartons.size
+    fuller
+  })
+}
+
+// The seed is fixed, so that the same question always gets the same answer.
+fn add_to(held: Cargo, catalog: Catalog, piece: Size, limit: Int, work: Int) -> Cargo {
+  var base = Hold.new(held.container, catalog.shapes)
+  for placement in held.placements {
+    if not base.restore(placement) { panic("a checked cargo couldn't be loaded again") }
+  }
+
+  limits = List.filled_by(catalog.pieces.size, each => if each == piece { limit } else { 0 })
+  most_cartons = held.placements.size + limit * catalog.pieces[piece].cartons
+  var rng = random.new(0), best = base.stack, work_left = work
+  for attempt in 0..max_tries {
+    style = if attempt == 0 {
+      Style { fill_percent: 100 }
+    } else {
+      Style.random(edit rng, best.fill_percent() + rng.between(0, 15))
+    }
+
+    packed = packer.pack(base, [], catalog, limits, style, edit rng).stack
+    work_left -= packed.placements.size.pow(2)
+    if packed.placements.size > best.placements.size { best = packed }
+    if work_left <= 0 or best.placements.size == most_cartons { break }
+  }
+
+  if best.placements.size == held.placements.size { held } else { best.to_cargo() }
+}
+
+fn check_unmoved(before: [Cargo], after: [Cargo]) -> Bool {
+  claim result == nothing_moved(before, after)
+
+  if before.size != after.size { return false }
+  for i, held in before {
+    if held.container != after[i].container { return false }
+    for was in held.placements {
+      if not after[i].placements.any(now => Placement { ..now, load: was.load } == was) {
+        return false
+      }
+    }
+  }
+
+  true
+}
+
+// Every carton is in the same container, in the same place and turned the same way. Only what rests
+// on it may have changed.
+spec fn nothing_moved(before: [Cargo], after: [Cargo]) -> Bool {
+  before.size == after.size and every i in 0..before.size {
+    after[i].container == before[i].container and every was in before[i].placements {
+      any now in after[i].placements { is_same_carton(was, now) }
+    }
+  }
+}
+
+spec fn is_same_carton(a: Placement, b: Placement) -> Bool {
+  (a.piece, a.carton, a.orientation, a.box) == (b.piece, b.carton, b.orientation, b.box)
+    and (a.weight, a.max_load, a.min_support) == (b.weight, b.max_load, b.min_support)
+}

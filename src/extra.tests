@@ -1,0 +1,96 @@
+import ./inspector
+import ./order { Container }
+import ./report
+import ./samples { carton, container, piece }
+import ./search { Search }
+
+const chair = carton(500, 500, 500)
+
+fn packed(take containers: List<Container>, take pieces: List<Piece>) -> Arrangement {
+  Search.new(Order { containers, pieces }, 0).after(1).best()
+}
+
+fn three_chairs() -> Arrangement {
+  packed([container(1000, 1000, 1000)], [piece("chair", 3, [chair])])
+}
+
+test "extra chairs are counted, up to the number that was asked for" {
+  answer = find_room(three_chairs(), Question { piece: "chair" })
+  expect answer.extra == [5] and not answer.is_at_limit
+  expect answer.arrangement.order.pieces[0].quantity == 8
+  expect find_room(answer.arrangement, Question { piece: "chair" }).extra == [0]
+
+  one = find_room(three_chairs(), Question { piece: "chair", up_to: 1 })
+  expect one.extra == [1] and one.is_at_limit
+}
+
+test "chairs go on top of a wardrobe only as far as it can carry them" {
+  (max_load, expected) = each((0, 0), (2999, 2), (4000, 4))
+  wardrobe = piece("wardrobe", 1, [Carton { ..carton(1000, 1000, 500), max_load }])
+  before = packed([container(1000, 1000, 1000)], [wardrobe])
+  expect find_room(before, Question { piece: "chair", cartons: [chair] }).extra == [expected]
+}
+
+test "an extra table isn't split between two containers that each have room for half" {
+  before =
+    packed([container(500, 500, 500), container(500, 500, 500), container(1500, 500, 500)], [])
+  table = Question { piece: "table", cartons: [chair, Carton { ..chair, name: "legs" }] }
+  expect find_room(before, table).extra == [0, 0, 1]
+}
+
+test "a fragile carton goes on top of its sturdy partner, whichever is larger" {
+  glass = Carton { ..carton(500, 500, each(100, 400)), max_load: 0 }
+  before = packed([container(500, 500, 700)], [])
+  expect find_room(before, Question {
+    piece: "cabinet",
+    cartons: [glass, carton(500, 500, 300)],
+  }).extra == [1]
+}
+
+test "a question has to say what its piece is, and can't contradict the order" {
+  expect find_room(three_chairs(), Question { piece: "lamp" }) fails InvalidOrder { .. }
+  expect find_room(three_chairs(), Question { piece: "lamp", cartons: [] }) fails InvalidOrder {
+    ..,
+  }
+
+  expect find_room(three_chairs(), Question {
+    piece: "chair",
+    cartons: [carton(1, 1, 1)],
+  }) fails InvalidOrder { .. }
+
+  expect find_room(three_chairs(), Question { piece: "chair", cartons: [chair] }).extra == [5]
+}
+
+test "the crew can load the extra pieces, with everything else where it was" (seed: u32) {
+  before = Search.new(samples.random_order(seed), seed).after(2).best()
+  other = samples.random_order(seed +% 1).pieces[0]
+  question = if seed % 2 == 0 {
+    Question { piece: "piece 0", up_to: 12 }
+  } else {
+    Question { piece: "new", cartons: other.cartons, up_to: 12 }
+  }
+
+  answer = find_room(before, question)
+  (was, now) = (report.of(before), report.of(answer.arrangement))
+  inspector.inspect(answer.arrangement.order, now)
+
+  cartons = if question.cartons is some(given) {
+    given.size
+  } else {
+    before.order.pieces[0].cartons.size
+  }
+
+  for i, contents in was.containers {
+    places =
+      now.containers[i].sequence.map(step => (step.piece, step.carton, step.x, step.y, step.z))
+    expect contents.sequence.all(
+      step => places.has((step.piece, step.carton, step.x, step.y, step.z))
+    )
+    expect places.size == contents.sequence.size + answer.extra[i] * cartons
+  }
+
+  for index, ordered in before.order.pieces {
+    taken = if ordered.name == question.piece { answer.extra.sum() } else { 0 }
+    expect answer.arrangement.left_behind(index) == max(before.left_behind(index) - taken, 0)
+  }
+}
