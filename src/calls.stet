@@ -6,7 +6,8 @@ import shared_state
 import tasks
 import ./archive { Client, Shelf }
 import ./arrangement { Arrangement }
-import ./protocol { Done, EndReason, Found, Pack, Refusal, Reply, Request }
+import ./extra { Answer, Question }
+import ./protocol { Done, EndReason, Fit, Found, Pack, Refusal, Reply, Request, Room }
 import ./report
 import ./search { Search }
 import ./session { Calls }
@@ -25,6 +26,7 @@ const max_tries_in_turn = 128
 pub fn carry_out(request: Request, client: Client) -> Frozen<Text> fails Refusal {
   match request {
     :pack(pack) => Frozen.of(Reply.done(search_for(pack, client)).line())
+    :fit(fit) => Frozen.of(Reply.room(find_room(fit, client)).line())
     :show(show) => {
       found = look_up(show.id, show.handle)
       cores.compute(() => describe(show.id, show.handle, found)) else stopped(show.id)
@@ -95,6 +97,29 @@ fn take_turn(id: Str, client: Client, edit progress: Progress, tries: Int) -> Du
 
   progress.search = next
   duration
+}
+
+// A question doesn't wait for a turn, and reads an arrangement that no search can change.
+fn find_room(request: Fit, client: Client) -> Room fails Refusal {
+  before = look_up(request.id, request.handle)
+  question = Question { piece: request.piece, cartons: request.cartons, up_to: request.up_to }
+  computed = cores.compute(() => extra.find_room(before, question)) catch e {
+    fail Refusal { id: request.id, code: :bad_request, message: e.reason }
+  }
+
+  Answer { arrangement: fuller, extra: by_container, is_at_limit } =
+    take (computed else stopped(request.id))
+  var handle: Text = request.handle
+  if by_container.sum() > 0 {
+    handle = new_handle()
+    kept = Frozen.of(fuller)
+    shared_state.change(
+      Shelf,
+      (archive, _) => archive.keep(handle, kept, client, Clock.monotonic()),
+    )
+  }
+
+  Room { id: request.id, extra: by_container.sum(), by_container, is_at_limit, handle }
 }
 
 // Whoever has a handle may use it, so it mustn't be guessed.

@@ -4,7 +4,7 @@ import tasks
 import server/scenarios { checkpoint, send_sigterm, write_bytes, write_bytes_until }
 import ./inspector
 import ./order { Order }
-import ./protocol { Done, Pack, Refusal, Reply, Request, Show, Stop }
+import ./protocol { Done, Fit, Pack, Refusal, Reply, Request, Room, Show, Stop }
 import ./report { LeftBehind, Report }
 import ./samples { carton, container, piece }
 
@@ -38,12 +38,9 @@ fn reports_in(replies: [Reply]) -> List<Report> {
   replies.filter_map(reply => if reply is :arrangement(found) { found.arrangement } else { none })
 }
 
-// The container has room for eight chairs.
+// The container has room for eight chairs. They're tiny, so that the inspector is quick.
 fn chairs(quantity: order.Quantity) -> Order {
-  Order {
-    containers: [container(1000, 1000, 1000)],
-    pieces: [piece("chair", quantity, [carton(500, 500, 500)])],
-  }
+  Order { containers: [container(8, 8, 8)], pieces: [piece("chair", quantity, [carton(4, 4, 4)])] }
 }
 
 fn long_search(id: Str) -> Request { :pack(Pack { id, order: chairs(1), seconds: 600 }) }
@@ -106,6 +103,56 @@ test "a handle outlasts its connection, and only the right one works" with scena
   })
 }
 
+fn start_search(connection: Str) -> Text {
+  [:arrangement(found)] = send(connection, long_search("search")) else panic("no arrangement")
+  found.handle
+}
+
+fn ask(connection: Str, question: Fit) -> Room {
+  [:room(room)] = send(connection, :fit(question)) else panic("no answer")
+  room
+}
+
+test "a question is answered while the search goes on, and its answer has a handle" with scenarios {
+  with_server(() => {
+    handle = start_search("a")
+    room = ask("a", Fit { id: "q", handle, piece: "chair", up_to: 6 })
+    expect (room.extra, room.by_container, room.is_at_limit) == (6, [6], true)
+    inspector.inspect(
+      chairs(7),
+      reports_in(send("a", :show(Show { id: "q", handle: room.handle })))[0],
+    )
+
+    lamps = Fit { id: "q", handle: room.handle, piece: "lamp", cartons: [carton(2, 2, 4)] }
+    expect ask("a", lamps).extra == 4
+
+    none_fit = ask("a", Fit { ..lamps, cartons: [carton(5, 4, 4)] })
+    expect (none_fit.extra, none_fit.is_at_limit, none_fit.handle) == (0, false, room.handle)
+    expect send("a", :stop(Stop { id: "search" })) is [:done(Done { reason: :stopped, .. })]
+  })
+}
+
+test "clients that ask at once about one handle don't take each other's room" with scenarios {
+  with_server(() => {
+    replies = send_until_done("a", :pack(Pack { id: "1", order: chairs(1), tries: 1 }))
+    [:arrangement(found), _] = replies else panic("wrong replies")
+    question = Fit { id: "q", handle: found.handle, piece: "chair" }
+    rooms = simulate(only: [], () => tasks.map_index(3, i => ask("client-{i}", question)))
+    expect rooms.map(room => room.extra) == [7, 7, 7]
+    expect send("a", :show(Show { id: "1", handle: found.handle })) == [:arrangement(found)]
+  })
+}
+
+test "a question about an unknown handle or piece is refused" with scenarios {
+  with_server(() => {
+    handle = start_search("a")
+    expect send("a", :fit(Fit { id: "q", handle: "guess", piece: "chair" }))
+      is [:error(Refusal { id: "q", code: :unknown_handle, .. })]
+    expect send("a", :fit(Fit { id: "q", handle, piece: "lamp" }))
+      is [:error(Refusal { id: "q", code: :bad_request, .. })]
+  })
+}
+
 test "a connection may run sixteen calls at once" with scenarios {
   with_server(() => {
     text = List.filled_by(17, i => "{json.encode(long_search("{i}"))}\n").join("")
@@ -132,12 +179,12 @@ test "clients that search at once each get their own order's arrangement" with s
 test "a mistake in a request is explained, and the connection stays open" with scenarios {
   request = json.encode(Request.pack(Pack { id: "1", order: chairs(1) }))
   (right, wrong, explanation) = each(
-    (`"length":500`, `"length":0`, "must be 1 to 20000"),
-    (`"length":500`, `"length":500.5`, "cartons[0].length"),
+    (`"length":4`, `"length":0`, "must be 1 to 20000"),
+    (`"length":4`, `"length":4.5`, "cartons[0].length"),
     (`"min_support"`, `"min_suport"`, "min_suport"),
     (`["lwh","wlh"]`, `[]`, "needs at least one orientation"),
     (`"pack"`, `"unpack"`, "type"),
-    (`[{"length":1000,"width":1000,"height":1000,"payload":1000000}]`, "[]", "1 to 20 containers"),
+    (`[{"length":8,"width":8,"height":8,"payload":1000000}]`, "[]", "1 to 20 containers"),
   )
 
   with_server(() => {

@@ -1,23 +1,36 @@
 // The messages that clients send and receive. Each is one line of JSON.
 import json { Json }
-import ./order { Name, Order }
+import ./order { Carton, Name, Order, Quantity }
 import ./report { Report }
 
-pub type Request = pack(Pack) | show(Show) | stop(Stop)
+pub type Request = pack(Pack) | fit(Fit) | show(Show) | stop(Stop)
 
 pub type Seconds = Int where 1 <= it <= 600
 pub type Tries = Int where 1 <= it
 
 // The client chooses each call's `id`, and every reply to the call carries it.
 pub data Pack { id: Name, order: Order, seconds: Seconds = 10, tries: Tries? = none, seed: Int = 0 }
+
+pub data Fit {
+  id: Name,
+  handle: Name,
+  piece: Name,
+  cartons: List<Carton>? = none,
+  up_to: Quantity = order.max_cartons,
+}
+
 pub data Show { id: Name, handle: Name }
 pub data Stop { id: Name }
 
-pub type Reply = arrangement(Found) | done(Done) | error(Refusal)
+pub type Reply = arrangement(Found) | done(Done) | room(Room) | error(Refusal)
 
 pub data Found { id: Text, handle: Text, arrangement: Report }
 pub data Done { id: Text, reason: EndReason, tries: Int, handle: Text? }
 pub type EndReason = out_of_time | out_of_tries | stopped
+
+// The handle is that of the arrangement with the extra pieces in it.
+pub data Room { id: Text, extra: Int, by_container: List<Int>, is_at_limit: Bool, handle: Text }
+
 pub data Refusal { id: Text?, code: Code, message: Text }
 
 pub type Code =
@@ -52,6 +65,7 @@ pub fn parse_request(line: [u8]) -> Request fails Refusal {
 pub fn Request.id(self) -> Str {
   match self {
     :pack(pack) => pack.id
+    :fit(fit) => fit.id
     :show(show) => show.id
     :stop(stop) => stop.id
   }
