@@ -8,6 +8,7 @@ import ./archive { Client, Shelf }
 import ./arrangement { Arrangement }
 import ./extra { Answer, Question }
 import ./protocol { Done, EndReason, Fit, Found, Pack, Refusal, Reply, Request, Room }
+import ./quota { Quota }
 import ./report
 import ./search { Search }
 import ./session { Calls }
@@ -24,6 +25,9 @@ const max_tries_in_turn = 128
 
 // Returns the call's last reply, as a line.
 pub fn carry_out(request: Request, client: Client) -> Frozen<Text> fails Refusal {
+  _slot = Quota.take_slot(client)
+    else fail Refusal { id: request.id(), code: :busy, message: "this address has too many calls" }
+
   match request {
     :pack(pack) => Frozen.of(Reply.done(search_for(pack, client)).line())
     :fit(fit) => Frozen.of(Reply.room(find_room(fit, client)).line())

@@ -163,6 +163,25 @@ test "a connection may run sixteen calls at once" with scenarios {
   })
 }
 
+test "an address may run 64 calls, and a closed connection gives its share back" with scenarios {
+  with_server(() => {
+    // The searches have nothing to pack, which keeps the test quick.
+    nothing = Order { ..chairs(0), pieces: [] }
+    searches =
+      List.filled_by(16, i => Request.pack(Pack { id: "{i}", order: nothing, seconds: 600 }))
+    text = searches.map(search => "{json.encode(search)}\n").join("")
+    for name in ["a", "b", "c", "d"] {
+      expect reports_in(replies_in(send_text(name, text))).size == 16
+    }
+
+    expect send("e", long_search("1")) is [:error(Refusal { id: "1", code: :busy, .. })]
+
+    scenarios.close("a")
+    scenarios.wait(100ms)
+    expect reports_in(replies_in(send_text("e", text))).size == 16
+  })
+}
+
 test "clients that search at once each get their own order's arrangement" with scenarios {
   with_server(() => {
     replies = simulate(only: [], () => tasks.map_index(3, i => {
