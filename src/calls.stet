@@ -1,7 +1,6 @@
 // Carries out a call. Its long work runs on helper threads, so the server goes on answering.
 import codec
 import cores
-import semaphore { Semaphore }
 import shared_state
 import tasks
 import ./archive { Client, Shelf }
@@ -13,12 +12,7 @@ import ./report
 import ./search { Search }
 import ./session { Calls }
 
-// Searches take turns on the helper threads.
-pub shared port Turns = Semaphore
-
-// One thread is left free of searches, for questions.
-pub fn new_turns() -> Semaphore { Semaphore.new(max(cores.count() - 1, 1)) }
-
+// A search makes its tries in turns, and after each it looks at the time and at what it has found.
 const usual_turn = 50ms
 const shortest_turn = 20ms  // This also limits how often a client is sent an arrangement.
 const max_tries_in_turn = 128
@@ -59,14 +53,7 @@ fn run_search(request: Pack, client: Client, edit progress: Progress) -> EndReas
       batch
     }
 
-    took = semaphore.with_permit(
-      Turns,
-      () => take_turn(request.id, client, edit progress, tries),
-    ) catch tasks.CancelReason(_) {
-      none
-    }
-
-    duration = took else return :stopped
+    duration = take_turn(request.id, client, edit progress, tries) else return :stopped
     if progress.search.tries == request.tries { return :out_of_tries }
     if Clock.monotonic() >= deadline { return :out_of_time }
     if duration < shortest_turn and tasks.sleep(shortest_turn - duration) is not :woke {
@@ -103,7 +90,7 @@ fn take_turn(id: Str, client: Client, edit progress: Progress, tries: Int) -> Du
   duration
 }
 
-// A question doesn't wait for a turn, and reads an arrangement that no search can change.
+// An arrangement never changes once it has a handle, so a question needn't wait for its search.
 fn find_room(request: Fit, client: Client) -> Room fails Refusal {
   before = look_up(request.id, request.handle)
   question = Question { piece: request.piece, cartons: request.cartons, up_to: request.up_to }

@@ -7,7 +7,6 @@ import net
 import tasks
 import server/listener
 import ./archive { Shelf }
-import ./calls { Turns }
 import ./quota { Quota, Slots }
 import ./talk
 
@@ -21,7 +20,7 @@ data Options is cli.Cli {
 // The exit code is 2 for a bad option, and 1 for any other failure.
 fn main() {
   Options { listen: address, archive_mb } = cli.read<Options>("stowage")
-  with Turns = calls.new_turns(), Quota = Slots.new(), Shelf = archive.new(archive_mb << 20) {
+  with Quota = Slots.new(), Shelf = archive.new(archive_mb << 20) {
     has_listened = listener.serve(
       address.host,
       address.port,

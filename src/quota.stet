@@ -1,5 +1,5 @@
-// Limits the calls that one address runs at once, over all of its connections. Searches take turns,
-// so without this one client could slow everyone else's as much as it liked.
+// Limits the calls that one address runs at once, over all of its connections. Calls share the
+// processor, so without this one client could slow everyone else's as much as it liked.
 import ./archive { Client }
 
 pub const max_calls_per_client = 64
