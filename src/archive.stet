@@ -2,6 +2,7 @@
 // allows.
 import shared_state { SharedState, Table, Visitor }
 import ./arrangement { Arrangement }
+import ./order
 
 pub shared port Shelf = SharedState<Archive>
 
@@ -81,6 +82,6 @@ fn Archive.forget(edit self, handle: Str) {
 
 // The fixed part is generous, which keeps the entries few enough to scan.
 fn estimate_bytes(arrangement: Arrangement) -> Int {
-  kinds = arrangement.order.pieces.sum(piece => piece.cartons.size)
+  kinds = order.count_kinds(arrangement.order.pieces)
   (16 << 10) + 128 * arrangement.carton_count() + 512 * kinds
 }

@@ -7,6 +7,9 @@ import ./hold { Hold }
 import ./order { Carton, InvalidOrder, Name, Order, Piece, Quantity }
 import ./packer { Style }
 
+// The largest order still leaves room to ask about pieces that aren't in it.
+const max_carton_kinds = 2 * order.max_carton_kinds
+
 const max_tries = 32
 
 // A try's work grows with the square of the number of cartons. This much takes a fraction of a
@@ -62,8 +65,13 @@ fn find_or_add(edit wider: Order, question: Question) -> Size fails InvalidOrder
 
   cartons = question.cartons
     else fail InvalidOrder { reason: "the order has no {name}, so give its cartons" }
-  wider.pieces.push(Piece { name, quantity: 0, cartons })
-  order.validate_pieces(wider.pieces)
+  piece = Piece { name, quantity: 0, cartons }
+  piece.validate()
+  wider.pieces.push(piece)
+  if order.count_kinds(wider.pieces) > max_carton_kinds {
+    fail InvalidOrder { reason: "an arrangement may describe at most {max_carton_kinds} cartons" }
+  }
+
   wider.pieces.size - 1
 }
 

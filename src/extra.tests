@@ -61,6 +61,13 @@ test "a question has to say what its piece is, and can't contradict the order" {
   expect find_room(three_chairs(), Question { piece: "chair", cartons: [chair] }).extra == [5]
 }
 
+test "the largest order can be asked about a new piece, though not without end" {
+  pieces = List.filled_by(1000, i => piece("{i}", 0, [chair]))
+  question = Question { piece: "chair", cartons: [chair] }
+  expect find_room(packed([container(500, 500, 500)], pieces[..500]), question).extra == [1]
+  expect find_room(packed([container(500, 500, 500)], pieces), question) fails InvalidOrder { .. }
+}
+
 test "the crew can load the extra pieces, with everything else where it was" (seed: u32) {
   before = Search.new(samples.random_order(seed), seed).after(2).best()
   other = samples.random_order(seed +% 1).pieces[0]

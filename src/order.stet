@@ -3,6 +3,7 @@ import json { Json }
 
 pub const max_cartons = 10_000  // in an order or an arrangement
 pub const max_carton_kinds = 500
+pub const max_cartons_in_piece = 100
 pub const max_containers = 20
 
 pub type Millimeters = Int where 1 <= it <= 20_000
@@ -45,28 +46,32 @@ pub fn Order.validate(self) {
     fail InvalidOrder { reason: "an order needs 1 to {max_containers} containers" }
   }
 
-  validate_pieces(@pieces)
-  if @pieces.sum(piece => piece.quantity * piece.cartons.size) > max_cartons {
-    fail InvalidOrder { reason: "an order may have at most {max_cartons} cartons in all" }
-  }
-}
-
-pub fn validate_pieces(pieces: [Piece]) {
-  if pieces.sum(piece => piece.cartons.size) > max_carton_kinds {
+  if count_kinds(@pieces) > max_carton_kinds {
     fail InvalidOrder { reason: "an order may describe at most {max_carton_kinds} cartons" }
   }
 
-  if first_repeated(pieces.map(piece => piece.name)) is some(name) {
+  if @pieces.sum(piece => piece.quantity * piece.cartons.size) > max_cartons {
+    fail InvalidOrder { reason: "an order may have at most {max_cartons} cartons in all" }
+  }
+
+  if first_repeated(@pieces.map(piece => piece.name)) is some(name) {
     fail InvalidOrder { reason: "two pieces are named {name}" }
   }
 
-  for piece in pieces {
-    if piece.cartons.is_empty() { fail InvalidOrder { reason: "{piece.name} has no cartons" } }
-    if first_repeated(piece.cartons.map(carton => carton.name)) is some(name) {
-      fail InvalidOrder { reason: "two cartons of {piece.name} are named {name}" }
-    }
+  for piece in @pieces { piece.validate() }
+}
+
+pub fn Piece.validate(self) {
+  if not 1 <= @cartons.size <= max_cartons_in_piece {
+    fail InvalidOrder { reason: "{@name} needs 1 to {max_cartons_in_piece} cartons" }
+  }
+
+  if first_repeated(@cartons.map(carton => carton.name)) is some(name) {
+    fail InvalidOrder { reason: "two cartons of {@name} are named {name}" }
   }
 }
+
+pub fn count_kinds(pieces: [Piece]) -> Int { pieces.sum(piece => piece.cartons.size) }
 
 fn first_repeated(names: [Name]) -> Name? {
   var seen = Set<Text>()
