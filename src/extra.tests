@@ -101,3 +101,39 @@ test "the crew can load the extra pieces, with everything else where it was" (se
     expect answer.arrangement.left_behind(index) == max(before.left_behind(index) - taken, 0)
   }
 }
+
+// Tries every place and orientation, by the packer's own rules for one carton.
+fn has_room_anywhere(held: Cargo, described: Carton) -> Bool {
+  shapes = Catalog.new([piece("any", 1, [described])]).shapes
+  var hold = Hold.new(held.container, shapes)
+  for placement in held.placements { expect hold.restore(placement) }
+  for shape in shapes {
+    for x in 0..held.container.length {
+      for y in 0..held.container.width {
+        for z in 0..held.container.height {
+          if hold.restore(shape.at(x, y, z)) { return true }
+        }
+      }
+    }
+  }
+
+  false
+}
+
+test "a carton that fits somewhere is seldom refused" {
+  set_time_limit(120s)
+  var fitting = 0, missed = 0
+  for seed in 0..3000 {
+    before = Search.new(samples.random_order(u32(seed)), seed).after(1).best()
+    described = samples.random_order(u32(seed + 5000)).pieces[0].cartons[0]
+    if not before.cargoes.any(held => has_room_anywhere(held, described)) { continue }
+    fitting += 1
+    question = Question { piece: "new", cartons: [described], up_to: 1 }
+    if find_room(before, question).extra.sum() == 0 { missed += 1 }
+  }
+
+  expect fitting > 2000
+
+  // These fit only at a place that isn't flush with any carton below, which the packer doesn't try.
+  expect missed <= 2
+}
