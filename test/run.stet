@@ -1,0 +1,127 @@
+// Runs the built server on real sockets, with the largest order and with many searches at once.
+import exec
+import json
+import net
+import random
+import settings
+import unix
+import server/listener { Connection }
+import /src/order { Carton, Container, Order, Orientation, Piece }
+import /src/protocol { Fit, Pack, Reply, Request, Room, Show, Stop }
+
+const high_cube = Container { length: 12_032, width: 2352, height: 2698, payload: 26_500_000 }
+
+fn main() {
+  program = Env.get("PROGRAM") else panic("PROGRAM isn't set")
+  port = settings.port("PORT") else panic("PORT isn't set")
+  command = exec.any_program(program, ["--listen", "127.0.0.1:{port}"])
+  :started(server) = exec.start(command, exec.Start { output: :pipe, error: :inherit })
+    else panic("the server didn't start")
+  if Exec.stream(server, :output)?.next() is none { panic("the server didn't start") }
+
+  (searcher_socket, asker_socket) = (net.connect("127.0.0.1", port), net.connect("127.0.0.1", port))
+  var searcher = listener.wrap_outgoing(searcher_socket.id(), 60s)
+  var asker = listener.wrap_outgoing(asker_socket.id(), 60s)
+  pack_largest_order(edit asker)
+  ask_during_searches(edit searcher, edit asker)
+
+  // On Windows, :term is a kill.
+  stopped = exec.stop(server, :term, 10s)
+  if stopped is not :exited(0) and Process.system() is not :windows {
+    panic("the server didn't stop cleanly")
+  }
+}
+
+// 10,000 cartons of 500 kinds, for 20 containers.
+fn pack_largest_order(edit client: Connection) {
+  largest = Order { containers: List.filled(20, high_cube), pieces: two_carton_pieces(250, 20) }
+  handle = pack(edit client, largest)
+  send(edit client, :show(Show { id: "show", handle }))
+  :arrangement(found) = receive(edit client) else panic("the handle wasn't shown")
+  loaded = found.arrangement.containers.sum(contents => contents.sequence.size)
+  left = 2 * found.arrangement.left_behind.sum(each => each.quantity)
+  if loaded + left != 10_000 or loaded < 8000 { panic("{loaded} were loaded, and {left} left") }
+
+  room = ask(edit client, Fit { id: "fit", handle, piece: "dice", cartons: [cube(1)] })
+  if room.extra != left or not room.is_at_limit { panic("{room.extra} dice fit") }
+}
+
+fn ask_during_searches(edit searcher: Connection, edit asker: Connection) {
+  handle = pack(edit asker, Order { containers: [high_cube], pieces: two_carton_pieces(5, 10) })
+  busy = Order { containers: [high_cube], pieces: two_carton_pieces(20, 15) }
+  for seed in 0..16 {
+    send(edit searcher, :pack(Pack { id: "{seed}", order: busy, seconds: 600, seed }))
+  }
+
+  var volumes = Map<Text, Int>()
+  while volumes.size < 16 {
+    :arrangement(found) = receive(edit searcher) else panic("a search ended early")
+    if found.arrangement.volume < (volumes.get(found.id) else 0) { panic("a search got worse") }
+    volumes[found.id] = found.arrangement.volume
+  }
+
+  start = Clock.monotonic()
+  for _ in 0..10 {
+    room =
+      ask(edit asker, Fit { id: "fit", handle, piece: "chair", cartons: [cube(600)], up_to: 1 })
+    if room.extra != 1 { panic("a chair didn't fit") }
+  }
+
+  took = Clock.monotonic() - start
+  if took > 20s { panic("ten questions took {took}") }
+
+  for seed in 0..16 { send(edit searcher, :stop(Stop { id: "{seed}" })) }
+  while not volumes.is_empty() {
+    match receive(edit searcher) {
+      :arrangement(_) => {}
+      :done(done) if done.reason is :stopped => _ = volumes.swap_remove(done.id)
+      else => panic("a search didn't run until it was stopped")
+    }
+  }
+}
+
+// Returns the handle of the last arrangement.
+fn pack(edit client: Connection, order: Order) -> Text {
+  send(edit client, :pack(Pack { id: "pack", order, tries: 3 }))
+  loop {
+    match receive(edit client) {
+      :arrangement(_) => {}
+      :done(done) => return done.handle else panic("there's no arrangement")
+      else => panic("the order was refused")
+    }
+  }
+}
+
+fn ask(edit client: Connection, question: Fit) -> Room {
+  send(edit client, :fit(question))
+  :room(room) = receive(edit client) else panic("the question was refused")
+  room
+}
+
+fn send(edit client: Connection, request: Request) {
+  client.send("{json.encode(request)}\n")
+  client.flush()
+}
+
+fn receive(edit client: Connection) -> Reply { json.decode<Reply>(client.read_line(16 << 20)) }
+
+fn cube(side: order.Millimeters) -> Carton {
+  Carton { name: "cube", length: side, width: side, height: side, weight: 1, max_load: 1000 }
+}
+
+fn two_carton_pieces(count: Size, quantity: order.Quantity) -> List<Piece> {
+  var rng = random.new(1)
+  List.filled_by(count, i => {
+    cartons = ["top", "base"].map(name => Carton {
+      name,
+      length: rng.between(400, 1800),
+      width: rng.between(300, 700),
+      height: rng.between(80, 400),
+      weight: rng.between(5000, 30_000),
+      max_load: rng.between(20_000, 400_000),
+      orientations: copy Orientation.all[..4],
+    })
+
+    Piece { name: "piece {i}", quantity, cartons }
+  })
+}
