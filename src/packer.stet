@@ -138,7 +138,7 @@ fn fill(edit hold: Hold, edit tally: Tally, shapes: [Shape], style: Style, edit 
 
 // A single carton may overhang the site's floor, but a longer row stays within it.
 fn largest_block(site: Site, shape: Shape, available: Int, style: Style) -> Block {
-  max_high = min(site.space.height / shape.extent.height, shape.max_load / shape.weight + 1)
+  max_high = tallest_column(site, shape)
   max_wide = max(site.footprint.width / shape.extent.width, 1)
   max_long = max(site.footprint.length / shape.extent.length, 1)
   wide = min(max_wide, if style.is_flat { available } else { max(available / max_high, 1) })
@@ -146,15 +146,17 @@ fn largest_block(site: Site, shape: Shape, available: Int, style: Style) -> Bloc
   Block { long: min(min(max_long, style.max_rows), available / (wide * high)), wide, high }
 }
 
+fn tallest_column(site: Site, shape: Shape) -> Int {
+  min(site.space.height / shape.extent.height, shape.max_load / shape.weight + 1)
+}
+
 // Large blocks are best, unless they leave gaps that no more of the same carton could use.
 fn merit(site: Site, shape: Shape, block: Block, style: Style) -> F64 {
   extent = shape.extent
-  fit = use_of(site.space.width, extent.width, site.space.width / extent.width)
-    * use_of(
-      site.space.height,
-      extent.height,
-      min(site.space.height / extent.height, shape.max_load / shape.weight + 1),
-    ) * use_of(site.space.length, extent.length, site.space.length / extent.length)
+  space = site.space
+  fit = use_of(space.length, extent.length, space.length / extent.length)
+    * use_of(space.width, extent.width, space.width / extent.width)
+    * use_of(space.height, extent.height, tallest_column(site, shape))
   F64(block.count() * extent.length * extent.width * extent.height) * fit.powi(style.snugness)
 }
 

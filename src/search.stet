@@ -71,7 +71,7 @@ fn Search.pack_all(edit self) -> List<Frozen<Stack>> {
 fn Search.repack_some(edit self) -> List<Frozen<Stack>> {
   var stacks = @stacks
   used = used_count(stacks)
-  index = @rng.below(min(used + 1, stacks.size))
+  index = @rng.below(if @rng.chance(0.1) { stacks.size } else { max(used, 1) })
   before = stacks[index]
 
   // Emptying a later container too lets its pieces move forward.
@@ -83,7 +83,9 @@ fn Search.repack_some(edit self) -> List<Frozen<Stack>> {
 
   stacks[later] = Frozen.of(Stack.new(@order.containers[later]))
 
-  fill_percent = max(before.fill_percent(), 50) + @rng.between(-3, 10)
+  // Aiming a little above the last fill works best, but would never let in a very large piece.
+  usual_percent = max(before.fill_percent(), 50) + @rng.between(-3, 10)
+  fill_percent = if @rng.chance(0.05) { 100 } else { usual_percent }
   @repack(
     edit stacks,
     index,

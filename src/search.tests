@@ -1,3 +1,4 @@
+import ./order { Carton, Container }
 import ./samples { carton, container, piece, twenty_foot }
 
 fn search(take order: Order, tries: Int, seed: Int = 0) -> Search {
@@ -33,6 +34,27 @@ test "the search finds that two smaller cartons beat the largest" {
 
   expect search(order, 1).score.volume == 750 * 100 * 100
   expect search(order, 100).score.volume == 1000 * 100 * 100
+}
+
+test "the search finds that one piece that nearly fills the container beats a smaller one" {
+  order = Order {
+    containers: [container(1000, 100, 100)],
+    pieces: [900, 400].map(length => piece("{length}", 1, [carton(length, 100, 100)])),
+  }
+
+  expect search(order, 100).score.volume == 900 * 100 * 100
+}
+
+test "where the payload is the limit, the search takes the lighter pieces" {
+  order = Order {
+    containers: [Container { ..container(1000, 1000, 1000), payload: 100_000 }],
+    pieces: [
+      piece("marble", 50, [Carton { ..carton(250, 250, 250), weight: 10_000 }]),
+      piece("pine", 100, [carton(200, 200, 200)]),
+    ],
+  }
+
+  expect search(order, 200).best().loaded(1) == 100
 }
 
 test "a seed repeats its search" {

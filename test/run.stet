@@ -50,7 +50,7 @@ fn ask_during_searches(edit searcher: Connection, edit asker: Connection) {
   handle = pack(edit asker, Order { containers: [high_cube], pieces: two_carton_pieces(5, 10) })
   busy = Order { containers: [high_cube], pieces: two_carton_pieces(20, 15) }
   for seed in 0..16 {
-    send(edit searcher, :pack(Pack { id: "{seed}", order: busy, seconds: 600, seed }))
+    send(edit searcher, :pack(Pack { id: "{seed}", order: copy busy, seconds: 600, seed }))
   }
 
   var volumes = Map<Text, Int>()
