@@ -19,7 +19,7 @@ const max_tries_in_turn = 128
 
 // Returns the call's last reply, as a line.
 pub fn carry_out(request: Request, client: Client) -> Frozen<Text> fails Refusal {
-  _slot = Quota.take_slot(client)
+  _slot = Quota.take_slot(client, request.kind())
     else fail Refusal { id: request.id(), code: :busy, message: "this address has too many calls" }
 
   match request {

@@ -153,7 +153,7 @@ test "a question about an unknown handle or piece is refused" with scenarios {
   })
 }
 
-test "a connection may run sixteen calls at once" with scenarios {
+test "a connection may run sixteen searches at once" with scenarios {
   with_server(() => {
     text = List.filled_by(17, i => "{json.encode(long_search("{i}"))}\n").join("")
     replies = replies_in(send_text("a", text))
@@ -163,7 +163,8 @@ test "a connection may run sixteen calls at once" with scenarios {
   })
 }
 
-test "an address may run 64 calls, and a closed connection gives its share back" with scenarios {
+test "an address may run 64 searches and still ask, and a closed connection frees its share"
+    with scenarios {
   with_server(() => {
     // The searches have nothing to pack, which keeps the test quick.
     nothing = Order { ..chairs(0), pieces: [] }
@@ -175,6 +176,10 @@ test "an address may run 64 calls, and a closed connection gives its share back"
     }
 
     expect send("e", long_search("1")) is [:error(Refusal { id: "1", code: :busy, .. })]
+
+    expect send("b", :stop(Stop { id: "0" })) is [:done(_)]
+    handle = start_search("b")
+    expect ask("b", Fit { id: "q", handle, piece: "chair" }).extra == 7
 
     scenarios.close("a")
     scenarios.wait(100ms)

@@ -71,6 +71,13 @@ pub fn Request.id(self) -> Str {
   }
 }
 
+// Each kind of call has its own limits, so that searches can't use up the room for questions.
+pub type CallKind = search | question
+
+pub fn Request.kind(self) -> CallKind {
+  if self is :pack(_) { :search } else { :question }
+}
+
 data AnyRequest is Json { id: Name }
 
 fn id_in(line: [u8]) -> Text? { json.try_decode<AnyRequest>(try line.utf8())?.id }

@@ -2,19 +2,22 @@
 // socket, so a call leaves its replies here.
 import shared_state { SharedState, Tx }
 import tasks
+import ./protocol { CallKind }
 
-pub const max_calls = 16
+const max_calls = 16  // of each kind
 
 pub shared port Calls = SharedState<Session>
 
 pub type Session {
   pub readonly changed: tasks.Notify,
-  calls: Map<Text, CallState> = Map(),
+  calls: Map<Text, Call> = Map(),
   outbox: List<Letter> = [],
 }
-  claim @calls.size <= max_calls
+  claim every kind in CallKind.all {
+    @calls.values().count(call => call.kind == kind) <= max_calls
+  }
 
-type CallState = running | asked_to_stop
+data Call { kind: CallKind, should_stop: Bool = false }
 
 data Letter { id: Text, is_last: Bool, line: Frozen<Text> }
 
@@ -22,20 +25,25 @@ pub type CannotBegin = id_in_use | too_many_calls
 
 pub fn Session.new() -> Session { Session { changed: tasks.Notify.new() } }
 
-pub fn Session.begin(edit self, id: Str) fails CannotBegin {
+pub fn Session.begin(edit self, id: Str, kind: CallKind) fails CannotBegin {
   if @calls.has(id) { fail CannotBegin.id_in_use }
-  if @calls.size >= max_calls { fail CannotBegin.too_many_calls }
-  @calls[id] = :running
+  if @calls.values().count(call => call.kind == kind) >= max_calls {
+    fail CannotBegin.too_many_calls
+  }
+
+  @calls[id] = Call { kind }
 }
 
 // A stop may cross the call's last reply on the wire, so an unknown id isn't a mistake.
 pub fn Session.ask_to_stop(edit self, edit tx: Tx, id: Str) {
-  edit state = @calls.get(id) else return
-  state = :asked_to_stop
+  edit call = @calls.get(id) else return
+  call.should_stop = true
   tx.wake_all(@changed)
 }
 
-pub fn Session.should_stop(self, id: Str) -> Bool { @calls.get(id) is some(:asked_to_stop) }
+pub fn Session.should_stop(self, id: Str) -> Bool {
+  @calls.get(id) is some(call) and call.should_stop
+}
 
 // Replaces any earlier arrangement of this call's that hasn't been sent, so that a slow client
 // skips ahead to the best one.

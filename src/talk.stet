@@ -74,7 +74,7 @@ fn accept(line: [u8]) fails Refusal {
     return shared_state.change(Calls, (session, tx) => session.ask_to_stop(edit tx, id))
   }
 
-  shared_state.change(Calls, (session, _) => session.begin(id)) catch e {
+  shared_state.change(Calls, (session, _) => session.begin(id, request.kind())) catch e {
     fail match e {
       :id_in_use => Refusal { id, code: :id_in_use, message: "a running call has this id" }
       :too_many_calls => Refusal { id, code: :busy, message: "this connection has too many calls" }
