@@ -1,6 +1,7 @@
 // The arrangements that have handles. All connections share it, and it holds as many as its memory
 // allows.
 import shared_state { SharedState, Table, Visitor }
+import server/config
 import ./arrangement { Arrangement }
 import ./order
 
@@ -36,18 +37,30 @@ pub fn new(max_bytes: Int) -> SharedState<Archive> {
 }
 
 // Forgets older arrangements if it has to, but never this one.
-pub fn Archive.keep(
+fn Archive.keep(
   edit self,
   handle: Str,
   arrangement: Frozen<Arrangement>,
   client: Client,
   now: MonotonicTime,
+  may_grow: Bool = true,
 ) {
   bytes = estimate_bytes(arrangement)
-  while @bytes + bytes > @max_bytes and not @entries.is_empty() { @forget(@least_wanted(now)) }
+  limit = if may_grow { @max_bytes } else { @bytes }
+  while @bytes + bytes > limit and not @entries.is_empty() { @forget(@least_wanted(now)) }
   @entries.put(handle, Entry { arrangement, client, bytes, used_at: now })
   @bytes_by_client.get_or_insert(client, 0) += bytes
   @bytes += bytes
+}
+
+// Keeps an arrangement in the shared archive, which stops growing if the process is short of
+// memory.
+pub fn shelve(handle: Str, arrangement: Frozen<Arrangement>, client: Client) {
+  may_grow = config.has_memory_for_growth()
+  shared_state.change(
+    Shelf,
+    (archive, _) => archive.keep(handle, arrangement, client, Clock.monotonic(), may_grow),
+  )
 }
 
 pub fn Archive.mark_superseded(edit self, handle: Str) {

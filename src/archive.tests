@@ -30,6 +30,14 @@ test "a superseded arrangement goes before an older one, but not right away" {
   expect archive.handles() == [kept, "new"]
 }
 
+test "the archive doesn't grow while memory is short" {
+  var archive = with_room_for(9)
+  now = Clock.monotonic()
+  archive.keep("a", empty(), 1, now)
+  archive.keep("b", empty(), 1, now + 1s, may_grow: false)
+  expect archive.handles() == ["b"]
+}
+
 test "a flood from one client leaves another's handle alone" {
   var archive = with_room_for(4)
   now = Clock.monotonic()

@@ -77,11 +77,11 @@ fn take_turn(id: Str, client: Client, edit progress: Progress, tries: Int) -> Du
       (found, describe(id, handle, found))
     })
 
-    shared_state.change(Shelf, (archive, _) => {
-      if progress.handle is some(previous) { archive.mark_superseded(previous) }
-      archive.keep(handle, best, client, Clock.monotonic())
-    })
+    if progress.handle is some(previous) {
+      shared_state.change(Shelf, (shelf, _) => shelf.mark_superseded(previous))
+    }
 
+    archive.shelve(handle, best, client)
     shared_state.change(Calls, (session, tx) => session.offer(edit tx, id, line))
     progress.handle = handle
   }
@@ -103,11 +103,7 @@ fn find_room(request: Fit, client: Client) -> Room fails Refusal {
   var handle: Text = request.handle
   if by_container.sum() > 0 {
     handle = new_handle()
-    kept = Frozen.of(fuller)
-    shared_state.change(
-      Shelf,
-      (archive, _) => archive.keep(handle, kept, client, Clock.monotonic()),
-    )
+    archive.shelve(handle, Frozen.of(fuller), client)
   }
 
   Room { id: request.id, extra: by_container.sum(), by_container, is_at_limit, handle }
@@ -117,12 +113,11 @@ fn find_room(request: Fit, client: Client) -> Room fails Refusal {
 fn new_handle() -> Text { codec.hex(Random.bytes(16)) }
 
 fn look_up(id: Str, handle: Str) -> Frozen<Arrangement> fails Refusal {
-  shared_state.change(Shelf, (archive, _) => archive.use(handle, Clock.monotonic()))
-    else fail Refusal {
-      id,
-      code: :unknown_handle,
-      message: "this handle is wrong, or was forgotten",
-    }
+  shared_state.change(Shelf, (shelf, _) => shelf.use(handle, Clock.monotonic())) else fail Refusal {
+    id,
+    code: :unknown_handle,
+    message: "this handle is wrong, or was forgotten",
+  }
 }
 
 fn describe(id: Str, handle: Str, found: Arrangement) -> Frozen<Text> {

@@ -10,10 +10,14 @@ import ./session { Calls, Session }
 
 const max_line_size = 1 << 20
 
+// A client may send this much before it reads any reply.
+const max_read_ahead = 16 * max_line_size
+
 pub const options: listener.Options = listener.Options {
   shutdown_timeout: 4s,
   idle_timeout: 30m,  // This is longer than any search, since a client is silent during one.
   read_timeout: 60s,
+  memory_per_connection: 1 << 20,
   limits: tasks.Limits { cpu: :per_slice(10s), memory: 256 << 20 },
 }
 
@@ -47,7 +51,7 @@ fn converse(edit connection: listener.Connection) {
   changed = shared_state.read(Calls, session => session.changed)
   loop {
     for reply in shared_state.change(Calls, (session, _) => session.take_output()) {
-      connection.send(reply.value)
+      connection.send_while_reading(reply.value, max_read_ahead)
     }
 
     connection.mark_idle()
@@ -59,7 +63,7 @@ fn converse(edit connection: listener.Connection) {
 
     if line.trim().is_empty() { continue }
     accept(line) catch refusal {
-      connection.send(Reply.error(refusal).line())
+      connection.send_while_reading(Reply.error(refusal).line(), max_read_ahead)
 
       // The client may be speaking some other protocol.
       if refusal.id is none { return }
