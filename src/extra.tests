@@ -137,3 +137,21 @@ test "a carton that fits somewhere is seldom refused" {
   // These fit only at a place that isn't flush with any carton below, which the packer doesn't try.
   expect missed <= 2
 }
+
+test "any size, weight and seed that the protocol allows can be packed and asked about" (
+  room: Container,
+  first: Carton,
+  second: Carton,
+  seed: Int,
+) {
+  pieces: List<Piece> = [piece("set", 6, [first, second]), piece("single", 6, [first])]
+  before = Search.new(Order { containers: [room], pieces }, seed).after(3).best()
+  expect find_room(before, Question { piece: "new", cartons: [second], up_to: 6 }).extra.sum() <= 6
+}
+
+test "the largest and heaviest cartons stack without overflow" {
+  room = Container { length: 20_000, width: 20_000, height: 20_000, payload: 100_000_000 }
+  slab = Carton { ..carton(20_000, 20_000, 10_000), weight: 50_000_000, max_load: 100_000_000 }
+  expect find_room(packed([room], [piece("slab", 1, [slab])]), Question { piece: "slab" }).extra
+    == [1]
+}
