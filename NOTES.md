@@ -16,3 +16,14 @@
 5. The crew can follow the loading sequence: no carton has to go under or behind one that's already in.
 6. If I'm told that more chairs fit, they do, and nothing that was there has moved.
 7. A search only sends me better arrangements, and nobody's search keeps my question from being answered.
+
+## Other rules
+- A search always finishes its first arrangement, even if that takes longer than its `seconds`. It goes on when everything is loaded, to make more room at the door.
+- The same order, `seed` and `tries` end with the same arrangement, if the time suffices. The same question about an arrangement gets the same count.
+- A client that reads slowly skips to each search's newest arrangement. One that reads nothing for a minute while replies wait, or sends nothing for half an hour, is disconnected.
+- Extra pieces come out of what was left behind, and raise the order's quantity only beyond that. They go in the earliest container that has room, and like pieces may then be numbered differently.
+- If no extra piece fits, the answer has the handle that was asked about.
+- A question may give the cartons of a piece that's in the order only if they're the same. Questions may add new pieces until an arrangement has 1,000 kinds of carton.
+- When the archive is full, the address that holds the most loses a handle: first one that was bettered and hasn't been used for ten minutes, or else the one that was used longest ago.
+- A share of weight is rounded up to a whole gram, so a reported `load` may be slightly high, and never low.
+- A request with an unknown field is refused, so that a misspelled limit isn't ignored. Blank lines are skipped, and so is a `stop` for a call that isn't running.

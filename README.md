@@ -1,3 +1,102 @@
 # Furniture container loading
 
-A TCP server that fits cartons into shipping containers. It speaks JSON, one message to a line.
+A TCP server that fits cartons into shipping containers. It keeps the cartons of each bed or table together, streams better arrangements as it finds them, and says how many more chairs an arrangement could take while the searches go on.
+
+    stet build
+    tmp/main --listen 127.0.0.1:9000
+
+It has no accounts and no encryption, so listen only where the salespeople can reach it. Arrangements are kept in memory, and `--archive-mb` (512 by default) says how much they may use.
+
+## Try it
+This packs six beds and forty chairs into a 20-foot container, and asks how many more chairs would fit.
+
+```python
+import json, socket
+
+server = socket.create_connection(("127.0.0.1", 9000)).makefile("rw")
+
+def call(**request):
+    print(json.dumps(request), file=server, flush=True)
+    for line in server:
+        reply = json.loads(line)
+        if reply["type"] != "arrangement":
+            return reply
+        best = reply["arrangement"]
+        print("free at the door:", best["containers"][0]["free_length"], "left:", best["left_behind"])
+
+order = {
+    "containers": [{"length": 5898, "width": 2352, "height": 2393, "payload": 28200000}],
+    "pieces": [
+        {"name": "bed", "quantity": 6, "cartons": [
+            {"name": "headboard", "length": 1680, "width": 1150, "height": 120,
+             "weight": 32000, "max_load": 250000, "orientations": ["lwh", "wlh", "lhw", "hlw"]},
+            {"name": "rails", "length": 2080, "width": 260, "height": 140,
+             "weight": 18000, "max_load": 300000}]},
+        {"name": "chair", "quantity": 40, "cartons": [
+            {"name": "chair", "length": 560, "width": 520, "height": 920,
+             "weight": 8000, "max_load": 30000}]}]}
+
+done = call(type="pack", id="1", order=order, seconds=2)
+print(call(type="fit", id="2", handle=done["handle"], piece="chair"))
+```
+
+## The protocol
+Each message is one line of JSON, with a `type`. A request has an `id` of your choosing, which its replies carry. Calls run at the same time, so replies to different calls may come in any order. Closing the connection, even just its sending side, stops its calls. Handles outlast it, and work on any connection.
+
+Lengths are whole millimeters, and weights are whole grams. `x` runs from the front wall to the door, `y` across and `z` up.
+
+| Request | Fields | Replies |
+|-|-|-|
+| `pack` | `order`, and optionally `seconds` (10), `tries` (no limit) and `seed` (0) | An `arrangement` for each improvement, and then `done` |
+| `fit` | `handle`, the name of a `piece`, its `cartons` if it isn't in the order, and optionally `up_to` | `room` |
+| `show` | `handle` | `arrangement` |
+| `stop` | Only the `id` of the call to stop | None of its own. A search ends with `done`, and another call with the error `stopped` |
+
+An **order** has `containers` and `pieces`, as in the example. A container has its inside `length`, `width` and `height`, and a `payload`. A piece has a `name`, a `quantity`, and the `cartons` that make up one of it.
+
+| A carton's field | Meaning |
+|-|-|
+| `name`, `length`, `width`, `height`, `weight` | No two cartons of a piece may have the same name |
+| `max_load` | The most weight that may rest on it, whichever way it stands. With 0, nothing may |
+| `min_support` | The percentage of its base that has to rest on the floor or on cartons (75) |
+| `orientations` | Any of `lwh`, `wlh`, `lhw`, `hlw`, `whl` and `hwl`, which name its sides along x, y and z. The default is the first two, which keep it upright |
+
+| Reply | Fields |
+|-|-|
+| `arrangement` | A `handle`, and an `arrangement` with its `volume`, its `containers`, and a `left_behind` list of `piece` and `quantity` |
+| `done` | A `reason` (`out_of_time`, `out_of_tries` or `stopped`), the number of `tries`, and the best `handle`, unless it was stopped before it had one |
+| `room` | How many `extra` pieces fit, the same `by_container`, and the `handle` of the arrangement that has them. `is_at_limit` says that the count ended at `up_to` or at 10,000 cartons |
+| `error` | A `code` and a `message`. It ends its call. One with no `id` ends the connection |
+
+Each container of an arrangement has its `volume`, `weight`, `free_length` at the door, and `sequence` of cartons in the order of loading. A carton there has its `piece`, `number` and `carton` (as in bed, 3, headboard), its `orientation`, its corner `x`, `y` and `z`, its `length`, `width` and `height` as it stands, and the `load` on it.
+
+The codes are `bad_request`, `unknown_handle`, `id_in_use`, `busy`, `stopped`, `too_long`, `idle`, `shutting_down` and `internal_error`. A request that reuses a running call's id is refused, and that call goes on.
+
+One arrangement is better than another if it loads more volume. Ties go to the one that leaves more containers empty at the end of the list, then less in the last one that's used, and then more room at that one's door.
+
+**Limits.** A line may be 1 MiB, a name 64 bytes, a length 20 m, a weight 100 t and a search 600 seconds. An order may have 20 containers and 10,000 cartons of 500 kinds, with 100 to a piece. A connection may run 16 searches and 16 other calls, and an address 64 of each.
+
+## What's proved, and what's tested
+The packer isn't proved. Every arrangement is **checked before it gets a handle**, and the check is proved to accept exactly those that keep these rules:
+- No cartons overlap or stick out, and no container is over its payload.
+- Each carton has its ordered size and weight, stands a permitted way and has its support. None carries more than its `max_load`.
+- No carton is loaded under or directly behind one that's already in.
+- Each container holds only whole pieces, and no more are loaded than were ordered.
+
+It's also proved that the count of what's left behind makes up the rest of the order. Every answer to `fit` is checked in the same way, and by a proved check that no carton has moved. If a check failed, the call would end with `internal_error`.
+
+These are **only tested**:
+- That the packer's arrangements pass the check, and how full they are. Mixed furniture typically fills 75 to 90% of a container in five seconds. Thousands of small, odd cartons in one container fill far less, and can take over ten seconds to give a first arrangement.
+- The count that `fit` gives. It's what the packer found room for, so more might fit. For a single carton, it missed a place in 2 of over 2,000 random cases that had one.
+- Turning an arrangement into a reply, including the pieces' numbers. A plain model loads such replies a cubic millimeter at a time.
+- The protocol, handles, limits, that each arrangement is better than the last, and that questions are answered during searches.
+
+## The source
+| In src/ | Job |
+|-|-|
+| order, geometry | What clients describe, and boxes |
+| cargo, arrangement | The rules, and their proved checks |
+| stack, spaces, hold, catalog, tally, packer | Packing one container |
+| search, extra | Improving an arrangement, and finding room in one |
+| protocol, report | The messages |
+| main, talk, session, calls, archive, quota | The server |
