@@ -1,7 +1,7 @@
 import ./inspector
 import ./order { Container }
 import ./report
-import ./samples { carton, container, piece }
+import ./samples { carton, container, piece, twenty_foot }
 import ./search { Search }
 
 const chair = carton(500, 500, 500)
@@ -100,6 +100,39 @@ test "the crew can load the extra pieces, with everything else where it was" (se
     taken = if ordered.name == question.piece { answer.extra.sum() } else { 0 }
     expect answer.arrangement.left_behind(index) == max(before.left_behind(index) - taken, 0)
   }
+}
+
+fn ask(before: Arrangement, about: Piece, up_to: Quantity = order.max_cartons) -> Answer {
+  find_room(before, Question { piece: about.name, cartons: about.cartons, up_to })
+}
+
+test "a 20-foot container takes any number of beds or wardrobes up to its full count" {
+  set_time_limit(120s)
+  (chairs, about, at_least) =
+    each((0, samples.beds(0), 84), (0, samples.wardrobes(0), 83), (40, samples.beds(0), 48))
+  before = packed([twenty_foot], if chairs == 0 { [] } else { [samples.chairs(chairs)] })
+  expect before.carton_count() == chairs
+  full = ask(before, about).extra.sum()
+  expect full >= at_least
+
+  for up_to in 0..=full + 10 {
+    answer = ask(before, about, up_to)
+    expect (answer.extra.sum(), answer.is_at_limit) == (min(up_to, full), up_to <= full)
+    places = answer.arrangement.cargoes[0].placements.map(now => (now.piece, now.box))
+    expect places.size == chairs + 3 * min(up_to, full)
+    expect before.cargoes[0].placements.all(was => places.has((was.piece, was.box)))
+  }
+}
+
+test "a part-filled 40-foot container takes fewer wardrobes than its full count" {
+  before = Search.new(samples.bedrooms(), 0).after(1).best()
+  expect ask(before, samples.wardrobes(0)).extra.sum() >= 77
+
+  up_to = each(71, 77)
+  answer = ask(before, samples.wardrobes(0), up_to)
+  expect answer.extra == [up_to]
+  expect answer.arrangement.loaded(1) == 30 + up_to
+  expect report.of(answer.arrangement).left_behind == []
 }
 
 // Tries every place and orientation, by the packer's own rules for one carton.

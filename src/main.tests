@@ -132,6 +132,20 @@ test "a question is answered while the search goes on, and its answer has a hand
   })
 }
 
+test "two counters hold each other up, so one alone doesn't fit" with scenarios {
+  order = Order { containers: [container(2000, 1000, 1200)], pieces: [] }
+  with_server(() => {
+    replies = send_until_done("a", :pack(Pack { id: "1", order, tries: 1 }))
+    [:arrangement(found), _] = replies else panic("wrong replies")
+    question = Fit { id: "q", handle: found.handle, piece: "counter", cartons: samples.counter() }
+    expect ask("a", question).extra == 2
+    expect ask("a", Fit { ..question, up_to: 2 }).extra == 2
+
+    one = ask("a", Fit { ..question, up_to: 1 })
+    expect (one.extra, one.is_at_limit, one.handle) == (0, false, found.handle)
+  })
+}
+
 test "clients that ask at once about one handle don't take each other's room" with scenarios {
   with_server(() => {
     replies = send_until_done("a", :pack(Pack { id: "1", order: chairs(1), tries: 1 }))

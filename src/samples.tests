@@ -3,6 +3,7 @@ import random
 import ./order { Carton, Container, Millimeters, Order, Orientation, Piece, Quantity }
 
 pub const twenty_foot = Container { length: 5898, width: 2352, height: 2393, payload: 28_200_000 }
+pub const forty_foot = Container { length: 12_032, width: 2352, height: 2393, payload: 26_700_000 }
 
 pub fn container(length: Millimeters, width: Millimeters, height: Millimeters) -> Container {
   Container { length, width, height, payload: 1_000_000 }
@@ -67,6 +68,39 @@ fn on_edge_too(described: Carton) -> Carton {
   Carton { ..described, orientations: [:lwh, :wlh, :lhw, :hlw] }
 }
 
+pub fn beds(quantity: Quantity) -> Piece {
+  piece("bed", quantity, [
+    on_edge_too(packed("headboard", (1680, 1150, 120), 32, 250)),
+    packed("rails", (2080, 260, 140), 18, 300),
+    packed("slats", (1560, 300, 110), 12, 200),
+  ])
+}
+
+pub fn wardrobes(quantity: Quantity) -> Piece {
+  piece("wardrobe", quantity, [
+    on_edge_too(packed("sides", (2080, 620, 130), 44, 350)),
+    on_edge_too(packed("doors", (2020, 520, 110), 35, 250)),
+    Carton { ..packed("mirror", (1700, 480, 60), 14, 0), orientations: [:lhw, :hlw] },
+  ])
+}
+
+pub fn chairs(quantity: Quantity) -> Piece {
+  piece("chair", quantity, [packed("chair", (560, 520, 920), 8, 30)])
+}
+
+// It fills less than half of its container.
+pub fn bedrooms() -> Order {
+  Order { containers: [forty_foot], pieces: [beds(30), wardrobes(30), chairs(30)] }
+}
+
+// Its top can't carry its base, and needs two bases under it.
+pub fn counter() -> List<Carton> {
+  [
+    Carton { ..packed("base", (1000, 1000, 1000), 100, 100), orientations: [:lwh] },
+    Carton { ..packed("top", (2000, 1000, 100), 1, 1), orientations: [:lwh], min_support: 100 },
+  ]
+}
+
 // About 4.4 cubic meters for each `lot`.
 pub fn furniture(lots: Int) -> List<Piece> {
   [
@@ -79,7 +113,7 @@ pub fn furniture(lots: Int) -> List<Piece> {
       on_edge_too(packed("top", (1860, 960, 110), 38, 300)),
       on_edge_too(packed("legs", (780, 240, 240), 11, 150)),
     ]),
-    piece("chair", 8 * lots, [packed("chair", (560, 520, 920), 8, 30)]),
+    chairs(8 * lots),
     piece("nightstand", 3 * lots, [packed("nightstand", (520, 450, 590), 17, 90)]),
     piece("dresser", lots, [
       packed("body", (1240, 520, 860), 55, 160),
