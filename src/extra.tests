@@ -135,6 +135,63 @@ test "a part-filled 40-foot container takes fewer wardrobes than its full count"
   expect report.of(answer.arrangement).left_behind == []
 }
 
+// What `up_to` should get in each container, if the earliest are filled first.
+fn first_of(full: [Int], up_to: Int) -> List<Int> {
+  List.filled_by(full.size, i => (up_to - full[..i].sum()).clamp(0, full[i]))
+}
+
+// Whether a carton of the order's last piece rests on a different carton of that piece.
+fn is_interlocked(loaded: Arrangement) -> Bool {
+  loaded.cargoes.any(held => {
+    own = held.placements.filter(placement => placement.piece == loaded.order.pieces.size - 1)
+    own.any(a => own.any(b => a.carton != b.carton and a.box.contact_with(b.box) > 0))
+  })
+}
+
+test "the answers about one piece never contradict each other" (seed: u32) {
+  before = Search.new(samples.random_order(seed), seed).after(1).best()
+  about = Piece { ..samples.random_order(seed +% 1).pieces[0], name: "new" }
+  full = ask(before, about)
+  count = full.extra.sum()
+
+  for up_to in [
+    0,
+    1,
+    count / 2,
+    max(count - 2, 0),
+    max(count - 1, 0),
+    count,
+    count + 1,
+    count + 5,
+  ] {
+    answer = ask(before, about, up_to)
+    told = answer.extra.sum()
+    expect answer.extra == first_of(full.extra, up_to)
+      or (told <= up_to < count and is_interlocked(full.arrangement))
+    expect answer.is_at_limit == (told == up_to)
+    expect answer.arrangement.loaded(before.order.pieces.size) == told
+    expect ask(before, about, told).extra == answer.extra
+    inspector.inspect(answer.arrangement.order, report.of(answer.arrangement))
+  }
+}
+
+// The packer has least to spare just below the full count.
+test "part-filled containers take exactly the furniture that's asked for, near their full count" {
+  set_time_limit(120s)
+  var rng = random.new(each(0..30))
+  before = packed(List.filled(rng.between(1, 2), twenty_foot), [
+    samples.beds(rng.between(0, 30)),
+    samples.wardrobes(rng.between(0, 30)),
+    samples.chairs(rng.between(0, 30)),
+  ])
+
+  about = each(samples.beds(0), samples.wardrobes(0))
+  full = ask(before, about).extra
+  for up_to in max(full.sum() - 3, 0)..=full.sum() + 1 {
+    expect ask(before, about, up_to).extra == first_of(full, up_to)
+  }
+}
+
 // Tries every place and orientation, by the packer's own rules for one carton.
 fn has_room_anywhere(held: Cargo, described: Carton) -> Bool {
   shapes = Catalog.new([piece("any", 1, [described])]).shapes
