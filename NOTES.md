@@ -16,6 +16,7 @@
 5. The crew can follow the loading sequence: no carton has to go under or behind one that's already in.
 6. If I'm told that more chairs fit, they do, and nothing that was there has moved.
 7. A search only sends me better arrangements, and nobody's search keeps my question from being answered.
+8. Giving `up_to` never gets me more than the full count, and asking for the full count or more gets me exactly the full count.
 
 ## Other rules
 - A search always finishes its first arrangement, even if that takes longer than its `seconds`. It goes on when everything is loaded, to make more room at the door.

@@ -74,6 +74,8 @@ The codes are `bad_request`, `unknown_handle`, `id_in_use`, `busy`, `stopped`, `
 
 One arrangement is better than another if it loads more volume. Ties go to the one that leaves more containers empty at the end of the list, then less in the last one that's used, and then more room at that one's door.
 
+**Asking for fewer.** What `fit` gives without `up_to` is the *full count*. An `up_to` at or above it gets the full count, and a smaller one gets exactly `up_to`. There is one exception: extra pieces may so hold each other up that no safe arrangement of the smaller number is found, as when two counters' tops each need both bases. Then the answer is fewer, with `is_at_limit` false. Whatever count a handle gives, it gives again if you ask for just that many.
+
 **Limits.** A line may be 1 MiB, a name 64 bytes, a length 20 m, a weight 100 t and a search 600 seconds. An order may have 20 containers and 10,000 cartons of 500 kinds, with 100 to a piece. A connection may run 16 searches and 16 other calls, and an address 64 of each.
 
 ## What's proved, and what's tested
@@ -88,6 +90,7 @@ It's also proved that the count of what's left behind makes up the rest of the o
 These are **only tested**:
 - That the packer's arrangements pass the check, and how full they are. Mixed furniture typically fills 75 to 90% of a container in five seconds. Thousands of small, odd cartons in one container fill far less, and can take over ten seconds to give a first arrangement.
 - The count that `fit` gives. It's what the packer found room for, so more might fit. For a single carton, it missed a place in 2 of over 2,000 random cases that had one.
+- That the answers with and without `up_to` agree.
 - Turning an arrangement into a reply, including the pieces' numbers. A plain model loads such replies a cubic millimeter at a time.
 - The protocol, handles, limits, that each arrangement is better than the last, and that questions are answered during searches.
 

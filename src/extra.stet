@@ -6,6 +6,7 @@ import ./catalog { Catalog }
 import ./hold { Hold }
 import ./order { Carton, InvalidOrder, Name, Order, Piece, Quantity }
 import ./packer { Style }
+import ./stack { Stack }
 
 // The largest order still leaves room to ask about pieces that aren't in it.
 const max_carton_kinds = 2 * order.max_carton_kinds
@@ -33,11 +34,9 @@ pub fn find_room(before: Arrangement, question: Question) -> Answer fails Invali
 
   var wider = before.order
   piece = find_or_add(edit wider, question)
-  limit = min(
-    question.up_to,
-    (order.max_cartons - before.carton_count()) / wider.pieces[piece].cartons.size,
-  )
-  cargoes = add_pieces(before.cargoes, wider.pieces, piece, limit)
+  allowed = (order.max_cartons - before.carton_count()) / wider.pieces[piece].cartons.size
+  wanted = min(question.up_to, allowed)
+  cargoes = add_pieces(before.cargoes, wider.pieces, piece, allowed, wanted)
 
   extra = List.filled_by(cargoes.size, i => {
     arrangement.count_pieces(cargoes[i].placements, piece)
@@ -49,7 +48,7 @@ pub fn find_room(before: Arrangement, question: Question) -> Answer fails Invali
     max(wider.pieces[piece].quantity, before.loaded(piece) + extra.sum())
   after = arrangement.check(wider, cargoes) else panic("the packer split an extra piece")
   if not check_unmoved(before.cargoes, after.cargoes) { panic("the packer moved a carton") }
-  Answer { arrangement: after, extra, is_at_limit: extra.sum() == limit }
+  Answer { arrangement: after, extra, is_at_limit: extra.sum() == wanted }
 }
 
 // Returns the piece's index.
@@ -75,27 +74,55 @@ fn find_or_add(edit wider: Order, question: Question) -> Size fails InvalidOrder
   wider.pieces.size - 1
 }
 
-fn add_pieces(cargoes: [Cargo], pieces: [Piece], piece: Size, limit: Int) -> List<Cargo> {
-  var catalog = Catalog.new(pieces), left = limit
+// The packer packs differently under each limit, and a lower one may get more in. So only a packing
+// under `allowed`, which doesn't depend on `wanted`, decides how many a container has room for.
+fn add_pieces(
+  cargoes: [Cargo],
+  pieces: [Piece],
+  piece: Size,
+  allowed: Int,
+  wanted: Int,
+) -> List<Cargo> {
+  var catalog = Catalog.new(pieces), added = 0, has_room_for_more = false
   catalog.shapes.retain(shape => shape.piece == piece)
-  cargoes.map(held => {
-    if left == 0 { return held }
-    fuller = add_to(held, catalog, piece, left, max_work / cargoes.size)
-    left -= (fuller.placements.size - held.placements.size) / pieces[piece].cartons.size
-    fuller
+  fuller = cargoes.map(held => {
+    if added == wanted { return held }
+    loader = Loader.new(held, catalog, piece, max_work / cargoes.size)
+    var loaded = loader.best_try([], limit: allowed - added, enough: wanted - added)
+    if loader.count(loaded) > wanted - added {
+      has_room_for_more = true
+      loaded = loader.cut_down(loaded, wanted - added)
+    }
+
+    added += loader.count(loaded)
+    if loader.count(loaded) == 0 { held } else { loaded.to_cargo() }
   })
+
+  // The pieces hold each other up. Settle on a number that will be given again if it's asked for.
+  if has_room_for_more and added < wanted {
+    return add_pieces(cargoes, pieces, piece, allowed, added)
+  }
+
+  fuller
 }
 
-// The seed is fixed, so that the same question always gets the same answer.
-fn add_to(held: Cargo, catalog: Catalog, piece: Size, limit: Int, work: Int) -> Cargo {
+// Adds more of one piece to one container.
+data Loader { base: Hold, catalog: read Catalog, piece: Size, work: Int }
+
+fn Loader.new(held: Cargo, catalog: Catalog, piece: Size, work: Int) -> Loader {
   var base = Hold.new(held.container, catalog.shapes)
   for placement in held.placements {
     if not base.restore(placement) { panic("a checked cargo couldn't be loaded again") }
   }
 
-  limits = List.filled_by(catalog.pieces.size, each => if each == piece { limit } else { 0 })
-  most_cartons = held.placements.size + limit * catalog.pieces[piece].cartons
-  var rng = random.new(0), best = base.stack, work_left = work
+  Loader { base, catalog, piece, work }
+}
+
+// Adds at most `limit` pieces, counting `kept`, and stops at the first try that has `enough`. The
+// seed is fixed, so that the same question always gets the same answer.
+fn Loader.best_try(self, kept: [Placement], limit: Int, enough: Int) -> Stack {
+  limits = List.filled_by(@catalog.pieces.size, each => if each == @piece { limit } else { 0 })
+  var rng = random.new(0), best = @base.stack, work_left = @work
   for attempt in 0..max_tries {
     style = if attempt == 0 {
       Style { fill_percent: 100 }
@@ -103,13 +130,41 @@ fn add_to(held: Cargo, catalog: Catalog, piece: Size, limit: Int, work: Int) -> 
       Style.random(edit rng, best.fill_percent() + rng.between(0, 15))
     }
 
-    packed = packer.pack(base, [], catalog, limits, style, edit rng).stack
+    packed = packer.pack(@base, kept, @catalog, limits, style, edit rng).stack
     work_left -= packed.placements.size.pow(2)
-    if packed.placements.size > best.placements.size { best = packed }
-    if work_left <= 0 or best.placements.size == most_cartons { break }
+    if @count(packed) > @count(best) { best = packed }
+    if work_left <= 0 or @count(best) >= enough { break }
   }
 
-  if best.placements.size == held.placements.size { held } else { best.to_cargo() }
+  best
+}
+
+// Returns `wanted` pieces, which is fewer than `ample` has, or as many as it can. Packing afresh
+// comes first, since taking cartons out leaves gaps.
+fn Loader.cut_down(self, ample: Stack, wanted: Int) -> Stack {
+  fresh = @best_try([], limit: wanted, enough: wanted)
+  if @count(fresh) == wanted { return fresh }
+  thinned = @best_try(@most_burdened(ample, wanted), limit: wanted, enough: wanted)
+  if @count(thinned) > @count(fresh) { thinned } else { fresh }
+}
+
+// Returns, from the floor up, the `count` of each extra carton that carry the most. Little rests on
+// the others, so the packer has few cartons to find new places for.
+fn Loader.most_burdened(self, loaded: Stack, count: Int) -> List<Placement> {
+  var kept = List<Placement>()
+  for _, alike in @extra_cartons(loaded).group_by(placement => placement.carton) {
+    kept.extend(alike.sorted_by(placement => -placement.load)[..count])
+  }
+
+  kept.sorted_by(placement => placement.box.z)
+}
+
+fn Loader.extra_cartons(self, loaded: Stack) -> [Placement] {
+  loaded.placements[@base.stack.placements.size..]
+}
+
+fn Loader.count(self, loaded: Stack) -> Int {
+  @extra_cartons(loaded).size / @catalog.pieces[@piece].cartons
 }
 
 fn check_unmoved(before: [Cargo], after: [Cargo]) -> Bool {

@@ -135,6 +135,35 @@ test "a part-filled 40-foot container takes fewer wardrobes than its full count"
   expect report.of(answer.arrangement).left_behind == []
 }
 
+test "beds are taken out of a full container where packing afresh gets too few in" {
+  before = packed([twenty_foot], [samples.beds(14), samples.wardrobes(14), samples.chairs(26)])
+  guest_beds = Piece { ..samples.beds(0), name: "guest bed" }
+  expect ask(before, guest_beds).extra.sum() >= 24
+
+  up_to = each(22, 23, 24)
+  expect ask(before, guest_beds, up_to).extra == [up_to]
+}
+
+test "a counter that can't stand alone in one container goes in the next" {
+  before = packed([container(2000, 1000, 1200), container(3000, 1000, 1000)], [])
+  counter = piece("counter", 0, samples.counter())
+  expect [1, 2, 3, 4].map(up_to => ask(before, counter, up_to).extra)
+    == [[0, 1], [2, 0], [2, 1], [2, 1]]
+}
+
+test "where pieces hold each other up, a count that was given is given again" {
+  before = packed([twenty_foot], [samples.beds(13), samples.wardrobes(24)])
+  workbench = piece("workbench", 0, [
+    Carton { ..carton(1648, 292, 186), weight: 59_000, max_load: 30_000 },
+    Carton { ..carton(1162, 809, 332), weight: 15_000, max_load: 300_000 },
+    Carton { ..carton(1744, 617, 273), weight: 9000, orientations: [:lhw, :hlw] },
+  ])
+
+  told = List.filled_by(12, up_to => ask(before, workbench, up_to).extra.sum())
+  expect told[9] < 9 and told[10] == 10
+  expect told.all(count => told[count] == count)
+}
+
 // What `up_to` should get in each container, if the earliest are filled first.
 fn first_of(full: [Int], up_to: Int) -> List<Int> {
   List.filled_by(full.size, i => (up_to - full[..i].sum()).clamp(0, full[i]))
