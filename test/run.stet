@@ -7,9 +7,11 @@ import settings
 import unix
 import server/listener { Connection }
 import /src/order { Carton, Container, Order, Orientation, Piece }
-import /src/protocol { Fit, Pack, Reply, Request, Room, Show, Stop }
+import /src/protocol { Fit, Found, Pack, Reply, Request, Room, Show, Stop }
+import /src/report { Report }
 
 const high_cube = Container { length: 12_032, width: 2352, height: 2698, payload: 26_500_000 }
+const bedrooms_json: [u8] = embed "bedrooms.json"
 
 fn main() {
   program = Env.get("PROGRAM") else panic("PROGRAM isn't set")
@@ -24,6 +26,8 @@ fn main() {
   var asker = listener.wrap_outgoing(asker_socket.id(), 60s)
   pack_largest_order(edit asker)
   ask_during_searches(edit searcher, edit asker)
+  repeat_in_turn(edit searcher)
+  repeat_at_once(edit searcher)
 
   // On Windows, :term is a kill.
   stopped = exec.stop(server, :term, 10s)
@@ -36,10 +40,9 @@ fn main() {
 fn pack_largest_order(edit client: Connection) {
   largest = Order { containers: List.filled(20, high_cube), pieces: two_carton_pieces(250, 20) }
   handle = pack(edit client, largest)
-  send(edit client, :show(Show { id: "show", handle }))
-  :arrangement(found) = receive(edit client) else panic("the handle wasn't shown")
-  loaded = found.arrangement.containers.sum(contents => contents.sequence.size)
-  left = 2 * found.arrangement.left_behind.sum(each => each.quantity)
+  shown = show(edit client, handle)
+  loaded = shown.containers.sum(contents => contents.sequence.size)
+  left = 2 * shown.left_behind.sum(each => each.quantity)
   if loaded + left != 10_000 or loaded < 8000 { panic("{loaded} were loaded, and {left} left") }
 
   room = ask(edit client, Fit { id: "fit", handle, piece: "dice", cartons: [cube(1)] })
@@ -80,6 +83,68 @@ fn ask_during_searches(edit searcher: Connection, edit asker: Connection) {
   }
 }
 
+// Only a real clock makes a search's turns differ from one run to the next.
+fn repeat_in_turn(edit client: Connection) {
+  var ends = List<Report>()
+  for _ in 0..10 {
+    handles = pack_bedrooms(edit client, calls: 1, tries: 200, seconds: 60)
+    ends.push_unique(show(edit client, handles[0]))
+  }
+
+  if ends.size != 1 { panic("ten searches in turn ended in {ends.size} ways") }
+}
+
+fn repeat_at_once(edit client: Connection) {
+  alone = pack_bedrooms(edit client, calls: 1, tries: 1000, seconds: 600)
+  together = pack_bedrooms(edit client, calls: 8, tries: 1000, seconds: 600)
+  var ends = List<(Report, Int)>()
+  for handle in alone + together {
+    room = ask(edit client, Fit { id: "fit", handle, piece: "chair" })
+    ends.push_unique((show(edit client, handle), room.extra))
+  }
+
+  if ends.size != 1 { panic("nine searches ended in {ends.size} ways") }
+}
+
+// Runs the same search in several calls at once, and returns the handle that each ends with.
+fn pack_bedrooms(
+  edit client: Connection,
+  calls: Int,
+  tries: protocol.Tries,
+  seconds: protocol.Seconds,
+) -> List<Text> {
+  for call in 0..calls {
+    send(edit client, :pack(Pack { id: "{call}", order: bedrooms(), tries, seconds }))
+  }
+
+  var latest = Map<Text, Found>(), handles = List<Text>()
+  while handles.size < calls {
+    match receive(edit client) {
+      :arrangement(found) => {
+        if latest.get(found.id) is some(before)
+            and not is_better(found.arrangement, before.arrangement) {
+          panic("an arrangement was no better than the one before")
+        }
+
+        latest[found.id] = found
+      }
+      :done(done) if done.reason is :out_of_tries => {
+        last = latest.get(done.id) else panic("no arrangement was sent")
+        if done.handle != last.handle { panic("done didn't name the last arrangement") }
+        handles.push(last.handle)
+      }
+      else => panic("a search didn't use up its tries")
+    }
+  }
+
+  handles
+}
+
+// This is for orders with one container.
+fn is_better(a: Report, b: Report) -> Bool {
+  (a.volume, a.containers[0].free_length) > (b.volume, b.containers[0].free_length)
+}
+
 // Returns the handle of the last arrangement.
 fn pack(edit client: Connection, order: Order) -> Text {
   send(edit client, :pack(Pack { id: "pack", order, tries: 3 }))
@@ -90,6 +155,12 @@ fn pack(edit client: Connection, order: Order) -> Text {
       else => panic("the order was refused")
     }
   }
+}
+
+fn show(edit client: Connection, handle: Str) -> Report {
+  send(edit client, :show(Show { id: "show", handle }))
+  :arrangement(found) = receive(edit client) else panic("the handle wasn't shown")
+  found.arrangement
 }
 
 fn ask(edit client: Connection, question: Fit) -> Room {
@@ -125,3 +196,5 @@ fn two_carton_pieces(count: Size, quantity: order.Quantity) -> List<Piece> {
     Piece { name: "piece {i}", quantity, cartons }
   })
 }
+
+fn bedrooms() -> Order { json.decode<Order>(bedrooms_json) }
