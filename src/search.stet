@@ -43,6 +43,9 @@ pub fn Search.new(take order: Order, seed: Int) -> Search {
 pub fn Search.after(self, tries: Int) -> Search {
   claim result.score >= @score
 
+  // So what a client was last sent doesn't depend on how the tries were split into turns.
+  claim result.score > @score or result.best() == @best()
+
   var next = self
   for _ in 0..tries { next.try_once() }
   next

@@ -62,6 +62,24 @@ test "a seed repeats its search" {
   expect search(order, 10, seed: 3).best() == search(order, 10, seed: 3).best()
 }
 
+type Turn = Int where 1 <= it <= 8
+type Turns = List<Turn> where it.size <= 6
+
+test "the last better arrangement is the same, however the tries are split into turns" (
+  seed: u32,
+  turns: Turns,
+) {
+  order = samples.random_order(seed)
+  var run = search(order, 1, seed), sent = run.best()
+  for tries in turns {
+    next = run.after(tries)
+    if next.score > run.score { sent = next.best() }
+    run = next
+  }
+
+  expect sent == search(order, run.tries, seed).best()
+}
+
 test "a container of mixed furniture is filled well" {
   set_time_limit(120s)
   run = search(Order { containers: [twenty_foot], pieces: samples.furniture(8) }, 200)
