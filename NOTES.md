@@ -17,10 +17,12 @@
 6. If I'm told that more chairs fit, they do, and nothing that was there has moved.
 7. A search only sends me better arrangements, and nobody's search keeps my question from being answered.
 8. Giving `up_to` never gets me more than the full count, and asking for the full count or more gets me exactly the full count.
+9. The same order, `seed` and `tries` end with the same arrangement, if the time suffices.
 
 ## Other rules
 - A search always finishes its first arrangement, even if that takes longer than its `seconds`. It goes on when everything is loaded, to make more room at the door.
-- The same order, `seed` and `tries` end with the same arrangement, if the time suffices. The same question about an arrangement gets the same count.
+- A search that ends `out_of_tries` repeats place for place and in the same sequence, however busy the server is and however slowly the client reads. The handles, and the arrangements on the way, may differ. Of equally good arrangements it keeps the first, and `done` names the last one sent.
+- The same question about an arrangement gets the same count.
 - A client that reads slowly skips to each search's newest arrangement. One that reads nothing for a minute while replies wait, or sends nothing for half an hour, is disconnected.
 - Extra pieces come out of what was left behind, and raise the order's quantity only beyond that. They go in the earliest container that has room, and like pieces may then be numbered differently.
 - If no extra piece fits, the answer has the handle that was asked about.

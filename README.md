@@ -87,10 +87,13 @@ The packer isn't proved. Every arrangement is **checked before it gets a handle*
 
 It's also proved that the count of what's left behind makes up the rest of the order. Every answer to `fit` is checked in the same way, and by a proved check that no carton has moved. If a check failed, the call would end with `internal_error`.
 
+And it's proved that more tries never change a search's best arrangement, unless they raise its score.
+
 These are **only tested**:
 - That the packer's arrangements pass the check, and how full they are. Mixed furniture typically fills 75 to 90% of a container in five seconds. Thousands of small, odd cartons in one container fill far less, and can take over ten seconds to give a first arrangement.
 - The count that `fit` gives. It's what the packer found room for, so more might fit. For a single carton, it missed a place in 2 of over 2,000 random cases that had one.
 - That the answers with and without `up_to` agree.
+- That the same order, `seed` and `tries` end with the same arrangement.
 - Turning an arrangement into a reply, including the pieces' numbers. A plain model loads such replies a cubic millimeter at a time.
 - The protocol, handles, limits, that each arrangement is better than the last, and that questions are answered during searches.
 

@@ -23,7 +23,10 @@ pub type Search {
   order: Order,
   catalog: Catalog,
   rng: Rng,
-  stacks: List<Frozen<Stack>>,  // one for each container
+  stacks: List<Frozen<Stack>>,  // one for each container, which the next try starts from
+
+  // The first to have this score. Later ties help the search along, but no client is sent them.
+  best_stacks: List<Frozen<Stack>>,
   pub readonly score: Score,
   pub readonly tries: Int = 0,
 }
@@ -36,6 +39,7 @@ pub fn Search.new(take order: Order, seed: Int) -> Search {
     order,
     rng: random.new(seed),
     score: score_of(stacks),
+    best_stacks: stacks,
     stacks,
   }
 }
@@ -53,15 +57,17 @@ pub fn Search.after(self, tries: Int) -> Search {
 
 fn Search.try_once(edit self) {
   claim @score >= old @score
+  claim @score > old @score or identical(@best_stacks, old @best_stacks)
 
   proposal = if @tries == 0 { @pack_all() } else { @repack_some() }
   score = score_of(proposal)
+  if score > @score { @best_stacks = proposal }
   if score >= @score { (@stacks, @score) = (proposal, score) }
   @tries += 1
 }
 
 pub fn Search.best(self) -> Arrangement {
-  arrangement.check(@order, @stacks.map(stack => stack.to_cargo()))
+  arrangement.check(@order, @best_stacks.map(stack => stack.to_cargo()))
     else panic("the search split a piece, or loaded one that wasn't ordered")
 }
 
