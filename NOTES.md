@@ -1,12 +1,7 @@
 # Notes
 
 ## Open questions about the spec
-- **Is the container already loaded when someone asks about extra chairs?** We assume not, since the order is still open. No carton changes its place, but the extra ones may come anywhere in the loading sequence.
-- **What is a stacking limit?** We take it as the weight that a carton may carry, and not as a number of layers. A carton's weight, and all that's on it, is shared among the cartons right under it by contact area.
-- **How much support is required?** The spec gives no figure. Each carton says what percentage of its base has to rest on something, and it's 75 if it doesn't.
-- **What makes an arrangement better?** We take it to be more volume loaded, and not more value or more pieces.
-- **Do the door frame and the balance matter?** The spec names neither. We take the door to be as wide and high as the inside, and don't look at axle loads.
-- **Must a handle outlast a restart?** We assume not. Arrangements are kept in memory.
+- **May `fit` leave room in an earlier container to reach `up_to` exactly?** Say that the first container takes one counter, and the second takes two or none. We assume that the earliest container comes first, so `up_to` 2 gives 1, and not two in the second.
 
 ## Rules that must always hold
 1. Cartons never overlap, and never stick out of the container, to the millimeter.
@@ -14,12 +9,18 @@
 3. No carton is crushed, and no container is overweight.
 4. All the cartons of one bed or table travel in the same container, and whatever isn't loaded is listed.
 5. The crew can follow the loading sequence: no carton has to go under or behind one that's already in.
-6. If I'm told that more chairs fit, they do, and nothing that was there has moved.
+6. If I'm told that more pieces fit, they do, whole and within every loading rule, and nothing that was there has moved.
 7. A search only sends me better arrangements, and nobody's search keeps my question from being answered.
 8. Giving `up_to` never gets me more than the full count, and asking for the full count or more gets me exactly the full count.
 9. The same order, `seed` and `tries` end with the same arrangement, if the time suffices.
 
 ## Other rules
+- Extra pieces may come anywhere in the loading sequence, since the container isn't loaded while its order is open.
+- A stacking limit is a weight, and not a number of layers. A carton's weight, and all that's on it, is shared among the cartons right under it by contact area.
+- A carton needs 75% of its base supported, unless it gives another figure.
+- Better means more volume loaded, and not more value or more pieces.
+- The door frame and the balance aren't considered.
+- Handles needn't outlast a restart.
 - A search always finishes its first arrangement, even if that takes longer than its `seconds`. It goes on when everything is loaded, to make more room at the door.
 - A search that ends `out_of_tries` repeats place for place and in the same sequence, however busy the server is and however slowly the client reads. The handles, and the arrangements on the way, may differ. Of equally good arrangements it keeps the first, and `done` names the last one sent.
 - The same question about an arrangement gets the same count.
