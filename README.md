@@ -87,7 +87,7 @@ The packer isn't proved. Every arrangement is **checked before it gets a handle*
 
 It's also proved that the count of what's left behind makes up the rest of the order. Every answer to `fit` is checked in the same way, and by a proved check that no carton has moved. If a check failed, the call would end with `internal_error`.
 
-And it's proved that more tries never change a search's best arrangement, unless they raise its score.
+And it's proved that a search only replaces its best arrangement with one that it ranks higher, never with a tie.
 
 These are **only tested**:
 - That the packer's arrangements pass the check, and how full they are. Mixed furniture typically fills 75 to 90% of a container in five seconds. Thousands of small, odd cartons in one container fill far less, and can take over ten seconds to give a first arrangement.
