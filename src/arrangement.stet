@@ -2,17 +2,18 @@
 // Arrangement, and one can only be made by `check`.
 import ./cargo { Cargo, Placement }
 import ./geometry { Cuboid }
-import ./order { Carton, Order, Orientation, Piece }
+import ./order { Carton, Order, Orientation, Piece, has_clear_names }
 
 pub type Arrangement { pub readonly order: Order, pub readonly cargoes: List<Cargo> }
   claim matches_order(@order, @cargoes)
 
-// Returns none if the cargoes aren't whole pieces of this order, in its containers.
+// Returns none if the cargoes aren't whole pieces of this order, in its containers, or if a reply
+// couldn't tell the order's pieces and cartons apart.
 pub fn check(take order: Order, take cargoes: List<Cargo>) -> Arrangement? {
   claim (result is not none) == matches_order(order, cargoes)
   claim if result is some(checked) { checked.order == order and checked.cargoes == cargoes }
 
-  if cargoes.size != order.containers.size { return none }
+  if not order.check_names() or cargoes.size != order.containers.size { return none }
   for i, held in cargoes {
     if held.container != order.containers[i] { return none }
     if not held.placements.all(placement => is_from(order.pieces, placement)) { return none }
@@ -82,7 +83,8 @@ fn check_pieces(pieces: [Piece], placements: [Placement]) -> Bool {
 // The rules. They call nothing that the check or the packer uses.
 
 pub spec fn matches_order(order: Order, cargoes: [Cargo]) -> Bool {
-  cargoes.size == order.containers.size
+  has_clear_names(order.pieces)
+    and cargoes.size == order.containers.size
     and (every i in 0..cargoes.size { cargoes[i].container == order.containers[i] })
     and (every held in cargoes {
       every p in held.placements { is_as_ordered(order.pieces, p) }

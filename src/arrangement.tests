@@ -53,3 +53,23 @@ test "a carton has to be as it was ordered, and stand a permitted way" {
 
   expect arrange(1, [wrong, on_floor(1, 500)], []) is none
 }
+
+test "each of the order's containers has one cargo, which was checked against it" {
+  empty = cargo.check(room, []) else panic("it isn't safe")
+  larger = cargo.check(container(2000, 1000, 1000), []) else panic("it isn't safe")
+  expect check(beds(1), [empty, empty]) is not none
+  expect check(beds(1), [empty]) is none
+  expect check(beds(1), [empty, larger]) is none
+}
+
+test "an order can't be arranged if its names are ambiguous" {
+  cube = carton(1, 1, 1)
+  expect check(Order { containers: [], pieces: [piece("bed", 1, [cube])] }, []) is not none
+  pieces: List<Piece> = each(
+    [piece("bed", 1, [cube]), piece("bed", 1, [cube])],
+    [piece("bed", 1, [cube, cube])],
+    [piece("bed", 1, [])],
+  )
+
+  expect check(Order { containers: [], pieces }, []) is none
+}

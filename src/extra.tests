@@ -263,7 +263,8 @@ test "any size, weight and seed that the protocol allows can be packed and asked
   second: Carton,
   seed: Int,
 ) {
-  pieces: List<Piece> = [piece("set", 6, [first, second]), piece("single", 6, [first])]
+  both: List<Carton> = [Carton { ..first, name: "first" }, Carton { ..second, name: "second" }]
+  pieces: List<Piece> = [piece("set", 6, both), piece("single", 6, [first])]
   before = Search.new(Order { containers: [room], pieces }, seed).after(3).best()
   expect find_room(before, Question { piece: "new", cartons: [second], up_to: 6 }).extra.sum() <= 6
 }

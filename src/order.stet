@@ -42,6 +42,8 @@ pub data InvalidOrder { reason: Text }
 
 // Tests what the types of single fields can't.
 pub fn Order.validate(self) {
+  claim succeeds == is_valid_order(self)
+
   if not 1 <= @containers.size <= max_containers {
     fail InvalidOrder { reason: "an order needs 1 to {max_containers} containers" }
   }
@@ -62,6 +64,8 @@ pub fn Order.validate(self) {
 }
 
 pub fn Piece.validate(self) {
+  claim succeeds == is_valid_piece(self)
+
   if not 1 <= @cartons.size <= max_cartons_in_piece {
     fail InvalidOrder { reason: "{@name} needs 1 to {max_cartons_in_piece} cartons" }
   }
@@ -71,13 +75,45 @@ pub fn Piece.validate(self) {
   }
 }
 
+pub fn Order.check_names(self) -> Bool {
+  claim result == has_clear_names(@pieces)
+
+  first_repeated(@pieces.map(piece => piece.name)) is none and @pieces.all(piece => {
+    not piece.cartons.is_empty()
+      and first_repeated(piece.cartons.map(carton => carton.name)) is none
+  })
+}
+
 pub fn count_kinds(pieces: [Piece]) -> Int { pieces.sum(piece => piece.cartons.size) }
 
 fn first_repeated(names: [Name]) -> Name? {
+  claim (result is none) == names.all_distinct(name => name)
+
   var seen = Set<Text>()
   for name in names {
     if not seen.add(name) { return name }
   }
 
   none
+}
+
+// The rules, with README.md's limits.
+
+pub spec fn is_valid_order(order: Order) -> Bool {
+  1 <= order.containers.size <= 20
+    and order.pieces.sum(piece => piece.cartons.size) <= 500
+    and order.pieces.sum(piece => piece.quantity * piece.cartons.size) <= 10_000
+    and has_clear_names(order.pieces)
+    and every piece in order.pieces { is_valid_piece(piece) }
+}
+
+pub spec fn is_valid_piece(piece: Piece) -> Bool {
+  1 <= piece.cartons.size <= 100 and piece.cartons.all_distinct(carton => carton.name)
+}
+
+// Replies go by name, so each name has to stand for one piece, or for one of its cartons.
+pub spec fn has_clear_names(pieces: [Piece]) -> Bool {
+  pieces.all_distinct(piece => piece.name) and every piece in pieces {
+    piece.cartons.size > 0 and piece.cartons.all_distinct(carton => carton.name)
+  }
 }
