@@ -31,8 +31,20 @@ pub fn check(container: Container, take placements: List<Placement>) -> Cargo? {
   Cargo { container, placements }
 }
 
-pub fn Cargo.volume(self) -> Int { @placements.sum(placement => placement.box.volume()) }
+pub fn Cargo.volume(self) -> Int {
+  claim result == volume_of(@placements)
+
+  @placements.sum(placement => placement.box.volume())
+}
+
 pub fn Cargo.weight(self) -> Int { @placements.sum(placement => placement.weight) }
+
+// The room that's left at the door.
+pub fn Cargo.free_length(self) -> Int {
+  claim result == @container.length - reach_of(@placements)
+
+  @container.length - (@placements.map(placement => placement.box.end_x()).max() else 0)
+}
 
 // The part of a carton's `weight` that goes through `contact`, when it rests on `resting_area` in
 // all. It's rounded up, so that rounding never hides any weight.
@@ -176,6 +188,23 @@ spec fn common_z(a: Cuboid, b: Cuboid) -> Int { common(a.z, a.height, b.z, b.hei
 
 spec fn common(a: Int, a_size: Int, b: Int, b_size: Int) -> Int {
   max(min(a + a_size, b + b_size) - max(a, b), 0)
+}
+
+pub spec fn volume_of(placements: [Placement]) -> Int {
+  placements.sum(p => p.box.length * p.box.width * p.box.height)
+}
+
+// How far toward the door the cartons reach.
+pub spec fn reach_of(placements: [Placement]) -> Int {
+  claim every p in placements { p.box.x + p.box.length <= result }
+  claim if placements.is_empty() {
+    result == 0
+  } else {
+    any p in placements { p.box.x + p.box.length == result }
+  }
+
+  last = placements.last() else return 0
+  max(reach_of(placements[..placements.size - 1]), last.box.x + last.box.length)
 }
 
 // What must never happen, in words that don't come from the rules above.

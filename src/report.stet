@@ -1,6 +1,6 @@
 // An arrangement as a client sees it.
-import ./arrangement { Arrangement }
-import ./cargo { Cargo }
+import ./arrangement { Arrangement, count_of, total_loaded }
+import ./cargo { Cargo, Placement, reach_of, volume_of }
 import ./order { Orientation, Piece }
 
 pub data Report { volume: Int, containers: List<Contents>, left_behind: List<LeftBehind> }
@@ -25,28 +25,73 @@ pub data Step {
 pub data LeftBehind { piece: Text, quantity: Int }
 
 pub fn of(arrangement: Arrangement) -> Report {
+  claim describes(result, arrangement)
+
   pieces = arrangement.order.pieces
   var numbers = pieces.map(piece => List.filled(piece.cartons.size, 0))
-  containers = arrangement.cargoes.map(held => contents_of(held, pieces, edit numbers))
+  var containers = List<Contents>()
+  for i, held in arrangement.cargoes {
+    invariant has_counted(numbers, pieces, arrangement.cargoes[..i], [])
+    invariant containers.size == i
+    invariant every k in 0..i {
+      describes_cargo(containers[k], pieces, arrangement.cargoes[..k], arrangement.cargoes[k])
+    }
 
+    containers.push(contents_of(held, pieces, edit numbers, proof_only(arrangement.cargoes[..i])))
+  }
+
+  Report {
+    volume: containers.sum(contents => contents.volume),
+    containers,
+    left_behind: list_left_behind(arrangement),
+  }
+}
+
+fn list_left_behind(arrangement: Arrangement) -> List<LeftBehind> {
+  claim lists_the_rest(result, arrangement)
+
+  pieces = arrangement.order.pieces
   var left_behind = List<LeftBehind>()
   for index, piece in pieces {
+    invariant every left in left_behind {
+      left.quantity > 0 and any k in 0..index { pieces[k].name == left.piece }
+    }
+
+    invariant left_behind.all_distinct(left => left.piece)
+    invariant every k in 0..pieces.size {
+      listed(left_behind, pieces[k].name)
+        == if k < index { pieces[k].quantity - total_loaded(arrangement.cargoes, k) } else { 0 }
+    }
+
     quantity = arrangement.left_behind(index)
     if quantity > 0 { left_behind.push(LeftBehind { piece: piece.name, quantity }) }
   }
 
-  Report { volume: containers.sum(contents => contents.volume), containers, left_behind }
+  left_behind
 }
 
 // The nth carton of a kind belongs to the nth piece. Every container has as many of one of a
 // piece's cartons as of another, so a number never spans two containers.
-fn contents_of(held: Cargo, pieces: [Piece], edit numbers: [List<Int>]) -> Contents {
-  var sequence = List<Step>(), used_length = 0
-  for placement in held.placements {
+fn contents_of(
+  held: Cargo,
+  pieces: [Piece],
+  edit numbers: [List<Int>],
+  earlier: ProofOnly<List<Cargo>>,
+) -> Contents {
+  proved require has_counted(numbers, pieces, earlier, [])
+  claim has_counted(numbers, pieces, earlier, held.placements)
+  claim describes_cargo(result, pieces, earlier, held)
+
+  var sequence = List<Step>()
+  for turn, placement in held.placements {
+    invariant has_counted(numbers, pieces, earlier, held.placements[..turn])
+    invariant sequence.size == turn
+    invariant every k in 0..turn { describes_carton(sequence[k], pieces, held.placements[k]) }
+    invariant every k in 0..turn { sequence[k].number == number_of(earlier, held.placements, k) }
+
     piece = pieces[placement.piece]
     box = placement.box
     numbers[placement.piece][placement.carton] += 1
-    used_length = max(used_length, box.end_x())
     sequence.push(Step {
       piece: piece.name,
       number: numbers[placement.piece][placement.carton],
@@ -65,7 +110,91 @@ fn contents_of(held: Cargo, pieces: [Piece], edit numbers: [List<Int>]) -> Conte
   Contents {
     volume: held.volume(),
     weight: held.weight(),
-    free_length: held.container.length - used_length,
+    free_length: held.free_length(),
     sequence,
+  }
+}
+
+// The rules.
+
+pub spec fn describes(report: Report, arrangement: Arrangement) -> Bool {
+  cargoes = arrangement.cargoes
+  report.containers.size == cargoes.size
+    and (every i in 0..cargoes.size {
+      describes_cargo(report.containers[i], arrangement.order.pieces, cargoes[..i], cargoes[i])
+    })
+    and report.volume == report.containers.sum(contents => contents.volume)
+    and lists_the_rest(report.left_behind, arrangement)
+}
+
+spec fn describes_cargo(
+  contents: Contents,
+  pieces: [Piece],
+  earlier: [Cargo],
+  held: Cargo,
+) -> Bool {
+  contents.sequence.size == held.placements.size
+    and (every k in 0..held.placements.size {
+      describes_carton(contents.sequence[k], pieces, held.placements[k])
+    })
+    and (every k in 0..held.placements.size {
+      contents.sequence[k].number == number_of(earlier, held.placements, k)
+    })
+    and contents.volume == volume_of(held.placements)
+    and contents.weight == held.placements.sum(p => p.weight)
+    and contents.free_length == held.container.length - reach_of(held.placements)
+}
+
+spec fn describes_carton(step: Step, pieces: [Piece], p: Placement) -> Bool {
+  p.piece < pieces.size
+    and p.carton < pieces[p.piece].cartons.size
+    and step.piece == pieces[p.piece].name
+    and step.carton == pieces[p.piece].cartons[p.carton].name
+    and step.orientation == p.orientation
+    and step.x == p.box.x
+    and step.y == p.box.y
+    and step.z == p.box.z
+    and step.length == p.box.length
+    and step.width == p.box.width
+    and step.height == p.box.height
+    and step.load == p.load
+}
+
+spec fn number_of(earlier: [Cargo], placements: [Placement], turn: Int) -> Int {
+  p = placements.get(turn) else return 0
+  count_in(earlier, p.piece, p.carton) + count_of(placements[..turn], p.piece, p.carton) + 1
+}
+
+spec fn count_in(cargoes: [Cargo], piece: Int, carton: Int) -> Int {
+  cargoes.sum(held => count_of(held.placements, piece, carton))
+}
+
+spec fn lists_the_rest(left_behind: [LeftBehind], arrangement: Arrangement) -> Bool {
+  pieces = arrangement.order.pieces
+  left_behind.all_distinct(left => left.piece)
+    and (every left in left_behind {
+      left.quantity > 0 and any k in 0..pieces.size { pieces[k].name == left.piece }
+    })
+    and every k in 0..pieces.size {
+      listed(left_behind, pieces[k].name)
+        == pieces[k].quantity - total_loaded(arrangement.cargoes, k)
+    }
+}
+
+spec fn listed(left_behind: [LeftBehind], piece: Str) -> Int {
+  left_behind.sum(left => if left.piece == piece { left.quantity } else { 0 })
+}
+
+spec fn has_counted(
+  numbers: [List<Int>],
+  pieces: [Piece],
+  earlier: [Cargo],
+  placements: [Placement],
+) -> Bool {
+  numbers.size == pieces.size and every piece in 0..pieces.size {
+    numbers[piece].size == pieces[piece].cartons.size and every carton in 0..numbers[piece].size {
+      numbers[piece][carton]
+        == count_in(earlier, piece, carton) + count_of(placements, piece, carton)
+    }
   }
 }
