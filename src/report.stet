@@ -1,7 +1,9 @@
 // An arrangement as a client sees it.
+part proofs/report
+
 import ./arrangement { Arrangement, count_of, total_loaded }
 import ./cargo { Cargo, Placement, reach_of, volume_of }
-import ./order { Orientation, Piece }
+import ./order { Order, Orientation, Piece, has_clear_names }
 
 pub data Report { volume: Int, containers: List<Contents>, left_behind: List<LeftBehind> }
 
@@ -196,5 +198,61 @@ spec fn has_counted(
       numbers[piece][carton]
         == count_in(earlier, piece, carton) + count_of(placements, piece, carton)
     }
+  }
+}
+
+// What must never happen, in the words of someone who has only the order and the reply: a bed is
+// split between containers, lacks a carton, has one twice, or is neither loaded nor listed.
+pub proof fn every_piece_is_whole_or_listed(report: Report, arrangement: Arrangement) {
+  require describes(report, arrangement)
+
+  // The pieces that aren't listed are numbered from 1, and each is whole in one container.
+  claim every piece in arrangement.order.pieces {
+    every number in 1..=piece.quantity - listed(report.left_behind, piece.name) {
+      any home in 0..report.containers.size { is_whole_in(report, home, piece, number) }
+    }
+  }
+
+  // Nothing else is loaded.
+  claim every contents in report.containers {
+    every step in contents.sequence { is_part_of_order(report, arrangement.order, step) }
+  }
+
+  pieces = arrangement.order.pieces
+  prove every piece in 0..pieces.size {
+    every number in 1..=total_loaded(arrangement.cargoes, piece) {
+      any home in 0..report.containers.size { is_whole_in(report, home, pieces[piece], number) }
+    }
+  } by {
+    piece_has_a_home(report, arrangement, piece, number)
+  }
+
+  prove every i in 0..report.containers.size {
+    every turn in 0..report.containers[i].sequence.size {
+      is_part_of_order(report, arrangement.order, report.containers[i].sequence[turn])
+    }
+  } by {
+    step_was_ordered(report, arrangement, i, turn)
+  }
+}
+
+// The container at `home` has one of each of this piece's cartons, and the others have none.
+spec fn is_whole_in(report: Report, home: Int, piece: Piece, number: Int) -> Bool {
+  every i, contents in report.containers {
+    every carton in piece.cartons {
+      copies(contents.sequence, piece.name, number, carton.name) == if i == home { 1 } else { 0 }
+    }
+  }
+}
+
+spec fn copies(sequence: [Step], piece: Str, number: Int, carton: Str) -> Int {
+  sequence.count(step => step.piece == piece and step.number == number and step.carton == carton)
+}
+
+spec fn is_part_of_order(report: Report, order: Order, step: Step) -> Bool {
+  any piece in order.pieces {
+    piece.name == step.piece
+      and piece.cartons.any(carton => carton.name == step.carton)
+      and 1 <= step.number <= piece.quantity - listed(report.left_behind, piece.name)
   }
 }
