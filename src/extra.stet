@@ -1,6 +1,8 @@
 // Finds room for more of one piece in an arrangement, without moving anything.
+part proofs/extra
+
 import random
-import ./arrangement { Arrangement }
+import ./arrangement { Arrangement, count_of, total_loaded }
 import ./cargo { Cargo, Placement }
 import ./catalog { Catalog }
 import ./hold { Hold }
@@ -30,25 +32,39 @@ pub data Answer { arrangement: Arrangement, extra: List<Int>, is_at_limit: Bool 
 
 // The pieces that it counts do fit. It isn't exhaustive, so a cleverer packer might fit more.
 pub fn find_room(before: Arrangement, question: Question) -> Answer fails InvalidOrder {
-  claim if succeeds { nothing_moved(before.cargoes, result.arrangement.cargoes) }
+  claim succeeds == can_be_asked(before.order.pieces, question)
+  claim if succeeds { is_answer(result, before, question) }
 
   var wider = before.order
   piece = find_or_add(edit wider, question)
   allowed = (order.max_cartons - before.carton_count()) / wider.pieces[piece].cartons.size
   wanted = min(question.up_to, allowed)
   cargoes = add_pieces(before.cargoes, wider.pieces, piece, allowed, wanted)
-
-  extra = List.filled_by(cargoes.size, i => {
-    arrangement.count_pieces(cargoes[i].placements, piece)
-      - arrangement.count_pieces(before.cargoes[i].placements, piece)
-  })
+  if not check_unmoved(before.cargoes, cargoes) { panic("the packer moved a carton") }
+  extra = count_added(before.cargoes, cargoes, wider.pieces.size, piece)
+    else panic("the packer added or lost some other piece")
+  if extra.sum() > wanted { panic("the packer added too many") }
 
   // The extra pieces come out of what was left behind, and the order only grows beyond that.
   wider.pieces[piece].quantity =
     max(wider.pieces[piece].quantity, before.loaded(piece) + extra.sum())
   after = arrangement.check(wider, cargoes) else panic("the packer split an extra piece")
-  if not check_unmoved(before.cargoes, after.cargoes) { panic("the packer moved a carton") }
-  Answer { arrangement: after, extra, is_at_limit: extra.sum() == wanted }
+  answer = Answer { arrangement: after, extra, is_at_limit: extra.sum() == wanted }
+  prove every index, each in answer.arrangement.order.pieces {
+    (each.name == question.piece) == (index == piece)
+  }
+
+  prove adds_just_the_extra(answer, before, question.piece) by {
+    whole_pieces_were_added(answer, before, piece)
+  }
+
+  prove if piece == before.order.pieces.size { total_loaded(before.cargoes, piece) == 0 } by {
+    none_is_loaded(before, piece, 0)
+  }
+
+  prove keeps_the_order(answer, before, question)
+  prove keeps_the_limits(answer, before, question)
+  answer
 }
 
 // Returns the piece's index.
@@ -182,6 +198,115 @@ fn check_unmoved(before: [Cargo], after: [Cargo]) -> Bool {
   }
 
   true
+}
+
+// Returns how many of the `asked` piece each container has gained, or none if one has lost any, or
+// differs in another of the order's `pieces`.
+fn count_added(before: [Cargo], after: [Cargo], pieces: Size, asked: Size) -> List<Int>? {
+  require before.size == after.size
+  claim if result is some(extra) {
+    extra.size == before.size
+      and every i in 0..before.size { gains(before[i], after[i], pieces, asked, extra[i]) }
+  }
+
+  var extra = List<Int>()
+  for i, held in before {
+    invariant extra.size == i
+      and every k in 0..i { gains(before[k], after[k], pieces, asked, extra[k]) }
+
+    extra.push(try count_gain(held, after[i], pieces, asked))
+  }
+
+  extra
+}
+
+fn count_gain(was: Cargo, now: Cargo, pieces: Size, asked: Size) -> Int? {
+  claim if result is some(extra) { gains(was, now, pieces, asked, extra) }
+
+  changes = List.filled_by(
+    pieces,
+    piece => arrangement.count_pieces(now.placements, piece)
+      - arrangement.count_pieces(was.placements, piece),
+  )
+  for piece, gain in changes {
+    if gain < 0 or (gain > 0 and piece != asked) { return none }
+  }
+
+  changes[asked]
+}
+
+spec fn gains(was: Cargo, now: Cargo, pieces: Int, asked: Int, extra: Int) -> Bool {
+  extra >= 0 and every piece in 0..pieces {
+    count_of(now.placements, piece, 0)
+      == count_of(was.placements, piece, 0) + if piece == asked { extra } else { 0 }
+  }
+}
+
+// The rules. They call nothing that the checks or the packer use.
+
+pub spec fn can_be_asked(pieces: [Piece], question: Question) -> Bool {
+  if pieces.first_where(piece => piece.name == question.piece) is some(ordered) {
+    return question.cartons is none or question.cartons == ordered.cartons
+  }
+
+  question.cartons is some(cartons)
+    and 1 <= cartons.size <= 100
+    and cartons.all_distinct(carton => carton.name)
+    and pieces.sum(piece => piece.cartons.size) + cartons.size <= 1000
+}
+
+pub spec fn is_answer(answer: Answer, before: Arrangement, question: Question) -> Bool {
+  nothing_moved(before.cargoes, answer.arrangement.cargoes)
+    and adds_just_the_extra(answer, before, question.piece)
+    and keeps_the_order(answer, before, question)
+    and keeps_the_limits(answer, before, question)
+}
+
+// Each container gains `extra` of each of the named piece's cartons, and no other carton.
+spec fn adds_just_the_extra(answer: Answer, before: Arrangement, name: Str) -> Bool {
+  after = answer.arrangement
+  answer.extra.size == before.cargoes.size == after.cargoes.size
+    and every i, extra in answer.extra {
+      extra >= 0 and every index, piece in after.order.pieces {
+        every carton in 0..piece.cartons.size {
+          count_of(after.cargoes[i].placements, index, carton)
+            == count_of(before.cargoes[i].placements, index, carton)
+              + if piece.name == name { extra } else { 0 }
+        }
+      }
+    }
+}
+
+// The named piece's quantity grows by what wasn't left behind, and a new piece goes at the end.
+spec fn keeps_the_order(answer: Answer, before: Arrangement, question: Question) -> Bool {
+  (was, now) = (before.order.pieces, answer.arrangement.order.pieces)
+  is_new = not was.any(piece => piece.name == question.piece)
+  answer.arrangement.order.containers == before.order.containers
+    and now.size == was.size + Int(is_new)
+    and (every i, piece in was {
+      added = if piece.name == question.piece { answer.extra.sum() } else { 0 }
+      now[i].name == piece.name
+        and now[i].cartons == piece.cartons
+        and now[i].quantity == max(piece.quantity, total_loaded(before.cargoes, i) + added)
+    })
+    and if is_new {
+      last = now[was.size]
+      last.name == question.piece
+        and question.cartons == last.cartons
+        and last.quantity == answer.extra.sum()
+    }
+}
+
+spec fn keeps_the_limits(answer: Answer, before: Arrangement, question: Question) -> Bool {
+  extra = answer.extra.sum()
+  spare = 10_000 - before.cargoes.sum(held => held.placements.size)
+  extra <= question.up_to and every piece in answer.arrangement.order.pieces {
+    if piece.name == question.piece {
+      (extra == 0 or extra * piece.cartons.size <= spare)
+        and answer.is_at_limit
+          == (extra == question.up_to or (extra + 1) * piece.cartons.size > spare)
+    }
+  }
 }
 
 // Every carton is in the same container, in the same place and turned the same way. Only what rests

@@ -1,3 +1,4 @@
+import ./geometry
 import ./inspector
 import ./order { Container }
 import ./report
@@ -59,6 +60,24 @@ test "a question has to say what its piece is, and can't contradict the order" {
   }) fails InvalidOrder { .. }
 
   expect find_room(three_chairs(), Question { piece: "chair", cartons: [chair] }).extra == [5]
+}
+
+test "the checks catch a packer that moves a carton, loses one or adds some other piece" {
+  lamp = piece("lamp", 1, [carton(100, 100, 100)])
+  rooms: List<Container> = [container(1000, 1000, 1000)]
+  before = packed(rooms, [piece("chair", 3, [chair]), lamp])
+  fuller = find_room(before, Question { piece: "chair", up_to: 2 }).arrangement.cargoes
+  expect check_unmoved(before.cargoes, fuller)
+  expect count_added(before.cargoes, fuller, 2, 0) == [2]
+  expect count_added(before.cargoes, fuller, 2, 1) is none
+  expect count_added(fuller, before.cargoes, 2, 0) is none
+  expect not check_unmoved(fuller, before.cargoes)
+
+  alone = packed(rooms, [lamp]).cargoes
+  was = alone[0].placements[0]
+  moved = cargo.check(rooms[0], [Placement { ..was, box: geometry.Cuboid { ..was.box, y: 1 } }])
+    else panic("it isn't safe")
+  expect not check_unmoved(alone, [moved])
 }
 
 test "the largest order can be asked about a new piece, though not without end" {
