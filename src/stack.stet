@@ -1,6 +1,6 @@
 // A cargo that's being built, a carton at a time. It keeps the loads and the loading sequence up to
 // date, and refuses a carton that would break a rule.
-import ./cargo { Cargo, Placement }
+import ./cargo { Cargo, Placement, reach_of, volume_of }
 import ./geometry { Area, Cuboid }
 import ./order { Container }
 
@@ -15,6 +15,14 @@ pub type Stack {
   tops: List<u16> = [],          // each placement's top, where it's quick to scan
   contacts: List<Contact> = [],
   sequence: List<Size> = [],  // indexes of placements, in the order of loading
+}
+  claim @volume == volume_of(@placements)
+  claim is_permutation(@sequence, indexes(@placements.size))
+
+spec fn indexes(count: Size) -> [Size] {
+  claim result.size == count and every i in 0..count { result[i] == i }
+
+  if count == 0 { [] } else { indexes(count - 1) + [count - 1] }
 }
 
 // What a carton rests on. `start` and `end` are a range of the Stack's contacts.
@@ -54,7 +62,12 @@ pub fn Stack.add(edit self, placement: Placement, floor: [Size]) -> Bool {
   burdens = @spread(placement.weight, contacts, area) else return false
   turn = @make_turn_for(box) else return false
 
-  for burden in burdens { @placements[burden.index].load += burden.weight }
+  for burden in burdens {
+    invariant @volume == volume_of(@placements)
+
+    @placements[burden.index].load += burden.weight
+  }
+
   @sequence.insert(turn, @placements.size)
   @placements.push(Placement { ..placement, load: 0 })
   @footings.push(Footing { start: @contacts.size, end: @contacts.size + contacts.size, area })
@@ -67,9 +80,17 @@ pub fn Stack.add(edit self, placement: Placement, floor: [Size]) -> Bool {
 
 pub fn Stack.fill_percent(self) -> Int { 100 * @volume / geometry.inside_of(@container).volume() }
 
-pub fn Stack.in_sequence(self) -> List<Placement> { @sequence.map(index => @placements[index]) }
+pub fn Stack.in_sequence(self) -> List<Placement> {
+  claim is_permutation(result, @placements)
+
+  proof permutation_map(@sequence, indexes(@placements.size), index => @placements[index])
+  prove indexes(@placements.size).map(index => @placements[index]) == @placements
+  @sequence.map(index => @placements[index])
+}
 
 pub fn Stack.to_cargo(self) -> Cargo {
+  claim result.container == @container and is_permutation(result.placements, @placements)
+
   cargo.check(@container, @in_sequence()) else panic("the packer built a cargo that breaks a rule")
 }
 
@@ -137,7 +158,9 @@ fn Stack.make_turn_for(edit self, box: Cuboid) -> Size? {
 // and returns the first one's turn. Returns none if one of them also has to precede it.
 fn Stack.put_off_followers(edit self, box: Cuboid, start: Size, end: Size) -> Size? {
   var leaders = List<Size>(), followers = List<Size>()
-  for index in @sequence[start..end] {
+  for at, index in @sequence[start..end] {
+    invariant is_permutation(leaders + followers, @sequence[start..start + at])
+
     other = @placements[index].box
     if box.must_precede(other) or followers.any(each => @placements[each].box.must_precede(other)) {
       if other.must_precede(box) { return none }
