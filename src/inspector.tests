@@ -26,6 +26,16 @@ pub fn inspect(order: Order, report: Report) {
   }
 }
 
+// Compares two reports as README.md says to.
+pub fn is_better(a: Report, b: Report) -> Bool { merits(a) > merits(b) }
+
+fn merits(report: Report) -> List<Int> {
+  var used = report.containers
+  while used.last() is some(contents) and contents.sequence.is_empty() { _ = used.pop() }
+  last = used.last() else return [0]
+  [report.volume, report.containers.size - used.size, -last.volume, last.free_length]
+}
+
 fn load(order: Order, container: Container, contents: Contents) {
   var filled = Map<(Int, Int, Int), Int>(), resting_on = List<List<Int>>()
   for turn, step in contents.sequence {

@@ -7,20 +7,11 @@ import ./catalog { Catalog }
 import ./hold { Hold }
 import ./order { Order }
 import ./packer { Style }
+import ./ranking { Score, fills_of, is_score, score_of, stack_fills, used_count }
 import ./stack { Stack }
 
-// A higher score is better. Its fields are compared in order.
-pub data Score {
-  volume: Int,
-  spare_containers: Int,  // empty ones, at the end of the list
-  volume_before_last: Int,
-  free_length: Int,  // at the door of the last container that's used
-}
-
-pub Score is Ordered
-
 pub type Search {
-  order: Order,
+  pub readonly order: Order,
   catalog: Catalog,
   rng: Rng,
   stacks: List<Frozen<Stack>>,  // one for each container, which the next try starts from
@@ -30,9 +21,12 @@ pub type Search {
   pub readonly score: Score,
   pub readonly tries: Int = 0,
 }
+  claim is_score(@score, stack_fills(@best_stacks))
 
 // The same order and seed always give the same tries.
 pub fn Search.new(take order: Order, seed: Int) -> Search {
+  claim result.order == order and result.tries == 0
+
   stacks = order.containers.map(container => Frozen.of(Stack.new(container)))
   Search {
     catalog: Catalog.new(order.pieces),
@@ -45,6 +39,7 @@ pub fn Search.new(take order: Order, seed: Int) -> Search {
 }
 
 pub fn Search.after(self, tries: Int) -> Search {
+  claim result.order == @order and result.tries == @tries + max(tries, 0)
   claim result.score >= @score
 
   // So what a client was last sent doesn't depend on how the tries were split into turns.
@@ -67,7 +62,22 @@ fn Search.try_once(edit self) {
 }
 
 pub fn Search.best(self) -> Arrangement {
-  arrangement.check(@order, @best_stacks.map(stack => stack.to_cargo()))
+  claim result.order == @order and is_score(@score, fills_of(result))
+
+  cargoes = @best_stacks.map(stack => stack.to_cargo())
+  prove every i in 0..cargoes.size {
+    ranking.fill_of(cargoes[i].container, cargoes[i].placements) == stack_fills(@best_stacks)[i]
+  } by {
+    ranking.sequence_is_ignored(
+      cargoes[i].container,
+      cargoes[i].placements,
+      @best_stacks[i].placements,
+    )
+  }
+
+  prove cargoes.map(held => ranking.fill_of(held.container, held.placements))
+    == stack_fills(@best_stacks)
+  arrangement.check(@order, cargoes)
     else panic("the search split a piece, or loaded one that wasn't ordered")
 }
 
@@ -137,22 +147,5 @@ fn part_to_keep(stack: Stack, edit rng: Rng) -> List<Placement> {
     1 | 2 =>
       placements.filter(placement => placement.box.top() <= mark.top() and placement.box != mark)
     else => placements.filter(placement => placement.box.x < mark.x)
-  }
-}
-
-fn used_count(stacks: [Frozen<Stack>]) -> Size {
-  (stacks.find_last_where(stack => stack.volume > 0) else return 0) + 1
-}
-
-fn score_of(stacks: [Frozen<Stack>]) -> Score {
-  used = used_count(stacks)
-  volume = stacks.sum(stack => stack.volume)
-  last = stacks[max(used - 1, 0)]
-  used_length = last.placements.map(placement => placement.box.end_x()).max() else 0
-  Score {
-    volume,
-    spare_containers: stacks.size - used,
-    volume_before_last: volume - last.volume,
-    free_length: last.container.length - used_length,
   }
 }

@@ -1,4 +1,6 @@
+import ./inspector
 import ./order { Carton, Container }
+import ./report
 import ./samples { carton, container, piece, twenty_foot }
 
 fn search(take order: Order, tries: Int, seed: Int = 0) -> Search {
@@ -11,6 +13,35 @@ test "every try keeps the rules, and the score is that of the arrangement" (seed
     run.try_once()
     expect run.best().cargoes.sum(held => held.volume()) == run.score.volume
   }
+}
+
+test "one search scores higher than another just if its report is better" (seed: u32) {
+  order = samples.random_order(seed)
+  runs = [1, 2, 4, 8].map(tries => search(order, tries, tries))
+  for a in runs {
+    for b in runs {
+      expect (a.score > b.score) == inspector.is_better(report.of(a.best()), report.of(b.best()))
+    }
+  }
+}
+
+test "with everything loaded, the search empties the last container, or leaves least in it" {
+  (first_length, expected) = each((1000, [1000, 0]), (900, [900, 100]))
+  order = Order {
+    containers: [container(first_length, 1, 1), container(1000, 1, 1)],
+    pieces: [500, 400, 100].map(length => piece("{length}", 1, [carton(length, 1, 1)])),
+  }
+
+  expect search(order, 100).best().cargoes.map(held => held.volume()) == expected
+}
+
+test "with everything loaded, the search makes room at the door" {
+  order = Order {
+    containers: [container(20, 6, 1)],
+    pieces: [piece("mat", 2, [carton(6, 3, 1)]), piece("rug", 1, [carton(6, 2, 1)])],
+  }
+
+  expect search(order, 100).best().cargoes[0].free_length() == 12
 }
 
 test "a piece that only fits the second container goes there" {
