@@ -16,6 +16,18 @@ pub type Archive {
   bytes: Int = 0,
   max_bytes: Int,
 }
+  // A handle may be given or forgotten, but it never comes to show something else.
+  claim every method {
+    every handle: Text {
+      (old self).shown(handle) is none
+        or @shown(handle) is none
+        or identical(@shown(handle), (old self).shown(handle))
+    }
+  }
+
+pub spec fn Archive.shown(self, handle: Str) -> Frozen<Arrangement>? {
+  @entries.get(handle)?.arrangement
+}
 
 data Entry {
   arrangement: Frozen<Arrangement>,
@@ -45,9 +57,32 @@ fn Archive.keep(
   now: MonotonicTime,
   may_grow: Bool = true,
 ) {
+  require not @entries.has(handle)
+  claim identical(@shown(handle), some(arrangement))
+  claim every other: Text {
+    other == handle or @shown(other) is none or identical(@shown(other), (old self).shown(other))
+  }
+
+  // While there's room, nothing is forgotten.
+  claim if may_grow and old @bytes + estimate_bytes(arrangement) <= @max_bytes {
+    every other: Text {
+      other == handle or identical(@shown(other), (old self).shown(other))
+    }
+  }
+
   bytes = estimate_bytes(arrangement)
   limit = if may_grow { @max_bytes } else { @bytes }
-  while @bytes + bytes > limit and not @entries.is_empty() { @forget(@least_wanted(now)) }
+  while @bytes + bytes > limit and not @entries.is_empty() {
+    invariant every other: Text {
+      @shown(other) is none or identical(@shown(other), (old self).shown(other))
+    }
+
+    invariant if old @bytes + bytes <= limit { identical(self, old self) }
+    invariant @max_bytes == old @max_bytes
+
+    @forget(@least_wanted(now))
+  }
+
   @entries.put(handle, Entry { arrangement, client, bytes, used_at: now })
   @bytes_by_client.get_or_insert(client, 0) += bytes
   @bytes += bytes
@@ -64,10 +99,15 @@ pub fn shelve(handle: Str, arrangement: Frozen<Arrangement>, client: Client) {
 }
 
 pub fn Archive.mark_superseded(edit self, handle: Str) {
+  claim every any_handle: Text { identical(@shown(any_handle), (old self).shown(any_handle)) }
+
   if edit @entries.get_to_edit(handle) is some(entry) { entry.is_superseded = true }
 }
 
 pub fn Archive.use(edit self, handle: Str, now: MonotonicTime) -> Frozen<Arrangement>? {
+  claim identical(result, @shown(handle))
+  claim every any_handle: Text { identical(@shown(any_handle), (old self).shown(any_handle)) }
+
   edit entry = @entries.get_to_edit(handle) else return none
   entry.used_at = now
   entry.is_superseded = false

@@ -1,4 +1,5 @@
 import ./order { Order }
+import ./samples { carton, piece }
 
 fn empty() -> Frozen<Arrangement> {
   Frozen.of(arrangement.check(Order { containers: [], pieces: [] }, []) else panic("not valid"))
@@ -45,4 +46,43 @@ test "a flood from one client leaves another's handle alone" {
   for i in 1..=20 { archive.keep("flood {i}", empty(), 2, now + 1s * i) }
   expect archive.handles() == ["flood 18", "flood 19", "flood 20", "mine"]
   expect archive.bytes == archive.max_bytes
+}
+
+// Each has a different size.
+fn numbered(number: Size) -> Frozen<Arrangement> {
+  pieces = List.filled_by(number, i => piece("{i}", 0, [carton(1, 1, 1)]))
+  Frozen.of(arrangement.check(Order { containers: [], pieces }, []) else panic("not valid"))
+}
+
+type Few = Int where 0 <= it <= 2
+type Action = keep(Few) | use(Few) | supersede(Few)
+type Actions = List<Action> where it.size <= 40
+
+test "handles show what they were given for, and the archive stays within its memory" (
+  actions: Actions,
+) {
+  var archive = with_room_for(5), owners = List<Client>()
+  for turn, action in actions {
+    now = Clock.monotonic() + 4m * turn
+    match action {
+      :keep(client) => {
+        archive.keep("{owners.size}", numbered(owners.size), u64(client), now)
+        expect archive.entries.has("{owners.size}")
+        owners.push(u64(client))
+      }
+      :use(age) => _ = archive.use("{owners.size - 1 - age}", now)
+      :supersede(age) => archive.mark_superseded("{owners.size - 1 - age}")
+    }
+
+    var bytes = Map<Client, Int>()
+    for number, owner in owners {
+      entry = archive.entries.get("{number}") else continue
+      expect entry.arrangement == numbered(number)
+      bytes.get_or_insert(owner, 0) += estimate_bytes(numbered(number))
+    }
+
+    expect archive.bytes == bytes.values().sum() and archive.bytes <= archive.max_bytes
+    expect archive.bytes_by_client.size() == bytes.size
+    expect bytes.all((client, held) => archive.bytes_by_client.get(client) == held)
+  }
 }
