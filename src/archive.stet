@@ -91,11 +91,22 @@ fn Archive.keep(
 // Keeps an arrangement in the shared archive, which stops growing if the process is short of
 // memory.
 pub fn shelve(handle: Str, arrangement: Frozen<Arrangement>, client: Client) {
+  claim any Archive.keep(_, given, kept) returned _ {
+    given == handle and identical(kept, arrangement)
+  }
+
   may_grow = config.has_memory_for_growth()
   shared_state.change(
     Shelf,
     (archive, _) => archive.keep(handle, arrangement, client, Clock.monotonic(), may_grow),
   )
+}
+
+// Looks a handle up in the shared archive.
+pub fn fetch(handle: Str) -> Frozen<Arrangement>? {
+  claim any Archive.use(_, asked) returned found { asked == handle and identical(found, result) }
+
+  shared_state.change(Shelf, (archive, _) => archive.use(handle, Clock.monotonic()))
 }
 
 pub fn Archive.mark_superseded(edit self, handle: Str) {
@@ -104,7 +115,7 @@ pub fn Archive.mark_superseded(edit self, handle: Str) {
   if edit @entries.get_to_edit(handle) is some(entry) { entry.is_superseded = true }
 }
 
-pub fn Archive.use(edit self, handle: Str, now: MonotonicTime) -> Frozen<Arrangement>? {
+fn Archive.use(edit self, handle: Str, now: MonotonicTime) -> Frozen<Arrangement>? {
   claim identical(result, @shown(handle))
   claim every any_handle: Text { identical(@shown(any_handle), (old self).shown(any_handle)) }
 

@@ -1,12 +1,13 @@
 // Carries out a call. Its long work runs on helper threads, so the server goes on answering.
 import codec
 import cores
+import json
 import shared_state
 import tasks
 import ./archive { Client, Shelf }
 import ./arrangement { Arrangement }
 import ./extra { Answer, Question }
-import ./protocol { Done, EndReason, Fit, Found, Pack, Refusal, Reply, Request, Room }
+import ./protocol { Done, EndReason, Fit, Found, Pack, Refusal, Reply, Request, Room, Show }
 import ./quota { Quota }
 import ./report
 import ./search { Search }
@@ -25,10 +26,7 @@ pub fn carry_out(request: Request, client: Client) -> Frozen<Text> fails Refusal
   match request {
     :pack(pack) => Frozen.of(Reply.done(search_for(pack, client)).line())
     :fit(fit) => Frozen.of(Reply.room(find_room(fit, client)).line())
-    :show(show) => {
-      found = look_up(show.id, show.handle)
-      cores.compute(() => describe(show.id, show.handle, found)) else stopped(show.id)
-    }
+    :show(show) => show_handle(show)
     :stop(_) => panic("a stop isn't a call")
   }
 }
@@ -109,11 +107,22 @@ fn find_room(request: Fit, client: Client) -> Room fails Refusal {
   Room { id: request.id, extra: by_container.sum(), by_container, is_at_limit, handle }
 }
 
+fn show_handle(request: Show) -> Frozen<Text> fails Refusal {
+  claim if succeeds {
+    any archive.fetch(handle) returned some(kept) {
+      handle == request.handle and shows(result.value, request.id, handle, kept)
+    }
+  }
+
+  found = look_up(request.id, request.handle)
+  cores.compute(() => describe(request.id, request.handle, found)) else stopped(request.id)
+}
+
 // Whoever has a handle may use it, so it mustn't be guessed.
 fn new_handle() -> Text { codec.hex(Random.bytes(16)) }
 
 fn look_up(id: Str, handle: Str) -> Frozen<Arrangement> fails Refusal {
-  shared_state.change(Shelf, (shelf, _) => shelf.use(handle, Clock.monotonic())) else fail Refusal {
+  archive.fetch(handle) else fail Refusal {
     id,
     code: :unknown_handle,
     message: "this handle is wrong, or was forgotten",
@@ -121,9 +130,23 @@ fn look_up(id: Str, handle: Str) -> Frozen<Arrangement> fails Refusal {
 }
 
 fn describe(id: Str, handle: Str, found: Arrangement) -> Frozen<Text> {
+  claim shows(result.value, id, handle, found)
+
   Frozen.of(Reply.arrangement(Found { id, handle, arrangement: report.of(found) }).line())
 }
 
 fn stopped(id: Str) -> never fails Refusal {
   fail Refusal { id, code: :stopped, message: "the call was stopped" }
+}
+
+// What a client reads in a line.
+
+spec fn shows(line: Str, id: Str, handle: Str, arrangement: Arrangement) -> Bool {
+  any reply: Reply {
+    json.means(line, reply)
+      and reply is :arrangement(found)
+      and found.id == id
+      and found.handle == handle
+      and report.describes(found.arrangement, arrangement)
+  }
 }

@@ -82,4 +82,8 @@ data AnyRequest is Json { id: Name }
 
 fn id_in(line: [u8]) -> Text? { json.try_decode<AnyRequest>(try line.utf8())?.id }
 
-pub fn Reply.line(self) -> Text { json.encode(self) + "\n" }
+pub fn Reply.line(self) -> Text {
+  claim json.means(result, self)
+
+  json.encode(self) + "\n"
+}
