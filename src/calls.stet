@@ -9,9 +9,10 @@ import ./arrangement { Arrangement }
 import ./extra { Answer, Question }
 import ./protocol { Done, EndReason, Fit, Found, Pack, Refusal, Reply, Request, Room, Show }
 import ./quota { Quota }
+import ./ranking { fills_of, is_better, is_score }
 import ./report
 import ./search { Search }
-import ./session { Calls }
+import ./session { Calls, Session }
 
 // A search makes its tries in turns, and after each it looks at the time and at what it has found.
 const usual_turn = 50ms
@@ -34,28 +35,55 @@ pub fn carry_out(request: Request, client: Client) -> Frozen<Text> fails Refusal
 // A search, and the handle of the last arrangement that it sent.
 type Progress { search: Search, handle: Text? = none }
 
-fn search_for(request: Pack, client: Client) -> Done {
-  var progress = Progress { search: Search.new(request.order, request.seed) }
-  reason = run_search(request, client, edit progress)
-  Done { id: request.id, reason, tries: progress.search.tries, handle: progress.handle }
+fn Progress.done(self, id: Str, reason: EndReason) -> Done {
+  Done { id, reason, tries: @search.tries, handle: @handle }
 }
 
 // The time is only looked at between turns, so there's a first arrangement however long that takes.
-fn run_search(request: Pack, client: Client, edit progress: Progress) -> EndReason {
+fn search_for(request: Pack, client: Client) -> Done {
+  // Each arrangement is of this order, and is better than the one before.
+  claim before archive.shelve(_, next) {
+    identical(next.order, request.order)
+      and (not archive.shelve called
+        or (last archive.shelve(_, previous) returned _ and is_better(next, previous)))
+  }
+
+  // Each is sent once, with the handle that it's kept under.
+  claim before send(call, line) {
+    call == request.id
+      and send.calls.size + 1 == archive.shelve.calls.size
+      and last archive.shelve(handle, kept) returned _
+      and shows(line.value, call, handle, kept)
+  }
+
+  claim if succeeds { send.calls.size == archive.shelve.calls.size }
+  claim never uses Session.offer except [send]
+
+  claim result.id == request.id
+  claim if result.handle is some(handle) {
+    last archive.shelve(given) returned _ and given == handle
+  } else {
+    result.reason is :stopped and not archive.shelve called
+  }
+
+  id = request.id
+  var progress = Progress { search: Search.new(request.order, request.seed) }
   deadline = Clock.monotonic() + Duration.from_seconds(request.seconds)
   var batch = 1
   loop {
+    invariant identical(progress.search.order, request.order) and is_up_to_date(progress)
+
     tries = if request.tries is some(limit) {
       min(batch, limit - progress.search.tries)
     } else {
       batch
     }
 
-    duration = take_turn(request.id, client, edit progress, tries) else return :stopped
-    if progress.search.tries == request.tries { return :out_of_tries }
-    if Clock.monotonic() >= deadline { return :out_of_time }
+    duration = take_turn(id, client, edit progress, tries) else return progress.done(id, :stopped)
+    if progress.search.tries == request.tries { return progress.done(id, :out_of_tries) }
+    if Clock.monotonic() >= deadline { return progress.done(id, :out_of_time) }
     if duration < shortest_turn and tasks.sleep(shortest_turn - duration) is not :woke {
-      return :stopped
+      return progress.done(id, :stopped)
     }
 
     batch = (tries * usual_turn.micros() / max(duration.micros(), 1)).clamp(1, max_tries_in_turn)
@@ -66,26 +94,52 @@ fn run_search(request: Pack, client: Client, edit progress: Progress) -> EndReas
 // if the call is canceled.
 fn take_turn(id: Str, client: Client, edit progress: Progress, tries: Int) -> Duration? {
   start = Clock.monotonic()
-  next = try cores.compute(() => progress.search.after(tries))
+  next = try advance(progress.search, tries)
   duration = Clock.monotonic() - start
   if progress.handle is none or next.score > progress.search.score {
     handle = new_handle()
-    (best, line) = try cores.compute(() => {
-      found = Frozen.of(next.best())
-      (found, describe(id, handle, found))
-    })
-
+    (best, line) = try describe_best(id, handle, next)
     if progress.handle is some(previous) {
       shared_state.change(Shelf, (shelf, _) => shelf.mark_superseded(previous))
     }
 
     archive.shelve(handle, best, client)
-    shared_state.change(Calls, (session, tx) => session.offer(edit tx, id, line))
+    send(id, line)
     progress.handle = handle
   }
 
   progress.search = next
   duration
+}
+
+fn advance(search: Search, tries: Int) -> Search? {
+  claim if result is some(next) {
+    identical(next.order, search.order)
+      and (next.score > search.score or identical(next.score, search.score))
+  }
+
+  cores.compute(() => search.after(tries))
+}
+
+fn describe_best(id: Str, handle: Str, search: Search) -> (Frozen<Arrangement>, Frozen<Text>)? {
+  claim if result is some((best, line)) {
+    identical(best.order, search.order)
+      and is_score(search.score, fills_of(best))
+      and shows(line.value, id, handle, best)
+  }
+
+  cores.compute(() => {
+    best = Frozen.of(search.best())
+    (best, describe(id, handle, best))
+  })
+}
+
+fn send(id: Str, line: Frozen<Text>) {
+  claim any Session.offer(_, _, call, offered) returned _ {
+    call == id and identical(offered, line)
+  }
+
+  shared_state.change(Calls, (session, tx) => session.offer(edit tx, id, line))
 }
 
 // An arrangement never changes once it has a handle, so a question needn't wait for its search.
@@ -142,6 +196,8 @@ fn stopped(id: Str) -> never fails Refusal {
 // What a client reads in a line.
 
 spec fn shows(line: Str, id: Str, handle: Str, arrangement: Arrangement) -> Bool {
+  opaque
+
   any reply: Reply {
     json.means(line, reply)
       and reply is :arrangement(found)
@@ -149,4 +205,16 @@ spec fn shows(line: Str, id: Str, handle: Str, arrangement: Arrangement) -> Bool
       and found.handle == handle
       and report.describes(found.arrangement, arrangement)
   }
+}
+
+// The last arrangement that was sent is as good as the search's best.
+spec fn is_up_to_date(progress: Progress) -> Bool {
+  send.calls.size == archive.shelve.calls.size
+    and if progress.handle is some(handle) {
+      last archive.shelve(given, sent) returned _
+        and given == handle
+        and is_score(progress.search.score, fills_of(sent))
+    } else {
+      not archive.shelve called
+    }
 }

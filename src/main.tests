@@ -68,6 +68,22 @@ test "a better arrangement follows the first" with scenarios {
   })
 }
 
+test "each arrangement is better than the last, and its handle goes on showing it" with scenarios {
+  order = samples.random_order(u32(each(0..8)))
+  with_server(() => {
+    replies = send_until_done("a", :pack(Pack { id: "1", order, tries: 60 }))
+    sent = replies.filter_map(reply => if reply is :arrangement(found) { found } else { none })
+    expect replies.last() is some(:done(done))
+      and done.tries == 60
+      and done.handle == sent.last()?.handle
+    for index, found in sent {
+      inspector.inspect(order, found.arrangement)
+      expect index == 0 or inspector.is_better(found.arrangement, sent[index - 1].arrangement)
+      expect send("b", :show(Show { id: "1", handle: found.handle })) == [:arrangement(found)]
+    }
+  })
+}
+
 test "a search ends when its time is up" with scenarios {
   with_server(() => {
     since = checkpoint()

@@ -39,6 +39,8 @@ pub fn score_of(stacks: [Frozen<Stack>]) -> Score {
 // The rule, as README.md gives it. It calls nothing that the search uses.
 
 pub spec fn is_better(a: Arrangement, b: Arrangement) -> Bool {
+  opaque
+
   fills_better(fills_of(a), fills_of(b))
 }
 
@@ -57,6 +59,8 @@ pub spec fn fill_of(container: Container, placements: [Placement]) -> Fill {
 }
 
 pub spec fn fills_of(arrangement: Arrangement) -> [Fill] {
+  opaque
+
   arrangement.cargoes.map(held => fill_of(held.container, held.placements))
 }
 
@@ -79,10 +83,14 @@ spec fn last_used(fills: [Fill]) -> Fill {
 // What ties a score to that rule.
 
 pub spec fn stack_fills(stacks: [Frozen<Stack>]) -> [Fill] {
+  opaque
+
   stacks.map(stack => fill_of(stack.container, stack.placements))
 }
 
 pub spec fn is_score(score: Score, fills: [Fill]) -> Bool {
+  opaque
+
   score.volume == total_volume(fills)
     and score.spare_containers == empty_at_end(fills)
     and score.volume_before_last == total_volume(fills) - last_used(fills).volume
@@ -90,7 +98,10 @@ pub spec fn is_score(score: Score, fills: [Fill]) -> Bool {
 }
 
 pub proof fn higher_means_better(a: Arrangement, a_score: Score, b: Arrangement, b_score: Score) {
+  about is_score(a_score, fills_of(a)), is_score(b_score, fills_of(b))
+
   require is_score(a_score, fills_of(a)), is_score(b_score, fills_of(b))
+
   claim (a_score > b_score) == is_better(a, b)
 }
 

@@ -25,7 +25,7 @@ pub type Search {
 
 // The same order and seed always give the same tries.
 pub fn Search.new(take order: Order, seed: Int) -> Search {
-  claim result.order == order and result.tries == 0
+  claim identical(result.order, order) and result.tries == 0
 
   stacks = order.containers.map(container => Frozen.of(Stack.new(container)))
   Search {
@@ -39,7 +39,7 @@ pub fn Search.new(take order: Order, seed: Int) -> Search {
 }
 
 pub fn Search.after(self, tries: Int) -> Search {
-  claim result.order == @order and result.tries == @tries + max(tries, 0)
+  claim identical(result.order, @order) and result.tries == @tries + max(tries, 0)
   claim result.score >= @score
 
   // So what a client was last sent doesn't depend on how the tries were split into turns.
@@ -62,7 +62,7 @@ fn Search.try_once(edit self) {
 }
 
 pub fn Search.best(self) -> Arrangement {
-  claim result.order == @order and is_score(@score, fills_of(result))
+  claim identical(result.order, @order) and is_score(@score, fills_of(result))
 
   cargoes = @best_stacks.map(stack => stack.to_cargo())
   prove every i in 0..cargoes.size {
