@@ -21,6 +21,8 @@ const max_tries_in_turn = 128
 
 // Returns the call's last reply, as a line.
 pub fn carry_out(request: Request, client: Client) -> Frozen<Text> fails Refusal {
+  claim if succeeds { is_last_reply(result.value, request) }
+
   _slot = Quota.take_slot(client, request.kind())
     else fail Refusal { id: request.id(), code: :busy, message: "this address has too many calls" }
 
@@ -144,14 +146,10 @@ fn send(id: Str, line: Frozen<Text>) {
 
 // An arrangement never changes once it has a handle, so a question needn't wait for its search.
 fn find_room(request: Fit, client: Client) -> Room fails Refusal {
-  before = look_up(request.id, request.handle)
-  question = Question { piece: request.piece, cartons: request.cartons, up_to: request.up_to }
-  computed = cores.compute(() => extra.find_room(before, question)) catch e {
-    fail Refusal { id: request.id, code: :bad_request, message: e.reason }
-  }
+  claim if succeeds { is_true_answer(result, request) }
 
-  Answer { arrangement: fuller, extra: by_container, is_at_limit } =
-    take (computed else stopped(request.id))
+  before = look_up(request.id, request.handle)
+  Answer { arrangement: fuller, extra: by_container, is_at_limit } = take ask(before, request)
   var handle: Text = request.handle
   if by_container.sum() > 0 {
     handle = new_handle()
@@ -161,12 +159,22 @@ fn find_room(request: Fit, client: Client) -> Room fails Refusal {
   Room { id: request.id, extra: by_container.sum(), by_container, is_at_limit, handle }
 }
 
-fn show_handle(request: Show) -> Frozen<Text> fails Refusal {
-  claim if succeeds {
-    any archive.fetch(handle) returned some(kept) {
-      handle == request.handle and shows(result.value, request.id, handle, kept)
-    }
+fn ask(before: Arrangement, request: Fit) -> Answer fails Refusal {
+  claim if succeeds { extra.is_answer(result, before, question_in(request)) }
+  claim if fails Refusal { code: :bad_request, .. } {
+    not extra.can_be_asked(before.order.pieces, question_in(request))
   }
+
+  question = Question { piece: request.piece, cartons: request.cartons, up_to: request.up_to }
+  computed = cores.compute(() => extra.find_room(before, question)) catch e {
+    fail Refusal { id: request.id, code: :bad_request, message: e.reason }
+  }
+
+  computed else stopped(request.id)
+}
+
+fn show_handle(request: Show) -> Frozen<Text> fails Refusal {
+  claim if succeeds { shows_what_is_kept(result.value, request) }
 
   found = look_up(request.id, request.handle)
   cores.compute(() => describe(request.id, request.handle, found)) else stopped(request.id)
@@ -195,6 +203,27 @@ fn stopped(id: Str) -> never fails Refusal {
 
 // What a client reads in a line.
 
+spec fn is_last_reply(line: Str, request: Request) -> Bool {
+  match request {
+    :pack(pack) => any search_for(asked) returned done {
+      identical(asked, pack) and json.means(line, Reply.done(done))
+    }
+    :fit(fit) => any find_room(asked) returned room {
+      identical(asked, fit) and json.means(line, Reply.room(room))
+    }
+    :show(show) => any show_handle(asked) returned shown {
+      identical(asked, show) and line == shown.value
+    }
+    :stop(_) => false
+  }
+}
+
+spec fn shows_what_is_kept(line: Str, request: Show) -> Bool {
+  any archive.fetch(handle) returned some(kept) {
+    handle == request.handle and shows(line, request.id, handle, kept)
+  }
+}
+
 spec fn shows(line: Str, id: Str, handle: Str, arrangement: Arrangement) -> Bool {
   opaque
 
@@ -217,4 +246,32 @@ spec fn is_up_to_date(progress: Progress) -> Bool {
     } else {
       not archive.shelve called
     }
+}
+
+spec fn question_in(request: Fit) -> Question {
+  Question { piece: request.piece, cartons: request.cartons, up_to: request.up_to }
+}
+
+// It answers this question, about what this handle holds. If any fit, its own handle holds them.
+spec fn is_true_answer(room: Room, request: Fit) -> Bool {
+  room.id == request.id
+    and room.extra == room.by_container.sum()
+    and any archive.fetch(asked) returned some(before) {
+      asked == request.handle and any ask returned answer {
+        extra.is_answer(answer, before, question_in(request))
+          and room.by_container == answer.extra
+          and room.is_at_limit == answer.is_at_limit
+          and if room.extra > 0 {
+            was_shelved(room.handle, answer.arrangement)
+          } else {
+            room.handle == request.handle
+          }
+      }
+    }
+}
+
+spec fn was_shelved(handle: Str, arrangement: Arrangement) -> Bool {
+  any archive.shelve(given, kept) returned _ {
+    given == handle and identical(kept.value, arrangement)
+  }
 }

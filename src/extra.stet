@@ -256,6 +256,8 @@ pub spec fn can_be_asked(pieces: [Piece], question: Question) -> Bool {
 }
 
 pub spec fn is_answer(answer: Answer, before: Arrangement, question: Question) -> Bool {
+  opaque
+
   nothing_moved(before.cargoes, answer.arrangement.cargoes)
     and adds_just_the_extra(answer, before, question.piece)
     and keeps_the_order(answer, before, question)

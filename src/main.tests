@@ -148,6 +148,20 @@ test "a question is answered while the search goes on, and its answer has a hand
   })
 }
 
+test "an answer counts each container's pieces, and its handle shows them there" with scenarios {
+  order = Order { ..chairs(6), containers: [container(8, 8, 8), container(8, 8, 4)] }
+  with_server(() => {
+    replies = send_until_done("a", :pack(Pack { id: "1", order, tries: 1 }))
+    [:arrangement(found), _] = replies else panic("wrong replies")
+    room = ask("a", Fit { id: "q", handle: found.handle, piece: "chair", up_to: 5 })
+    expect (room.id, room.extra, room.by_container, room.is_at_limit) == ("q", 5, [2, 3], true)
+
+    fuller = reports_in(send("a", :show(Show { id: "q", handle: room.handle })))[0]
+    expect fuller.containers.map(contents => contents.sequence.size) == [8, 3]
+    inspector.inspect(Order { ..order, pieces: chairs(11).pieces }, fuller)
+  })
+}
+
 test "two counters hold each other up, so one alone doesn't fit" with scenarios {
   order = Order { containers: [container(2000, 1000, 1200)], pieces: [] }
   with_server(() => {

@@ -7,7 +7,7 @@ import settings
 import unix
 import server/listener { Connection }
 import /src/order { Carton, Container, Order, Orientation, Piece }
-import /src/protocol { Fit, Found, Pack, Reply, Request, Room, Show, Stop }
+import /src/protocol { Fit, Found, Pack, Refusal, Reply, Request, Room, Show, Stop }
 import /src/report { Report }
 
 const high_cube = Container { length: 12_032, width: 2352, height: 2698, payload: 26_500_000 }
@@ -45,7 +45,15 @@ fn pack_largest_order(edit client: Connection) {
   left = 2 * shown.left_behind.sum(each => each.quantity)
   if loaded + left != 10_000 or loaded < 8000 { panic("{loaded} were loaded, and {left} left") }
 
-  room = ask(edit client, Fit { id: "fit", handle, piece: "dice", cartons: [cube(1)] })
+  // Work takes no time in a scene, so only here can a stop arrive during a question.
+  dice = Fit { id: "fit", handle, piece: "dice", cartons: [cube(1)] }
+  client.send("{json.encode(Request.fit(dice))}\n{json.encode(Request.stop(Stop { id: "fit" }))}\n")
+  client.flush()
+  if receive(edit client) is not :error(Refusal { id: "fit", code: :stopped, .. }) {
+    panic("a question wasn't stopped")
+  }
+
+  room = ask(edit client, dice)
   if room.extra != left or not room.is_at_limit { panic("{room.extra} dice fit") }
 }
 
