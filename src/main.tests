@@ -231,6 +231,46 @@ test "an address may run 64 searches and still ask, and a closed connection free
   })
 }
 
+test "a connection may ask sixteen questions at once, beside sixteen searches" with scenarios {
+  with_server(() => {
+    handle = start_search("a")
+    requests = List.filled_by(15, i => long_search("{i}"))
+      + List.filled_by(16, i => Request.fit(Fit {
+        id: "q{i}",
+        handle,
+        piece: "chair",
+        up_to: i % 8,
+      }))
+
+    replies =
+      replies_in(send_text("a", requests.map(request => "{json.encode(request)}\n").join("")))
+    expect reports_in(replies).size == 15
+    rooms =
+      replies.filter_map(reply => if reply is :room(room) { (room.id, room.extra) } else { none })
+    expect rooms.sorted() == List.filled_by(16, i => ("q{i}", i % 8)).sorted()
+  })
+}
+
+test "a full archive forgets the oldest handles, and the rest show what they did" with scenarios {
+  scenarios.run(main, settings: ["--listen", "127.0.0.1:8090", "--archive-mb", "1"], () => {
+    sent = List.filled_by(70, i => {
+      replies = send_until_done("a", :pack(Pack { id: "1", order: chairs(9 + i), tries: 1 }))
+      [:arrangement(found), _] = replies else panic("wrong replies")
+      found
+    })
+
+    // Each is counted as 17,920 bytes, so 1 MiB holds 58.
+    for i, found in sent {
+      shown = send("a", :show(Show { id: "1", handle: found.handle }))
+      if i < 12 {
+        expect shown is [:error(Refusal { code: :unknown_handle, .. })]
+      } else {
+        expect shown == [:arrangement(found)]
+      }
+    }
+  })
+}
+
 test "clients that search at once each get their own order's arrangement" with scenarios {
   with_server(() => {
     replies = simulate(only: [], () => tasks.map_index(3, i => {
@@ -276,6 +316,36 @@ test "a line that's too long closes the connection" with scenarios {
     reply = write_bytes("a", " ".repeat((1 << 20) + 2), 1s)
     expect reply.bytes().starts_with(`{"type":"error","code":"too_long"`)
     expect reply.is_closed()
+  })
+}
+
+test "a client that sends nothing for half an hour is disconnected" with scenarios {
+  with_server(() => {
+    _ = send_until_done("a", :pack(Pack { id: "1", order: chairs(1), tries: 1 }))
+    scenarios.wait(29m)
+    expect send_text("a", "") == ""
+    scenarios.wait(2m)
+    expect replies_in(send_text("a", "")) is [:error(Refusal { id: none, code: :idle, .. })]
+  })
+}
+
+test "a client that stops reading holds up nobody else, and is disconnected" with scenarios {
+  dice = Order { containers: [container(8, 8, 8)], pieces: [piece("dice", 64, [carton(2, 2, 2)])] }
+  (pause, is_closed) = each((50s, false), (70s, true))
+  with_server(() => {
+    replies = send_until_done("a", :pack(Pack { id: "1", order: dice, tries: 1 }))
+    [:arrangement(found), _] = replies else panic("wrong replies")
+
+    // The replies are more than the network holds.
+    shows = List.filled_by(16, i => Request.show(Show { id: "{i}", handle: found.handle }))
+    first = write_bytes("slow", shows.map(show => "{json.encode(show)}\n").join(""), 0s)
+    expect first.bytes().is_empty()
+    expect send("a", :show(Show { id: "1", handle: found.handle })) == [:arrangement(found)]
+
+    scenarios.wait(pause)
+    rest = write_bytes("slow", "", 1s)
+    expect rest.is_closed() == is_closed
+    expect is_closed or reports_in(replies_in(rest.bytes())) == List.filled(16, found.arrangement)
   })
 }
 

@@ -49,6 +49,9 @@ pub Reply is Json { tag = :member("type") }
 
 // A refusal has no id if the line isn't a JSON object with one.
 pub fn parse_request(line: [u8]) -> Request fails Refusal {
+  claim if succeeds { json.means_strictly(json.unmarked(line), result) }
+  claim if succeeds and result is :pack(pack) { order.is_valid_order(pack.order) }
+
   request = json.decode_strict<Request>(line) catch e {
     fail Refusal { id: id_in(line), code: :bad_request, message: "{e}" }
   }

@@ -16,6 +16,12 @@ pub unique type Slot { client: Client, kind: CallKind, id: u64 }
 pub fn Slots.new() -> Slots { Slots {} }
 
 pub fn Slots.take_slot(edit self, client: Client, kind: CallKind) -> Slot? {
+  // Only the same address's calls of the same kind are in the way.
+  claim (result is not none) == ((old self).running(client, kind) < 64)
+  claim every other: (Client, CallKind) {
+    other == (client, kind) or @running(other.0, other.1) == (old self).running(other.0, other.1)
+  }
+
   edit ids = @taken.get_or_insert((client, kind), Set())
   if ids.size >= max_calls { return none }
   @next_id = @next_id +% 1
@@ -27,4 +33,8 @@ pub fn Slots.release(edit self, client: Client, kind: CallKind, id: u64) {
   edit ids = @taken.get((client, kind)) else return
   ids.swap_remove(id)
   if ids.is_empty() { @taken.swap_remove((client, kind)) }
+}
+
+spec fn Slots.running(self, client: Client, kind: CallKind) -> Int {
+  @taken.get((client, kind))?.size else 0
 }
