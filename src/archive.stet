@@ -78,7 +78,6 @@ fn Archive.keep(
     }
 
     invariant if old @bytes + bytes <= limit { identical(self, old self) }
-    invariant @max_bytes == old @max_bytes
 
     @forget(@least_wanted(now))
   }

@@ -59,7 +59,7 @@ pub fn find_room(before: Arrangement, question: Question) -> Answer fails Invali
   }
 
   prove if piece == before.order.pieces.size { total_loaded(before.cargoes, piece) == 0 } by {
-    none_is_loaded(before, piece, 0)
+    none_is_loaded(before, piece)
   }
 
   prove keeps_the_order(answer, before, question)
@@ -210,12 +210,7 @@ fn count_added(before: [Cargo], after: [Cargo], pieces: Size, asked: Size) -> Li
   }
 
   var extra = List<Int>()
-  for i, held in before {
-    invariant extra.size == i
-      and every k in 0..i { gains(before[k], after[k], pieces, asked, extra[k]) }
-
-    extra.push(try count_gain(held, after[i], pieces, asked))
-  }
+  for i, held in before { extra.push(try count_gain(held, after[i], pieces, asked)) }
 
   extra
 }

@@ -115,6 +115,7 @@ pub proof fn better_never_loads_less(a: Arrangement, b: Arrangement) {
   claim a.cargoes.sum(held => volume_of(held.placements))
     >= b.cargoes.sum(held => volume_of(held.placements))
 
+  // The fills' volumes are the cargoes' own.
   volumes_add_up(a.cargoes)
   volumes_add_up(b.cargoes)
 }

@@ -34,10 +34,6 @@ pub fn of(arrangement: Arrangement) -> Report {
   var containers = List<Contents>()
   for i, held in arrangement.cargoes {
     invariant has_counted(numbers, pieces, arrangement.cargoes[..i], [])
-    invariant containers.size == i
-    invariant every k in 0..i {
-      describes_cargo(containers[k], pieces, arrangement.cargoes[..k], arrangement.cargoes[k])
-    }
 
     containers.push(contents_of(held, pieces, edit numbers, proof_only(arrangement.cargoes[..i])))
   }
@@ -55,11 +51,6 @@ fn list_left_behind(arrangement: Arrangement) -> List<LeftBehind> {
   pieces = arrangement.order.pieces
   var left_behind = List<LeftBehind>()
   for index, piece in pieces {
-    invariant every left in left_behind {
-      left.quantity > 0 and any k in 0..index { pieces[k].name == left.piece }
-    }
-
-    invariant left_behind.all_distinct(left => left.piece)
     invariant every k in 0..pieces.size {
       listed(left_behind, pieces[k].name)
         == if k < index { pieces[k].quantity - total_loaded(arrangement.cargoes, k) } else { 0 }

@@ -75,8 +75,6 @@ pub fn Search.best(self) -> Arrangement {
     )
   }
 
-  prove cargoes.map(held => ranking.fill_of(held.container, held.placements))
-    == stack_fills(@best_stacks)
   arrangement.check(@order, cargoes)
     else panic("the search split a piece, or loaded one that wasn't ordered")
 }

@@ -83,6 +83,7 @@ pub fn Stack.fill_percent(self) -> Int { 100 * @volume / geometry.inside_of(@con
 pub fn Stack.in_sequence(self) -> List<Placement> {
   claim is_permutation(result, @placements)
 
+  // Looking up each index once, in any order, gives each placement once.
   proof permutation_map(@sequence, indexes(@placements.size), index => @placements[index])
   prove indexes(@placements.size).map(index => @placements[index]) == @placements
   @sequence.map(index => @placements[index])

@@ -1,9 +1,9 @@
 // Why counting each piece's first carton accounts for all of an answer's cartons.
 part of extra
 
-proof fn none_is_loaded(before: Arrangement, piece: Int, carton: Int) {
+proof fn none_is_loaded(before: Arrangement, piece: Int) {
   claim if piece >= before.order.pieces.size {
-    every held in before.cargoes { count_of(held.placements, piece, carton) == 0 }
+    every held in before.cargoes { count_of(held.placements, piece, 0) == 0 }
   }
 }
 
@@ -19,16 +19,4 @@ proof fn whole_pieces_were_added(answer: Answer, before: Arrangement, asked: Int
   }
 
   claim adds_just_the_extra(answer, before, now[asked].name)
-
-  prove every i in 0..before.cargoes.size {
-    every piece in 0..now.size {
-      every carton in 0..now[piece].cartons.size {
-        count_of(before.cargoes[i].placements, piece, carton)
-          == count_of(before.cargoes[i].placements, piece, 0)
-      }
-    }
-  } by {
-    none_is_loaded(before, piece, carton)
-    none_is_loaded(before, piece, 0)
-  }
 }

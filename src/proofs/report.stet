@@ -30,15 +30,6 @@ proof fn numbers_run_on(
 
   if turns > 0 {
     numbers_run_on(contents, pieces, earlier, held, piece, carton, number, turns - 1)
-    step = contents.sequence[turns - 1]
-    p = held.placements[turns - 1]
-    prove describes_carton(step, pieces, p)
-    prove (step.piece == pieces[piece].name) == (p.piece == piece)
-    prove if p.piece == piece {
-      (step.carton == pieces[piece].cartons[carton].name) == (p.carton == carton)
-    }
-
-    prove step.number == number_of(earlier, held.placements, turns - 1)
   }
 }
 
@@ -119,12 +110,9 @@ proof fn step_was_ordered(report: Report, arrangement: Arrangement, i: Int, turn
   claim is_part_of_order(report, arrangement.order, report.containers[i].sequence[turn])
 
   (pieces, cargoes) = (arrangement.order.pieces, arrangement.cargoes)
-  step = report.containers[i].sequence[turn]
   p = cargoes[i].placements[turn]
-  prove describes_carton(step, pieces, p)
   cartons_keep_pace(arrangement, p.piece, p.carton, i)
   loaded_grows(cargoes, p.piece, i, cargoes.size)
   prove count_of(cargoes[i].placements[..turn], p.piece, p.carton)
     < count_of(cargoes[i].placements, p.piece, p.carton)
-  prove 1 <= step.number <= total_loaded(cargoes, p.piece)
 }
