@@ -55,6 +55,42 @@ test "a search sends an arrangement, lists what's left behind, and ends" with sc
   })
 }
 
+// The other tests write and read messages with the server's own types, and would miss a renamed
+// field or a changed default.
+test "the messages are spelled as README.md says" with scenarios {
+  pack = `{"type":"pack","id":"1","seconds":5,"tries":1,"seed":7,"order":{`
+    + `"containers":[{"length":9,"width":3,"height":2,"payload":9}],`
+    + `"pieces":[{"name":"bed","quantity":2,"cartons":[`
+    + `{"name":"top","length":4,"width":3,"height":2,"weight":5,"max_load":0}]}]}}`
+
+  with_server(() => {
+    packed = send_text("a", "{pack}\n")
+    [:arrangement(found), _] = replies_in(packed) else panic("wrong replies")
+    expect found.handle.size == 32
+    [arrangement_line, done_line] =
+      packed.replace(found.handle, "H").lines() else panic("wrong lines")
+    expect arrangement_line
+      == `{"type":"arrangement","id":"1","handle":"H","arrangement":{"volume":24,`
+        + `"containers":[{"volume":24,"weight":5,"free_length":5,"sequence":[`
+        + `{"piece":"bed","number":1,"carton":"top","orientation":"lwh",`
+        + `"x":0,"y":0,"z":0,"length":4,"width":3,"height":2,"load":0}]}],`
+        + `"left_behind":[{"piece":"bed","quantity":1}]}}`
+    expect done_line == `{"type":"done","id":"1","reason":"out_of_tries","tries":1,"handle":"H"}`
+
+    show = `{"type":"show","id":"1","handle":"H"}`.replace("H", found.handle)
+    expect send_text("a", "{show}\n").replace(found.handle, "H").trim() == arrangement_line
+
+    fit = `{"type":"fit","id":"2","handle":"H","piece":"lamp","up_to":3,"cartons":[`
+      + `{"name":"lamp","length":1,"width":1,"height":1,"weight":1,"max_load":0,`
+      + `"min_support":50,"orientations":["lwh","wlh","lhw","hlw","whl","hwl"]}]}`
+    answered = send_text("a", "{fit.replace("H", found.handle)}\n")
+    [:room(room)] = replies_in(answered) else panic("no answer")
+    expect answered.replace(room.handle, "H").trim()
+      == `{"type":"room","id":"2","extra":3,"by_container":[3],"is_at_limit":true,"handle":"H"}`
+    expect send_text("a", `{"type":"stop","id":"2"}` + "\n") == ""
+  })
+}
+
 test "a better arrangement follows the first" with scenarios {
   order = Order {
     containers: [container(10, 1, 1)],
