@@ -13,6 +13,7 @@
 7. A search only sends me better arrangements, and nobody's search keeps my question from being answered.
 8. Giving `up_to` never gets me more than the full count, and asking for the full count or more gets me exactly the full count.
 9. The same order, `seed` and `tries` end with the same arrangement, if the time suffices.
+10. A handle shows the arrangement that it was given for, for as long as it's kept.
 
 ## Other rules
 - Extra pieces may come anywhere in the loading sequence, since the container isn't loaded while its order is open.

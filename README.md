@@ -83,19 +83,36 @@ The packer isn't proved. Every arrangement is **checked before it gets a handle*
 - No cartons overlap or stick out, and no container is over its payload.
 - Each carton has its ordered size and weight, stands a permitted way and has its support. None carries more than its `max_load`.
 - No carton is loaded under or directly behind one that's already in.
-- Each container holds only whole pieces, and no more are loaded than were ordered.
+- Each container holds only whole pieces, and no more are loaded than were ordered. Each piece has cartons, and their names tell them apart.
 
-It's also proved that the count of what's left behind makes up the rest of the order. Every answer to `fit` is checked in the same way, and by a proved check that no carton has moved. If a check failed, the call would end with `internal_error`.
+If a check failed, the call would end with `internal_error`. No proof says that this can't happen, so what follows is proved of the replies that are made.
 
-And it's proved that a search only replaces its best arrangement with one that it ranks higher, never with a tie.
+**Orders.** An order passes validation exactly if it's within the limits on containers and cartons, each piece has a carton, and no name is repeated among the pieces or within one.
 
-These are **only tested**:
-- That the packer's arrangements pass the check, and how full they are. Mixed furniture typically fills 75 to 90% of a container in five seconds. Thousands of small, odd cartons in one container fill far less, and can take over ten seconds to give a first arrangement.
-- The count that `fit` gives. It's what the packer found room for, so more might fit. For a single carton, it missed a place in 2 of over 2,000 random cases that had one.
+**What's in a reply.** The JSON of an `arrangement` gives a checked arrangement's cartons in order, with their names, places and loads, and its true `volume`, `weight` and `free_length`. The cartons with one `piece` and `number` are one whole piece, in one container. The numbers run from 1, and `left_behind` lists exactly the rest of the order.
+
+**Searches.** Each arrangement that a search sends is of the order that was asked for, and is better than the one before, as defined above with its three ties. `done` names the last one. A search never replaces its best arrangement with a tie.
+
+**Questions.** A `room` is about the arrangement that the question's handle holds, and its own handle holds the result:
+- `by_container` is how many of the piece each container gained, and `extra` is their sum.
+- `extra` is at most `up_to`, and doesn't take the arrangement past 10,000 cartons. `is_at_limit` is true exactly if one more would pass either limit.
+- Nothing has moved, and no other carton was added.
+- The order is as it was, except that it gains the piece if that's new, and the piece's quantity grows by what wasn't left behind.
+
+That the packer moved nothing, added nothing else and kept within those limits is **checked on every call**, by proved checks. The rest is proved from that.
+
+**Handles.** An arrangement is kept under the handle that it's sent with, and `show` describes what its handle holds. Nothing that the archive does makes a handle show another arrangement while it's kept.
+
+**Sharing the server.** A connection's limit on calls counts only calls of the same kind, and an address's only its own of that kind. So searches don't use up the room for questions. A waiting reply is only replaced by a newer one with the same `id`, and the rest leave the connection's queue in order.
+
+The proofs stop at the lines that a call makes, and at each single change to the archive or to a connection's queue. They take it that the library commits those changes, and that a forgotten handle's 128 random bits don't come up again. These are **only tested**:
+- That the packer's arrangements pass the checks, and how full they are. Mixed furniture typically fills 75 to 90% of a container in five seconds. Thousands of small, odd cartons in one container fill far less, and can take over ten seconds to give a first arrangement.
+- That a search makes its tries, finds improvements and ends when it should.
+- That `fit` finds the room that there is. Its count is what the packer found room for, so more might fit. For a single carton, it missed a place in 2 of over 2,000 random cases that had one.
 - That the answers with and without `up_to` agree.
 - That the same order, `seed` and `tries` end with the same arrangement.
-- Turning an arrangement into a reply, including the pieces' numbers. A plain model loads such replies a cubic millimeter at a time.
-- The protocol, handles, limits, that each arrangement is better than the last, and that questions are answered during searches.
+- How much memory the archive counts, and which handle it forgets when it's full.
+- Carrying lines between the socket and the calls, the spelling of the messages, errors, stops and timeouts, and that questions are answered during searches.
 
 ## The source
 | In src/ | Job |
@@ -103,6 +120,7 @@ These are **only tested**:
 | order, geometry | What clients describe, and boxes |
 | cargo, arrangement | The rules, and their proved checks |
 | stack, spaces, hold, catalog, tally, packer | Packing one container |
-| search, extra | Improving an arrangement, and finding room in one |
+| search, ranking, extra | Improving an arrangement, what better means, and finding room in one |
 | protocol, report | The messages |
 | main, talk, session, calls, archive, quota | The server |
+| proofs/ | Lemmas for report and extra |
