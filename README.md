@@ -93,7 +93,7 @@ If a check failed, the call would end with `internal_error`. No proof says that 
 
 **Searches.** Each arrangement that a search sends is of the order that was asked for, and is better than the one before, as defined above with its three ties. `done` names the last one. A search never replaces its best arrangement with a tie.
 
-**Questions.** A `room` is about the arrangement that the question's handle holds, and its own handle holds the result:
+**Questions.** A `room` is about the arrangement that the question's handle holds. If no piece fits it has that same handle, and otherwise one that holds the result:
 - `by_container` is how many of the piece each container gained, and `extra` is their sum.
 - `extra` is at most `up_to`, and doesn't take the arrangement past 10,000 cartons. `is_at_limit` is true exactly if one more would pass either limit.
 - Nothing has moved, and no other carton was added.
@@ -103,7 +103,7 @@ That the packer moved nothing, added nothing else and kept within those limits i
 
 **Handles.** An arrangement is kept under the handle that it's sent with, and `show` describes what its handle holds. Nothing that the archive does makes a handle show another arrangement while it's kept.
 
-**Sharing the server.** A connection's limit on calls counts only calls of the same kind, and an address's only its own of that kind. So searches don't use up the room for questions. A waiting reply is only replaced by a newer one with the same `id`, and the rest leave the connection's queue in order.
+**Sharing the server.** A connection's limit on calls counts only calls of the same kind, and an address's only its own of that kind. Giving each call its kind and address is only tested. A waiting reply is only replaced by a newer one with the same `id`, and the rest leave the connection's queue in order.
 
 The proofs stop at the lines that a call makes, and at each single change to the archive or to a connection's queue. They take it that the library commits those changes, and that a forgotten handle's 128 random bits don't come up again. These are **only tested**:
 - That the packer's arrangements pass the checks, and how full they are. Mixed furniture typically fills 75 to 90% of a container in five seconds. Thousands of small, odd cartons in one container fill far less, and can take over ten seconds to give a first arrangement.
