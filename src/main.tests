@@ -307,6 +307,17 @@ test "a full archive forgets the oldest handles, and the rest show what they did
   })
 }
 
+test "a carton can't bring a long list of orientations into the archive" with scenarios {
+  (count, is_refused) = each((6, false), (7, true), (100_000, true))
+  listed = List.filled(count, `"lwh"`).join(",")
+  with_server(() => {
+    lamps = Fit { id: "q", handle: start_search("a"), piece: "lamp", cartons: [carton(2, 2, 4)] }
+    request = json.encode(Request.fit(lamps)).replace(`"lwh","wlh"`, listed)
+    [reply] = replies_in(send_text("a", "{request}\n")) else panic("no answer")
+    expect (reply is :error(Refusal { code: :bad_request, .. })) == is_refused
+  })
+}
+
 test "clients that search at once each get their own order's arrangement" with scenarios {
   with_server(() => {
     replies = simulate(only: [], () => tasks.map_index(3, i => {
