@@ -3,7 +3,7 @@
 import shared_state { SharedState, Table, Visitor }
 import server/config
 import ./arrangement { Arrangement }
-import ./order
+import ./order { Piece }
 
 pub shared port Shelf = SharedState<Archive>
 
@@ -145,6 +145,20 @@ fn Archive.forget(edit self, handle: Str) {
 
 // The fixed part is generous, which keeps the entries few enough to scan.
 fn estimate_bytes(arrangement: Arrangement) -> Int {
+  // However an order is described, the archive counts all that the client wrote.
+  claim result >= arrangement.order.pieces.sum(piece => described_bytes(piece))
+
+  prove every piece in arrangement.order.pieces {
+    described_bytes(piece) <= 512 * piece.cartons.size
+  }
+
   kinds = order.count_kinds(arrangement.order.pieces)
   (16 << 10) + 128 * arrangement.carton_count() + 512 * kinds
+}
+
+// A piece's names and lists, with 128 bytes for each record's own fields.
+spec fn described_bytes(piece: Piece) -> Int {
+  128
+    + piece.name.size
+    + piece.cartons.sum(carton => 128 + carton.name.size + carton.orientations.size)
 }
