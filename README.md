@@ -59,7 +59,7 @@ An **order** has `containers` and `pieces`, as in the example. A container has i
 | `name`, `length`, `width`, `height`, `weight` | No two cartons of a piece may have the same name |
 | `max_load` | The most weight that may rest on it, whichever way it stands. With 0, nothing may |
 | `min_support` | The percentage of its base that has to rest on the floor or on cartons (75) |
-| `orientations` | Any of `lwh`, `wlh`, `lhw`, `hlw`, `whl` and `hwl`, which name its sides along x, y and z. The default is the first two, which keep it upright |
+| `orientations` | One to six of `lwh`, `wlh`, `lhw`, `hlw`, `whl` and `hwl`, which name its sides along x, y and z. The default is the first two, which keep it upright |
 
 | Reply | Fields |
 |-|-|

@@ -15,6 +15,7 @@ pub type Name = Text where 1 <= it.size <= 64, "must be 1 to 64 bytes long"
 
 // Names the carton's sides that lie along the container's length, width and height, in that order.
 pub type Orientation = lwh | wlh | lhw | hlw | whl | hwl
+pub type Orientations = List<Orientation> where it.size <= 6, "may list at most 6 orientations"
 
 pub data Carton {
   name: Name,
@@ -24,7 +25,7 @@ pub data Carton {
   weight: Weight,
   max_load: Grams,            // the most that may rest on it
   min_support: Percent = 75,  // how much of its base has to rest on something
-  orientations: List<Orientation> = [:lwh, :wlh],
+  orientations: Orientations = [:lwh, :wlh],
 } where not orientations.is_empty(), "needs at least one orientation"
 
 // A product, such as a bed. One piece of it is one of each of its cartons.
