@@ -288,7 +288,7 @@ test "a connection may ask sixteen questions at once, beside sixteen searches" w
 }
 
 test "a full archive forgets the oldest handles, and the rest show what they did" with scenarios {
-  scenarios.run(main, settings: ["--listen", "127.0.0.1:8090", "--archive-mb", "1"], () => {
+  with_small_archive(() => {
     sent = List.filled_by(70, i => {
       replies = send_until_done("a", :pack(Pack { id: "1", order: chairs(9 + i), tries: 1 }))
       [:arrangement(found), _] = replies else panic("wrong replies")
@@ -304,6 +304,38 @@ test "a full archive forgets the oldest handles, and the rest show what they did
         expect shown == [:arrangement(found)]
       }
     }
+  })
+}
+
+fn with_small_archive(scenario: fn()) {
+  scenarios.run(main, settings: ["--listen", "127.0.0.1:8090", "--archive-mb", "1"], scenario)
+}
+
+// Gets more handles than a small archive holds, in about six seconds.
+fn flood_archive(connection: Str, kind: protocol.CallKind = :question) {
+  [:arrangement(found), _] = send_until_done(connection, :pack(Pack {
+    id: "1",
+    order: chairs(1),
+    tries: 1,
+  })) else panic("wrong replies")
+
+  requests = List.filled_by(16, i => match kind {
+    :question => Request.fit(Fit { id: "{i}", handle: found.handle, piece: "chair" })
+    :search => Request.pack(Pack { id: "{i}", order: chairs(1), tries: 1 })
+  })
+
+  for _ in 0..5 {
+    _ = send_text(connection, requests.map(request => "{json.encode(request)}\n").join(""))
+  }
+}
+
+test "done's handle works, though a colleague's questions filled the archive" with scenarios {
+  with_small_archive(() => {
+    _ = start_search("a")
+    flood_archive("b")
+    [:done(Done { handle: some(handle), .. })] =
+      send("a", :stop(Stop { id: "search" })) else panic("no handle")
+    expect ask("a", Fit { id: "q", handle, piece: "chair" }).extra == 7
   })
 }
 
