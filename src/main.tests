@@ -4,7 +4,7 @@ import tasks
 import server/scenarios { checkpoint, send_sigterm, write_bytes, write_bytes_until }
 import ./inspector
 import ./order { Order }
-import ./protocol { Done, Fit, Pack, Refusal, Reply, Request, Room, Show, Stop }
+import ./protocol { Done, EndReason, Fit, Pack, Refusal, Reply, Request, Room, Show, Stop }
 import ./report { LeftBehind, Report }
 import ./samples { carton, container, piece }
 
@@ -336,6 +336,29 @@ test "done's handle works, though a colleague's questions filled the archive" wi
     [:done(Done { handle: some(handle), .. })] =
       send("a", :stop(Stop { id: "search" })) else panic("no handle")
     expect ask("a", Fit { id: "q", handle, piece: "chair" }).extra == 7
+  })
+}
+
+test "a search's newest handle works while it runs, and however it ends" with scenarios {
+  nothing = Pack { id: "1", order: Order { ..chairs(0), pieces: [] }, seconds: 600 }
+  (search, reason) = each(
+    (nothing, EndReason.stopped),
+    (Pack { ..nothing, seconds: 20 }, EndReason.out_of_time),
+    (Pack { ..nothing, tries: 128_000 }, EndReason.out_of_tries),
+  )
+
+  kind = each(protocol.CallKind.all)
+  with_small_archive(() => {
+    [:arrangement(found)] = send("a", :pack(search)) else panic("no arrangement")
+    show = Request.show(Show { id: "1", handle: found.handle })
+    flood_archive("b", kind)
+    expect send("b", show) == [:arrangement(found)]
+
+    flood_archive("b", kind)
+    stop = Request.stop(Stop { id: if reason is :stopped { "1" } else { "other" } })
+    [:done(done)] = send_until_done("a", stop) else panic("wrong replies")
+    expect (done.reason, done.handle) == (reason, found.handle)
+    expect send("b", show) == [:arrangement(found)]
   })
 }
 
