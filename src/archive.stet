@@ -101,6 +101,32 @@ pub fn shelve(handle: Str, arrangement: Frozen<Arrangement>, client: Client) {
   )
 }
 
+// Counts a handle as just used, and keeps its arrangement again if it has been forgotten.
+pub fn renew(handle: Str, arrangement: Frozen<Arrangement>, client: Client) {
+  claim any Archive.renew(_, given, kept) returned _ {
+    given == handle and identical(kept, arrangement)
+  }
+
+  may_grow = config.has_memory_for_growth()
+  shared_state.change(
+    Shelf,
+    (archive, _) => archive.renew(handle, arrangement, client, Clock.monotonic(), may_grow),
+  )
+}
+
+fn Archive.renew(
+  edit self,
+  handle: Str,
+  arrangement: Frozen<Arrangement>,
+  client: Client,
+  now: MonotonicTime,
+  may_grow: Bool,
+) {
+  claim identical(@shown(handle), some((old self).shown(handle) else arrangement))
+
+  if @use(handle, now) is none { @keep(handle, arrangement, client, now, may_grow) }
+}
+
 // Looks a handle up in the shared archive.
 pub fn fetch(handle: Str) -> Frozen<Arrangement>? {
   claim any Archive.use(_, asked) returned found { asked == handle and identical(found, result) }

@@ -34,11 +34,19 @@ pub fn carry_out(request: Request, client: Client) -> Frozen<Text> fails Refusal
   }
 }
 
-// A search, and the handle of the last arrangement that it sent.
-type Progress { search: Search, handle: Text? = none }
+// A search, and the last arrangement that it sent.
+type Progress { search: Search, client: Client, sent: Sent? = none }
+
+data Sent { handle: Text, arrangement: Frozen<Arrangement> }
+
+// However long ago it was sent, a search's newest arrangement is still wanted.
+fn Progress.renew_handle(self) {
+  if @sent is some(sent) { archive.renew(sent.handle, sent.arrangement, @client) }
+}
 
 fn Progress.done(self, id: Str, reason: EndReason) -> Done {
-  Done { id, reason, tries: @search.tries, handle: @handle }
+  @renew_handle()
+  Done { id, reason, tries: @search.tries, handle: @sent?.handle }
 }
 
 // The time is only looked at between turns, so there's a first arrangement however long that takes.
@@ -61,6 +69,11 @@ fn search_for(request: Pack, client: Client) -> Done {
   claim if succeeds { send.calls.size == archive.shelve.calls.size }
   claim never uses Session.offer except [send]
 
+  // A handle only comes back with the arrangement that it was given for.
+  claim before archive.renew(handle, again) {
+    last archive.shelve(given, kept) returned _ and given == handle and identical(again, kept)
+  }
+
   claim result.id == request.id
   claim if result.handle is some(handle) {
     last archive.shelve(given) returned _ and given == handle
@@ -69,7 +82,7 @@ fn search_for(request: Pack, client: Client) -> Done {
   }
 
   id = request.id
-  var progress = Progress { search: Search.new(request.order, request.seed) }
+  var progress = Progress { search: Search.new(request.order, request.seed), client }
   deadline = Clock.monotonic() + Duration.from_seconds(request.seconds)
   var batch = 1
   loop {
@@ -81,7 +94,7 @@ fn search_for(request: Pack, client: Client) -> Done {
       batch
     }
 
-    duration = take_turn(id, client, edit progress, tries) else return progress.done(id, :stopped)
+    duration = take_turn(id, edit progress, tries) else return progress.done(id, :stopped)
     if progress.search.tries == request.tries { return progress.done(id, :out_of_tries) }
     if Clock.monotonic() >= deadline { return progress.done(id, :out_of_time) }
     if duration < shortest_turn and tasks.sleep(shortest_turn - duration) is not :woke {
@@ -94,20 +107,22 @@ fn search_for(request: Pack, client: Client) -> Done {
 
 // Makes some tries, and sends the result if it's better. Returns how long the tries took, or none
 // if the call is canceled.
-fn take_turn(id: Str, client: Client, edit progress: Progress, tries: Int) -> Duration? {
+fn take_turn(id: Str, edit progress: Progress, tries: Int) -> Duration? {
   start = Clock.monotonic()
   next = try advance(progress.search, tries)
   duration = Clock.monotonic() - start
-  if progress.handle is none or next.score > progress.search.score {
+  if progress.sent is none or next.score > progress.search.score {
     handle = new_handle()
     (best, line) = try describe_best(id, handle, next)
-    if progress.handle is some(previous) {
-      shared_state.change(Shelf, (shelf, _) => shelf.mark_superseded(previous))
+    if progress.sent is some(previous) {
+      shared_state.change(Shelf, (shelf, _) => shelf.mark_superseded(previous.handle))
     }
 
-    archive.shelve(handle, best, client)
+    archive.shelve(handle, best, progress.client)
     send(id, line)
-    progress.handle = handle
+    progress.sent = Sent { handle, arrangement: best }
+  } else {
+    progress.renew_handle()
   }
 
   progress.search = next
@@ -239,10 +254,11 @@ spec fn shows(line: Str, id: Str, handle: Str, arrangement: Arrangement) -> Bool
 // The last arrangement that was sent is as good as the search's best.
 spec fn is_up_to_date(progress: Progress) -> Bool {
   send.calls.size == archive.shelve.calls.size
-    and if progress.handle is some(handle) {
-      last archive.shelve(given, sent) returned _
-        and given == handle
-        and is_score(progress.search.score, fills_of(sent))
+    and if progress.sent is some(sent) {
+      last archive.shelve(given, kept) returned _
+        and given == sent.handle
+        and identical(kept, sent.arrangement)
+        and is_score(progress.search.score, fills_of(kept))
     } else {
       not archive.shelve called
     }
