@@ -26,6 +26,7 @@ fn main() {
   var asker = listener.wrap_outgoing(asker_socket.id(), 60s)
   pack_largest_order(edit asker)
   ask_during_searches(edit searcher, edit asker)
+  end_on_time(edit searcher)
   repeat_in_turn(edit searcher)
   repeat_at_once(edit searcher)
 
@@ -91,6 +92,26 @@ fn ask_during_searches(edit searcher: Connection, edit asker: Connection) {
   }
 }
 
+// Each try at this order takes seconds, and the time runs out early in the second.
+fn end_on_time(edit client: Connection) {
+  slow = Order {
+    containers: [Container { ..high_cube, length: 6000 }],
+    pieces: odd_pieces(100, quantity: 10, cartons: 5),
+  }
+
+  start = Clock.monotonic()
+  _ = pack(edit client, slow, tries: 1)
+  seconds = (Clock.monotonic() - start).seconds() + 2
+
+  var due = Clock.monotonic() + 1s * seconds
+  send(edit client, :pack(Pack { id: "slow", order: slow, seconds }))
+  :arrangement(_) = receive(edit client) else panic("there's no arrangement")
+  if Clock.monotonic() > due { due = Clock.monotonic() }
+  while receive(edit client) is :arrangement(_) {}
+  late = Clock.monotonic() - due
+  if late > 2s { panic("a search ended {late} late") }
+}
+
 // Only a real clock makes a search's turns differ from one run to the next.
 fn repeat_in_turn(edit client: Connection) {
   var ends = List<Report>()
@@ -154,8 +175,8 @@ fn is_better(a: Report, b: Report) -> Bool {
 }
 
 // Returns the handle of the last arrangement.
-fn pack(edit client: Connection, order: Order) -> Text {
-  send(edit client, :pack(Pack { id: "pack", order, tries: 3 }))
+fn pack(edit client: Connection, order: Order, tries: protocol.Tries = 3) -> Text {
+  send(edit client, :pack(Pack { id: "pack", order, tries }))
   loop {
     match receive(edit client) {
       :arrangement(_) => {}
@@ -202,6 +223,24 @@ fn two_carton_pieces(count: Size, quantity: order.Quantity) -> List<Piece> {
     })
 
     Piece { name: "piece {i}", quantity, cartons }
+  })
+}
+
+// Their cartons are small, weak and all different, which is slowest for the packer.
+fn odd_pieces(count: Size, quantity: order.Quantity, cartons: Size) -> List<Piece> {
+  var rng = random.new(1)
+  List.filled_by(count, i => Piece {
+    name: "piece {i}",
+    quantity,
+    cartons: List.filled_by(cartons, j => Carton {
+      name: "carton {j}",
+      length: rng.between(20, 400),
+      width: rng.between(20, 400),
+      height: rng.between(20, 400),
+      weight: rng.between(100, 2000),
+      max_load: rng.between(0, 20_000),
+      orientations: rng.sample(Orientation.all, rng.between(1, 6)),
+    }),
   })
 }
 
