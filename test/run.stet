@@ -92,24 +92,36 @@ fn ask_during_searches(edit searcher: Connection, edit asker: Connection) {
   }
 }
 
-// Each try at this order takes seconds, and the time runs out early in the second.
+// Each try at this order takes seconds, so the time runs out at various points in a try. A search
+// is due at its `seconds`, or at its first arrangement if that's later.
 fn end_on_time(edit client: Connection) {
   slow = Order {
-    containers: [Container { ..high_cube, length: 6000 }],
-    pieces: odd_pieces(100, quantity: 10, cartons: 5),
+    containers: [Container { ..high_cube, length: 5000 }],
+    pieces: odd_pieces(100, quantity: 8, cartons: 5),
   }
 
   start = Clock.monotonic()
-  _ = pack(edit client, slow, tries: 1)
-  seconds = (Clock.monotonic() - start).seconds() + 2
+  var limits = Map<Text, Duration>(), due = Map<Text, Duration>()
+  for seconds in 1..=13 by 3 {
+    send(edit client, :pack(Pack { id: "{seconds}", order: copy slow, seconds }))
+    limits["{seconds}"] = 1s * seconds
+  }
 
-  var due = Clock.monotonic() + 1s * seconds
-  send(edit client, :pack(Pack { id: "slow", order: slow, seconds }))
-  :arrangement(_) = receive(edit client) else panic("there's no arrangement")
-  if Clock.monotonic() > due { due = Clock.monotonic() }
-  while receive(edit client) is :arrangement(_) {}
-  late = Clock.monotonic() - due
-  if late > 2s { panic("a search ended {late} late") }
+  while not limits.is_empty() {
+    reply = receive(edit client)
+    took = Clock.monotonic() - start
+    match reply {
+      :arrangement(found) => _ = due.get_or_insert(found.id, max(took, limits[found.id]))
+      :done(done) if done.reason is :out_of_time => {
+        if not limits[done.id] <= took <= due[done.id] + 2s {
+          panic("a search that was due at {due[done.id]} ended at {took}")
+        }
+
+        _ = limits.swap_remove(done.id)
+      }
+      else => panic("a search didn't run until its time was up")
+    }
+  }
 }
 
 // Only a real clock makes a search's turns differ from one run to the next.
@@ -175,8 +187,8 @@ fn is_better(a: Report, b: Report) -> Bool {
 }
 
 // Returns the handle of the last arrangement.
-fn pack(edit client: Connection, order: Order, tries: protocol.Tries = 3) -> Text {
-  send(edit client, :pack(Pack { id: "pack", order, tries }))
+fn pack(edit client: Connection, order: Order) -> Text {
+  send(edit client, :pack(Pack { id: "pack", order, tries: 3 }))
   loop {
     match receive(edit client) {
       :arrangement(_) => {}
