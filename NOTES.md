@@ -22,7 +22,7 @@
 - Better means more volume loaded, and not more value or more pieces.
 - The door frame and the balance aren't considered.
 - Handles needn't outlast a restart.
-- A search always finishes its first arrangement, even if that takes longer than its `seconds`. It goes on when everything is loaded, to make more room at the door.
+- A search always finishes its first arrangement, even if that takes longer than its `seconds`. A later try is dropped when the time is up. A search goes on when everything is loaded, to make more room at the door.
 - A search that ends `out_of_tries` repeats place for place and in the same sequence, however busy the server is and however slowly the client reads. The handles, and the arrangements on the way, may differ. Of equally good arrangements it keeps the first, and `done` names the last one sent.
 - The same question about an arrangement gets the same count.
 - A client that reads slowly skips to each search's newest arrangement. One that reads nothing for a minute while replies wait, or sends nothing for half an hour, is disconnected.

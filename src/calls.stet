@@ -14,7 +14,7 @@ import ./report
 import ./search { Search }
 import ./session { Calls, Session }
 
-// A search makes its tries in turns, and after each it looks at the time and at what it has found.
+// A search makes its tries in turns, and after each it looks at what it has found.
 const usual_turn = 50ms
 const shortest_turn = 20ms  // This also limits how often a client is sent an arrangement.
 const max_tries_in_turn = 128
@@ -49,7 +49,7 @@ fn Progress.done(self, id: Str, reason: EndReason) -> Done {
   Done { id, reason, tries: @search.tries, handle: @sent?.handle }
 }
 
-// The time is only looked at between turns, so there's a first arrangement however long that takes.
+// There's a first arrangement however long that takes. A later turn is dropped when the time is up.
 fn search_for(request: Pack, client: Client) -> Done {
   // Each arrangement is of this order, and is better than the one before.
   claim before archive.shelve(_, next) {
@@ -94,7 +94,13 @@ fn search_for(request: Pack, client: Client) -> Done {
       batch
     }
 
-    duration = take_turn(id, edit progress, tries) else return progress.done(id, :stopped)
+    is_first = progress.sent is none
+    time_left = if is_first { forever } else { deadline - Clock.monotonic() }
+    duration = take_turn(id, edit progress, tries, time_left) else return progress.done(
+      id,
+      if is_first or tasks.is_canceled() { :stopped } else { :out_of_time },
+    )
+
     if progress.search.tries == request.tries { return progress.done(id, :out_of_tries) }
     if Clock.monotonic() >= deadline { return progress.done(id, :out_of_time) }
     if duration < shortest_turn and tasks.sleep(shortest_turn - duration) is not :woke {
@@ -106,10 +112,10 @@ fn search_for(request: Pack, client: Client) -> Done {
 }
 
 // Makes some tries, and sends the result if it's better. Returns how long the tries took, or none
-// if the call is canceled.
-fn take_turn(id: Str, edit progress: Progress, tries: Int) -> Duration? {
+// if the call is canceled or the time runs out.
+fn take_turn(id: Str, edit progress: Progress, tries: Int, time_left: Duration) -> Duration? {
   start = Clock.monotonic()
-  next = try advance(progress.search, tries)
+  next = try advance(progress.search, tries, time_left)
   duration = Clock.monotonic() - start
   if progress.sent is none or next.score > progress.search.score {
     handle = new_handle()
@@ -129,13 +135,17 @@ fn take_turn(id: Str, edit progress: Progress, tries: Int) -> Duration? {
   duration
 }
 
-fn advance(search: Search, tries: Int) -> Search? {
+fn advance(search: Search, tries: Int, time_left: Duration) -> Search? {
   claim if result is some(next) {
     identical(next.order, search.order)
       and (next.score > search.score or identical(next.score, search.score))
   }
 
-  cores.compute(() => search.after(tries))
+  // With a deadline in place of this timer, `compute` would also give up when the server is busy.
+  tasks.cancel_when(
+    () => cores.compute(() => search.after(tries)),
+    () => { _ = tasks.sleep(time_left) },
+  )
 }
 
 fn describe_best(id: Str, handle: Str, search: Search) -> (Frozen<Arrangement>, Frozen<Text>)? {
