@@ -4,6 +4,7 @@ import json
 import net
 import random
 import settings
+import tasks
 import unix
 import server/listener { Connection }
 import /src/order { Carton, Container, Order, Orientation, Piece }
@@ -24,7 +25,7 @@ fn main() {
   (searcher_socket, asker_socket) = (net.connect("127.0.0.1", port), net.connect("127.0.0.1", port))
   var searcher = listener.wrap_outgoing(searcher_socket.id(), 60s)
   var asker = listener.wrap_outgoing(asker_socket.id(), 60s)
-  pack_largest_order(edit asker)
+  leave_replies_unread(port, pack_largest_order(edit asker))
   ask_during_searches(edit searcher, edit asker)
   end_on_time(edit searcher)
   repeat_in_turn(edit searcher)
@@ -37,8 +38,8 @@ fn main() {
   }
 }
 
-// 10,000 cartons of 500 kinds, for 20 containers.
-fn pack_largest_order(edit client: Connection) {
+// 10,000 cartons of 500 kinds, for 20 containers. Returns the handle.
+fn pack_largest_order(edit client: Connection) -> Text {
   largest = Order { containers: List.filled(20, high_cube), pieces: two_carton_pieces(250, 20) }
   handle = pack(edit client, largest)
   shown = show(edit client, handle)
@@ -56,6 +57,30 @@ fn pack_largest_order(edit client: Connection) {
 
   room = ask(edit client, dice)
   if room.extra != left or not room.is_at_limit { panic("{room.extra} dice fit") }
+  handle
+}
+
+// The sockets take only a few of these replies, so the server would have to keep over a hundred.
+fn leave_replies_unread(port: net.Port, handle: Str) {
+  sockets = List.filled_by(12, _ => net.connect("127.0.0.1", port))
+  var clients = sockets.map(socket => listener.wrap_outgoing(socket.id(), 60s))
+  for edit client in clients {
+    for id in 0..16 {
+      client.send("{json.encode(Request.show(Show { id: "{id}", handle }))}\n")
+    }
+
+    client.flush()
+    _ = tasks.sleep(200ms)
+  }
+
+  var refused = 0
+  for edit client in clients {
+    for _ in 0..16 {
+      refused += Int(client.read_line(16 << 20).contains(`"code":"busy"`))
+    }
+  }
+
+  if not 0 < refused <= 12 * 16 - 64 { panic("{refused} unread calls were refused") }
 }
 
 fn ask_during_searches(edit searcher: Connection, edit asker: Connection) {
