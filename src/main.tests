@@ -451,6 +451,45 @@ test "a client that stops reading holds up nobody else, and is disconnected" wit
   })
 }
 
+test "a call counts against its address until its last reply is sent, or can't be" with scenarios {
+  dice = Order { containers: [container(9, 9, 9)], pieces: [piece("dice", 729, [carton(1, 1, 1)])] }
+  nothing = Order { ..chairs(0), pieces: [] }
+  searches = List.filled_by(16, i => Request.pack(Pack { id: "{i}", order: nothing, seconds: 3 }))
+  text = searches.map(search => "{json.encode(search)}\n").join("")
+  is_read = each(true, false)
+  with_server(() => {
+    replies = send_until_done("a", :pack(Pack { id: "1", order: dice, tries: 1 }))
+    [:arrangement(found), _] = replies else panic("wrong replies")
+
+    // The searches end behind a reply that's more than the network holds.
+    show = Request.show(Show { id: "show", handle: found.handle })
+    for name in ["b", "c", "d", "e"] {
+      expect reports_in(replies_in(send_text(name, text))).size == 16
+      _ = write_bytes(name, "{json.encode(show)}\n", 0s)
+    }
+
+    scenarios.wait(10s)
+    expect send_text("a", text).count(`"code":"busy"`) == 16
+    if is_read {
+      expect send_text("b", "").count(`"type":"done"`) == 16
+    } else {
+      scenarios.close("b")
+      scenarios.wait(1s)
+    }
+
+    expect reports_in(replies_in(send_text("a", text))).size == 16
+  })
+}
+
+test "calls that end with an error don't use up their address's share" with scenarios {
+  with_server(() => {
+    for i in 0..65 {
+      expect send("a", :show(Show { id: "{i}", handle: "guess" }))
+        is [:error(Refusal { code: :unknown_handle, .. })]
+    }
+  })
+}
+
 test "a shutdown doesn't wait for a search" with scenarios {
   with_server(() => {
     _ = send("a", long_search("1"))
