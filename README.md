@@ -76,7 +76,7 @@ One arrangement is better than another if it loads more volume. Ties go to the o
 
 **Asking for fewer.** What `fit` gives without `up_to` is the *full count*. An `up_to` at or above it gets the full count, and a smaller one gets exactly `up_to`. There is one exception: extra pieces may so hold each other up that no safe arrangement of the smaller number is found, as when two counters' tops each need both bases. Then the answer is fewer, with `is_at_limit` false. Whatever count a handle gives, it gives again if you ask for just that many.
 
-**Limits.** A line may be 1 MiB, a name 64 bytes, a length 20 m, a weight 100 t and a search 600 seconds. An order may have 20 containers and 10,000 cartons of 500 kinds, with 100 to a piece. A connection may run 16 searches and 16 other calls, and an address 64 of each.
+**Limits.** A line may be 1 MiB, a name 64 bytes, a length 20 m, a weight 100 t and a search 600 seconds. An order may have 20 containers and 10,000 cartons of 500 kinds, with 100 to a piece. A connection may run 16 searches and 16 other calls, and an address 64 of each. A call counts until its last reply has been sent.
 
 ## What's proved, and what's tested
 The packer isn't proved. Every arrangement is **checked before it gets a handle**, and the check is proved to accept exactly those that keep these rules:

@@ -8,7 +8,6 @@ import ./archive { Client, Shelf }
 import ./arrangement { Arrangement }
 import ./extra { Answer, Question }
 import ./protocol { Done, EndReason, Fit, Found, Pack, Refusal, Reply, Request, Room, Show }
-import ./quota { Quota }
 import ./ranking { fills_of, is_better, is_score }
 import ./report
 import ./search { Search }
@@ -22,9 +21,6 @@ const max_tries_in_turn = 128
 // Returns the call's last reply, as a line.
 pub fn carry_out(request: Request, client: Client) -> Frozen<Text> fails Refusal {
   claim if succeeds { is_last_reply(result.value, request) }
-
-  _slot = Quota.take_slot(client, request.kind())
-    else fail Refusal { id: request.id(), code: :busy, message: "this address has too many calls" }
 
   match request {
     :pack(pack) => Frozen.of(Reply.done(search_for(pack, client)).line())

@@ -9,7 +9,7 @@ pub shared port Quota = Slots { take_slot, release }
 
 pub type Slots { taken: Map<(Client, CallKind), Set<u64>> = Map(), next_id: u64 = 0 }
 
-// However a call ends, its Slot is dropped, and that frees it.
+// Dropping a Slot frees it, so a connection's calls are given back however it ends.
 pub unique type Slot { client: Client, kind: CallKind, id: u64 }
   cleanup Quota.release(client, kind, id)
 

@@ -19,7 +19,7 @@ pub type Session {
 
 data Call { kind: CallKind, should_stop: Bool = false }
 
-data Letter { id: Text, is_last: Bool, line: Frozen<Text> }
+pub data Letter { id: Text, is_last: Bool, line: Frozen<Text> }
 
 pub type CannotBegin = id_in_use | too_many_calls
 
@@ -71,13 +71,13 @@ pub fn Session.finish(edit self, edit tx: Tx, id: Str, line: Frozen<Text>) {
 pub fn Session.has_output(self) -> Bool { not @outbox.is_empty() }
 
 // A call keeps its id and its place until its last reply has been taken.
-pub fn Session.take_output(edit self) -> List<Frozen<Text>> {
-  claim result == (old @outbox).map(letter => letter.line) and @outbox.is_empty()
+pub fn Session.take_output(edit self) -> List<Letter> {
+  claim result == old @outbox and @outbox.is_empty()
 
   letters = replace(edit @outbox, [])
   for letter in letters {
     if letter.is_last { @calls.swap_remove(letter.id) }
   }
 
-  letters.map(letter => letter.line)
+  letters
 }

@@ -7,6 +7,6 @@ test "a slow client gets each call's newest arrangement, and then its last reply
   session.offer(edit tx, "a", Frozen.of("a better"))
   session.finish(edit tx, "a", Frozen.of("a done"))
   expect session.begin("a", :search) fails :id_in_use
-  expect session.take_output().map(line => line.value) == ["b good", "a better", "a done"]
+  expect session.take_output().map(letter => letter.line.value) == ["b good", "a better", "a done"]
   session.begin("a", :search)
 }

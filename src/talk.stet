@@ -6,6 +6,7 @@ import server/listener
 import ./archive { Client }
 import ./calls
 import ./protocol { Refusal, Reply, Request }
+import ./quota { Quota, Slot }
 import ./session { Calls, Session }
 
 const max_line_size = 1 << 20
@@ -38,7 +39,7 @@ pub fn handle_connection(edit connection: listener.Connection) {
   added = tasks.Notify.new()
   with Calls = shared_state.new(Session.new()), Waiting = WaitingCalls { added } {
     tasks.cancel_when(
-      () => converse(edit connection),
+      () => converse(edit connection, client),
       () => tasks.workers(
         () => added.wait_for_item(() => Waiting.next()),
         call => run(call, client),
@@ -47,11 +48,15 @@ pub fn handle_connection(edit connection: listener.Connection) {
   }
 }
 
-fn converse(edit connection: listener.Connection) {
+fn converse(edit connection: listener.Connection, client: Client) {
+  // A reply takes memory until it's sent, so its call counts against the address until then.
+  var slots = Map<Text, Slot>()
   changed = shared_state.read(Calls, session => session.changed)
   loop {
-    for reply in shared_state.change(Calls, (session, _) => session.take_output()) {
-      connection.send_while_reading(reply.value, max_read_ahead)
+    letters = shared_state.change(Calls, (session, _) => session.take_output())
+    for letter in take letters {
+      connection.send_while_reading(letter.line.value, max_read_ahead)
+      if letter.is_last { _ = slots.swap_remove(letter.id) }
     }
 
     connection.mark_idle()
@@ -62,7 +67,7 @@ fn converse(edit connection: listener.Connection) {
     ) else continue
 
     if line.trim().is_empty() { continue }
-    accept(line) catch refusal {
+    accept(line, client, edit slots) catch refusal {
       connection.send_while_reading(Reply.error(refusal).line(), max_read_ahead)
 
       // The client may be speaking some other protocol.
@@ -71,7 +76,7 @@ fn converse(edit connection: listener.Connection) {
   }
 }
 
-fn accept(line: [u8]) fails Refusal {
+fn accept(line: [u8], client: Client, edit slots: Map<Text, Slot>) fails Refusal {
   request = protocol.parse_request(line)
   id = request.id()
   if request is :stop(_) {
@@ -85,6 +90,13 @@ fn accept(line: [u8]) fails Refusal {
     }
   }
 
+  slot = Quota.take_slot(client, request.kind()) else return finish(id, line_of(Refusal {
+    id,
+    code: :busy,
+    message: "this address has too many calls",
+  }))
+
+  slots[id] = slot
   Waiting.add(request)
 }
 
@@ -102,9 +114,15 @@ fn run(request: Request, client: Client) {
       }
     }
 
-    Frozen.of(Reply.error(refusal).line())
+    line_of(refusal)
   }
 
+  finish(id, line)
+}
+
+fn line_of(refusal: Refusal) -> Frozen<Text> { Frozen.of(Reply.error(refusal).line()) }
+
+fn finish(id: Str, line: Frozen<Text>) {
   shared_state.change(Calls, (session, tx) => session.finish(edit tx, id, line))
 }
 

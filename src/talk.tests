@@ -3,25 +3,21 @@ import sim
 import ./archive { Shelf }
 import ./order { Order }
 import ./protocol { Pack }
-import ./quota { Quota, Slots }
 import ./samples { carton, container, piece }
 
 // No request is known to fail a check, so this order goes round the validation that would refuse
 // it.
-test "a call whose arrangement fails its check sends only an error, and frees its id and its slot"
-    with Quota = Slots.new(),
-      Shelf = archive.new(1 << 20),
-      Calls = shared_state.new(Session.new()) {
+test "a call whose arrangement fails its check sends only an error, as its last reply"
+    with Shelf = archive.new(1 << 20), Calls = shared_state.new(Session.new()) {
   twin = piece("bed", 1, [carton(1, 1, 1)])
   order = Order { containers: [container(2, 2, 2)], pieces: [twin, twin] }
 
-  // That's one more than an address may run at once.
-  sim.allow_panics(65)
-  for _ in 0..65 {
+  sim.allow_panics(2)
+  for _ in 0..2 {
     shared_state.change(Calls, (session, _) => session.begin("1", :search))
     run(:pack(Pack { id: "1", order, tries: 1 }), 1)
-    lines = shared_state.change(Calls, (session, _) => session.take_output())
-    expect lines.map(line => json.decode<Reply>(line.value))
-      is [:error(Refusal { id: "1", code: :internal_error, .. })]
+    letters = shared_state.change(Calls, (session, _) => session.take_output())
+    expect letters.map(letter => (letter.is_last, json.decode<Reply>(letter.line.value)))
+      is [(true, :error(Refusal { id: "1", code: :internal_error, .. }))]
   }
 }
