@@ -48,6 +48,14 @@ test "a flood from one client leaves another's handle alone" {
   expect archive.bytes == archive.max_bytes
 }
 
+// All connections wait while the archive changes. This fails by running out of time.
+test "a large, full archive makes room quickly" {
+  var archive = with_room_for(50_000)
+  now = Clock.monotonic()
+  for i in 0..100_000 { archive.keep("{i}", empty(), 1, now + 1ms * i) }
+  expect archive.entries.size() == 50_000 and archive.entries.has("50000")
+}
+
 // Each has a different size.
 fn numbered(number: Size) -> Frozen<Arrangement> {
   pieces = List.filled_by(number, i => piece("{i}", 0, [carton(1, 1, 1)]))
