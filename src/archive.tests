@@ -49,11 +49,18 @@ test "a flood from one client leaves another's handle alone" {
 }
 
 // All connections wait while the archive changes. This fails by running out of time.
-test "a large, full archive makes room quickly" {
-  var archive = with_room_for(50_000)
-  now = Clock.monotonic()
-  for i in 0..100_000 { archive.keep("{i}", empty(), 1, now + 1ms * i) }
-  expect archive.entries.size() == 50_000 and archive.entries.has("50000")
+test "nothing that a large, full archive does takes a pass over its handles"
+    with Shelf = new(1 << 30) {
+  for i in 0..130_000 {
+    shelve("{i}", empty(), u64(i % 2))
+    match i % 3 {
+      0 => _ = fetch("{i - 1000}")
+      1 => renew("{i - 1}", empty(), u64((i - 1) % 2))
+      else => shared_state.change(Shelf, (archive, _) => archive.mark_superseded("{i}"))
+    }
+  }
+
+  expect fetch("1") is none and fetch("100000") is not none
 }
 
 // Each has a different size.
