@@ -29,7 +29,7 @@
 - Extra pieces come out of what was left behind, and raise the order's quantity only beyond that. They go in the earliest container that has room, and like pieces may then be numbered differently.
 - If no extra piece fits, the answer has the handle that was asked about.
 - A question may give the cartons of a piece that's in the order only if they're the same. Questions may add new pieces until an arrangement has 1,000 kinds of carton.
-- When the archive is full, the address that holds the most loses a handle: first one that was bettered and hasn't been used for ten minutes, or else the one that was used longest ago.
+- When the archive is full, the address that holds the most loses a handle: first one that was bettered ten minutes ago or more and hasn't been used since, or else the one that was used longest ago.
 - A search uses its newest handle as it runs and when it ends, and brings it back if it was forgotten meanwhile.
 - A share of weight is rounded up to a whole gram, so a reported `load` may be slightly high, and never low.
 - A request with an unknown field is refused, so that a misspelled limit isn't ignored. Blank lines are skipped, and so is a `stop` for a call that isn't running.

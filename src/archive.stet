@@ -1,6 +1,6 @@
 // The arrangements that have handles. All connections share it, and it holds as many as its memory
 // allows.
-import shared_state { SharedState, Table, Visitor }
+import shared_state { KeyQueue, SharedState, Table, Visitor }
 import server/config
 import ./arrangement { Arrangement }
 import ./order { Piece }
@@ -12,7 +12,7 @@ pub type Client = u64
 
 pub type Archive {
   entries: Table<Text, Entry> = Table(),
-  bytes_by_client: Table<Client, Int> = Table(),
+  holders: Table<Client, Holder> = Table(),
   bytes: Int = 0,
   max_bytes: Int,
 }
@@ -33,15 +33,26 @@ data Entry {
   arrangement: Frozen<Arrangement>,
   client: Client,
   bytes: Int,
-  used_at: MonotonicTime,
-  is_superseded: Bool = false,  // Its search has found a better one since it was last used.
+  superseded_at: MonotonicTime? = none,  // when its search bettered it, unless it was used since
+}
+
+// One client's handles, with those that were used or bettered longest ago first.
+data Holder {
+  bytes: Int = 0,
+  by_use: KeyQueue<Text> = KeyQueue(),
+  superseded: KeyQueue<Text> = KeyQueue(),
 }
 
 const superseded_grace = 10m
 
 fn Archive.visit_tables(edit self, edit visitor: Visitor) {
   @entries.visit(edit visitor)
-  @bytes_by_client.visit(edit visitor)
+  @holders.visit_with_rows(edit visitor, Holder.visit_tables)
+}
+
+fn Holder.visit_tables(edit self, edit visitor: Visitor) {
+  @by_use.visit(edit visitor)
+  @superseded.visit(edit visitor)
 }
 
 pub fn new(max_bytes: Int) -> SharedState<Archive> {
@@ -82,8 +93,10 @@ fn Archive.keep(
     @forget(@least_wanted(now))
   }
 
-  @entries.put(handle, Entry { arrangement, client, bytes, used_at: now })
-  @bytes_by_client.get_or_insert(client, 0) += bytes
+  @entries.put(handle, Entry { arrangement, client, bytes })
+  edit holder = @holders.get_or_insert(client, Holder {})
+  holder.by_use.push_back(handle)
+  holder.bytes += bytes
   @bytes += bytes
 }
 
@@ -124,52 +137,67 @@ fn Archive.renew(
 ) {
   claim identical(@shown(handle), some((old self).shown(handle) else arrangement))
 
-  if @use(handle, now) is none { @keep(handle, arrangement, client, now, may_grow) }
+  if @use(handle) is none { @keep(handle, arrangement, client, now, may_grow) }
 }
 
 // Looks a handle up in the shared archive.
 pub fn fetch(handle: Str) -> Frozen<Arrangement>? {
   claim any Archive.use(_, asked) returned found { asked == handle and identical(found, result) }
 
-  shared_state.change(Shelf, (archive, _) => archive.use(handle, Clock.monotonic()))
+  shared_state.change(Shelf, (archive, _) => archive.use(handle))
 }
 
-pub fn Archive.mark_superseded(edit self, handle: Str) {
+pub fn Archive.mark_superseded(edit self, handle: Str, now: MonotonicTime) {
   claim every any_handle: Text { identical(@shown(any_handle), (old self).shown(any_handle)) }
 
-  if edit @entries.get_to_edit(handle) is some(entry) { entry.is_superseded = true }
+  edit entry = @entries.get_to_edit(handle) else return
+  if entry.superseded_at is not none { return }
+  entry.superseded_at = now
+  @holders.at_to_edit(entry.client).superseded.push_back(handle)
 }
 
-fn Archive.use(edit self, handle: Str, now: MonotonicTime) -> Frozen<Arrangement>? {
+fn Archive.use(edit self, handle: Str) -> Frozen<Arrangement>? {
   claim identical(result, @shown(handle))
   claim every any_handle: Text { identical(@shown(any_handle), (old self).shown(any_handle)) }
 
   edit entry = @entries.get_to_edit(handle) else return none
-  entry.used_at = now
-  entry.is_superseded = false
+  entry.superseded_at = none
+  edit holder = @holders.at_to_edit(entry.client)
+  holder.remove(handle)
+  holder.by_use.push_back(handle)
   entry.arrangement
 }
 
 // The client that holds the most gives way, so that a busy one can't push out another's few.
 fn Archive.least_wanted(self, now: MonotonicTime) -> Text {
-  heaviest = @bytes_by_client.keys().max_by(client => @bytes_by_client.at(client))
-  handles = @entries.keys_where((_, entry) => entry.client == heaviest)
-  handles.min_by(handle => {
-    entry = @entries.at(handle)
-    is_stale = entry.is_superseded and now - entry.used_at >= superseded_grace
-    (not is_stale, entry.used_at)
-  }) else panic("a client has bytes but no arrangements")
+  heaviest = @holders.keys().max_by(client => @holders.at(client).bytes)
+    else panic("an arrangement has no client")
+  holder = @holders.at(heaviest)
+  if holder.superseded.first() is some(handle)
+      and @entries.at(handle).superseded_at is some(since)
+      and now - since >= superseded_grace {
+    return handle
+  }
+
+  holder.by_use.first() else panic("a client has bytes but no arrangements")
 }
 
 fn Archive.forget(edit self, handle: Str) {
   Entry { client, bytes, .. } = @entries.at(handle)
   @entries.remove(handle)
   @bytes -= bytes
-  @bytes_by_client.at_to_edit(client) -= bytes
-  if @bytes_by_client.at(client) == 0 { @bytes_by_client.remove(client) }
+  edit holder = @holders.at_to_edit(client)
+  holder.remove(handle)
+  holder.bytes -= bytes
+  if holder.bytes == 0 { @holders.remove(client) }
 }
 
-// The fixed part is generous, which keeps the entries few enough to scan.
+fn Holder.remove(edit self, handle: Str) {
+  @by_use.remove(handle)
+  @superseded.remove(handle)
+}
+
+// The fixed part is generous, and covers the containers and the handle.
 fn estimate_bytes(arrangement: Arrangement) -> Int {
   // However an order is described, the archive counts all that the client wrote.
   claim result >= arrangement.order.pieces.sum(piece => described_bytes(piece))

@@ -14,10 +14,10 @@ test "the arrangement that was used longest ago is forgotten first" {
   now = Clock.monotonic()
   archive.keep("a", empty(), 1, now)
   archive.keep("b", empty(), 1, now + 1s)
-  expect archive.use("a", now + 2s) is not none
+  expect archive.use("a") is not none
   archive.keep("c", empty(), 1, now + 3s)
   expect archive.handles() == ["a", "c"]
-  expect archive.use("b", now + 4s) is none
+  expect archive.use("b") is none
 }
 
 test "a superseded arrangement goes before an older one, but not right away" {
@@ -26,7 +26,7 @@ test "a superseded arrangement goes before an older one, but not right away" {
   now = Clock.monotonic()
   archive.keep("final", empty(), 1, now)
   archive.keep("draft", empty(), 1, now + 1s)
-  archive.mark_superseded("draft")
+  archive.mark_superseded("draft", now + 1s)
   archive.keep("new", empty(), 1, now + 1s + later)
   expect archive.handles() == [kept, "new"]
 }
@@ -56,7 +56,10 @@ test "nothing that a large, full archive does takes a pass over its handles"
     match i % 3 {
       0 => _ = fetch("{i - 1000}")
       1 => renew("{i - 1}", empty(), u64((i - 1) % 2))
-      else => shared_state.change(Shelf, (archive, _) => archive.mark_superseded("{i}"))
+      else => shared_state.change(
+        Shelf,
+        (archive, _) => archive.mark_superseded("{i}", Clock.monotonic()),
+      )
     }
   }
 
@@ -85,8 +88,8 @@ test "handles show what they were given for, and the archive stays within its me
         expect archive.entries.has("{owners.size}")
         owners.push(u64(client))
       }
-      :use(age) => _ = archive.use("{owners.size - 1 - age}", now)
-      :supersede(age) => archive.mark_superseded("{owners.size - 1 - age}")
+      :use(age) => _ = archive.use("{owners.size - 1 - age}")
+      :supersede(age) => archive.mark_superseded("{owners.size - 1 - age}", now)
     }
 
     var bytes = Map<Client, Int>()
@@ -97,7 +100,47 @@ test "handles show what they were given for, and the archive stays within its me
     }
 
     expect archive.bytes == bytes.values().sum() and archive.bytes <= archive.max_bytes
-    expect archive.bytes_by_client.size() == bytes.size
-    expect bytes.all((client, held) => archive.bytes_by_client.get(client) == held)
+    expect archive.holders.size() == bytes.size
+    expect bytes.all((client, held) => archive.holders.get(client)?.bytes == held)
+  }
+}
+
+// A slow model of NOTES.md's rule, for one client's handles.
+data Kept { number: Int, used_at: Int, superseded_at: Int? = none }
+
+test "the handle that's forgotten is the one that the rule names" (actions: Actions) {
+  var archive = with_room_for(3), model = List<Kept>(), given = 0
+  start = Clock.monotonic()
+  for turn, action in actions {
+    now = start + 4m * turn
+    match action {
+      :keep(_) => {
+        if model.size == 3 {
+          stale =
+            model.filter(kept => kept.superseded_at is some(since) and 4 * (turn - since) >= 10)
+          gone = stale.min_by(kept => kept.superseded_at else 0)?.number
+            else model.min_by(kept => kept.used_at)?.number
+          model.retain(kept => kept.number != gone)
+        }
+
+        archive.keep("{given}", empty(), 1, now)
+        model.push(Kept { number: given, used_at: turn })
+        given += 1
+      }
+      :use(age) => {
+        _ = archive.use("{given - 1 - age}")
+        if edit model.first_where(kept => kept.number == given - 1 - age) is some(kept) {
+          kept = Kept { number: kept.number, used_at: turn }
+        }
+      }
+      :supersede(age) => {
+        archive.mark_superseded("{given - 1 - age}", now)
+        if edit model.first_where(kept => kept.number == given - 1 - age) is some(kept) {
+          kept.superseded_at = kept.superseded_at else turn
+        }
+      }
+    }
+
+    expect archive.handles() == model.map(kept => "{kept.number}").sorted()
   }
 }

@@ -117,7 +117,10 @@ fn take_turn(id: Str, edit progress: Progress, tries: Int, time_left: Duration) 
     handle = new_handle()
     (best, line) = try describe_best(id, handle, next)
     if progress.sent is some(previous) {
-      shared_state.change(Shelf, (shelf, _) => shelf.mark_superseded(previous.handle))
+      shared_state.change(
+        Shelf,
+        (shelf, _) => shelf.mark_superseded(previous.handle, Clock.monotonic()),
+      )
     }
 
     archive.shelve(handle, best, progress.client)
