@@ -18,3 +18,12 @@ test "the codes and reasons are those that README.md lists" {
     == "bad_request unknown_handle id_in_use stopped busy too_long idle shutting_down internal_error"
   expect EndReason.all.map(reason => reason.name).join(" ") == "out_of_time out_of_tries stopped"
 }
+
+// Some writers begin a stream with one, and a refusal with no id would end the connection.
+test "a refusal has its request's id, even after a byte-order mark" {
+  expect parse_request(each("", "\u{feff}") + `{"type":"show","id":"1"}`) fails Refusal {
+    id: "1",
+    code: :bad_request,
+    ..,
+  }
+}
