@@ -83,7 +83,10 @@ pub fn Request.kind(self) -> CallKind {
 
 data AnyRequest is Json { id: Name }
 
-fn id_in(line: [u8]) -> Text? { json.try_decode<AnyRequest>(try line.utf8())?.id }
+fn id_in(line: [u8]) -> Text? {
+  request = json.decode<AnyRequest>(line) catch _ { return none }
+  request.id
+}
 
 pub fn Reply.line(self) -> Text {
   claim json.means(result, self)
