@@ -27,6 +27,7 @@ fn main() {
   var asker = listener.wrap_outgoing(asker_socket.id(), 60s)
   leave_replies_unread(port, pack_largest_order(edit asker))
   ask_during_searches(edit searcher, edit asker)
+  ask_about_awkward_pieces(edit asker)
   end_on_time(edit searcher)
   repeat_in_turn(edit searcher)
   repeat_at_once(edit searcher)
@@ -115,6 +116,17 @@ fn ask_during_searches(edit searcher: Connection, edit asker: Connection) {
       else => panic("a search didn't run until it was stopped")
     }
   }
+}
+
+// The packer places thousands of the small cartons, and then takes them out for want of the pole.
+fn ask_about_awkward_pieces(edit client: Connection) {
+  handle = pack(edit client, Order { containers: List.filled(20, high_cube), pieces: [] })
+  pole = Carton { ..cube(20), length: 13_000 }
+  cartons = odd_pieces(1, quantity: 0, cartons: 4)[0].cartons + [pole]
+  start = Clock.monotonic()
+  room = ask(edit client, Fit { id: "fit", handle, piece: "kit", cartons, up_to: 1 })
+  took = Clock.monotonic() - start
+  if room.extra != 0 or took > 10s { panic("{room.extra} fit, and that took {took}") }
 }
 
 // Each try at this order takes seconds, so the time runs out at various points in a try. A search
