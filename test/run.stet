@@ -118,15 +118,28 @@ fn ask_during_searches(edit searcher: Connection, edit asker: Connection) {
   }
 }
 
-// The packer places thousands of the small cartons, and then takes them out for want of the pole.
+// The packer places thousands of the small cartons, and then takes them out for want of a large
+// one, which fits nowhere, fits only once, or doesn't fit beside its partner.
 fn ask_about_awkward_pieces(edit client: Connection) {
   handle = pack(edit client, Order { containers: List.filled(20, high_cube), pieces: [] })
   pole = Carton { ..cube(20), length: 13_000 }
-  cartons = odd_pieces(1, quantity: 0, cartons: 4)[0].cartons + [pole]
-  start = Clock.monotonic()
-  room = ask(edit client, Fit { id: "fit", handle, piece: "kit", cartons, up_to: 1 })
-  took = Clock.monotonic() - start
-  if room.extra != 0 or took > 10s { panic("{room.extra} fit, and that took {took}") }
+  glass = Carton { ..cube(10), length: 6100, width: 1200, max_load: 0, orientations: [:lwh] }
+  cases: List<(List<Carton>, Int)> = [
+    ([pole], 0),
+    ([glass], 20),
+    ([glass, Carton { ..glass, name: "pane" }], 0),
+  ]
+  for (awkward, expected) in cases {
+    for small in [1, 4] {
+      cartons = odd_pieces(1, quantity: 0, cartons: small)[0].cartons + awkward
+      start = Clock.monotonic()
+      room = ask(edit client, Fit { id: "fit", handle, piece: "kit", cartons })
+      took = Clock.monotonic() - start
+      if room.extra != expected or took > 15s {
+        panic("{room.extra} fit with {small}, and that took {took}")
+      }
+    }
+  }
 }
 
 // Each try at this order takes seconds, so the time runs out at various points in a try. A search
