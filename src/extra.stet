@@ -138,6 +138,12 @@ fn Loader.new(held: Cargo, catalog: Catalog, piece: Size, work: Int) -> Loader {
 // Adds at most `limit` pieces, counting `kept`, and stops at the first try that has `enough`. The
 // seed is fixed, so that the same question always gets the same answer.
 fn Loader.best_try(self, kept: [Placement], limit: Int, enough: Int) -> Stack {
+  if not @catalog.shapes
+      .chunks_by(shape => shape.carton)
+      .all(shapes => @base.has_space_for(shapes)) {
+    return @base.stack
+  }
+
   limits = List.filled_by(@catalog.pieces.size, each => if each == @piece { limit } else { 0 })
   var rng = random.new(0), best = @base.stack, work_left = @work
   for attempt in 0..max_tries {
@@ -147,9 +153,9 @@ fn Loader.best_try(self, kept: [Placement], limit: Int, enough: Int) -> Stack {
       Style.random(edit rng, best.fill_percent() + rng.between(0, 15))
     }
 
-    packed = packer.pack(@base, kept, @catalog, limits, style, edit rng).stack
-    work_left -= packed.placements.size.pow(2)
-    if @count(packed) > @count(best) { best = packed }
+    packed = packer.pack(@base, kept, @catalog, limits, style, edit rng)
+    work_left -= packed.peak.pow(2)
+    if @count(packed.hold.stack) > @count(best) { best = packed.hold.stack }
     if work_left <= 0 or @count(best) >= enough { break }
   }
 

@@ -50,6 +50,11 @@ pub fn Hold.reopen(edit self, shapes: [Shape]) {
   @spaces.open_only(space => shapes.any(shape => shape.extent.fits_in(space)))
 }
 
+// Whether any of these would fit in some empty space, if it could be held up there.
+pub fn Hold.has_space_for(self, shapes: [Shape]) -> Bool {
+  @spaces.any(space => shapes.any(shape => shape.extent.fits_in(space)))
+}
+
 // Returns none if nothing in this space could be held up.
 pub fn Hold.site(self, space: Cuboid) -> Site? {
   if space.z == 0 {

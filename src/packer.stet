@@ -31,6 +31,10 @@ pub fn Style.random(edit rng: Rng, fill_percent: Int) -> Style {
   }
 }
 
+// `peak` is the most cartons that the hold had on the way, which is what a packing's work depends
+// on.
+pub data Packing { hold: Hold, peak: Size }
+
 // Adds whole pieces to `base`, whose own cartons stay where they are. It starts by putting back
 // those of `kept` that it can. `limits` has the most to add of each piece, counting `kept`.
 pub fn pack(
@@ -40,13 +44,14 @@ pub fn pack(
   limits: [Int],
   style: Style,
   edit rng: Rng,
-) -> Hold {
+) -> Packing {
   var hold = base, tally = tally_for(base, catalog, limits, style.fill_percent)
   for placement in kept {
     if hold.restore(placement) { tally.add(placement.piece, placement.carton, 1) }
   }
 
   fill(edit hold, edit tally, catalog.shapes, style, edit rng)
+  filled = hold.stack.placements.size
 
   // Taking a carton out can leave others without support, and so break up more pieces.
   while not tally.is_settled() {
@@ -69,7 +74,7 @@ pub fn pack(
     top_up(edit hold, catalog, piece, limits[piece] - loaded[piece], style, edit rng)
   }
 
-  hold
+  Packing { peak: max(filled, hold.stack.placements.size), hold }
 }
 
 fn tally_for(hold: Hold, catalog: Catalog, limits: [Int], fill_percent: Int) -> Tally {

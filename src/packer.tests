@@ -12,7 +12,7 @@ fn pack_once(
   catalog = Catalog.new(pieces)
   limits: List<Int> = pieces.map(each => each.quantity)
   packed = pack(Hold.new(room, catalog.shapes), [], catalog, limits, style, edit rng)
-  arrangement.check(Order { containers: [room], pieces }, [packed.stack.to_cargo()])
+  arrangement.check(Order { containers: [room], pieces }, [packed.hold.stack.to_cargo()])
     else panic("the pieces aren't whole")
 }
 

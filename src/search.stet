@@ -133,7 +133,7 @@ fn Search.repack(
   }
 
   empty = Hold.new(@order.containers[index], @catalog.shapes)
-  stacks[index] = Frozen.of(packer.pack(empty, kept, @catalog, limits, style, edit @rng).stack)
+  stacks[index] = Frozen.of(packer.pack(empty, kept, @catalog, limits, style, edit @rng).hold.stack)
 }
 
 // Keeps nothing, or what's in front of some point, or what's below some level.

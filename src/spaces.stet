@@ -32,6 +32,10 @@ pub fn Spaces.close_next(edit self, sweep: Sweep) -> Cuboid? {
   space
 }
 
+pub fn Spaces.any(self, matches: fn(Cuboid) -> Bool) -> Bool {
+  @open.any(matches) or @closed.any(matches)
+}
+
 // Opens the spaces that are wanted, and closes the rest.
 pub fn Spaces.open_only(edit self, is_wanted: fn(Cuboid) -> Bool) {
   @closed.append(replace(edit @open, []))
