@@ -32,6 +32,18 @@ test "chairs go on top of a wardrobe only as far as it can carry them" {
   expect find_room(before, Question { piece: "chair", cartons: [chair] }).extra == [expected]
 }
 
+test "a stool fits under a table's overhang, whether or not it touches it" {
+  table = piece("table", 1, [
+    Carton { ..carton(750, 500, 500), orientations: [:lwh] },
+    Carton { ..carton(1000, 500, 100), max_load: 0 },
+  ])
+
+  before = packed([container(1000, 500, 600)], [table])
+  expect before.loaded(0) == 1
+  stool = carton(250, 500, each(499, 500))
+  expect find_room(before, Question { piece: "stool", cartons: [stool] }).extra == [1]
+}
+
 test "an extra table isn't split between two containers that each have room for half" {
   before =
     packed([container(500, 500, 500), container(500, 500, 500), container(1500, 500, 500)], [])
