@@ -14,7 +14,11 @@ fn box_at(
 
 // Adds a carton of 1 kg, which needs a tenth of its base supported.
 fn Stack.put(edit self, box: Cuboid, max_load: Grams = 100_000) -> Bool {
-  placement = Placement {
+  @add(placed(box, max_load), @floor_of(box))
+}
+
+fn placed(box: Cuboid, max_load: Grams) -> Placement {
+  Placement {
     piece: 0,
     carton: 0,
     orientation: :lwh,
@@ -24,8 +28,6 @@ fn Stack.put(edit self, box: Cuboid, max_load: Grams = 100_000) -> Bool {
     min_support: 10,
     load: 0,
   }
-
-  @add(placement, @floor_of(box))
 }
 
 fn new_stack() -> Stack { Stack.new(samples.container(10, 10, 10)) }
@@ -58,19 +60,42 @@ test "a gap is refused if no sequence could fill it" {
   expect stack.to_cargo().placements.size == 4
 }
 
-test "whatever is offered, what's accepted passes the check" (seed: u32) {
+// A slow model, which works out a sequence and the loads afresh, and asks the proved check.
+fn can_be_loaded(container: Container, take waiting: List<Placement>) -> Bool {
+  var sequence = List<Placement>()
+  while waiting.find_where(next => not waiting.any(other => other.box.must_precede(next.box)))
+      is some(at) {
+    sequence.push(Placement { ..waiting.remove(at), load: 0 })
+  }
+
+  for turn in reverse 0..sequence.size {
+    upper = sequence[turn]
+    area = sequence.sum(lower => upper.box.contact_with(lower.box))
+    for edit lower in sequence {
+      lower.load += cargo.share_of(
+        upper.weight + upper.load,
+        upper.box.contact_with(lower.box),
+        area,
+      )
+    }
+  }
+
+  waiting.is_empty() and cargo.check(container, sequence) is not none
+}
+
+test "a carton is accepted exactly if the cargo could be loaded with it" (seed: u32) {
   var rng = random.new(seed), stack = new_stack()
   for _ in 0..300 {
     level = rng.choice(stack.placements)?.box.top() else 0
     z = if rng.chance(0.2) { 0 } else { level }
     size = (rng.between(1, 5), rng.between(1, 5), rng.between(1, 3))
+    box = box_at(rng.below(10), rng.below(10), z, (size.0, size.1, size.2))
+    max_load = rng.below(6000)
     before = stack
-    if not stack.put(
-      box_at(rng.below(10), rng.below(10), z, (size.0, size.1, size.2)),
-      rng.below(6000),
-    ) {
-      expect stack == before
-    }
+    is_accepted = stack.put(box, max_load)
+    expect is_accepted
+      == can_be_loaded(stack.container, before.placements + [placed(box, max_load)])
+    expect is_accepted or stack == before
   }
 
   expect stack.to_cargo().volume() == stack.volume
