@@ -8,7 +8,6 @@ import ./catalog { Catalog }
 import ./hold { Hold }
 import ./order { Carton, InvalidOrder, Name, Order, Piece, Quantity }
 import ./packer { Style }
-import ./stack { Stack }
 
 // The largest order still leaves room to ask about pieces that aren't in it.
 const max_carton_kinds = 2 * order.max_carton_kinds
@@ -104,14 +103,15 @@ fn add_pieces(
   fuller = cargoes.map(held => {
     if added == wanted { return held }
     loader = Loader.new(held, catalog, piece, max_work / cargoes.size)
-    var loaded = loader.best_try([], limit: allowed - added, enough: wanted - added)
+    packed = loader.best_try([], limit: allowed - added, enough: wanted - added)
+    var loaded = loader.fill_gaps(packed, enough: wanted - added)
     if loader.count(loaded) > wanted - added {
       has_room_for_more = true
       loaded = loader.cut_down(loaded, wanted - added)
     }
 
     added += loader.count(loaded)
-    if loader.count(loaded) == 0 { held } else { loaded.to_cargo() }
+    if loader.count(loaded) == 0 { held } else { loaded.stack.to_cargo() }
   })
 
   // The pieces hold each other up. Settle on a number that will be given again if it's asked for.
@@ -137,34 +137,49 @@ fn Loader.new(held: Cargo, catalog: Catalog, piece: Size, work: Int) -> Loader {
 
 // Adds at most `limit` pieces, counting `kept`, and stops at the first try that has `enough`. The
 // seed is fixed, so that the same question always gets the same answer.
-fn Loader.best_try(self, kept: [Placement], limit: Int, enough: Int) -> Stack {
+fn Loader.best_try(self, kept: [Placement], limit: Int, enough: Int) -> Hold {
   if not @catalog.shapes
       .chunks_by(shape => shape.carton)
       .all(shapes => @base.has_space_for(shapes)) {
-    return @base.stack
+    return @base
   }
 
   limits = List.filled_by(@catalog.pieces.size, each => if each == @piece { limit } else { 0 })
-  var rng = random.new(0), best = @base.stack, work_left = @work
+  var rng = random.new(0), best = @base, work_left = @work
   for attempt in 0..max_tries {
     style = if attempt == 0 {
       Style { fill_percent: 100 }
     } else {
-      Style.random(edit rng, best.fill_percent() + rng.between(0, 15))
+      Style.random(edit rng, best.stack.fill_percent() + rng.between(0, 15))
     }
 
     packed = packer.pack(@base, kept, @catalog, limits, style, edit rng)
     work_left -= packed.peak.pow(2)
-    if @count(packed.hold.stack) > @count(best) { best = packed.hold.stack }
+    if @count(packed.hold) > @count(best) { best = packed.hold }
     if work_left <= 0 or @count(best) >= enough { break }
   }
 
   best
 }
 
+// Adds one piece at a time where the packer's blocks don't go, until there are `enough`.
+fn Loader.fill_gaps(self, take loaded: Hold, enough: Int) -> Hold {
+  var work_left = max_work
+  while @count(loaded) < enough {
+    var trial = loaded
+    for shapes in @catalog.shapes.chunks_by(shape => shape.carton) {
+      if not trial.squeeze_in(shapes, edit work_left) { return loaded }
+    }
+
+    loaded = trial
+  }
+
+  loaded
+}
+
 // Returns `wanted` pieces, which is fewer than `ample` has, or as many as it can. Packing afresh
 // comes first, since taking cartons out leaves gaps.
-fn Loader.cut_down(self, ample: Stack, wanted: Int) -> Stack {
+fn Loader.cut_down(self, ample: Hold, wanted: Int) -> Hold {
   fresh = @best_try([], limit: wanted, enough: wanted)
   if @count(fresh) == wanted { return fresh }
   thinned = @best_try(@most_burdened(ample, wanted), limit: wanted, enough: wanted)
@@ -173,7 +188,7 @@ fn Loader.cut_down(self, ample: Stack, wanted: Int) -> Stack {
 
 // Returns, from the floor up, the `count` of each extra carton that carry the most. Little rests on
 // the others, so the packer has few cartons to find new places for.
-fn Loader.most_burdened(self, loaded: Stack, count: Int) -> List<Placement> {
+fn Loader.most_burdened(self, loaded: Hold, count: Int) -> List<Placement> {
   var kept = List<Placement>()
   for _, alike in @extra_cartons(loaded).group_by(placement => placement.carton) {
     kept.extend(alike.sorted_by(placement => -placement.load)[..count])
@@ -182,11 +197,11 @@ fn Loader.most_burdened(self, loaded: Stack, count: Int) -> List<Placement> {
   kept.sorted_by(placement => placement.box.z)
 }
 
-fn Loader.extra_cartons(self, loaded: Stack) -> [Placement] {
-  loaded.placements[@base.stack.placements.size..]
+fn Loader.extra_cartons(self, loaded: Hold) -> [Placement] {
+  loaded.stack.placements[@base.stack.placements.size..]
 }
 
-fn Loader.count(self, loaded: Stack) -> Int {
+fn Loader.count(self, loaded: Hold) -> Int {
   @extra_cartons(loaded).size / @catalog.pieces[@piece].cartons
 }
 

@@ -38,9 +38,9 @@ pub fn Hold.new(container: Container, shapes: [Shape]) -> Hold {
   }
 }
 
-// Puts a carton back where it was in an earlier packing, unless it would now break a rule.
+// Puts a carton just where it says, as from an earlier packing, unless it would break a rule.
 pub fn Hold.restore(edit self, placement: Placement) -> Bool {
-  @add(placement, @stack.floor_of(placement.box))
+  @add(placement, @stack.floor_of(placement.box), @stack.ceiling_of(placement.box))
 }
 
 // Each space is offered once, until a new carton changes it or `reopen` is called.
@@ -156,8 +156,27 @@ fn Hold.add_column(edit self, site: Site, shape: Shape, x: Int, y: Int, high: In
   high
 }
 
-fn Hold.add(edit self, placement: Placement, floor: [Size]) -> Bool {
-  if not @stack.add(placement, floor) { return false }
+// Adds one carton, in any of these shapes, at the first place that the rules allow. Unlike a block,
+// it may prop up an overhang. It gives up if the work runs out.
+pub fn Hold.squeeze_in(edit self, shapes: [Shape], edit work_left: Int) -> Bool {
+  @reopen(shapes)
+  while @next_space(:front_first) is some(space) {
+    site = @site(space) else continue
+    for shape in shapes {
+      if not shape.extent.fits_in(space) or not site.might_carry(shape) { continue }
+      for (x, y) in site.corners(shape.extent) {
+        if work_left <= 0 { return false }
+        work_left -= @stack.placements.size
+        if @restore(shape.at(x, y, space.z)) { return true }
+      }
+    }
+  }
+
+  false
+}
+
+fn Hold.add(edit self, placement: Placement, floor: [Size], ceiling: [Size] = []) -> Bool {
+  if not @stack.add(placement, floor, ceiling) { return false }
   @spaces.occupy(placement.box)
   true
 }

@@ -7,7 +7,7 @@ import ./order { Container }
 pub type Stack {
   pub readonly container: Container,
 
-  // These are in the order in which they were added. A carton only rests on earlier ones.
+  // These are in the order in which they were added.
   pub readonly placements: List<Placement> = [],
   pub readonly weight: Int = 0,
   pub readonly volume: Int = 0,
@@ -28,7 +28,9 @@ spec fn indexes(count: Size) -> [Size] {
 // What a carton rests on. `start` and `end` are a range of the Stack's contacts.
 data Footing { start: Size, end: Size, area: Int }
 data Contact { lower: Size, area: Area }
-data Burden { index: Size, weight: Int }
+
+// A change to the load on a carton.
+data Burden { index: Size, top: Int, weight: Int }
 
 pub fn Stack.new(container: Container) -> Stack { Stack { container } }
 
@@ -43,9 +45,19 @@ pub fn Stack.floor_of(self, region: Cuboid) -> List<Size> {
   floor
 }
 
-// Adds a carton with nothing on it, or returns false and changes nothing. `floor` has to include
-// every carton that it would rest on.
-pub fn Stack.add(edit self, placement: Placement, floor: [Size]) -> Bool {
+// Returns the indexes of the cartons that overhang this box and would rest on it.
+pub fn Stack.ceiling_of(self, box: Cuboid) -> List<Size> {
+  var ceiling = List<Size>()
+  for index, upper in @placements {
+    if upper.box.contact_with(box) > 0 { ceiling.push(index) }
+  }
+
+  ceiling
+}
+
+// Adds a carton, or returns false and changes nothing. `floor` has to include every carton that it
+// would rest on. `ceiling` is its `ceiling_of`, or is empty if it isn't to prop up an overhang.
+pub fn Stack.add(edit self, placement: Placement, floor: [Size], ceiling: [Size]) -> Bool {
   box = placement.box
   if @weight + placement.weight > @container.payload { return false }
   if not geometry.inside_of(@container).contains(box) { return false }
@@ -59,8 +71,13 @@ pub fn Stack.add(edit self, placement: Placement, floor: [Size]) -> Bool {
     if touching > 0 { contacts.push(Contact { lower, area: touching }) }
   }
 
-  burdens = @spread(placement.weight, contacts, area) else return false
-  turn = @make_turn_for(box) else return false
+  var pending = List<Burden>()
+  load = ceiling.sum(upper => @shift_weight(upper, box, edit pending))
+  if load > placement.max_load { return false }
+
+  pass_down(edit pending, box.z, contacts, area, 0, placement.weight + load)
+  burdens = @spread(pending) else return false
+  turn = @make_turn_for(box, may_prop: not ceiling.is_empty()) else return false
 
   for burden in burdens {
     invariant @volume == volume_of(@placements)
@@ -68,14 +85,25 @@ pub fn Stack.add(edit self, placement: Placement, floor: [Size]) -> Bool {
     @placements[burden.index].load += burden.weight
   }
 
+  for upper in ceiling {
+    was = @footings[upper]
+    prop = Contact { lower: @placements.size, area: @placements[upper].box.contact_with(box) }
+    @footings[upper] = add_footing(edit @contacts, @contacts[was.start..was.end] + [prop])
+  }
+
   @sequence.insert(turn, @placements.size)
-  @placements.push(Placement { ..placement, load: 0 })
-  @footings.push(Footing { start: @contacts.size, end: @contacts.size + contacts.size, area })
+  @placements.push(Placement { ..placement, load })
+  @footings.push(add_footing(edit @contacts, contacts))
   @tops.push(u16(box.top()))
-  @contacts.append(contacts)
   @weight += placement.weight
   @volume += box.volume()
   true
+}
+
+fn add_footing(edit all: List<Contact>, contacts: [Contact]) -> Footing {
+  start = all.size
+  all.extend(contacts)
+  Footing { start, end: all.size, area: contacts.sum(contact => contact.area) }
 }
 
 pub fn Stack.fill_percent(self) -> Int { 100 * @volume / geometry.inside_of(@container).volume() }
@@ -95,14 +123,28 @@ pub fn Stack.to_cargo(self) -> Cargo {
   cargo.check(@container, @in_sequence()) else panic("the packer built a cargo that breaks a rule")
 }
 
-// Returns what a new weight would add to each carton below it, or none if it would crush one.
-fn Stack.spread(self, weight: Int, contacts: [Contact], area: Int) -> List<Burden>? {
-  var pending = List<Burden>(), settled = List<Burden>()
-  pass_down(edit pending, contacts, area, 0, weight)
+// Returns the weight that an overhang would put on a new box, and takes it off its other bearers.
+fn Stack.shift_weight(self, index: Size, box: Cuboid, edit pending: List<Burden>) -> Int {
+  (upper, footing) = (@placements[index], @footings[index])
+  weight = upper.weight + upper.load
+  touching = upper.box.contact_with(box)
+  for contact in @contacts[footing.start..footing.end] {
+    change = cargo.share_of(weight, contact.area, footing.area + touching)
+      - cargo.share_of(weight, contact.area, footing.area)
+    add_burden(edit pending, Burden { index: contact.lower, top: upper.box.z, weight: change })
+  }
 
-  // The latest carton goes first, so each has all of its burden before it passes that on.
-  while pending.find_max_by(burden => burden.index) is some(latest) {
-    burden = pending.swap_remove(latest)
+  cargo.share_of(weight, touching, footing.area + touching)
+}
+
+// Returns these burdens and those that they cause further down, or none if one would crush a
+// carton.
+fn Stack.spread(self, take pending: List<Burden>) -> List<Burden>? {
+  var settled = List<Burden>()
+
+  // The highest carton goes first, so each has all of its burden before it passes that on.
+  while pending.find_max_by(burden => burden.top) is some(highest) {
+    burden = pending.swap_remove(highest)
     bearer = @placements[burden.index]
     if bearer.load + burden.weight > bearer.max_load { return none }
 
@@ -110,6 +152,7 @@ fn Stack.spread(self, weight: Int, contacts: [Contact], area: Int) -> List<Burde
     before = bearer.weight + bearer.load
     pass_down(
       edit pending,
+      bearer.box.z,
       @contacts[footing.start..footing.end],
       footing.area,
       before,
@@ -121,28 +164,39 @@ fn Stack.spread(self, weight: Int, contacts: [Contact], area: Int) -> List<Burde
   settled
 }
 
-fn pass_down(edit pending: List<Burden>, contacts: [Contact], area: Int, before: Int, after: Int) {
+// Shares out a change in the weight that's on these contacts, which are at the height `top`.
+fn pass_down(
+  edit pending: List<Burden>,
+  top: Int,
+  contacts: [Contact],
+  area: Int,
+  before: Int,
+  after: Int,
+) {
   for contact in contacts {
     weight = cargo.share_of(after, contact.area, area) - cargo.share_of(before, contact.area, area)
-    if pending.find_where(burden => burden.index == contact.lower) is some(at) {
-      pending[at].weight += weight
-    } else if weight > 0 {
-      pending.push(Burden { index: contact.lower, weight })
-    }
+    add_burden(edit pending, Burden { index: contact.lower, top, weight })
+  }
+}
+
+fn add_burden(edit pending: List<Burden>, burden: Burden) {
+  if pending.find_where(each => each.index == burden.index) is some(at) {
+    pending[at].weight += burden.weight
+  } else if burden.weight != 0 {
+    pending.push(burden)
   }
 }
 
 // Returns where in the sequence a new box can go, after putting off the cartons that would be in
 // its way. Returns none, and changes nothing, if its place is taken or no sequence would work.
-fn Stack.make_turn_for(edit self, box: Cuboid) -> Size? {
+fn Stack.make_turn_for(edit self, box: Cuboid, may_prop: Bool) -> Size? {
   var earliest: Size = 0, latest: Size = @sequence.size
   for turn, index in @sequence {
     other = @placements[index].box
     if other.overlaps(box) { return none }
     if other.must_precede(box) { earliest = turn + 1 }
     if box.must_precede(other) {
-      // Propping up an overhang would change how that carton's weight is shared.
-      if other.contact_with(box) > 0 { return none }
+      if not may_prop and other.contact_with(box) > 0 { return none }
       latest = min(latest, turn)
     }
   }

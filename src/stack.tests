@@ -14,7 +14,7 @@ fn box_at(
 
 // Adds a carton of 1 kg, which needs a tenth of its base supported.
 fn Stack.put(edit self, box: Cuboid, max_load: Grams = 100_000) -> Bool {
-  @add(placed(box, max_load), @floor_of(box))
+  @add(placed(box, max_load), @floor_of(box), @ceiling_of(box))
 }
 
 fn placed(box: Cuboid, max_load: Grams) -> Placement {
