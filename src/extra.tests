@@ -44,6 +44,21 @@ test "a stool fits under a table's overhang, whether or not it touches it" {
   expect find_room(before, Question { piece: "stool", cartons: [stool] }).extra == [1]
 }
 
+test "a shelf goes on a chest between two mirrors, where it's flush with neither end" {
+  room = container(700, 500, 600)
+  mirror = Carton { ..carton(150, 500, 500), max_load: 0, orientations: [:lwh] }
+  pieces: List<Piece> = [piece("mirror", 2, [mirror]), piece("chest", 1, [carton(300, 500, 500)])]
+  shapes = Catalog.new(pieces).shapes
+  held = cargo.check(room, [
+    shapes[0].at(0, 0, 0),
+    shapes[1].at(200, 0, 0),
+    shapes[0].at(550, 0, 0),
+  ]) else panic("it isn't safe")
+  before = arrangement.check(Order { containers: [room], pieces }, [held]) else panic("not valid")
+  shelf = Carton { ..carton(400, 500, 100), orientations: [:lwh] }
+  expect find_room(before, Question { piece: "shelf", cartons: [shelf] }).extra == [1]
+}
+
 test "an extra table isn't split between two containers that each have room for half" {
   before =
     packed([container(500, 500, 500), container(500, 500, 500), container(1500, 500, 500)], [])
