@@ -303,6 +303,19 @@ test "a carton that fits somewhere is seldom refused" {
   expect missed <= 2
 }
 
+test "a container that's called full has no room anywhere for another carton" {
+  set_time_limit(120s)
+  var missed = 0
+  for seed in 0..3000 {
+    before = Search.new(samples.random_order(u32(seed)), seed).after(1).best()
+    described = samples.random_order(u32(seed + 5000)).pieces[0].cartons[0]
+    full = find_room(before, Question { piece: "new", cartons: [described] }).arrangement
+    if full.cargoes.any(held => has_room_anywhere(held, described)) { missed += 1 }
+  }
+
+  expect missed == 0
+}
+
 test "any size, weight and seed that the protocol allows can be packed and asked about" (
   room: Container,
   first: Carton,
