@@ -62,6 +62,20 @@ pub fn Cuboid.overlaps(self, other: Cuboid) -> Bool {
   @meets_in_x(other) and @meets_in_y(other) and @meets_in_z(other)
 }
 
+// The part that's in both boxes.
+pub fn Cuboid.shared_with(self, other: Cuboid) -> Cuboid? {
+  if not @overlaps(other) { return none }
+  (x, y, z) = (max(@x, other.x), max(@y, other.y), max(@z, other.z))
+  Cuboid {
+    x,
+    y,
+    z,
+    length: min(@end_x(), other.end_x()) - x,
+    width: min(@end_y(), other.end_y()) - y,
+    height: min(@top(), other.top()) - z,
+  }
+}
+
 // Whether this box has to be loaded first, because the other is above it or is between it and the
 // door.
 pub fn Cuboid.must_precede(self, other: Cuboid) -> Bool {

@@ -156,20 +156,60 @@ fn Hold.add_column(edit self, site: Site, shape: Shape, x: Int, y: Int, high: In
   high
 }
 
-// Adds one carton, in any of these shapes, at the first place that the rules allow. Unlike a block,
-// it may prop up an overhang. It gives up if the work runs out.
+// Adds one carton, in any of these shapes, at any place that the rules allow. Unlike a block, it
+// may prop up an overhang. It gives up if the work runs out.
 pub fn Hold.squeeze_in(edit self, shapes: [Shape], edit work_left: Int) -> Bool {
   @reopen(shapes)
   while @next_space(:front_first) is some(space) {
     site = @site(space) else continue
     for shape in shapes {
       if not shape.extent.fits_in(space) or not site.might_carry(shape) { continue }
-      for (x, y) in site.corners(shape.extent) {
-        if work_left <= 0 { return false }
-        work_left -= @stack.placements.size
-        if @restore(shape.at(x, y, space.z)) { return true }
+      if @add_within(
+        Cuboid { ..space, height: shape.extent.height },
+        shape,
+        site.floor,
+        edit work_left,
+      ) {
+        return true
       }
     }
+  }
+
+  false
+}
+
+// Tries every place for the carton within `reach`, by halving it until a part can be ruled out.
+fn Hold.add_within(
+  edit self,
+  reach: Cuboid,
+  shape: Shape,
+  floor: [Size],
+  edit work_left: Int,
+) -> Bool {
+  require shape.extent.fits_in(reach)
+
+  if work_left <= 0 { return false }
+  work_left -= @stack.placements.size
+  placement = shape.at(reach.x, reach.y, reach.z)
+  (slack_x, slack_y) = (reach.length - shape.extent.length, reach.width - shape.extent.width)
+  if slack_x == 0 and slack_y == 0 { return @restore(placement) }
+  if not @stack.might_take(placement, reach, floor) { return false }
+
+  step = max(slack_x, slack_y) / 2 + 1
+  halves = if slack_x >= slack_y {
+    [
+      Cuboid { ..reach, length: shape.extent.length + step - 1 },
+      Cuboid { ..reach, x: reach.x + step, length: reach.length - step },
+    ]
+  } else {
+    [
+      Cuboid { ..reach, width: shape.extent.width + step - 1 },
+      Cuboid { ..reach, y: reach.y + step, width: reach.width - step },
+    ]
+  }
+
+  for half in halves {
+    if @add_within(half, shape, floor, edit work_left) { return true }
   }
 
   false

@@ -100,6 +100,36 @@ pub fn Stack.add(edit self, placement: Placement, floor: [Size], ceiling: [Size]
   true
 }
 
+// Returns false if the carton would break a rule wherever it slid within `reach`, which is empty
+// room with the carton in its first corner. What it would take from an overhang is only estimated.
+// This may change the sequence to another that works.
+pub fn Stack.might_take(edit self, placement: Placement, reach: Cuboid, floor: [Size]) -> Bool {
+  box = placement.box
+  most = floor.sum(lower => reach.contact_with(@placements[lower].box))
+  if box.z > 0 and 100 * most < placement.min_support * box.base_area() { return false }
+
+  // This part is filled wherever the carton is.
+  core = box.shared_with(Cuboid {
+    ..box,
+    x: reach.end_x() - box.length,
+    y: reach.end_y() - box.width,
+  }) else return true
+
+  var pending = List<Burden>()
+  load = @ceiling_of(core).sum(upper => @shift_weight(upper, core, edit pending))
+  for lower in floor {
+    least = core.contact_with(@placements[lower].box)
+    if least == 0 { continue }
+    elsewhere = most - reach.contact_with(@placements[lower].box)
+    weight = cargo.share_of(placement.weight + load, least, min(least + elsewhere, box.base_area()))
+    add_burden(edit pending, Burden { index: lower, top: box.z, weight })
+  }
+
+  load <= placement.max_load
+    and @spread(pending) is not none
+    and @make_turn_for(core, may_prop: true) is not none
+}
+
 fn add_footing(edit all: List<Contact>, contacts: [Contact]) -> Footing {
   start = all.size
   all.extend(contacts)
