@@ -267,6 +267,12 @@ test "part-filled containers take exactly the furniture that's asked for, near t
   }
 }
 
+test "no more wardrobes fit once the full count of them is in" {
+  before = packed([twenty_foot], [samples.beds(14), samples.wardrobes(4), samples.chairs(30)])
+  full = ask(before, samples.wardrobes(0))
+  expect ask(full.arrangement, samples.wardrobes(0)).extra == [0]
+}
+
 // Tries every place and orientation, by the packer's own rules for one carton.
 fn has_room_anywhere(held: Cargo, described: Carton) -> Bool {
   shapes = Catalog.new([piece("any", 1, [described])]).shapes
