@@ -273,6 +273,18 @@ test "no more wardrobes fit once the full count of them is in" {
   expect ask(full.arrangement, samples.wardrobes(0)).extra == [0]
 }
 
+test "asking again about a full count's arrangement finds no more, whatever the piece" {
+  set_time_limit(120s)
+  var contradicted = List<Int>()
+  for seed in 0..3000 {
+    before = Search.new(samples.random_order(u32(seed)), seed).after(1).best()
+    about = Piece { ..samples.random_order(u32(seed + 5000)).pieces[0], name: "new" }
+    if ask(ask(before, about).arrangement, about).extra.sum() > 0 { contradicted.push(seed) }
+  }
+
+  expect contradicted == []
+}
+
 // Tries every place and orientation, by the packer's own rules for one carton.
 fn has_room_anywhere(held: Cargo, described: Carton) -> Bool {
   shapes = Catalog.new([piece("any", 1, [described])]).shapes
