@@ -4,7 +4,7 @@ part proofs/extra
 import random
 import ./arrangement { Arrangement, count_of, total_loaded }
 import ./cargo { Cargo, Placement }
-import ./catalog { Catalog }
+import ./catalog { Catalog, Shape }
 import ./hold { Hold }
 import ./order { Carton, InvalidOrder, Name, Order, Piece, Quantity }
 import ./packer { Style }
@@ -17,6 +17,9 @@ const max_tries = 32
 // A try's work grows with the square of the number of cartons. This much takes a fraction of a
 // second.
 const max_work = 10_000_000
+
+// Filling the gaps may take this many times the work of the tries, since its steps are quicker.
+const gap_work_factor = 30
 
 // `cartons` may be left out for a piece that's in the order.
 pub data Question {
@@ -138,11 +141,7 @@ fn Loader.new(held: Cargo, catalog: Catalog, piece: Size, work: Int) -> Loader {
 // Adds at most `limit` pieces, counting `kept`, and stops at the first try that has `enough`. The
 // seed is fixed, so that the same question always gets the same answer.
 fn Loader.best_try(self, kept: [Placement], limit: Int, enough: Int) -> Hold {
-  if not @catalog.shapes
-      .chunks_by(shape => shape.carton)
-      .all(shapes => @base.has_space_for(shapes)) {
-    return @base
-  }
+  if not @shapes_by_carton().all(shapes => @base.has_space_for(shapes)) { return @base }
 
   limits = List.filled_by(@catalog.pieces.size, each => if each == @piece { limit } else { 0 })
   var rng = random.new(0), best = @base, work_left = @work
@@ -162,19 +161,32 @@ fn Loader.best_try(self, kept: [Placement], limit: Int, enough: Int) -> Hold {
   best
 }
 
-// Adds one piece at a time where the packer's blocks don't go, until there are `enough`.
+// Adds one piece at a time, in the gaps that a try left, until there are `enough`.
 fn Loader.fill_gaps(self, take loaded: Hold, enough: Int) -> Hold {
-  var work_left = max_work
-  while @count(loaded) < enough {
-    var trial = loaded
-    for shapes in @catalog.shapes.chunks_by(shape => shape.carton) {
-      if not trial.squeeze_in(shapes, edit work_left) { return loaded }
-    }
-
-    loaded = trial
+  var work_left = gap_work_factor * @work
+  while @count(loaded) < enough and work_left > 0 {
+    loaded = @with_one_more(loaded, edit work_left) else break
   }
 
   loaded
+}
+
+fn Loader.with_one_more(self, loaded: Hold, edit work_left: Int) -> Hold? {
+  var squeezed = copy loaded
+  if @shapes_by_carton().all(shapes => squeezed.squeeze_in(shapes, edit work_left)) {
+    return squeezed
+  }
+
+  if @catalog.pieces[@piece].cartons == 1 { return none }
+
+  // One carton may have taken the only place for another, so try them in other orders.
+  work_left -= @work
+  packed = Loader { ..self, base: copy loaded }.best_try([], limit: 1, enough: 1)
+  if @count(packed) > @count(loaded) { packed } else { none }
+}
+
+fn Loader.shapes_by_carton(self) -> List<[Shape]> {
+  @catalog.shapes.chunks_by(shape => shape.carton).list()
 }
 
 // Returns `wanted` pieces, which is fewer than `ample` has, or as many as it can. Packing afresh

@@ -209,6 +209,7 @@ fn Hold.add_within(
   }
 
   for half in halves {
+    // allow(may-not-terminate): each half has less slack, so the depth is at most 30.
     if @add_within(half, shape, floor, edit work_left) { return true }
   }
 
