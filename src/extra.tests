@@ -210,6 +210,35 @@ test "where pieces hold each other up, a count that was given is given again" {
   expect told.all(count => told[count] == count)
 }
 
+fn crate(size: (Int, Int, Int), kg: Int, max_kg: Int, ways: Size = 2) -> Carton {
+  Carton {
+    ..carton(size.0, size.1, size.2),
+    weight: 1000 * kg,
+    max_load: 1000 * max_kg,
+    orientations: copy order.Orientation.all[..ways],
+  }
+}
+
+test "one sideboard fits by itself where two do, though only in the gaps" {
+  pieces: List<Piece> = [
+    piece("a", 4, [crate((1120, 330, 600), 43, 60), crate((1120, 800, 560), 14, 300)]),
+    piece("b", 3, [crate((980, 630, 400), 24, 0, ways: 4), crate((1890, 400, 350), 38, 0)]),
+    piece("c", 4, [crate((1100, 900, 790), 5, 150)]),
+    piece("d", 4, [crate((1370, 970, 570), 43, 150, ways: 4), crate((600, 840, 160), 31, 30)]),
+    piece("e", 4, [crate((1570, 420, 890), 32, 150)]),
+    piece("f", 5, [crate((1780, 480, 340), 7, 30), crate((420, 470, 580), 11, 300, ways: 4)]),
+  ]
+
+  before = Search.new(Order { containers: [twenty_foot], pieces }, 0).after(10).best()
+  sideboard = piece("sideboard", 0, [
+    crate((1870, 840, 240), 46, 60),
+    crate((780, 830, 810), 48, 150, ways: 4),
+    crate((1040, 510, 780), 30, 150, ways: 4),
+  ])
+  expect ask(before, sideboard).extra == [2]
+  expect ask(before, sideboard, 1).extra == [1]
+}
+
 // What `up_to` should get in each container, if the earliest are filled first.
 fn first_of(full: [Int], up_to: Int) -> List<Int> {
   List.filled_by(full.size, i => (up_to - full[..i].sum()).clamp(0, full[i]))
