@@ -110,7 +110,7 @@ fn add_pieces(
     var loaded = loader.fill_gaps(packed, enough: wanted - added)
     if loader.count(loaded) > wanted - added {
       has_room_for_more = true
-      loaded = loader.cut_down(loaded, wanted - added)
+      loaded = loader.fill_gaps(loader.cut_down(loaded, wanted - added), enough: wanted - added)
     }
 
     added += loader.count(loaded)
