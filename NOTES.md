@@ -2,6 +2,8 @@
 
 ## Open questions about the spec
 - **May `fit` leave room in an earlier container to reach `up_to` exactly?** Say that the first container takes one counter, and the second takes two or none. We assume that the earliest container comes first, so `up_to` 2 gives 1, and not two in the second.
+- **How long must a finished search's handle last?** We assume that it may go once the archive is full, even before drafts that are under ten minutes old. Salespeople behind one address share their place in the archive, so one's script of 30,000 questions pushes out another's finished result. The alternative is to keep each final handle for a set time, and refuse new calls when there's no room.
+- **Should a question, or a search's first arrangement, have a time limit?** We assume not, so the largest take many seconds, and a client can `stop` them. A limit would make an answer depend on how busy the server is.
 
 ## Rules that must always hold
 1. Cartons never overlap, and never stick out of the container, to the millimeter.
@@ -17,6 +19,7 @@
 
 ## Other rules
 - Extra pieces may come anywhere in the loading sequence, since the container isn't loaded while its order is open.
+- An extra carton may go right under an overhang, and then takes its share of that weight.
 - A stacking limit is a weight, and not a number of layers. A carton's weight, and all that's on it, is shared among the cartons right under it by contact area.
 - A carton needs 75% of its base supported, unless it gives another figure.
 - Better means more volume loaded, and not more value or more pieces.

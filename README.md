@@ -101,17 +101,18 @@ If a check failed, the call would end with `internal_error`. No proof says that 
 
 That the packer moved nothing, added nothing else and kept within those limits is **checked on every call**, by proved checks. The rest is proved from that.
 
-**Handles.** An arrangement is kept under the handle that it's sent with, and `show` describes what its handle holds. Nothing that the archive does makes a handle show another arrangement while it's kept.
+**Handles.** An arrangement is kept under the handle that it's sent with, and `show` describes what its handle holds. Nothing that the archive does makes a handle show another arrangement while it's kept. If a search brings its newest handle back after it was forgotten, it has the same arrangement. What the archive counts for an arrangement covers its order's names and lists.
 
-**Sharing the server.** A connection's limit on calls counts only calls of the same kind, and an address's only its own of that kind. Giving each call its kind and address is only tested. A waiting reply is only replaced by a newer one with the same `id`, and the rest leave the connection's queue in order.
+**Sharing the server.** A connection's limit on calls counts only calls of the same kind, and an address's only its own of that kind. Giving each call its kind and address, and counting it until its last reply is sent, are only tested. A waiting reply is only replaced by a newer one with the same `id`, and the rest leave the connection's queue in order.
 
 The proofs stop at the lines that a call makes, and at each single change to the archive or to a connection's queue. They take it that the library commits those changes, and that a forgotten handle's 128 random bits don't come up again. These are **only tested**:
-- That the packer's arrangements pass the checks, and how full they are. Mixed furniture typically fills 75 to 90% of a container in five seconds. Thousands of small, odd cartons in one container fill far less, and can take over ten seconds to give a first arrangement.
+- That the packer's arrangements pass the checks, and how full they are. Mixed furniture typically fills 75 to 90% of a container in five seconds. Thousands of small, odd cartons in one container fill far less, and can take half a minute to give a first arrangement.
 - That a search makes its tries, finds improvements and ends when it should.
-- That `fit` finds the room that there is. Its count is what the packer found room for, so more might fit. For a single carton, it missed a place in 2 of over 2,000 random cases that had one.
+- That `fit` finds the room that there is. It ends by searching every gap for one more piece, within a limit on its work that thousands of cartons can reach. For a single carton, it left a place unused in 2 of 40,000 random cases. A piece of several cartons is tried in only some ways, and another packing of the extra pieces might fit more.
+- How long `fit` takes. For ordinary furniture it's well under a second. It has no time limit, and a piece of 100 small cartons in 20 containers can take a quarter of a minute or more.
 - That the answers with and without `up_to` agree.
 - That the same order, `seed` and `tries` end with the same arrangement.
-- How much memory the archive counts, and which handle it forgets when it's full.
+- The rest of the archive's count of memory, which handle it forgets when it's full, and that a search's newest handle works until it ends.
 - Carrying lines between the socket and the calls, the spelling of the messages, errors, stops and timeouts, and that questions are answered during searches.
 
 ## The source

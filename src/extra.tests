@@ -314,7 +314,8 @@ test "asking again about a full count's arrangement finds no more, whatever the 
   expect contradicted == []
 }
 
-// Tries every place and orientation, by the packer's own rules for one carton.
+// Tries every place and orientation. stack.tests shows that `restore` accepts all that the rules
+// do.
 fn has_room_anywhere(held: Cargo, described: Carton) -> Bool {
   shapes = Catalog.new([piece("any", 1, [described])]).shapes
   var hold = Hold.new(held.container, shapes)
@@ -332,7 +333,7 @@ fn has_room_anywhere(held: Cargo, described: Carton) -> Bool {
   false
 }
 
-test "a carton that fits somewhere is seldom refused" {
+test "a carton that fits somewhere isn't refused" {
   set_time_limit(120s)
   var fitting = 0, missed = 0
   for seed in 0..3000 {
@@ -344,10 +345,7 @@ test "a carton that fits somewhere is seldom refused" {
     if find_room(before, question).extra.sum() == 0 { missed += 1 }
   }
 
-  expect fitting > 2000
-
-  // These fit only at a place that isn't flush with any carton below, which the packer doesn't try.
-  expect missed <= 2
+  expect fitting > 2000 and missed == 0
 }
 
 test "a container that's called full has no room anywhere for another carton" {
