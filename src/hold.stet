@@ -7,6 +7,9 @@ import ./order { Container }
 import ./spaces { Spaces, Sweep }
 import ./stack { Stack }
 
+// What trying a range of places costs, besides one for each carton that's already in.
+const step_work = 500
+
 pub type Hold { pub readonly stack: Stack, spaces: Spaces }
 
 // An empty space, and what a carton in it could stand on.
@@ -189,7 +192,7 @@ fn Hold.add_within(
   require shape.extent.fits_in(reach)
 
   if work_left <= 0 { return false }
-  work_left -= @stack.placements.size
+  work_left -= step_work + @stack.placements.size
   placement = shape.at(reach.x, reach.y, reach.z)
   (slack_x, slack_y) = (reach.length - shape.extent.length, reach.width - shape.extent.width)
   if slack_x == 0 and slack_y == 0 { return @restore(placement) }
