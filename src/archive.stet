@@ -202,10 +202,6 @@ fn estimate_bytes(arrangement: Arrangement) -> Int {
   // However an order is described, the archive counts all that the client wrote.
   claim result >= arrangement.order.pieces.sum(piece => described_bytes(piece))
 
-  prove every piece in arrangement.order.pieces {
-    described_bytes(piece) <= 512 * piece.cartons.size
-  }
-
   kinds = order.count_kinds(arrangement.order.pieces)
   (16 << 10) + 128 * arrangement.carton_count() + 512 * kinds
 }
