@@ -3,7 +3,7 @@
 import shared_state { KeyQueue, SharedState, Table, Visitor }
 import server/config
 import ./arrangement { Arrangement }
-import ./order { Piece }
+import ./order { Piece, PieceSet }
 
 pub shared port Shelf = SharedState<Archive>
 
@@ -200,10 +200,13 @@ fn Holder.remove(edit self, handle: Str) {
 // The fixed part is generous, and covers the containers and the handle.
 fn estimate_bytes(arrangement: Arrangement) -> Int {
   // However an order is described, the archive counts all that the client wrote.
-  claim result >= arrangement.order.pieces.sum(piece => described_bytes(piece))
+  claim result
+    >= arrangement.order.pieces.sum(piece => described_bytes(piece))
+      + arrangement.order.sets.sum(set => described_set_bytes(set))
 
   kinds = order.count_kinds(arrangement.order.pieces)
-  (16 << 10) + 128 * arrangement.carton_count() + 512 * kinds
+  set_records = arrangement.order.sets.sum(set => 1 + set.members.size)
+  (16 << 10) + 128 * arrangement.carton_count() + 512 * kinds + 192 * set_records
 }
 
 // A piece's names and lists, with 128 bytes for each record's own fields.
@@ -211,4 +214,8 @@ spec fn described_bytes(piece: Piece) -> Int {
   128
     + piece.name.size
     + piece.cartons.sum(carton => 128 + carton.name.size + carton.orientations.size)
+}
+
+spec fn described_set_bytes(set: PieceSet) -> Int {
+  128 + set.name.size + set.members.sum(member => 128 + member.piece.size)
 }

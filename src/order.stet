@@ -1,9 +1,12 @@
-// What a salesperson sends: the containers, and the pieces of furniture with their cartons.
+// What a salesperson sends: the containers, the pieces of furniture with their cartons, and the
+// sets that they make up.
 import json { Json }
 
 pub const max_cartons = 10_000  // in an order or an arrangement
 pub const max_carton_kinds = 500
 pub const max_cartons_in_piece = 100
+pub const max_cartons_in_set = 100
+pub const max_sets = 100
 pub const max_containers = 20
 
 pub type Millimeters = Int where 1 <= it <= 20_000
@@ -11,6 +14,7 @@ pub type Grams = Int where 0 <= it <= 100_000_000
 pub type Weight = Int where 1 <= it <= 100_000_000
 pub type Percent = Int where 1 <= it <= 100
 pub type Quantity = Int where 0 <= it <= max_cartons
+pub type MemberQuantity = Int where 1 <= it <= max_cartons
 pub type Name = Text where 1 <= it.size <= 64, "must be 1 to 64 bytes long"
 
 // Names the carton's sides that lie along the container's length, width and height, in that order.
@@ -28,13 +32,18 @@ pub data Carton {
   orientations: Orientations = [:lwh, :wlh],
 } where not orientations.is_empty(), "needs at least one orientation"
 
-// A product, such as a bed. One piece of it is one of each of its cartons.
+// A product, such as a bed. One piece of it is one of each of its cartons. `quantity` counts only
+// the loose ones, which aren't in a set.
 pub data Piece { name: Name, quantity: Quantity, cartons: List<Carton> }
+
+// Pieces that travel in one container or not at all, such as a table and its chairs.
+pub data PieceSet { name: Name, quantity: Quantity, members: List<Member> }
+pub data Member { piece: Name, quantity: MemberQuantity }
 
 // These are the inside measurements.
 pub data Container { length: Millimeters, width: Millimeters, height: Millimeters, payload: Grams }
 
-pub data Order { containers: List<Container>, pieces: List<Piece> }
+pub data Order { containers: List<Container>, pieces: List<Piece>, sets: List<PieceSet> = [] }
 
 pub Order is Json
 pub Carton is Json
@@ -53,15 +62,31 @@ pub fn Order.validate(self) {
     fail InvalidOrder { reason: "an order may describe at most {max_carton_kinds} cartons" }
   }
 
-  if @pieces.sum(piece => piece.quantity * piece.cartons.size) > max_cartons {
-    fail InvalidOrder { reason: "an order may have at most {max_cartons} cartons in all" }
-  }
+  loose_cartons = @pieces.sum(piece => piece.quantity * piece.cartons.size)
+  limit_cartons(loose_cartons)
 
   if first_repeated(@pieces.map(piece => piece.name)) is some(name) {
     fail InvalidOrder { reason: "two pieces are named {name}" }
   }
 
   for piece in @pieces { piece.validate() }
+
+  if @sets.size > max_sets {
+    fail InvalidOrder { reason: "an order may describe at most {max_sets} sets" }
+  }
+
+  if first_repeated(@sets.map(set => set.name)) is some(name) {
+    fail InvalidOrder { reason: "two sets are named {name}" }
+  }
+
+  for set in @sets { set.validate(@pieces) }
+  limit_cartons(loose_cartons + @sets.sum(set => set.quantity * set.carton_count(@pieces)))
+}
+
+fn limit_cartons(count: Int) {
+  if count > max_cartons {
+    fail InvalidOrder { reason: "an order may have at most {max_cartons} cartons in all" }
+  }
 }
 
 pub fn Piece.validate(self) {
@@ -74,6 +99,53 @@ pub fn Piece.validate(self) {
   if first_repeated(@cartons.map(carton => carton.name)) is some(name) {
     fail InvalidOrder { reason: "two cartons of {@name} are named {name}" }
   }
+}
+
+fn PieceSet.validate(self, pieces: [Piece]) {
+  claim succeeds == (has_clear_members(self, pieces) and cartons_in(self, pieces) <= 100)
+
+  if @members.is_empty() {
+    fail InvalidOrder { reason: "the set {@name} has no members" }
+  }
+
+  if first_repeated(@members.map(member => member.piece)) is some(name) {
+    fail InvalidOrder { reason: "the set {@name} lists {name} twice" }
+  }
+
+  for member in @members {
+    if not pieces.any(piece => piece.name == member.piece) {
+      fail InvalidOrder {
+        reason: "the set {@name} lists {member.piece}, which is an unknown piece",
+      }
+    }
+  }
+
+  if @carton_count(pieces) > max_cartons_in_set {
+    fail InvalidOrder { reason: "the set {@name} may have at most {max_cartons_in_set} cartons" }
+  }
+}
+
+// How many of this piece one set has.
+pub fn PieceSet.count_of(self, piece: Piece) -> Int {
+  claim result == members_named(self, piece.name)
+
+  @members.sum(member => if member.piece == piece.name { member.quantity } else { 0 })
+}
+
+pub fn PieceSet.carton_count(self, pieces: [Piece]) -> Int {
+  claim result == cartons_in(self, pieces)
+
+  pieces.sum(piece => @count_of(piece) * piece.cartons.size)
+}
+
+pub fn Order.check_sets(self) -> Bool {
+  claim result == has_clear_sets(self)
+
+  first_repeated(@sets.map(set => set.name)) is none and @sets.all(set => {
+    not set.members.is_empty()
+      and first_repeated(set.members.map(member => member.piece)) is none
+      and set.members.all(member => @pieces.any(piece => piece.name == member.piece))
+  })
 }
 
 pub fn Order.check_names(self) -> Bool {
@@ -103,9 +175,14 @@ fn first_repeated(names: [Name]) -> Name? {
 pub spec fn is_valid_order(order: Order) -> Bool {
   1 <= order.containers.size <= 20
     and order.pieces.sum(piece => piece.cartons.size) <= 500
-    and order.pieces.sum(piece => piece.quantity * piece.cartons.size) <= 10_000
+    and order.pieces.sum(piece => piece.quantity * piece.cartons.size)
+        + order.sets.sum(set => set.quantity * cartons_in(set, order.pieces))
+      <= 10_000
     and has_clear_names(order.pieces)
-    and every piece in order.pieces { is_valid_piece(piece) }
+    and (every piece in order.pieces { is_valid_piece(piece) })
+    and order.sets.size <= 100
+    and has_clear_sets(order)
+    and every set in order.sets { cartons_in(set, order.pieces) <= 100 }
 }
 
 pub spec fn is_valid_piece(piece: Piece) -> Bool {
@@ -117,4 +194,29 @@ pub spec fn has_clear_names(pieces: [Piece]) -> Bool {
   pieces.all_distinct(piece => piece.name) and every piece in pieces {
     piece.cartons.size > 0 and piece.cartons.all_distinct(carton => carton.name)
   }
+}
+
+pub spec fn has_clear_sets(order: Order) -> Bool {
+  order.sets.all_distinct(set => set.name)
+    and every set in order.sets { has_clear_members(set, order.pieces) }
+}
+
+spec fn has_clear_members(set: PieceSet, pieces: [Piece]) -> Bool {
+  set.members.size > 0
+    and set.members.all_distinct(member => member.piece)
+    and every member in set.members {
+      any piece in pieces { piece.name == member.piece }
+    }
+}
+
+pub spec fn members_named(set: PieceSet, piece: Str) -> Int {
+  claim result >= 0
+
+  set.members.sum(member => if member.piece == piece { member.quantity } else { 0 })
+}
+
+pub spec fn cartons_in(set: PieceSet, pieces: [Piece]) -> Int {
+  claim result >= 0
+
+  pieces.sum(piece => members_named(set, piece.name) * piece.cartons.size)
 }

@@ -1,6 +1,8 @@
 // Orders that the tests of several modules use.
 import random
-import ./order { Carton, Container, Millimeters, Order, Orientation, Piece, Quantity }
+import ./order {
+  Carton, Container, Member, Millimeters, Order, Orientation, Piece, PieceSet, Quantity,
+}
 
 pub const twenty_foot = Container { length: 5898, width: 2352, height: 2393, payload: 28_200_000 }
 pub const forty_foot = Container { length: 12_032, width: 2352, height: 2393, payload: 26_700_000 }
@@ -23,6 +25,14 @@ pub fn carton(length: Millimeters, width: Millimeters, height: Millimeters) -> C
 
 pub fn piece(name: Str, quantity: Quantity, take cartons: List<Carton>) -> Piece {
   Piece { name, quantity, cartons }
+}
+
+pub fn set(name: Str, quantity: Quantity, members: [(Str, Int)]) -> PieceSet {
+  PieceSet {
+    name,
+    quantity,
+    members: members.map(((member, count)) => Member { piece: member, quantity: count }),
+  }
 }
 
 // A small order of odd cartons, where support, strength and payload all get in the way.
