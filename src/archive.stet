@@ -206,7 +206,11 @@ fn estimate_bytes(arrangement: Arrangement) -> Int {
 
   kinds = order.count_kinds(arrangement.order.pieces)
   set_records = arrangement.order.sets.sum(set => 1 + set.members.size)
-  (16 << 10) + 128 * arrangement.carton_count() + 512 * kinds + 192 * set_records
+  (16 << 10)
+    + 128 * arrangement.carton_count()
+    + 512 * kinds
+    + 192 * set_records
+    + 32 * arrangement.loaded_sets.size
 }
 
 // A piece's names and lists, with 128 bytes for each record's own fields.

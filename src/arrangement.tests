@@ -1,6 +1,6 @@
 import ./geometry { Offset }
 import ./order { Quantity }
-import ./samples { carton, container, piece }
+import ./samples { carton, container, piece, set }
 
 const room = container(1000, 1000, 1000)
 
@@ -72,4 +72,42 @@ test "an order can't be arranged if its names are ambiguous" {
   )
 
   expect check(Order { containers: [], pieces }, []) is none
+}
+
+// Each of `placed` is a container and the loaded set that a bed there belongs to. The order has one
+// loose bed.
+fn arrange_twins(
+  placed: [(Size, cargo.SetIndex?)],
+  homes: [Size],
+  quantity: Quantity = 2,
+) -> Arrangement? {
+  var placements = List.filled(2, List<Placement>())
+  for i, (home, loaded_set) in placed {
+    for index in 0..2 {
+      placements[home].push(Placement { ..on_floor(index, 200 * i + 100 * index), loaded_set })
+    }
+  }
+
+  check(
+    Order { ..beds(1), sets: [set("twin", quantity, [("bed", 2)])] },
+    placements.map(each => cargo.check(room, each) else panic("it isn't safe")),
+    homes.map(home => LoadedSet { set: 0, container: home }),
+  )
+}
+
+test "a set's pieces are counted apart from the loose ones" {
+  arranged =
+    arrange_twins([(1, 0), (1, none), (1, 0), (0, 1), (0, 1)], [1, 0]) else panic("it was refused")
+  expect (arranged.loaded(0), arranged.left_behind(0), arranged.sets_loaded(0)) == (1, 0, 2)
+  expect arrange_twins([(0, none), (0, none)], []) is none
+  expect arrange_twins([(0, 0), (0, 0), (0, 1), (0, 1)], [0, 0], quantity: 1) is none
+}
+
+test "a set can't be split between containers, lack a piece or have one too many" {
+  expect arrange_twins([(0, 0), (0, 0)], [0]) is not none
+  expect arrange_twins([(0, 0), (1, 0)], [each(0, 1)]) is none
+  expect arrange_twins([(0, 0), (0, 0), (each(0, 1), 0)], [0]) is none
+  expect arrange_twins([(0, 0), (0, none)], [0]) is none
+  expect arrange_twins([], [each(0, 2)]) is none
+  expect arrange_twins([(0, 0), (0, 0)], []) is none
 }

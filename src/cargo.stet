@@ -3,6 +3,9 @@
 import ./geometry { Area, Cuboid }
 import ./order { Container, Grams, Orientation, Percent, Weight }
 
+// An index into an arrangement's loaded sets.
+pub type SetIndex = Int where 0 <= it < order.max_cartons
+
 // One carton in its place.
 pub data Placement {
   piece: Size,   // an index into the order's pieces
@@ -12,7 +15,8 @@ pub data Placement {
   weight: Weight,
   max_load: Grams,
   min_support: Percent,
-  load: Grams,  // the weight that rests on it
+  load: Grams,                   // the weight that rests on it
+  loaded_set: SetIndex? = none,  // none if it's loose
 }
 
 // The placements are in the order of loading.

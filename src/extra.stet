@@ -2,7 +2,7 @@
 part proofs/extra
 
 import random
-import ./arrangement { Arrangement, count_of, total_loaded }
+import ./arrangement { Arrangement, count_of, loose_loaded, total_loaded }
 import ./cargo { Cargo, Placement }
 import ./catalog { Catalog, Shape }
 import ./hold { Hold }
@@ -50,7 +50,8 @@ pub fn find_room(before: Arrangement, question: Question) -> Answer fails Invali
   // The extra pieces come out of what was left behind, and the order only grows beyond that.
   wider.pieces[piece].quantity =
     max(wider.pieces[piece].quantity, before.loaded(piece) + extra.sum())
-  after = arrangement.check(wider, cargoes) else panic("the packer split an extra piece")
+  after = arrangement.check(wider, cargoes, before.loaded_sets)
+    else panic("the packer split an extra piece")
   answer = Answer { arrangement: after, extra, is_at_limit: extra.sum() == wanted }
   prove every index, each in answer.arrangement.order.pieces {
     (each.name == question.piece) == (index == piece)
@@ -317,7 +318,7 @@ spec fn keeps_the_order(answer: Answer, before: Arrangement, question: Question)
       added = if piece.name == question.piece { answer.extra.sum() } else { 0 }
       now[i].name == piece.name
         and now[i].cartons == piece.cartons
-        and now[i].quantity == max(piece.quantity, total_loaded(before.cargoes, i) + added)
+        and now[i].quantity == max(piece.quantity, loose_loaded(before.cargoes, i) + added)
     })
     and if is_new {
       last = now[was.size]
@@ -339,8 +340,8 @@ spec fn keeps_the_limits(answer: Answer, before: Arrangement, question: Question
   }
 }
 
-// Every carton is in the same container, in the same place and turned the same way. Only what rests
-// on it may have changed.
+// Every carton is in the same container, in the same place, turned the same way and in the same
+// set. Only what rests on it may have changed.
 spec fn nothing_moved(before: [Cargo], after: [Cargo]) -> Bool {
   before.size == after.size and every i in 0..before.size {
     after[i].container == before[i].container and every was in before[i].placements {
@@ -352,4 +353,5 @@ spec fn nothing_moved(before: [Cargo], after: [Cargo]) -> Bool {
 spec fn is_same_carton(a: Placement, b: Placement) -> Bool {
   (a.piece, a.carton, a.orientation, a.box) == (b.piece, b.carton, b.orientation, b.box)
     and (a.weight, a.max_load, a.min_support) == (b.weight, b.max_load, b.min_support)
+    and a.loaded_set == b.loaded_set
 }
