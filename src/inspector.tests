@@ -1,7 +1,7 @@
 // A slow, plain model that goes over a report as the crew would. It loads the container one cubic
 // millimeter at a time, so it only suits tiny orders. It calls none of the program's code.
-import ./order { Carton, Container, Order }
-import ./report { Contents, Report, Step }
+import ./order { Carton, Container, Order, PieceSet }
+import ./report { Contents, LeftBehind, Report, Step }
 
 pub fn inspect(order: Order, report: Report) {
   expect report.containers.size == order.containers.size
@@ -14,16 +14,53 @@ pub fn inspect(order: Order, report: Report) {
       steps = contents.sequence.filter(step => step.piece == piece.name)
       for number in Set.of(steps.map(step => step.number)) {
         numbers.push(number)
-        found = steps.filter(step => step.number == number).map(step => step.carton)
-        expect found.sorted() == piece.cartons.map(carton => "{carton.name}").sorted()
+        found = steps.filter(step => step.number == number)
+        expect found.map(step => step.carton).sorted()
+          == piece.cartons.map(carton => "{carton.name}").sorted()
+        expect found.all(
+          step => step.set == found[0].set and step.set_number == found[0].set_number
+        )
       }
     }
 
     expect numbers.sorted() == List.filled_by(numbers.size, i => i + 1)
-    listed = report.left_behind.filter(left => left.piece == piece.name)
-    expect listed.all(left => left.quantity > 0)
-    expect numbers.size + listed.sum(left => left.quantity) == piece.quantity
   }
+
+  steps = report.containers.flat_map(contents => contents.sequence)
+  expect steps.all(step => (step.set is none) == (step.set_number is none))
+  expect steps.all(step => step.set is none or order.sets.any(set => step.set == set.name))
+
+  var rest = List<LeftBehind>()
+  for piece in order.pieces {
+    loose = steps.count(step => step.piece == piece.name and step.set is none) / piece.cartons.size
+    rest.push(LeftBehind { piece: piece.name, quantity: piece.quantity - loose })
+  }
+
+  for set in order.sets {
+    rest.push(LeftBehind { set: set.name, quantity: set.quantity - count_sets(set, report) })
+  }
+
+  expect rest.all(left => left.quantity >= 0)
+  expect report.left_behind == rest.filter(left => left.quantity > 0)
+}
+
+// Each has to have just its members, in one container.
+fn count_sets(set: PieceSet, report: Report) -> Int {
+  members = set.members.flat_map(member => List.filled(member.quantity, "{member.piece}")).sorted()
+  var numbers = List<Int>()
+  for contents in report.containers {
+    steps = contents.sequence.filter(step => step.set == set.name)
+    for number in Set.of(steps.filter_map(step => step.set_number)) {
+      numbers.push(number)
+      pieces = Set.of(
+        steps.filter(step => step.set_number == number).map(step => (step.piece, step.number))
+      )
+      expect pieces.keys().map(piece => piece.0).sorted() == members
+    }
+  }
+
+  expect numbers.sorted() == List.filled_by(numbers.size, i => i + 1)
+  numbers.size
 }
 
 // Compares two reports as README.md says to.

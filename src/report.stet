@@ -1,19 +1,24 @@
 // An arrangement as a client sees it.
 part proofs/report
 
-import ./arrangement { Arrangement, count_of, total_loaded }
+import ./arrangement {
+  Arrangement, LoadedSet, count_in_set, count_of, count_sets, loose_loaded, total_loaded,
+}
 import ./cargo { Cargo, Placement, reach_of, volume_of }
-import ./order { Order, Orientation, Piece, has_clear_names }
+import ./order { Order, Orientation, Piece, PieceSet, has_clear_names }
 
 pub data Report { volume: Int, containers: List<Contents>, left_behind: List<LeftBehind> }
 
 pub data Contents { volume: Int, weight: Int, free_length: Int, sequence: List<Step> }
 
-// The cartons that have the same `piece` and `number` make up one bed or table.
+// The cartons that have the same `piece` and `number` make up one bed or table, and those that have
+// the same `set` and `set_number` make up one set.
 pub data Step {
   piece: Text,
   number: Int,
   carton: Text,
+  set: Text?,
+  set_number: Int?,
   orientation: Orientation,
   x: Int,
   y: Int,
@@ -24,7 +29,8 @@ pub data Step {
   load: Int,
 }
 
-pub data LeftBehind { piece: Text, quantity: Int }
+// It has either a `piece` or a `set`.
+pub data LeftBehind { piece: Text? = none, set: Text? = none, quantity: Int }
 
 pub fn of(arrangement: Arrangement) -> Report {
   claim describes(result, arrangement)
@@ -32,10 +38,10 @@ pub fn of(arrangement: Arrangement) -> Report {
   pieces = arrangement.order.pieces
   var numbers = pieces.map(piece => List.filled(piece.cartons.size, 0))
   var containers = List<Contents>()
-  for i, held in arrangement.cargoes {
+  for i in 0..arrangement.cargoes.size {
     invariant has_counted(numbers, pieces, arrangement.cargoes[..i], [])
 
-    containers.push(contents_of(held, pieces, edit numbers, proof_only(arrangement.cargoes[..i])))
+    containers.push(contents_of(arrangement, i, edit numbers))
   }
 
   Report {
@@ -48,47 +54,51 @@ pub fn of(arrangement: Arrangement) -> Report {
 fn list_left_behind(arrangement: Arrangement) -> List<LeftBehind> {
   claim lists_the_rest(result, arrangement)
 
-  pieces = arrangement.order.pieces
-  var left_behind = List<LeftBehind>()
-  for index, piece in pieces {
-    invariant every k in 0..pieces.size {
-      listed(left_behind, pieces[k].name)
-        == if k < index { pieces[k].quantity - total_loaded(arrangement.cargoes, k) } else { 0 }
-    }
+  pieces = List.filled_by(arrangement.order.pieces.size, i => LeftBehind {
+    piece: arrangement.order.pieces[i].name,
+    quantity: arrangement.left_behind(i),
+  })
 
-    quantity = arrangement.left_behind(index)
-    if quantity > 0 { left_behind.push(LeftBehind { piece: piece.name, quantity }) }
-  }
+  sets = List.filled_by(arrangement.order.sets.size, i => LeftBehind {
+    set: arrangement.order.sets[i].name,
+    quantity: arrangement.order.sets[i].quantity - arrangement.sets_loaded(i),
+  })
 
-  left_behind
+  (pieces + sets).filter(left => left.quantity > 0)
 }
 
-// The nth carton of a kind belongs to the nth piece. Every container has as many of one of a
-// piece's cartons as of another, so a number never spans two containers.
-fn contents_of(
-  held: Cargo,
-  pieces: [Piece],
-  edit numbers: [List<Int>],
-  earlier: ProofOnly<List<Cargo>>,
-) -> Contents {
-  proved require has_counted(numbers, pieces, earlier, [])
-  claim has_counted(numbers, pieces, earlier, held.placements)
-  claim describes_cargo(result, pieces, earlier, held)
+// The nth carton of a kind belongs to the nth piece, counting set by set and then the loose ones.
+// Every set and every container has as many of one of a piece's cartons as of another, so a number
+// never spans two of them.
+fn contents_of(arrangement: Arrangement, i: Size, edit numbers: [List<Int>]) -> Contents {
+  spec earlier = arrangement.cargoes[..i]
 
+  proved require i < arrangement.cargoes.size
+  proved require has_counted(numbers, arrangement.order.pieces, earlier, [])
+  claim has_counted(numbers, arrangement.order.pieces, earlier, arrangement.cargoes[i].placements)
+  claim describes_cargo(result, arrangement, i)
+
+  (pieces, held) = (arrangement.order.pieces, arrangement.cargoes[i])
+  has_sets = held.placements.any(placement => placement.loaded_set is not none)
   var sequence = List<Step>()
   for turn, placement in held.placements {
     invariant has_counted(numbers, pieces, earlier, held.placements[..turn])
     invariant sequence.size == turn
     invariant every k in 0..turn { describes_carton(sequence[k], pieces, held.placements[k]) }
+    invariant every k in 0..turn { names_its_set(sequence[k], arrangement, held.placements[k]) }
     invariant every k in 0..turn { sequence[k].number == number_of(earlier, held.placements, k) }
 
     piece = pieces[placement.piece]
     box = placement.box
     numbers[placement.piece][placement.carton] += 1
+    shift = if has_sets { shift_for_sets(held.placements, turn) } else { 0 }
+    (set, set_number) = set_of(placement, arrangement)
     sequence.push(Step {
       piece: piece.name,
-      number: numbers[placement.piece][placement.carton],
+      number: numbers[placement.piece][placement.carton] + shift,
       carton: piece.cartons[placement.carton].name,
+      set,
+      set_number,
       orientation: placement.orientation,
       x: box.x,
       y: box.y,
@@ -108,27 +118,47 @@ fn contents_of(
   }
 }
 
+// How far a carton moves among those of its kind, when they're sorted by set. Extra pieces may come
+// anywhere in the sequence.
+fn shift_for_sets(placements: [Placement], turn: Size) -> Int {
+  own = placements[turn]
+  placements[turn..].count(other => is_alike(other, own) and set_rank(other) < set_rank(own))
+    - placements[..turn].count(other => is_alike(other, own) and set_rank(other) > set_rank(own))
+}
+
+fn is_alike(a: Placement, b: Placement) -> Bool { a.piece == b.piece and a.carton == b.carton }
+
+fn set_rank(placement: Placement) -> Int { placement.loaded_set else order.max_cartons }
+
+// Returns the name and the number of a carton's set.
+fn set_of(placement: Placement, arrangement: Arrangement) -> (Text?, Int?) {
+  index = placement.loaded_set else return (none, none)
+  set = arrangement.loaded_sets[index].set
+  (
+    arrangement.order.sets[set].name,
+    arrangement.loaded_sets[..index].count(each => each.set == set) + 1,
+  )
+}
+
 // The rules.
 
 pub spec fn describes(report: Report, arrangement: Arrangement) -> Bool {
   cargoes = arrangement.cargoes
   report.containers.size == cargoes.size
-    and (every i in 0..cargoes.size {
-      describes_cargo(report.containers[i], arrangement.order.pieces, cargoes[..i], cargoes[i])
-    })
+    and (every i in 0..cargoes.size { describes_cargo(report.containers[i], arrangement, i) })
     and report.volume == report.containers.sum(contents => contents.volume)
     and lists_the_rest(report.left_behind, arrangement)
 }
 
-spec fn describes_cargo(
-  contents: Contents,
-  pieces: [Piece],
-  earlier: [Cargo],
-  held: Cargo,
-) -> Bool {
+spec fn describes_cargo(contents: Contents, arrangement: Arrangement, i: Int) -> Bool {
+  held = arrangement.cargoes.get(i) else return false
+  (pieces, earlier) = (arrangement.order.pieces, arrangement.cargoes[..i])
   contents.sequence.size == held.placements.size
     and (every k in 0..held.placements.size {
       describes_carton(contents.sequence[k], pieces, held.placements[k])
+    })
+    and (every k in 0..held.placements.size {
+      names_its_set(contents.sequence[k], arrangement, held.placements[k])
     })
     and (every k in 0..held.placements.size {
       contents.sequence[k].number == number_of(earlier, held.placements, k)
@@ -153,24 +183,53 @@ spec fn describes_carton(step: Step, pieces: [Piece], p: Placement) -> Bool {
     and step.load == p.load
 }
 
+spec fn names_its_set(step: Step, arrangement: Arrangement, p: Placement) -> Bool {
+  k = p.loaded_set else return step.set is none and step.set_number is none
+  loaded = arrangement.loaded_sets.get(k) else return false
+  set = arrangement.order.sets.get(loaded.set) else return false
+  step.set == set.name
+    and step.set_number == count_sets(arrangement.loaded_sets[..k], loaded.set) + 1
+}
+
 spec fn number_of(earlier: [Cargo], placements: [Placement], turn: Int) -> Int {
   p = placements.get(turn) else return 0
-  count_in(earlier, p.piece, p.carton) + count_of(placements[..turn], p.piece, p.carton) + 1
+  count_in(earlier, p.piece, p.carton)
+    + count_ahead(placements, p.loaded_set else 10_000, p.piece, p.carton)
+    + count_in_set(placements[..turn], p.loaded_set, p.piece, p.carton)
+    + 1
+}
+
+// How many of this carton are in the loaded sets before the one at `rank`.
+spec fn count_ahead(placements: [Placement], rank: Int, piece: Int, carton: Int) -> Int {
+  placements.count(
+    p => p.piece == piece and p.carton == carton and (p.loaded_set else 10_000) < rank
+  )
 }
 
 spec fn count_in(cargoes: [Cargo], piece: Int, carton: Int) -> Int {
   cargoes.sum(held => count_of(held.placements, piece, carton))
 }
 
+// Of an entry for each piece and then for each set, it has those that aren't 0.
 spec fn lists_the_rest(left_behind: [LeftBehind], arrangement: Arrangement) -> Bool {
-  pieces = arrangement.order.pieces
-  left_behind.all_distinct(left => left.piece)
-    and (every left in left_behind {
-      left.quantity > 0 and any k in 0..pieces.size { pieces[k].name == left.piece }
+  any all: List<LeftBehind> {
+    has_every_entry(all, arrangement) and left_behind == all.filter(left => left.quantity > 0)
+  }
+}
+
+spec fn has_every_entry(all: [LeftBehind], arrangement: Arrangement) -> Bool {
+  (pieces, sets) = (arrangement.order.pieces, arrangement.order.sets)
+  all.size == pieces.size + sets.size
+    and (every k, piece in pieces {
+      all[k].piece == piece.name
+        and all[k].set is none
+        and all[k].quantity == piece.quantity - loose_loaded(arrangement.cargoes, k)
     })
-    and every k in 0..pieces.size {
-      listed(left_behind, pieces[k].name)
-        == pieces[k].quantity - total_loaded(arrangement.cargoes, k)
+    and every k, set in sets {
+      left = all[pieces.size + k]
+      left.piece is none
+        and left.set == set.name
+        and left.quantity == set.quantity - count_sets(arrangement.loaded_sets, k)
     }
 }
 

@@ -4,18 +4,22 @@ part of report
 // Within a container, a kind of carton takes the next numbers, once each.
 proof fn numbers_run_on(
   contents: Contents,
-  pieces: [Piece],
-  earlier: [Cargo],
-  held: Cargo,
+  arrangement: Arrangement,
+  i: Int,
   piece: Int,
   carton: Int,
   number: Int,
   turns: Int,
 ) {
-  require has_clear_names(pieces), describes_cargo(contents, pieces, earlier, held)
+  spec pieces = arrangement.order.pieces
+  spec earlier = arrangement.cargoes[..i]
+  spec held = arrangement.cargoes[i]
+
+  require 0 <= i < arrangement.cargoes.size, describes_cargo(contents, arrangement, i)
   require 0 <= piece < pieces.size, 0 <= carton < pieces[piece].cartons.size
   require 0 <= turns <= held.placements.size
   decreases turns
+
   claim copies(
     contents.sequence[..turns],
     pieces[piece].name,
@@ -29,7 +33,7 @@ proof fn numbers_run_on(
     )
 
   if turns > 0 {
-    numbers_run_on(contents, pieces, earlier, held, piece, carton, number, turns - 1)
+    numbers_run_on(contents, arrangement, i, piece, carton, number, turns - 1)
   }
 }
 
@@ -90,9 +94,8 @@ proof fn piece_has_a_home(report: Report, arrangement: Arrangement, piece: Int, 
   } by {
     numbers_run_on(
       report.containers[i],
-      pieces,
-      cargoes[..i],
-      cargoes[i],
+      arrangement,
+      i,
       piece,
       carton,
       number,
