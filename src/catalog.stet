@@ -1,7 +1,7 @@
-// What the packer works out about an order's pieces before it starts.
+// What the packer works out about an order's pieces and sets before it starts.
 import ./cargo { Placement }
 import ./geometry { Extent, Offset }
-import ./order { Grams, Orientation, Percent, Piece, Weight }
+import ./order { Grams, Orientation, Percent, Piece, PieceSet, Weight }
 
 // One carton, turned one of its permitted ways.
 pub data Shape {
@@ -14,12 +14,17 @@ pub data Shape {
   min_support: Percent,
 }
 
-// A whole piece.
+// A whole piece or set.
 pub data Totals { cartons: Size, volume: Int, weight: Int }
 
-pub data Catalog { shapes: List<Shape>, pieces: List<Totals> }
+// What's loaded whole or not at all: a loose piece, or a set.
+pub data Line { totals: Totals, parts: List<Part> }
+pub data Part { piece: Size, count: Int }
 
-pub fn Catalog.new(pieces: [Piece]) -> Catalog {
+// There's a line for each piece, with that piece's index, and then one for each set.
+pub data Catalog { shapes: List<Shape>, pieces: List<Totals>, lines: List<Line> }
+
+pub fn Catalog.new(pieces: [Piece], sets: [PieceSet] = []) -> Catalog {
   var shapes = List<Shape>()
   for piece_index, piece in pieces {
     for carton_index, carton in piece.cartons {
@@ -41,7 +46,48 @@ pub fn Catalog.new(pieces: [Piece]) -> Catalog {
     }
   }
 
-  Catalog { shapes, pieces: pieces.map(totals_of) }
+  totals = pieces.map(totals_of)
+  loose = List.filled_by(pieces.size, piece => line_of([Part { piece, count: 1 }], totals))
+  Catalog {
+    shapes,
+    lines: loose + sets.map(set => line_of(parts_of(set, pieces), totals)),
+    pieces: totals,
+  }
+}
+
+fn parts_of(set: PieceSet, pieces: [Piece]) -> List<Part> {
+  set.members.map(member => Part {
+    piece: pieces.find_where(piece => piece.name == member.piece)
+      else panic("a set has an unknown piece"),
+    count: member.quantity,
+  })
+}
+
+fn line_of(take parts: List<Part>, pieces: [Totals]) -> Line {
+  totals = Totals {
+    cartons: parts.sum(part => part.count * pieces[part.piece].cartons),
+    volume: parts.sum(part => part.count * pieces[part.piece].volume),
+    weight: parts.sum(part => part.count * pieces[part.piece].weight),
+  }
+
+  Line { totals, parts }
+}
+
+pub fn Catalog.shapes_of(self, line: Size) -> List<Shape> {
+  parts = @lines[line].parts
+  @shapes.filter(shape => parts.any(part => part.piece == shape.piece))
+}
+
+// The piece and the carton index of every carton in one of this line.
+pub fn Catalog.cartons_of(self, line: Size) -> List<(Size, Size)> {
+  var cartons = List<(Size, Size)>()
+  for part in @lines[line].parts {
+    for carton in 0..@pieces[part.piece].cartons {
+      cartons.grow_by(part.count, (part.piece, carton))
+    }
+  }
+
+  cartons
 }
 
 fn totals_of(piece: Piece) -> Totals {

@@ -8,6 +8,7 @@ import ./catalog { Catalog, Shape }
 import ./hold { Hold }
 import ./order { Carton, InvalidOrder, Name, Order, Piece, Quantity }
 import ./packer { Style }
+import ./tally { Demand }
 
 // The largest order still leaves room to ask about pieces that aren't in it.
 const max_carton_kinds = 2 * order.max_carton_kinds
@@ -144,7 +145,10 @@ fn Loader.new(held: Cargo, catalog: Catalog, piece: Size, work: Int) -> Loader {
 fn Loader.best_try(self, kept: [Placement], limit: Int, enough: Int) -> Hold {
   if not @shapes_by_carton().all(shapes => @base.has_space_for(shapes)) { return @base }
 
-  limits = List.filled_by(@catalog.pieces.size, each => if each == @piece { limit } else { 0 })
+  demands = List.filled_by(@catalog.lines.size, line => {
+    if line == @piece { Demand { line, limit, held: limit } } else { Demand { line, limit: 0 } }
+  })
+
   var rng = random.new(0), best = @base, work_left = @work
   for attempt in 0..max_tries {
     style = if attempt == 0 {
@@ -153,7 +157,7 @@ fn Loader.best_try(self, kept: [Placement], limit: Int, enough: Int) -> Hold {
       Style.random(edit rng, best.stack.fill_percent() + rng.between(0, 15))
     }
 
-    packed = packer.pack(@base, kept, @catalog, limits, style, edit rng)
+    packed = packer.pack(@base, kept, @catalog, demands, style, edit rng)
     work_left -= packed.peak.pow(2)
     if @count(packed.hold) > @count(best) { best = packed.hold }
     if work_left <= 0 or @count(best) >= enough { break }

@@ -1,12 +1,12 @@
 // One try at packing one container. It fills space after space with the block of like cartons that
-// suits it best, takes out the cartons of pieces that it couldn't finish, and tops up.
+// suits it best, takes out the cartons of pieces and sets that it couldn't finish, and tops up.
 import random { Rng }
 import ./cargo { Placement }
 import ./catalog { Catalog, Shape }
 import ./geometry
 import ./hold { Block, Hold, Site }
 import ./spaces { Sweep }
-import ./tally { Tally }
+import ./tally { Demand, Tally }
 
 // The choices that make one try differ from another.
 pub data Style {
@@ -31,70 +31,89 @@ pub fn Style.random(edit rng: Rng, fill_percent: Int) -> Style {
   }
 }
 
-// `peak` is the most cartons that the hold had on the way, which is what a packing's work depends
-// on.
-pub data Packing { hold: Hold, peak: Size }
+// `loaded` is how many it added of each demand. `peak` is the most cartons that the hold had on the
+// way, which is what a packing's work depends on.
+pub data Packing { hold: Hold, loaded: List<Int>, peak: Size }
 
-// Adds whole pieces to `base`, whose own cartons stay where they are. It starts by putting back
-// those of `kept` that it can. `limits` has the most to add of each piece, counting `kept`.
+// Adds whole pieces and sets to `base`, whose own cartons stay where they are. It starts by putting
+// back those of `kept` that it can, which count toward the `demands`.
 pub fn pack(
   base: Hold,
   kept: [Placement],
   catalog: Catalog,
-  limits: [Int],
+  demands: [Demand],
   style: Style,
   edit rng: Rng,
 ) -> Packing {
-  var hold = base, tally = tally_for(base, catalog, limits, style.fill_percent)
-  for placement in kept {
-    if hold.restore(placement) { tally.add(placement.piece, placement.carton, 1) }
-  }
-
+  var hold = base, tally = tally_for(base, catalog, demands, style.fill_percent)
+  put_back(edit hold, edit tally, kept)
   fill(edit hold, edit tally, catalog.shapes, style, edit rng)
   filled = hold.stack.placements.size
 
   // Taking a carton out can leave others without support, and so break up more pieces.
   while not tally.is_settled() {
     added = copy hold.stack.placements[base.stack.placements.size..]
-    hold = base
-    tally = tally_for(base, catalog, tally.whole(), 100)
-    for placement in added {
-      if tally.available(placement.piece, placement.carton) > 0 and hold.restore(placement) {
-        tally.add(placement.piece, placement.carton, 1)
-      }
-    }
+    whole = tally.whole()
+    fewer = List.filled_by(demands.size, i => Demand {
+      line: demands[i].line,
+      limit: whole[i],
+      held: whole[i],
+    })
 
+    hold = base
+    tally = tally_for(base, catalog, fewer, 100)
+    put_back(edit hold, edit tally, added)
     fill(edit hold, edit tally, catalog.shapes, style, edit rng)
   }
 
-  loaded = tally.whole()
-  var pieces = List.filled_by(limits.size, piece => piece)
-  rng.shuffle(edit pieces)
-  for piece in pieces {
-    top_up(edit hold, catalog, piece, limits[piece] - loaded[piece], style, edit rng)
+  var loaded = tally.whole(), turns = List.filled_by(demands.size, i => i)
+  rng.shuffle(edit turns)
+  for i in turns {
+    loaded[i] += top_up(
+      edit hold,
+      catalog,
+      demands[i].line,
+      demands[i].limit - loaded[i],
+      style,
+      edit rng,
+    )
   }
 
-  Packing { peak: max(filled, hold.stack.placements.size), hold }
+  Packing { peak: max(filled, hold.stack.placements.size), hold, loaded }
 }
 
-fn tally_for(hold: Hold, catalog: Catalog, limits: [Int], fill_percent: Int) -> Tally {
+fn tally_for(hold: Hold, catalog: Catalog, demands: [Demand], fill_percent: Int) -> Tally {
   stack = hold.stack
   volume = geometry.inside_of(stack.container).volume() * fill_percent / 100
-  Tally.new(catalog.pieces, limits, volume - stack.volume, stack.container.payload - stack.weight)
+  Tally.new(catalog, demands, volume - stack.volume, stack.container.payload - stack.weight)
 }
 
-// Adds batches of one piece, each whole or not at all. They double in size until one doesn't fit,
-// and then halve.
-fn top_up(edit hold: Hold, catalog: Catalog, piece: Size, limit: Int, style: Style, edit rng: Rng) {
-  if limit == 0 { return }
-  shapes = catalog.shapes.filter(shape => shape.piece == piece)
+fn put_back(edit hold: Hold, edit tally: Tally, placements: [Placement]) {
+  for placement in placements {
+    if tally.may_keep(placement.piece, placement.carton) and hold.restore(placement) {
+      tally.keep(placement.piece, placement.carton)
+    }
+  }
+}
+
+// Adds batches of one line, each whole or not at all, and returns how many that made. They double
+// in size until one doesn't fit, and then halve.
+fn top_up(
+  edit hold: Hold,
+  catalog: Catalog,
+  line: Size,
+  limit: Int,
+  style: Style,
+  edit rng: Rng,
+) -> Int {
+  if limit <= 0 { return 0 }
+  shapes = catalog.shapes_of(line)
   var left = limit, batch = 1, is_growing = true
   while left > 0 and batch > 0 {
     batch = min(batch, left)
-    limits = List.filled_by(catalog.pieces.size, each => if each == piece { batch } else { 0 })
-    var trial = hold, tally = tally_for(hold, catalog, limits, 100)
+    var trial = hold, tally = tally_for(hold, catalog, [Demand { line, limit: batch }], 100)
     fill(edit trial, edit tally, shapes, style, edit rng)
-    if tally.whole()[piece] == batch {
+    if tally.whole()[0] == batch {
       hold = trial
       left -= batch
     } else {
@@ -104,6 +123,8 @@ fn top_up(edit hold: Hold, catalog: Catalog, piece: Size, limit: Int, style: Sty
 
     if is_growing { batch *= 2 }
   }
+
+  limit - left
 }
 
 data Choice { shape: Size, block: Block, merit: F64 }

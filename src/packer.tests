@@ -10,8 +10,8 @@ fn pack_once(
 ) -> Arrangement {
   var rng = random.new(1)
   catalog = Catalog.new(pieces)
-  limits: List<Int> = pieces.map(each => each.quantity)
-  packed = pack(Hold.new(room, catalog.shapes), [], catalog, limits, style, edit rng)
+  demands = List.filled_by(pieces.size, line => Demand { line, limit: pieces[line].quantity })
+  packed = pack(Hold.new(room, catalog.shapes), [], catalog, demands, style, edit rng)
   arrangement.check(Order { containers: [room], pieces }, [packed.hold.stack.to_cargo()])
     else panic("the pieces aren't whole")
 }

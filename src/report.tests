@@ -25,3 +25,8 @@ test "a piece's cartons share a number and a set, however the sequence mixes the
   expect report.left_behind
     == [LeftBehind { piece: "bed", quantity: 1 }, LeftBehind { set: "single", quantity: 1 }]
 }
+
+test "the crew finds every set whole in one container, or listed" (seed: u32) {
+  order = samples.random_order_with_sets(seed)
+  inspector.inspect(order, of(Search.new(order, seed).after(each(1, 8)).best()))
+}

@@ -65,6 +65,41 @@ pub fn random_order(seed: u32) -> Order {
   Order { containers, pieces }
 }
 
+// The same, with sets that share its pieces.
+pub fn random_order_with_sets(seed: u32) -> Order {
+  var order = random_order(seed), rng = random.new(Int(seed) + 1)
+  for edit each in order.pieces { each.quantity = rng.between(0, each.quantity) }
+  sets = List.filled_by(rng.between(1, 4), i => PieceSet {
+    name: "piece {i}",  // A set may have a piece's name.
+    quantity: rng.between(0, 5),
+    members: rng.sample(order.pieces, rng.between(1, min(order.pieces.size, 3)))
+      .map(chosen => Member { piece: chosen.name, quantity: rng.between(1, 3) }),
+  })
+
+  Order { ..order, sets }
+}
+
+// Tables, chairs and sofas in containers of these lengths. Only lengths matter, and nothing stacks.
+pub fn in_line(
+  lengths: [Millimeters],
+  tables: Quantity = 0,
+  chairs: Quantity = 0,
+  sofas: Quantity = 0,
+  dining: Quantity = 0,
+) -> Order {
+  Order {
+    containers: lengths.map(length => container(length, 1000, 1000)),
+    pieces: [slab("table", tables, 1500), slab("chair", chairs, 500), slab("sofa", sofas, 2000)],
+    sets: [set("dining", dining, [("table", 1), ("chair", 2)])],
+  }
+}
+
+fn slab(name: Str, quantity: Quantity, length: Millimeters) -> Piece {
+  piece(name, quantity, [
+    Carton { ..packed(name, (length, 1000, 1000), 10, 0), orientations: [:lwh] },
+  ])
+}
+
 fn packed(
   name: Str,
   size: (Millimeters, Millimeters, Millimeters),
@@ -96,6 +131,22 @@ pub fn wardrobes(quantity: Quantity) -> Piece {
 
 pub fn chairs(quantity: Quantity) -> Piece {
   piece("chair", quantity, [packed("chair", (560, 520, 920), 8, 30)])
+}
+
+pub fn tables(quantity: Quantity) -> Piece {
+  piece("table", quantity, [
+    on_edge_too(packed("top", (1860, 960, 110), 42, 200)),
+    packed("legs", (780, 320, 220), 12, 150),
+  ])
+}
+
+// Each is a table and six chairs.
+pub fn dining_rooms(quantity: Quantity) -> Order {
+  Order {
+    containers: [twenty_foot],
+    pieces: [tables(0), chairs(0)],
+    sets: [set("dining", quantity, [("table", 1), ("chair", 6)])],
+  }
 }
 
 // It fills less than half of its container.

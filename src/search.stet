@@ -1,40 +1,57 @@
 // Looks for better and better arrangements of an order. Each try unloads part of a container and
 // packs it again in a random style, and is kept unless it's worse.
 import random { Rng }
-import ./arrangement { Arrangement }
-import ./cargo { Placement }
+import ./arrangement { Arrangement, LoadedSet }
+import ./cargo { Cargo, Placement }
 import ./catalog { Catalog }
 import ./hold { Hold }
+import ./labels
 import ./order { Order }
 import ./packer { Style }
 import ./ranking { Score, fills_of, is_score, score_of, stack_fills, used_count }
 import ./stack { Stack }
+import ./tally { Demand }
 
 pub type Search {
   pub readonly order: Order,
   catalog: Catalog,
   rng: Rng,
-  stacks: List<Frozen<Stack>>,  // one for each container, which the next try starts from
+  plan: Plan,  // what the next try starts from
 
   // The first to have this score. Later ties help the search along, but no client is sent them.
-  best_stacks: List<Frozen<Stack>>,
+  best_plan: Plan,
   pub readonly score: Score,
   pub readonly tries: Int = 0,
 }
-  claim is_score(@score, stack_fills(@best_stacks))
+  claim is_score(@score, stack_fills(@best_plan.stacks))
+
+// Each container's cartons, and how many of each of the catalog's lines they make up.
+data Plan { stacks: List<Frozen<Stack>>, counts: List<Frozen<List<Int>>> }
+
+fn Plan.unload(edit self, index: Size) {
+  @stacks[index] = Frozen.of(Stack.new(@stacks[index].container))
+  @counts[index] = Frozen.of(List.filled(@counts[index].size, 0))
+}
+
+fn Plan.loaded(self, line: Size) -> Int { @counts.sum(counts => counts[line]) }
 
 // The same order and seed always give the same tries.
 pub fn Search.new(take order: Order, seed: Int) -> Search {
   claim identical(result.order, order) and result.tries == 0
 
-  stacks = order.containers.map(container => Frozen.of(Stack.new(container)))
+  catalog = Catalog.new(order.pieces, order.sets)
+  plan = Plan {
+    stacks: order.containers.map(container => Frozen.of(Stack.new(container))),
+    counts: List.filled(order.containers.size, Frozen.of(List.filled(catalog.lines.size, 0))),
+  }
+
   Search {
-    catalog: Catalog.new(order.pieces),
+    catalog,
     order,
     rng: random.new(seed),
-    score: score_of(stacks),
-    best_stacks: stacks,
-    stacks,
+    score: score_of(plan.stacks),
+    best_plan: plan,
+    plan,
   }
 }
 
@@ -52,44 +69,38 @@ pub fn Search.after(self, tries: Int) -> Search {
 
 fn Search.try_once(edit self) {
   claim @score >= old @score
-  claim @score > old @score or identical(@best_stacks, old @best_stacks)
+  claim @score > old @score or identical(@best_plan, old @best_plan)
 
   proposal = if @tries == 0 { @pack_all() } else { @repack_some() }
-  score = score_of(proposal)
-  if score > @score { @best_stacks = proposal }
-  if score >= @score { (@stacks, @score) = (proposal, score) }
+  score = score_of(proposal.stacks)
+  if score > @score { @best_plan = proposal }
+  if score >= @score { (@plan, @score) = (proposal, score) }
   @tries += 1
 }
 
 pub fn Search.best(self) -> Arrangement {
   claim identical(result.order, @order) and is_score(@score, fills_of(result))
 
-  cargoes = @best_stacks.map(stack => stack.to_cargo())
-  prove every i in 0..cargoes.size {
-    ranking.fill_of(cargoes[i].container, cargoes[i].placements) == stack_fills(@best_stacks)[i]
-  } by {
-    ranking.sequence_is_ignored(
-      cargoes[i].container,
-      cargoes[i].placements,
-      @best_stacks[i].placements,
-    )
+  var cargoes = List<Cargo>(), loaded_sets = List<LoadedSet>()
+  for i, stack in @best_plan.stacks {
+    cargoes.push(labels.to_cargo(stack, 0, @best_plan.counts[i], @catalog, i, edit loaded_sets))
   }
 
-  arrangement.check(@order, cargoes)
-    else panic("the search split a piece, or loaded one that wasn't ordered")
+  arrangement.check(@order, cargoes, loaded_sets)
+    else panic("the search split a piece or a set, or loaded one that wasn't ordered")
 }
 
-fn Search.pack_all(edit self) -> List<Frozen<Stack>> {
-  var stacks = @stacks
-  for index in 0..stacks.size { @repack(edit stacks, index, [], Style { fill_percent: 80 }) }
-  stacks
+fn Search.pack_all(edit self) -> Plan {
+  var plan = @plan
+  for index in 0..plan.stacks.size { @repack(edit plan, index, [], Style { fill_percent: 80 }) }
+  plan
 }
 
-fn Search.repack_some(edit self) -> List<Frozen<Stack>> {
-  var stacks = @stacks
-  used = used_count(stacks)
-  index = @rng.below(if @rng.chance(0.1) { stacks.size } else { max(used, 1) })
-  before = stacks[index]
+fn Search.repack_some(edit self) -> Plan {
+  var plan = @plan
+  used = used_count(plan.stacks)
+  index = @rng.below(if @rng.chance(0.1) { plan.stacks.size } else { max(used, 1) })
+  before = plan.stacks[index]
 
   // Emptying a later container too lets its pieces move forward.
   later = if index + 1 < used and @rng.chance(0.5) {
@@ -98,42 +109,48 @@ fn Search.repack_some(edit self) -> List<Frozen<Stack>> {
     index
   }
 
-  stacks[later] = Frozen.of(Stack.new(@order.containers[later]))
+  if later != index { plan.unload(later) }
 
   // Aiming a little above the last fill works best, but would never let in a very large piece.
   usual_percent = max(before.fill_percent(), 50) + @rng.between(-3, 10)
   fill_percent = if @rng.chance(0.05) { 100 } else { usual_percent }
-  @repack(
-    edit stacks,
-    index,
-    part_to_keep(before, edit @rng),
-    Style.random(edit @rng, fill_percent),
-  )
+  @repack(edit plan, index, part_to_keep(before, edit @rng), Style.random(edit @rng, fill_percent))
   if later != index {
-    @repack(edit stacks, later, [], Style.random(edit @rng, fill_percent))
+    @repack(edit plan, later, [], Style.random(edit @rng, fill_percent))
   }
 
-  stacks
+  plan
 }
 
-// Packs one container with the pieces that the others don't hold.
-fn Search.repack(
-  edit self,
-  edit stacks: [Frozen<Stack>],
-  index: Size,
-  kept: [Placement],
-  style: Style,
-) {
-  var limits: List<Int> = @order.pieces.map(piece => piece.quantity)
-  for other, stack in stacks {
-    if other == index { continue }
-    for placement in stack.placements {
-      if placement.carton == 0 { limits[placement.piece] -= 1 }
+// Packs one container with the pieces and sets that the others don't hold.
+fn Search.repack(edit self, edit plan: Plan, index: Size, kept: [Placement], style: Style) {
+  demands = @demands_for(plan, index)
+  empty = Hold.new(@order.containers[index], @catalog.shapes)
+  packed = packer.pack(empty, kept, @catalog, demands, style, edit @rng)
+  var counts = List.filled(@catalog.lines.size, 0)
+  for i, demand in demands { counts[demand.line] += packed.loaded[i] }
+  plan.counts[index] = Frozen.of(counts)
+  plan.stacks[index] = Frozen.of(packed.hold.stack)
+}
+
+fn Search.demands_for(edit self, plan: Plan, index: Size) -> List<Demand> {
+  quantities = @order.pieces.map(piece => piece.quantity) + @order.sets.map(set => set.quantity)
+  var demands = List.filled_by(quantities.size, line => {
+    held = plan.counts[index][line]
+    Demand { line, limit: quantities[line] - plan.loaded(line) + held, held }
+  })
+
+  // Where lines share a piece, the first gets it. Sets begin ahead, since loose pieces are easier
+  // to top up with.
+  if not @order.sets.is_empty() {
+    if @tries == 0 {
+      demands.sort_by(demand => demand.line < @order.pieces.size)
+    } else {
+      @rng.shuffle(edit demands)
     }
   }
 
-  empty = Hold.new(@order.containers[index], @catalog.shapes)
-  stacks[index] = Frozen.of(packer.pack(empty, kept, @catalog, limits, style, edit @rng).hold.stack)
+  demands
 }
 
 // Keeps nothing, or what's in front of some point, or what's below some level.

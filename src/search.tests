@@ -1,7 +1,7 @@
 import ./inspector
 import ./order { Carton, Container }
 import ./report
-import ./samples { carton, container, piece, twenty_foot }
+import ./samples { carton, container, piece, set, twenty_foot }
 
 fn search(take order: Order, tries: Int, seed: Int = 0) -> Search {
   Search.new(order, seed).after(tries)
@@ -114,5 +114,21 @@ test "the last better arrangement is the same, however the tries are split into 
 test "a container of mixed furniture is filled well" {
   set_time_limit(120s)
   run = search(Order { containers: [twenty_foot], pieces: samples.furniture(8) }, 200)
-  expect run.stacks[0].fill_percent() >= 80
+  expect run.plan.stacks[0].fill_percent() >= 80
+}
+
+test "a set goes whole in the container that has room for it, or stays behind" {
+  (second, expected) = each((2000, [0, 0]), (2500, [0, 3]))
+  best = search(samples.in_line([2000, second], dining: 1), each(1, 500)).best()
+  expect best.cargoes.map(held => held.placements.size) == expected
+}
+
+test "loose chairs go though the set that shares them can't" {
+  expect search(samples.in_line([2000], chairs: 4, dining: 1), 1).best().loaded(1) == 4
+}
+
+test "a 20-foot container takes fourteen tables with their six chairs each" {
+  set_time_limit(120s)
+  best = search(samples.dining_rooms(20), 200).best()
+  expect best.sets_loaded(0) >= 14 and best.carton_count() == 8 * best.sets_loaded(0)
 }

@@ -1,6 +1,6 @@
 // A cargo that's being built, a carton at a time. It keeps the loads and the loading sequence up to
 // date, and refuses a carton that would break a rule.
-import ./cargo { Cargo, Placement, reach_of, volume_of }
+import ./cargo { Cargo, Placement, SetIndex, reach_of, volume_of }
 import ./geometry { Area, Cuboid }
 import ./order { Container }
 
@@ -145,6 +145,20 @@ pub fn Stack.in_sequence(self) -> List<Placement> {
   proof permutation_map(@sequence, indexes(@placements.size), index => @placements[index])
   prove indexes(@placements.size).map(index => @placements[index]) == @placements
   @sequence.map(index => @placements[index])
+}
+
+// In the order of loading, gives each carton from `start` on to the next set that's waiting for its
+// piece and carton.
+pub fn Stack.assign_sets(edit self, start: Size, edit waiting: Map<(Size, Size), Deque<SetIndex>>) {
+  claim @container == old @container and @placements.size == old @placements.size
+  claim every i in 0..@placements.size { @placements[i].box == (old @placements)[i].box }
+
+  for index in @sequence {
+    if index < start { continue }
+    edit placement = @placements[index]
+    edit sets = waiting.get((placement.piece, placement.carton)) else continue
+    placement.loaded_set = sets.pop_front()
+  }
 }
 
 pub fn Stack.to_cargo(self) -> Cargo {
