@@ -186,10 +186,10 @@ fn find_room(request: Fit, client: Client) -> Room fails Refusal {
 fn ask(before: Arrangement, request: Fit) -> Answer fails Refusal {
   claim if succeeds { extra.is_answer(result, before, question_in(request)) }
   claim if fails Refusal { code: :bad_request, .. } {
-    not extra.can_be_asked(before.order.pieces, question_in(request))
+    not extra.can_be_asked(before.order, question_in(request))
   }
 
-  question = Question { piece: request.piece, cartons: request.cartons, up_to: request.up_to }
+  question = request.question()
   computed = cores.compute(() => extra.find_room(before, question)) catch e {
     fail Refusal { id: request.id, code: :bad_request, message: e.reason }
   }
@@ -274,7 +274,12 @@ spec fn is_up_to_date(progress: Progress) -> Bool {
 }
 
 spec fn question_in(request: Fit) -> Question {
-  Question { piece: request.piece, cartons: request.cartons, up_to: request.up_to }
+  Question {
+    piece: request.piece,
+    set: request.set,
+    cartons: request.cartons,
+    up_to: request.up_to,
+  }
 }
 
 // It answers this question, about what this handle holds. If any fit, its own handle holds them.

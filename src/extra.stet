@@ -1,12 +1,13 @@
-// Finds room for more of one piece in an arrangement, without moving anything.
+// Finds room for more of one piece or set in an arrangement, without moving anything.
 part proofs/extra
 
 import random
-import ./arrangement { Arrangement, count_of, loose_loaded, total_loaded }
+import ./arrangement { Arrangement, LoadedSet, count_in_set, count_of, count_sets, loose_loaded }
 import ./cargo { Cargo, Placement }
 import ./catalog { Catalog, Shape }
 import ./hold { Hold }
-import ./order { Carton, InvalidOrder, Name, Order, Piece, Quantity }
+import ./labels
+import ./order { Carton, InvalidOrder, Name, Order, Piece, Quantity, cartons_in, members_named }
 import ./packer { Style }
 import ./tally { Demand }
 
@@ -22,58 +23,91 @@ const max_work = 10_000_000
 // Filling the gaps may take this many times the work of the tries, since its steps are quicker.
 const gap_work_factor = 30
 
-// `cartons` may be left out for a piece that's in the order.
+// It has either a `piece` or a `set`. `cartons` are for a piece, and may be left out if it's in the
+// order.
 pub data Question {
-  piece: Name,
+  piece: Name? = none,
+  set: Name? = none,
   cartons: List<Carton>? = none,
   up_to: Quantity = order.max_cartons,
+}
+
+pub fn Question.validate(self) fails InvalidOrder {
+  claim succeeds == has_one_subject(self)
+
+  if (@piece is none) == (@set is none) {
+    fail InvalidOrder { reason: "a fit needs either a piece or a set, and not both" }
+  }
+
+  if @set is not none and @cartons is not none {
+    fail InvalidOrder { reason: "a fit of a set can't have cartons" }
+  }
 }
 
 // `is_at_limit` means that the count ended at `up_to` or at the most cartons that an arrangement
 // may have, and not for lack of room.
 pub data Answer { arrangement: Arrangement, extra: List<Int>, is_at_limit: Bool }
 
-// The pieces that it counts do fit. It isn't exhaustive, so a cleverer packer might fit more.
+// The pieces or sets that it counts do fit. It isn't exhaustive, so a cleverer packer might fit
+// more.
 pub fn find_room(before: Arrangement, question: Question) -> Answer fails InvalidOrder {
-  claim succeeds == can_be_asked(before.order.pieces, question)
+  claim succeeds == can_be_asked(before.order, question)
+  claim if succeeds { is_answer(result, before, question) }
+
+  question.validate()
+  if question.piece is some(name) { return find_room_for_piece(before, name, question) }
+  find_room_for_set(before, question.set else panic("it has no subject"), question)
+}
+
+fn find_room_for_piece(before: Arrangement, name: Name, question: Question) -> Answer
+    fails InvalidOrder {
+  proved require question.piece == name and question.set is none
+  claim succeeds == can_be_asked(before.order, question)
   claim if succeeds { is_answer(result, before, question) }
 
   var wider = before.order
-  piece = find_or_add(edit wider, question)
-  allowed = (order.max_cartons - before.carton_count()) / wider.pieces[piece].cartons.size
-  wanted = min(question.up_to, allowed)
-  cargoes = add_pieces(before.cargoes, wider.pieces, piece, allowed, wanted)
-  if not check_unmoved(before.cargoes, cargoes) { panic("the packer moved a carton") }
-  extra = count_added(before.cargoes, cargoes, wider.pieces.size, piece)
-    else panic("the packer added or lost some other piece")
-  if extra.sum() > wanted { panic("the packer added too many") }
+  piece = find_or_add(edit wider, name, question)
+  shares = List.filled_by(wider.pieces.size, each => Int(each == piece))
+  Added { cargoes, extra, is_at_limit } =
+    take add_checked(before, wider, piece, shares, wider.pieces[piece].cartons.size, question.up_to)
 
   // The extra pieces come out of what was left behind, and the order only grows beyond that.
   wider.pieces[piece].quantity =
     max(wider.pieces[piece].quantity, before.loaded(piece) + extra.sum())
   after = arrangement.check(wider, cargoes, before.loaded_sets)
     else panic("the packer split an extra piece")
-  answer = Answer { arrangement: after, extra, is_at_limit: extra.sum() == wanted }
-  prove every index, each in answer.arrangement.order.pieces {
-    (each.name == question.piece) == (index == piece)
-  }
+  proof none_is_loaded(before, piece)
+  Answer { arrangement: after, extra, is_at_limit }
+}
 
-  prove adds_just_the_extra(answer, before, question.piece) by {
-    whole_pieces_were_added(answer, before, piece)
-  }
+fn find_room_for_set(before: Arrangement, name: Name, question: Question) -> Answer
+    fails InvalidOrder {
+  proved require question.set == name and question.piece is none and question.cartons is none
+  claim succeeds == can_be_asked(before.order, question)
+  claim if succeeds { is_answer(result, before, question) }
 
-  prove if piece == before.order.pieces.size { total_loaded(before.cargoes, piece) == 0 } by {
-    none_is_loaded(before, piece)
-  }
+  var wider = before.order
+  set = wider.sets.find_where(each => each.name == name)
+    else fail InvalidOrder { reason: "the order has no set named {name}" }
+  shares = wider.pieces.map(piece => wider.sets[set].count_of(piece))
+  Added { cargoes, extra, is_at_limit } = take add_checked(
+    before,
+    wider,
+    wider.pieces.size + set,
+    shares,
+    wider.sets[set].carton_count(wider.pieces),
+    question.up_to,
+  )
 
-  prove keeps_the_order(answer, before, question)
-  prove keeps_the_limits(answer, before, question)
-  answer
+  var loaded_sets = before.loaded_sets
+  for container, count in extra { loaded_sets.grow_by(count, LoadedSet { set, container }) }
+  wider.sets[set].quantity = max(wider.sets[set].quantity, before.sets_loaded(set) + extra.sum())
+  after = arrangement.check(wider, cargoes, loaded_sets) else panic("the packer split an extra set")
+  Answer { arrangement: after, extra, is_at_limit }
 }
 
 // Returns the piece's index.
-fn find_or_add(edit wider: Order, question: Question) -> Size fails InvalidOrder {
-  name = question.piece
+fn find_or_add(edit wider: Order, name: Name, question: Question) -> Size fails InvalidOrder {
   if wider.pieces.find_where(piece => piece.name == name) is some(index) {
     if question.cartons is some(cartons) and cartons != wider.pieces[index].cartons {
       fail InvalidOrder { reason: "the order's {name} has other cartons" }
@@ -94,59 +128,98 @@ fn find_or_add(edit wider: Order, question: Question) -> Size fails InvalidOrder
   wider.pieces.size - 1
 }
 
-// The packer packs differently under each limit, and a lower one may get more in. So only a packing
-// under `allowed`, which doesn't depend on `wanted`, decides how many a container has room for.
-fn add_pieces(
-  cargoes: [Cargo],
-  pieces: [Piece],
-  piece: Size,
-  allowed: Int,
-  wanted: Int,
-) -> List<Cargo> {
-  var catalog = Catalog.new(pieces), added = 0, has_room_for_more = false
-  catalog.shapes.retain(shape => shape.piece == piece)
-  fuller = cargoes.map(held => {
-    if added == wanted { return held }
-    loader = Loader.new(held, catalog, piece, max_work / cargoes.size)
-    packed = loader.best_try([], limit: allowed - added, enough: wanted - added)
-    var loaded = loader.fill_gaps(packed, enough: wanted - added)
-    if loader.count(loaded) > wanted - added {
-      has_room_for_more = true
-      loaded = loader.fill_gaps(loader.cut_down(loaded, wanted - added), enough: wanted - added)
-    }
+data Added { cargoes: List<Cargo>, extra: List<Int>, is_at_limit: Bool }
 
-    added += loader.count(loaded)
-    if loader.count(loaded) == 0 { held } else { loaded.stack.to_cargo() }
-  })
+// Adds more of one of the catalog's lines, which has `shares` of each piece and so many `cartons`,
+// and checks the packer's work.
+fn add_checked(
+  before: Arrangement,
+  wider: Order,
+  line: Size,
+  shares: [Int],
+  cartons: Int,
+  up_to: Quantity,
+) -> Added {
+  allowed = (order.max_cartons - before.carton_count()) / cartons
+  wanted = min(up_to, allowed)
 
-  // The pieces hold each other up. Settle on a number that will be given again if it's asked for.
-  if has_room_for_more and added < wanted {
-    // allow(may-not-terminate): each call wants fewer than the last, and 0 is always reached.
-    return add_pieces(cargoes, pieces, piece, allowed, added)
+  var catalog = Catalog.new(wider.pieces, wider.sets)
+  catalog.shapes = catalog.shapes_of(line)
+  (cargoes, extra) = add_more(before, catalog, line, allowed, wanted)
+  if not check_unmoved(before.cargoes, cargoes) { panic("the packer moved a carton") }
+  if not check_gains(before.cargoes, cargoes, extra, shares, is_loose: line < shares.size) {
+    panic("the packer added or lost some other piece")
   }
 
-  fuller
+  if extra.sum() > wanted { panic("the packer added too many") }
+  Added { is_at_limit: extra.sum() == wanted, cargoes, extra }
 }
 
-// Adds more of one piece to one container.
-data Loader { base: Hold, catalog: read Catalog, piece: Size, work: Int }
+// Returns the fuller cargoes, and how many each has gained.
+//
+// The packer packs differently under each limit, and a lower one may get more in. So only a packing
+// under `allowed`, which doesn't depend on `wanted`, decides how many a container has room for.
+fn add_more(
+  before: Arrangement,
+  catalog: Catalog,
+  line: Size,
+  allowed: Int,
+  wanted: Int,
+) -> (List<Cargo>, List<Int>) {
+  var fuller = copy before.cargoes, extra = List.filled(before.cargoes.size, 0)
+  var loaded_sets = copy before.loaded_sets, has_room_for_more = false
+  for i, edit held in fuller {
+    while extra.sum() < wanted {
+      (limit, enough) = (allowed - extra.sum(), wanted - extra.sum())
+      loader = Loader.new(held, catalog, line, max_work / before.cargoes.size)
+      var loaded = loader.fill_gaps(loader.best_try([], limit, enough), enough)
+      is_ample = loader.count(loaded) > enough
+      if is_ample {
+        has_room_for_more = true
+        loaded = loader.fill_gaps(loader.cut_down(loaded, enough), enough)
+      }
 
-fn Loader.new(held: Cargo, catalog: Catalog, piece: Size, work: Int) -> Loader {
+      count = loader.count(loaded)
+      if count == 0 { break }
+      extra[i] += count
+      counts = List.filled_by(catalog.lines.size, each => if each == line { count } else { 0 })
+      held =
+        labels.to_cargo(loaded.stack, held.placements.size, counts, catalog, i, edit loaded_sets)
+
+      // A fresh start now and then finds room for another set, as a second question would. Loose
+      // pieces don't get one, since that would change the counts that clients get for them.
+      if is_ample or line < catalog.pieces.size { break }
+    }
+  }
+
+  // The pieces hold each other up. Settle on a number that will be given again if it's asked for.
+  if has_room_for_more and extra.sum() < wanted {
+    // allow(may-not-terminate): each call wants fewer than the last, and 0 is always reached.
+    return add_more(before, catalog, line, allowed, extra.sum())
+  }
+
+  (fuller, extra)
+}
+
+// Adds more of one loose piece or set to one container.
+data Loader { base: Hold, catalog: read Catalog, line: Size, work: Int }
+
+fn Loader.new(held: Cargo, catalog: Catalog, line: Size, work: Int) -> Loader {
   var base = Hold.new(held.container, catalog.shapes)
   for placement in held.placements {
     if not base.restore(placement) { panic("a checked cargo couldn't be loaded again") }
   }
 
-  Loader { base, catalog, piece, work }
+  Loader { base, catalog, line, work }
 }
 
-// Adds at most `limit` pieces, counting `kept`, and stops at the first try that has `enough`. The
+// Adds at most `limit`, counting `kept`, and stops at the first try that has `enough`. The
 // seed is fixed, so that the same question always gets the same answer.
 fn Loader.best_try(self, kept: [Placement], limit: Int, enough: Int) -> Hold {
   if not @shapes_by_carton().all(shapes => @base.has_space_for(shapes)) { return @base }
 
   demands = List.filled_by(@catalog.lines.size, line => {
-    if line == @piece { Demand { line, limit, held: limit } } else { Demand { line, limit: 0 } }
+    if line == @line { Demand { line, limit, held: limit } } else { Demand { line, limit: 0 } }
   })
 
   var rng = random.new(0), best = @base, work_left = @work
@@ -166,7 +239,7 @@ fn Loader.best_try(self, kept: [Placement], limit: Int, enough: Int) -> Hold {
   best
 }
 
-// Adds one piece at a time, in the gaps that a try left, until there are `enough`.
+// Adds one piece or set at a time, in the gaps that a try left, until there are `enough`.
 fn Loader.fill_gaps(self, take loaded: Hold, enough: Int) -> Hold {
   var work_left = gap_work_factor * @work
   while @count(loaded) < enough and work_left > 0 {
@@ -178,11 +251,16 @@ fn Loader.fill_gaps(self, take loaded: Hold, enough: Int) -> Hold {
 
 fn Loader.with_one_more(self, loaded: Hold, edit work_left: Int) -> Hold? {
   var squeezed = copy loaded
-  if @shapes_by_carton().all(shapes => squeezed.squeeze_in(shapes, edit work_left)) {
-    return squeezed
-  }
+  is_whole = @shapes_by_carton().all(shapes => {
+    for _ in 0..@share_of(shapes[0].piece) {
+      if not squeezed.squeeze_in(shapes, edit work_left) { return false }
+    }
 
-  if @catalog.pieces[@piece].cartons == 1 { return none }
+    true
+  })
+
+  if is_whole { return squeezed }
+  if @catalog.lines[@line].totals.cartons == 1 { return none }
 
   // One carton may have taken the only place for another, so try them in other orders.
   work_left -= @work
@@ -191,10 +269,15 @@ fn Loader.with_one_more(self, loaded: Hold, edit work_left: Int) -> Hold? {
 }
 
 fn Loader.shapes_by_carton(self) -> List<[Shape]> {
-  @catalog.shapes.chunks_by(shape => shape.carton).list()
+  @catalog.shapes.chunks_by(shape => (shape.piece, shape.carton)).list()
 }
 
-// Returns `wanted` pieces, which is fewer than `ample` has, or as many as it can. Packing afresh
+// How many of this piece the line has.
+fn Loader.share_of(self, piece: Size) -> Int {
+  @catalog.lines[@line].parts.sum(part => if part.piece == piece { part.count } else { 0 })
+}
+
+// Returns `wanted`, which is fewer than `ample` has, or as many as it can. Packing afresh
 // comes first, since taking cartons out leaves gaps.
 fn Loader.cut_down(self, ample: Hold, wanted: Int) -> Hold {
   fresh = @best_try([], limit: wanted, enough: wanted)
@@ -203,12 +286,13 @@ fn Loader.cut_down(self, ample: Hold, wanted: Int) -> Hold {
   if @count(thinned) > @count(fresh) { thinned } else { fresh }
 }
 
-// Returns, from the floor up, the `count` of each extra carton that carry the most. Little rests on
-// the others, so the packer has few cartons to find new places for.
+// Returns, from the floor up, the extra cartons that carry the most, enough for `count` of the
+// line. Little rests on the others, so the packer has few cartons to find new places for.
 fn Loader.most_burdened(self, loaded: Hold, count: Int) -> List<Placement> {
   var kept = List<Placement>()
-  for _, alike in @extra_cartons(loaded).group_by(placement => placement.carton) {
-    kept.extend(alike.sorted_by(placement => -placement.load)[..count])
+  for (piece, _), alike in @extra_cartons(loaded)
+      .group_by(placement => (placement.piece, placement.carton)) {
+    kept.extend(alike.sorted_by(placement => -placement.load)[..count * @share_of(piece)])
   }
 
   kept.sorted_by(placement => placement.box.z)
@@ -219,7 +303,7 @@ fn Loader.extra_cartons(self, loaded: Hold) -> [Placement] {
 }
 
 fn Loader.count(self, loaded: Hold) -> Int {
-  @extra_cartons(loaded).size / @catalog.pieces[@piece].cartons
+  @extra_cartons(loaded).size / @catalog.lines[@line].totals.cartons
 }
 
 fn check_unmoved(before: [Cargo], after: [Cargo]) -> Bool {
@@ -238,47 +322,77 @@ fn check_unmoved(before: [Cargo], after: [Cargo]) -> Bool {
   true
 }
 
-// Returns how many of the `asked` piece each container has gained, or none if one has lost any, or
-// differs in another of the order's `pieces`.
-fn count_added(before: [Cargo], after: [Cargo], pieces: Size, asked: Size) -> List<Int>? {
-  require before.size == after.size
-  claim if result is some(extra) {
-    extra.size == before.size
-      and every i in 0..before.size { gains(before[i], after[i], pieces, asked, extra[i]) }
+// Whether each container has gained just its `extra` times the `shares` of the pieces, either all
+// loose or all in sets.
+fn check_gains(
+  before: [Cargo],
+  after: [Cargo],
+  extra: [Int],
+  shares: [Int],
+  is_loose: Bool,
+) -> Bool {
+  require before.size == after.size == extra.size
+  claim result == every i in 0..extra.size {
+    gains(before[i].placements, after[i].placements, extra[i], shares, is_loose)
   }
 
-  var extra = List<Int>()
-  for i, held in before { extra.push(try count_gain(held, after[i], pieces, asked)) }
-
-  extra
-}
-
-fn count_gain(was: Cargo, now: Cargo, pieces: Size, asked: Size) -> Int? {
-  claim if result is some(extra) { gains(was, now, pieces, asked, extra) }
-
-  changes = List.filled_by(
-    pieces,
-    piece => arrangement.count_pieces(now.placements, piece)
-      - arrangement.count_pieces(was.placements, piece),
-  )
-  for piece, gain in changes {
-    if gain < 0 or (gain > 0 and piece != asked) { return none }
+  for i, count in extra {
+    if not check_gain(before[i].placements, after[i].placements, count, shares, is_loose) {
+      return false
+    }
   }
 
-  changes[asked]
+  true
 }
 
-spec fn gains(was: Cargo, now: Cargo, pieces: Int, asked: Int, extra: Int) -> Bool {
-  extra >= 0 and every piece in 0..pieces {
-    count_of(now.placements, piece, 0)
-      == count_of(was.placements, piece, 0) + if piece == asked { extra } else { 0 }
+fn check_gain(
+  was: [Placement],
+  now: [Placement],
+  extra: Int,
+  shares: [Int],
+  is_loose: Bool,
+) -> Bool {
+  claim result == gains(was, now, extra, shares, is_loose)
+
+  for piece, share in shares {
+    gain = arrangement.count_pieces(now, piece) - arrangement.count_pieces(was, piece)
+    loose_gain = arrangement.count_loose(now, piece) - arrangement.count_loose(was, piece)
+    if gain != extra * share or loose_gain != if is_loose { gain } else { 0 } { return false }
+  }
+
+  extra >= 0
+}
+
+spec fn gains(
+  was: [Placement],
+  now: [Placement],
+  extra: Int,
+  shares: [Int],
+  is_loose: Bool,
+) -> Bool {
+  extra >= 0 and every piece, share in shares {
+    count_of(now, piece, 0) == count_of(was, piece, 0) + extra * share
+      and count_in_set(now, none, piece, 0)
+        == count_in_set(was, none, piece, 0) + if is_loose { extra * share } else { 0 }
   }
 }
 
 // The rules. They call nothing that the checks or the packer use.
 
-pub spec fn can_be_asked(pieces: [Piece], question: Question) -> Bool {
-  if pieces.first_where(piece => piece.name == question.piece) is some(ordered) {
+pub spec fn has_one_subject(question: Question) -> Bool {
+  if question.set is none {
+    question.piece is not none
+  } else {
+    question.piece is none and question.cartons is none
+  }
+}
+
+pub spec fn can_be_asked(order: Order, question: Question) -> Bool {
+  if not has_one_subject(question) { return false }
+  if question.set is not none { return order.sets.any(set => question.set == set.name) }
+
+  pieces = order.pieces
+  if pieces.first_where(piece => question.piece == piece.name) is some(ordered) {
     return question.cartons is none or question.cartons == ordered.cartons
   }
 
@@ -292,56 +406,107 @@ pub spec fn is_answer(answer: Answer, before: Arrangement, question: Question) -
   opaque
 
   nothing_moved(before.cargoes, answer.arrangement.cargoes)
-    and adds_just_the_extra(answer, before, question.piece)
-    and keeps_the_order(answer, before, question)
+    and adds_just_the_extra(answer, before, question)
+    and adds_just_the_sets(answer, before, question)
+    and keeps_the_pieces(answer, before, question)
+    and keeps_the_sets(answer, before, question)
     and keeps_the_limits(answer, before, question)
 }
 
-// Each container gains `extra` of each of the named piece's cartons, and no other carton.
-spec fn adds_just_the_extra(answer: Answer, before: Arrangement, name: Str) -> Bool {
+// How many of a piece there are in one of what was asked about.
+spec fn asked_share(order: Order, question: Question, piece: Str) -> Int {
+  if order.sets.first_where(set => question.set == set.name) is some(set) {
+    members_named(set, piece)
+  } else {
+    Int(question.piece == piece)
+  }
+}
+
+// Each container gains the cartons of `extra` of what was asked about, and no other carton. Extra
+// pieces are loose, and a set brings no loose ones.
+spec fn adds_just_the_extra(answer: Answer, before: Arrangement, question: Question) -> Bool {
   after = answer.arrangement
   answer.extra.size == before.cargoes.size == after.cargoes.size
     and every i, extra in answer.extra {
+      (was, now) = (before.cargoes[i].placements, after.cargoes[i].placements)
       extra >= 0 and every index, piece in after.order.pieces {
-        every carton in 0..piece.cartons.size {
-          count_of(after.cargoes[i].placements, index, carton)
-            == count_of(before.cargoes[i].placements, index, carton)
-              + if piece.name == name { extra } else { 0 }
-        }
+        count_in_set(now, none, index, 0)
+            == count_in_set(was, none, index, 0)
+              + (if question.piece == piece.name { extra } else { 0 })
+          and every carton in 0..piece.cartons.size {
+            count_of(now, index, carton)
+              == count_of(was, index, carton)
+                + extra * asked_share(before.order, question, piece.name)
+          }
       }
     }
 }
 
+// The sets that were loaded keep their numbers. Any others are of the name that was asked about,
+// with `extra` in each container.
+spec fn adds_just_the_sets(answer: Answer, before: Arrangement, question: Question) -> Bool {
+  (was, now) = (before.loaded_sets, answer.arrangement.loaded_sets)
+  if question.set is none { return now == was }
+  now.size == was.size + answer.extra.sum()
+    and was.is_prefix_of(now)
+    and (every k in was.size..now.size { before.order.sets.get(now[k].set)?.name == question.set })
+    and every i, extra in answer.extra {
+      now[was.size..].count(loaded => loaded.container == i) == extra
+    }
+}
+
 // The named piece's quantity grows by what wasn't left behind, and a new piece goes at the end.
-spec fn keeps_the_order(answer: Answer, before: Arrangement, question: Question) -> Bool {
+spec fn keeps_the_pieces(answer: Answer, before: Arrangement, question: Question) -> Bool {
   (was, now) = (before.order.pieces, answer.arrangement.order.pieces)
-  is_new = not was.any(piece => piece.name == question.piece)
+  is_new = question.piece is not none and not was.any(piece => question.piece == piece.name)
   answer.arrangement.order.containers == before.order.containers
     and now.size == was.size + Int(is_new)
     and (every i, piece in was {
-      added = if piece.name == question.piece { answer.extra.sum() } else { 0 }
+      added = if question.piece == piece.name { answer.extra.sum() } else { 0 }
       now[i].name == piece.name
         and now[i].cartons == piece.cartons
         and now[i].quantity == max(piece.quantity, loose_loaded(before.cargoes, i) + added)
     })
     and if is_new {
       last = now[was.size]
-      last.name == question.piece
+      question.piece == last.name
         and question.cartons == last.cartons
         and last.quantity == answer.extra.sum()
     }
 }
 
+spec fn keeps_the_sets(answer: Answer, before: Arrangement, question: Question) -> Bool {
+  (was, now) = (before.order.sets, answer.arrangement.order.sets)
+  now.size == was.size and every i, set in was {
+    added = if question.set == set.name { answer.extra.sum() } else { 0 }
+    now[i].name == set.name
+      and now[i].members == set.members
+      and now[i].quantity == max(set.quantity, count_sets(before.loaded_sets, i) + added)
+  }
+}
+
 spec fn keeps_the_limits(answer: Answer, before: Arrangement, question: Question) -> Bool {
   extra = answer.extra.sum()
   spare = 10_000 - before.cargoes.sum(held => held.placements.size)
-  extra <= question.up_to and every piece in answer.arrangement.order.pieces {
-    if piece.name == question.piece {
-      (extra == 0 or extra * piece.cartons.size <= spare)
-        and answer.is_at_limit
-          == (extra == question.up_to or (extra + 1) * piece.cartons.size > spare)
+  after = answer.arrangement.order
+  extra <= question.up_to
+    and (every piece in after.pieces {
+      if question.piece == piece.name {
+        is_limited(answer, question.up_to, spare, piece.cartons.size)
+      }
+    })
+    and every set in before.order.sets {
+      if question.set == set.name {
+        is_limited(answer, question.up_to, spare, cartons_in(set, before.order.pieces))
+      }
     }
-  }
+}
+
+// Each extra one has `cartons`, and the arrangement could take `spare` more.
+spec fn is_limited(answer: Answer, up_to: Int, spare: Int, cartons: Int) -> Bool {
+  extra = answer.extra.sum()
+  (extra == 0 or extra * cartons <= spare)
+    and answer.is_at_limit == (extra == up_to or (extra + 1) * cartons > spare)
 }
 
 // Every carton is in the same container, in the same place, turned the same way and in the same

@@ -95,9 +95,11 @@ test "the checks catch a packer that moves a carton, loses one or adds some othe
   before = packed(rooms, [piece("chair", 3, [chair]), lamp])
   fuller = find_room(before, Question { piece: "chair", up_to: 2 }).arrangement.cargoes
   expect check_unmoved(before.cargoes, fuller)
-  expect count_added(before.cargoes, fuller, 2, 0) == [2]
-  expect count_added(before.cargoes, fuller, 2, 1) is none
-  expect count_added(fuller, before.cargoes, 2, 0) is none
+  expect check_gains(before.cargoes, fuller, [2], [1, 0], is_loose: true)
+  expect not check_gains(before.cargoes, fuller, [2], [1, 0], is_loose: false)
+  expect not check_gains(before.cargoes, fuller, [1], [1, 0], is_loose: true)
+  expect not check_gains(before.cargoes, fuller, [each(0, 2)], [0, 1], is_loose: true)
+  expect not check_gains(fuller, before.cargoes, [each(-2, 0, 2)], [1, 0], is_loose: true)
   expect not check_unmoved(fuller, before.cargoes)
 
   alone = packed(rooms, [lamp]).cargoes
@@ -378,4 +380,108 @@ test "the largest and heaviest cartons stack without overflow" {
   slab = Carton { ..carton(20_000, 20_000, 10_000), weight: 50_000_000, max_load: 100_000_000 }
   expect find_room(packed([room], [piece("slab", 1, [slab])]), Question { piece: "slab" }).extra
     == [1]
+}
+
+fn in_place(contents: report.Contents) -> List<report.Step> {
+  contents.sequence.map(step => report.Step { ..step, number: 0, load: 0 })
+}
+
+test "extra sets and pieces are whole, and leave every carton in its place and its set" (
+  seed: u32,
+) {
+  var before = Search.new(samples.random_order_with_sets(seed), seed).after(2).best()
+
+  // A piece and a set both have this name.
+  for question in [
+    Question { set: "piece 0", up_to: 2 },
+    Question { piece: "piece 0", up_to: 3 },
+    Question { set: "piece 0", up_to: 9 },
+  ] {
+    answer = find_room(before, question)
+    var expected = copy before.order
+    if question.set is none {
+      expected.pieces[0].quantity += max(answer.extra.sum() - before.left_behind(0), 0)
+    } else {
+      expected.sets[0].quantity =
+        max(expected.sets[0].quantity, before.sets_loaded(0) + answer.extra.sum())
+    }
+
+    (was, now) = (report.of(before), report.of(answer.arrangement))
+    inspector.inspect(expected, now)
+    for i, contents in now.containers {
+      (old_steps, new_steps) = (in_place(was.containers[i]), in_place(contents))
+      expect old_steps.all(step => new_steps.has(step))
+      added = new_steps.filter(step => not old_steps.has(step))
+      expect added.all(step => step.set == question.set)
+      expect answer.extra[i]
+        == if question.set is none {
+          added.size / expected.pieces[0].cartons.size
+        } else {
+          Set.of(added.filter_map(step => step.set_number)).size
+        }
+    }
+
+    before = answer.arrangement
+  }
+}
+
+fn ask_for_set(before: Arrangement, name: Str, up_to: Quantity = order.max_cartons) -> Answer {
+  find_room(before, Question { set: name, up_to })
+}
+
+test "the answers about one set never contradict each other" (seed: u32) {
+  before = Search.new(samples.random_order_with_sets(seed), seed).after(1).best()
+  full = ask_for_set(before, "piece 0")
+  count = full.extra.sum()
+  expect ask_for_set(full.arrangement, "piece 0").extra.sum() == 0
+
+  for up_to in [0, 1, count / 2, max(count - 1, 0), count, count + 1] {
+    answer = ask_for_set(before, "piece 0", up_to)
+    told = answer.extra.sum()
+    expect answer.extra == first_of(full.extra, up_to)
+      or (told <= up_to < count and is_mixed(full.arrangement))
+    expect answer.is_at_limit == (told == up_to)
+    expect ask_for_set(before, "piece 0", told).extra == answer.extra
+  }
+}
+
+// Whether a carton of a set rests on a different carton of a set.
+fn is_mixed(loaded: Arrangement) -> Bool {
+  loaded.cargoes.any(held => {
+    own = held.placements.filter(placement => placement.loaded_set is not none)
+    own.any(
+      a => own.any(
+        b => (a.piece, a.carton) != (b.piece, b.carton) and a.box.contact_with(b.box) > 0
+      )
+    )
+  })
+}
+
+test "a 20-foot container takes any number of dining sets up to its full count" {
+  before = Search.new(samples.dining_rooms(each(0, 5)), 0).after(1).best()
+  full = ask_for_set(before, "dining").extra.sum()
+  expect before.sets_loaded(0) + full >= 13
+  for up_to in 0..=full + 1 {
+    answer = ask_for_set(before, "dining", up_to)
+    expect (answer.extra.sum(), answer.is_at_limit) == (min(up_to, full), up_to <= full)
+  }
+}
+
+test "a question has to name one of the order's sets, or else a piece" {
+  before = Search.new(samples.in_line([4000]), 0).after(1).best()
+  question = each(
+    Question {},
+    Question { set: "chair" },
+    Question { set: "dining", piece: "chair" },
+    Question { set: "dining", cartons: [chair] },
+    Question { piece: "dining" },
+  )
+
+  expect find_room(before, question) fails InvalidOrder { .. }
+}
+
+test "asking again about a full count of sets finds no more, where one pass missed some" {
+  seed: u32 = each(7198, 13_127, 18_489)
+  before = Search.new(samples.random_order_with_sets(seed), seed).after(1).best()
+  expect ask_for_set(ask_for_set(before, "piece 0").arrangement, "piece 0").extra.sum() == 0
 }

@@ -1,5 +1,6 @@
 // The messages that clients send and receive. Each is one line of JSON.
 import json { Json }
+import ./extra { Question }
 import ./order { Carton, Name, Order, Quantity }
 import ./report { Report }
 
@@ -14,9 +15,14 @@ pub data Pack { id: Name, order: Order, seconds: Seconds = 10, tries: Tries? = n
 pub data Fit {
   id: Name,
   handle: Name,
-  piece: Name,
+  piece: Name? = none,
+  set: Name? = none,
   cartons: List<Carton>? = none,
   up_to: Quantity = order.max_cartons,
+}
+
+pub fn Fit.question(self) -> Question {
+  Question { piece: @piece, set: @set, cartons: @cartons, up_to: @up_to }
 }
 
 pub data Show { id: Name, handle: Name }
@@ -56,10 +62,11 @@ pub fn parse_request(line: [u8]) -> Request fails Refusal {
     fail Refusal { id: id_in(line), code: :bad_request, message: "{e}" }
   }
 
-  if request is :pack(pack) {
-    pack.order.validate() catch e {
-      fail Refusal { id: pack.id, code: :bad_request, message: e.reason }
-    }
+  {
+    if request is :pack(pack) { pack.order.validate() }
+    if request is :fit(fit) { fit.question().validate() }
+  } catch e {
+    fail Refusal { id: request.id(), code: :bad_request, message: e.reason }
   }
 
   request
