@@ -465,12 +465,14 @@ spec fn keeps_the_pieces(answer: Answer, before: Arrangement, question: Question
       added = if question.piece == piece.name { answer.extra.sum() } else { 0 }
       now[i].name == piece.name
         and now[i].cartons == piece.cartons
+        and now[i].firm == piece.firm
         and now[i].quantity == max(piece.quantity, loose_loaded(before.cargoes, i) + added)
     })
     and if is_new {
       last = now[was.size]
       question.piece == last.name
         and question.cartons == last.cartons
+        and last.firm == 0
         and last.quantity == answer.extra.sum()
     }
 }
@@ -481,6 +483,7 @@ spec fn keeps_the_sets(answer: Answer, before: Arrangement, question: Question) 
     added = if question.set == set.name { answer.extra.sum() } else { 0 }
     now[i].name == set.name
       and now[i].members == set.members
+      and now[i].firm == set.firm
       and now[i].quantity == max(set.quantity, count_sets(before.loaded_sets, i) + added)
   }
 }

@@ -389,7 +389,7 @@ fn in_place(contents: report.Contents) -> List<report.Step> {
 test "extra sets and pieces are whole, and leave every carton in its place and its set" (
   seed: u32,
 ) {
-  var before = Search.new(samples.random_order_with_sets(seed), seed).after(2).best()
+  var before = Search.new(samples.random_firm_order(seed), seed).after(2).best()
 
   // A piece and a set both have this name.
   for question in [
@@ -484,4 +484,21 @@ test "asking again about a full count of sets finds no more, where one pass miss
   seed: u32 = each(7198, 13_127, 18_489)
   before = Search.new(samples.random_order_with_sets(seed), seed).after(1).best()
   expect ask_for_set(ask_for_set(before, "piece 0").arrangement, "piece 0").extra.sum() == 0
+}
+
+test "extra ones come out of the firm ones that were left behind, and no more become firm" {
+  var order = samples.in_line([9000], chairs: 4, dining: 3)
+  (order.pieces[1].firm, order.sets[0].firm) = (3, 2)
+  empty = cargo.check(order.containers[0], []) else panic("it isn't safe")
+  before = arrangement.check(order, [empty]) else panic("not valid")
+
+  one_set = ask_for_set(before, "dining", 1).arrangement
+  two_chairs = find_room(one_set, Question { piece: "chair", up_to: 2 }).arrangement
+  expect report.of(two_chairs).left_behind.map(left => (left.quantity, left.firm))
+    == [(2, 1), (2, 1)]
+
+  two_sets = ask_for_set(two_chairs, "dining", 1).arrangement
+  full = find_room(two_sets, Question { piece: "chair" }).arrangement
+  expect report.of(full).left_behind == [report.LeftBehind { set: "dining", quantity: 1 }]
+  expect (full.order.pieces[1].quantity, full.order.pieces[1].firm) == (8, 3)
 }

@@ -33,15 +33,27 @@ pub fn inspect(order: Order, report: Report) {
   var rest = List<LeftBehind>()
   for piece in order.pieces {
     loose = steps.count(step => step.piece == piece.name and step.set is none) / piece.cartons.size
-    rest.push(LeftBehind { piece: piece.name, quantity: piece.quantity - loose })
+    rest.push(LeftBehind { ..unloaded(piece.quantity, piece.firm, loose), piece: piece.name })
   }
 
   for set in order.sets {
-    rest.push(LeftBehind { set: set.name, quantity: set.quantity - count_sets(set, report) })
+    rest.push(LeftBehind {
+      ..unloaded(set.quantity, set.firm, count_sets(set, report)),
+      set: set.name,
+    })
   }
 
-  expect rest.all(left => left.quantity >= 0)
   expect report.left_behind == rest.filter(left => left.quantity > 0)
+}
+
+// Lines the ordered ones up with the firm ones first, and takes the loaded ones from the front.
+fn unloaded(quantity: Int, firm: Int, loaded: Int) -> LeftBehind {
+  expect loaded <= quantity
+  rest = List.filled_by(quantity, i => i < firm)[loaded..]
+  LeftBehind {
+    quantity: rest.size,
+    firm: if rest.has(true) { rest.count(is_firm => is_firm) } else { none },
+  }
 }
 
 // Each has to have just its members, in one container.

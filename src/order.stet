@@ -34,10 +34,17 @@ pub data Carton {
 
 // A product, such as a bed. One piece of it is one of each of its cartons. `quantity` counts only
 // the loose ones, which aren't in a set.
-pub data Piece { name: Name, quantity: Quantity, cartons: List<Carton> }
+pub data Piece {
+  name: Name,
+  quantity: Quantity,
+  firm: Quantity = 0,  // how many of `quantity` are already sold
+  cartons: List<Carton>,
+} where firm <= quantity, "can't have firm above quantity"
 
 // Pieces that travel in one container or not at all, such as a table and its chairs.
-pub data PieceSet { name: Name, quantity: Quantity, members: List<Member> }
+pub data PieceSet { name: Name, quantity: Quantity, firm: Quantity = 0, members: List<Member> }
+  where firm <= quantity, "can't have firm above quantity"
+
 pub data Member { piece: Name, quantity: MemberQuantity }
 
 // These are the inside measurements.

@@ -29,8 +29,8 @@ pub data Step {
   load: Int,
 }
 
-// It has either a `piece` or a `set`.
-pub data LeftBehind { piece: Text? = none, set: Text? = none, quantity: Int }
+// It has either a `piece` or a `set`. `firm` is how many of `quantity` are firm, if any are.
+pub data LeftBehind { piece: Text? = none, set: Text? = none, quantity: Int, firm: Int? = none }
 
 pub fn of(arrangement: Arrangement) -> Report {
   claim describes(result, arrangement)
@@ -54,17 +54,27 @@ pub fn of(arrangement: Arrangement) -> Report {
 fn list_left_behind(arrangement: Arrangement) -> List<LeftBehind> {
   claim lists_the_rest(result, arrangement)
 
-  pieces = List.filled_by(arrangement.order.pieces.size, i => LeftBehind {
-    piece: arrangement.order.pieces[i].name,
-    quantity: arrangement.left_behind(i),
+  pieces = List.filled_by(arrangement.order.pieces.size, i => {
+    piece = arrangement.order.pieces[i]
+    quantity = arrangement.left_behind(i)
+    LeftBehind {
+      piece: piece.name,
+      quantity,
+      firm: firm_left(piece.firm, piece.quantity - quantity),
+    }
   })
 
-  sets = List.filled_by(arrangement.order.sets.size, i => LeftBehind {
-    set: arrangement.order.sets[i].name,
-    quantity: arrangement.order.sets[i].quantity - arrangement.sets_loaded(i),
+  sets = List.filled_by(arrangement.order.sets.size, i => {
+    (set, loaded) = (arrangement.order.sets[i], arrangement.sets_loaded(i))
+    LeftBehind { set: set.name, quantity: set.quantity - loaded, firm: firm_left(set.firm, loaded) }
   })
 
   (pieces + sets).filter(left => left.quantity > 0)
+}
+
+// The first ones that are loaded count as the firm ones.
+fn firm_left(firm: Int, loaded: Int) -> Int? {
+  if loaded < firm { firm - loaded } else { none }
 }
 
 // The nth carton of a kind belongs to the nth piece, counting set by set and then the loose ones.
@@ -223,14 +233,19 @@ spec fn has_every_entry(all: [LeftBehind], arrangement: Arrangement) -> Bool {
     and (every k, piece in pieces {
       all[k].piece == piece.name
         and all[k].set is none
-        and all[k].quantity == piece.quantity - loose_loaded(arrangement.cargoes, k)
+        and is_the_rest(all[k], piece.quantity, piece.firm, loose_loaded(arrangement.cargoes, k))
     })
     and every k, set in sets {
       left = all[pieces.size + k]
       left.piece is none
         and left.set == set.name
-        and left.quantity == set.quantity - count_sets(arrangement.loaded_sets, k)
+        and is_the_rest(left, set.quantity, set.firm, count_sets(arrangement.loaded_sets, k))
     }
+}
+
+spec fn is_the_rest(left: LeftBehind, quantity: Int, firm: Int, loaded: Int) -> Bool {
+  left.quantity == quantity - loaded
+    and if left.firm is some(told) { told > 0 and told == firm - loaded } else { loaded >= firm }
 }
 
 spec fn listed(left_behind: [LeftBehind], piece: Str) -> Int {

@@ -26,7 +26,9 @@ test "a piece's cartons share a number and a set, however the sequence mixes the
     == [LeftBehind { piece: "bed", quantity: 1 }, LeftBehind { set: "single", quantity: 1 }]
 }
 
-test "the crew finds every set whole in one container, or listed" (seed: u32) {
-  order = samples.random_order_with_sets(seed)
+test "the crew finds every set whole in one container or listed, and the firm ones counted" (
+  seed: u32,
+) {
+  order = each(samples.random_order_with_sets(seed), samples.random_firm_order(seed))
   inspector.inspect(order, of(Search.new(order, seed).after(each(1, 8)).best()))
 }

@@ -79,6 +79,14 @@ pub fn random_order_with_sets(seed: u32) -> Order {
   Order { ..order, sets }
 }
 
+// The same again, with some of its pieces and sets sold.
+pub fn random_firm_order(seed: u32) -> Order {
+  var order = random_order_with_sets(seed), rng = random.new(Int(seed) + 2)
+  for edit each in order.pieces { each.firm = rng.between(0, each.quantity) * rng.below(2) }
+  for edit each in order.sets { each.firm = rng.between(0, each.quantity) * rng.below(2) }
+  order
+}
+
 // Tables, chairs and sofas in containers of these lengths. Only lengths matter, and nothing stacks.
 pub fn in_line(
   lengths: [Millimeters],
