@@ -8,7 +8,7 @@ import ./archive { Client, Shelf }
 import ./arrangement { Arrangement }
 import ./extra { Answer, Question }
 import ./protocol { Done, EndReason, Fit, Found, Pack, Refusal, Reply, Request, Room, Show }
-import ./ranking { fills_of, is_better, is_score }
+import ./ranking { is_better, is_score_of }
 import ./report
 import ./search { Search }
 import ./session { Calls, Session }
@@ -150,7 +150,7 @@ fn advance(search: Search, tries: Int, time_left: Duration) -> Search? {
 fn describe_best(id: Str, handle: Str, search: Search) -> (Frozen<Arrangement>, Frozen<Text>)? {
   claim if result is some((best, line)) {
     identical(best.order, search.order)
-      and is_score(search.score, fills_of(best))
+      and is_score_of(search.score, best)
       and shows(line.value, id, handle, best)
   }
 
@@ -267,7 +267,7 @@ spec fn is_up_to_date(progress: Progress) -> Bool {
       last archive.shelve(given, kept) returned _
         and given == sent.handle
         and identical(kept, sent.arrangement)
-        and is_score(progress.search.score, fills_of(kept))
+        and is_score_of(progress.search.score, kept)
     } else {
       not archive.shelve called
     }

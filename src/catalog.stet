@@ -18,7 +18,7 @@ pub data Shape {
 pub data Totals { cartons: Size, volume: Int, weight: Int }
 
 // What's loaded whole or not at all: a loose piece, or a set.
-pub data Line { totals: Totals, parts: List<Part> }
+pub data Line { quantity: Int, firm: Int, totals: Totals, parts: List<Part> }
 pub data Part { piece: Size, count: Int }
 
 // There's a line for each piece, with that piece's index, and then one for each set.
@@ -47,30 +47,33 @@ pub fn Catalog.new(pieces: [Piece], sets: [PieceSet] = []) -> Catalog {
   }
 
   totals = pieces.map(totals_of)
-  loose = List.filled_by(pieces.size, piece => line_of([Part { piece, count: 1 }], totals))
-  Catalog {
-    shapes,
-    lines: loose + sets.map(set => line_of(parts_of(set, pieces), totals)),
-    pieces: totals,
-  }
+  loose = List.filled_by(pieces.size, piece => Line {
+    quantity: pieces[piece].quantity,
+    firm: pieces[piece].firm,
+    totals: totals[piece],
+    parts: [Part { piece, count: 1 }],
+  })
+
+  Catalog { shapes, lines: loose + sets.map(set => line_of(set, pieces, totals)), pieces: totals }
 }
 
-fn parts_of(set: PieceSet, pieces: [Piece]) -> List<Part> {
-  set.members.map(member => Part {
+fn line_of(set: PieceSet, pieces: [Piece], totals: [Totals]) -> Line {
+  parts = set.members.map(member => Part {
     piece: pieces.find_where(piece => piece.name == member.piece)
       else panic("a set has an unknown piece"),
     count: member.quantity,
   })
-}
 
-fn line_of(take parts: List<Part>, pieces: [Totals]) -> Line {
-  totals = Totals {
-    cartons: parts.sum(part => part.count * pieces[part.piece].cartons),
-    volume: parts.sum(part => part.count * pieces[part.piece].volume),
-    weight: parts.sum(part => part.count * pieces[part.piece].weight),
+  Line {
+    quantity: set.quantity,
+    firm: set.firm,
+    totals: Totals {
+      cartons: parts.sum(part => part.count * totals[part.piece].cartons),
+      volume: parts.sum(part => part.count * totals[part.piece].volume),
+      weight: parts.sum(part => part.count * totals[part.piece].weight),
+    },
+    parts,
   }
-
-  Line { totals, parts }
 }
 
 pub fn Catalog.shapes_of(self, line: Size) -> List<Shape> {
@@ -93,7 +96,7 @@ pub fn Catalog.cartons_of(self, line: Size) -> List<(Size, Size)> {
 fn totals_of(piece: Piece) -> Totals {
   Totals {
     cartons: piece.cartons.size,
-    volume: piece.cartons.sum(carton => carton.length * carton.width * carton.height),
+    volume: piece.volume(),
     weight: piece.cartons.sum(carton => carton.weight),
   }
 }

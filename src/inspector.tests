@@ -76,13 +76,37 @@ fn count_sets(set: PieceSet, report: Report) -> Int {
 }
 
 // Compares two reports as README.md says to.
-pub fn is_better(a: Report, b: Report) -> Bool { merits(a) > merits(b) }
+pub fn is_better(order: Order, a: Report, b: Report) -> Bool { merits(order, a) > merits(order, b) }
 
-fn merits(report: Report) -> List<Int> {
+fn merits(order: Order, report: Report) -> List<Int> {
   var used = report.containers
   while used.last() is some(contents) and contents.sequence.is_empty() { _ = used.pop() }
   last = used.last() else return [0]
-  [report.volume, report.containers.size - used.size, -last.volume, last.free_length]
+  [
+    firm_volume(order, report),
+    report.volume,
+    report.containers.size - used.size,
+    -last.volume,
+    last.free_length,
+  ]
+}
+
+// Adds up the cartons of the first sets of each name, and the first loose ones of each kind.
+pub fn firm_volume(order: Order, report: Report) -> Int {
+  var volume = 0, seen = Map<(Text, Text), Int>()
+  for step in report.containers.flat_map(contents => contents.sequence) {
+    is_firm = if step.set_number is some(number) {
+      order.sets.any(set => step.set == set.name and number <= set.firm)
+    } else {
+      edit count = seen.get_or_insert((step.piece, step.carton), 0)
+      count += 1
+      order.pieces.any(piece => step.piece == piece.name and count <= piece.firm)
+    }
+
+    if is_firm { volume += step.length * step.width * step.height }
+  }
+
+  volume
 }
 
 fn load(order: Order, container: Container, contents: Contents) {

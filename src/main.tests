@@ -105,7 +105,8 @@ test "a better arrangement follows the first" with scenarios {
 }
 
 test "each arrangement is better than the last, and its handle goes on showing it" with scenarios {
-  order = samples.random_order(u32(each(0..8)))
+  seed = u32(each(0..8))
+  order = each(samples.random_order(seed), samples.random_firm_order(seed))
   with_server(() => {
     replies = send_until_done("a", :pack(Pack { id: "1", order, tries: 60 }))
     sent = replies.filter_map(reply => if reply is :arrangement(found) { found } else { none })
@@ -114,7 +115,8 @@ test "each arrangement is better than the last, and its handle goes on showing i
       and done.handle == sent.last()?.handle
     for index, found in sent {
       inspector.inspect(order, found.arrangement)
-      expect index == 0 or inspector.is_better(found.arrangement, sent[index - 1].arrangement)
+      expect index == 0
+        or inspector.is_better(order, found.arrangement, sent[index - 1].arrangement)
       expect send("b", :show(Show { id: "1", handle: found.handle })) == [:arrangement(found)]
     }
   })

@@ -108,6 +108,10 @@ pub fn Piece.validate(self) {
   }
 }
 
+pub fn Piece.volume(self) -> Int {
+  @cartons.sum(carton => carton.length * carton.width * carton.height)
+}
+
 fn PieceSet.validate(self, pieces: [Piece]) {
   claim succeeds == (has_clear_members(self, pieces) and cartons_in(self, pieces) <= 100)
 

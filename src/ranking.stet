@@ -1,11 +1,12 @@
 // What makes one arrangement better than another, and the score by which a search compares them.
-import ./arrangement { Arrangement }
+import ./arrangement { Arrangement, count_sets, loose_loaded }
 import ./cargo { Cargo, Placement, reach_of, volume_of }
-import ./order { Container }
+import ./order { Container, Piece, PieceSet, members_named }
 import ./stack { Stack }
 
 // A higher score is better. Its fields are compared in order.
 pub data Score {
+  firm_volume: Int,
   volume: Int,
   spare_containers: Int,  // empty ones, at the end of the list
   volume_before_last: Int,
@@ -18,8 +19,8 @@ pub fn used_count(stacks: [Frozen<Stack>]) -> Size {
   (stacks.find_last_where(stack => stack.volume > 0) else return 0) + 1
 }
 
-pub fn score_of(stacks: [Frozen<Stack>]) -> Score {
-  claim is_score(result, stack_fills(stacks))
+pub fn score_of(stacks: [Frozen<Stack>], firm_volume: Int) -> Score {
+  claim is_score(result, stack_fills(stacks)) and result.firm_volume == firm_volume
 
   used = used_count(stacks)
   volume = stacks.sum(stack => stack.volume)
@@ -29,6 +30,7 @@ pub fn score_of(stacks: [Frozen<Stack>]) -> Score {
   prove volume == total_volume(stack_fills(stacks))
   prove empty_at_end(stack_fills(stacks)) == stacks.size - used
   Score {
+    firm_volume,
     volume,
     spare_containers: stacks.size - used,
     volume_before_last: volume - last.volume,
@@ -36,12 +38,53 @@ pub fn score_of(stacks: [Frozen<Stack>]) -> Score {
   }
 }
 
+pub fn firm_volume(arrangement: Arrangement) -> Int {
+  claim result == firm_volume_of(arrangement)
+
+  pieces = arrangement.order.pieces
+  var volume = 0
+  for index, piece in pieces {
+    if piece.firm > 0 {
+      volume += min(piece.firm, arrangement.loaded(index)) * piece.volume()
+    }
+  }
+
+  for index, set in arrangement.order.sets {
+    if set.firm == 0 { continue }
+    volume += min(set.firm, arrangement.sets_loaded(index))
+      * pieces.sum(piece => set.count_of(piece) * piece.volume())
+  }
+
+  volume
+}
+
 // The rule, as README.md gives it. It calls nothing that the search uses.
 
 pub spec fn is_better(a: Arrangement, b: Arrangement) -> Bool {
   opaque
 
+  if firm_volume_of(a) != firm_volume_of(b) { return firm_volume_of(a) > firm_volume_of(b) }
   fills_better(fills_of(a), fills_of(b))
+}
+
+// The first ones that are loaded count as the firm ones.
+pub spec fn firm_volume_of(arrangement: Arrangement) -> Int {
+  opaque
+
+  (pieces, sets) = (arrangement.order.pieces, arrangement.order.sets)
+  range_list(0, pieces.size)
+      .sum(k => min(pieces[k].firm, loose_loaded(arrangement.cargoes, k)) * piece_volume(pieces[k]))
+    + range_list(0, sets.size).sum(
+      k => min(sets[k].firm, count_sets(arrangement.loaded_sets, k)) * set_volume(sets[k], pieces)
+    )
+}
+
+spec fn piece_volume(piece: Piece) -> Int {
+  piece.cartons.sum(carton => carton.length * carton.width * carton.height)
+}
+
+spec fn set_volume(set: PieceSet, pieces: [Piece]) -> Int {
+  pieces.sum(piece => members_named(set, piece.name) * piece_volume(piece))
 }
 
 spec fn fills_better(a: [Fill], b: [Fill]) -> Bool {
@@ -88,6 +131,12 @@ pub spec fn stack_fills(stacks: [Frozen<Stack>]) -> [Fill] {
   stacks.map(stack => fill_of(stack.container, stack.placements))
 }
 
+pub spec fn is_score_of(score: Score, arrangement: Arrangement) -> Bool {
+  opaque
+
+  score.firm_volume == firm_volume_of(arrangement) and is_score(score, fills_of(arrangement))
+}
+
 pub spec fn is_score(score: Score, fills: [Fill]) -> Bool {
   opaque
 
@@ -98,9 +147,9 @@ pub spec fn is_score(score: Score, fills: [Fill]) -> Bool {
 }
 
 pub proof fn higher_means_better(a: Arrangement, a_score: Score, b: Arrangement, b_score: Score) {
-  about is_score(a_score, fills_of(a)), is_score(b_score, fills_of(b))
+  about is_score_of(a_score, a), is_score_of(b_score, b)
 
-  require is_score(a_score, fills_of(a)), is_score(b_score, fills_of(b))
+  require is_score_of(a_score, a), is_score_of(b_score, b)
 
   claim (a_score > b_score) == is_better(a, b)
 }
@@ -109,11 +158,14 @@ pub proof fn sequence_is_ignored(container: Container, a: [Placement], b: [Place
   claim if is_permutation(a, b) { fill_of(container, a) == fill_of(container, b) }
 }
 
-// What must never happen: a salesperson is sent an improvement that ships less.
+// What must never happen: a salesperson is sent an improvement that ships less of what's sold, or
+// that ships less without shipping more of that.
 pub proof fn better_never_loads_less(a: Arrangement, b: Arrangement) {
   require is_better(a, b)
-  claim a.cargoes.sum(held => volume_of(held.placements))
-    >= b.cargoes.sum(held => volume_of(held.placements))
+  claim firm_volume_of(a) >= firm_volume_of(b)
+  claim firm_volume_of(a) > firm_volume_of(b)
+    or a.cargoes.sum(held => volume_of(held.placements))
+      >= b.cargoes.sum(held => volume_of(held.placements))
 
   // The fills' volumes are the cargoes' own.
   volumes_add_up(a.cargoes)

@@ -8,7 +8,7 @@ import ./hold { Hold }
 import ./labels
 import ./order { Order }
 import ./packer { Style }
-import ./ranking { Score, fills_of, is_score, score_of, stack_fills, used_count }
+import ./ranking { Score, is_score, is_score_of, score_of, stack_fills, used_count }
 import ./stack { Stack }
 import ./tally { Demand }
 
@@ -35,6 +35,17 @@ fn Plan.unload(edit self, index: Size) {
 
 fn Plan.loaded(self, line: Size) -> Int { @counts.sum(counts => counts[line]) }
 
+fn Plan.firm_volume(self, catalog: Catalog) -> Int {
+  var volume = 0
+  for index, line in catalog.lines {
+    if line.firm > 0 {
+      volume += min(line.firm, @loaded(index)) * line.totals.volume
+    }
+  }
+
+  volume
+}
+
 // The same order and seed always give the same tries.
 pub fn Search.new(take order: Order, seed: Int) -> Search {
   claim identical(result.order, order) and result.tries == 0
@@ -49,7 +60,7 @@ pub fn Search.new(take order: Order, seed: Int) -> Search {
     catalog,
     order,
     rng: random.new(seed),
-    score: score_of(plan.stacks),
+    score: score_of(plan.stacks, 0),
     best_plan: plan,
     plan,
   }
@@ -72,22 +83,24 @@ fn Search.try_once(edit self) {
   claim @score > old @score or identical(@best_plan, old @best_plan)
 
   proposal = if @tries == 0 { @pack_all() } else { @repack_some() }
-  score = score_of(proposal.stacks)
+  score = score_of(proposal.stacks, proposal.firm_volume(@catalog))
   if score > @score { @best_plan = proposal }
   if score >= @score { (@plan, @score) = (proposal, score) }
   @tries += 1
 }
 
 pub fn Search.best(self) -> Arrangement {
-  claim identical(result.order, @order) and is_score(@score, fills_of(result))
+  claim identical(result.order, @order) and is_score_of(@score, result)
 
   var cargoes = List<Cargo>(), loaded_sets = List<LoadedSet>()
   for i, stack in @best_plan.stacks {
     cargoes.push(labels.to_cargo(stack, 0, @best_plan.counts[i], @catalog, i, edit loaded_sets))
   }
 
-  arrangement.check(@order, cargoes, loaded_sets)
+  best = arrangement.check(@order, cargoes, loaded_sets)
     else panic("the search split a piece or a set, or loaded one that wasn't ordered")
+  if ranking.firm_volume(best) != @score.firm_volume { panic("the search miscounted what's firm") }
+  best
 }
 
 fn Search.pack_all(edit self) -> Plan {
@@ -134,10 +147,9 @@ fn Search.repack(edit self, edit plan: Plan, index: Size, kept: [Placement], sty
 }
 
 fn Search.demands_for(edit self, plan: Plan, index: Size) -> List<Demand> {
-  quantities = @order.pieces.map(piece => piece.quantity) + @order.sets.map(set => set.quantity)
-  var demands = List.filled_by(quantities.size, line => {
+  var demands = List.filled_by(@catalog.lines.size, line => {
     held = plan.counts[index][line]
-    Demand { line, limit: quantities[line] - plan.loaded(line) + held, held }
+    Demand { line, limit: @catalog.lines[line].quantity - plan.loaded(line) + held, held }
   })
 
   // Where lines share a piece, the first gets it. Sets begin ahead, since loose pieces are easier

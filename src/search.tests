@@ -16,11 +16,12 @@ test "every try keeps the rules, and the score is that of the arrangement" (seed
 }
 
 test "one search scores higher than another just if its report is better" (seed: u32) {
-  order = samples.random_order(seed)
+  order = each(samples.random_order(seed), samples.random_firm_order(seed))
   runs = [1, 2, 4, 8].map(tries => search(order, tries, tries))
   for a in runs {
     for b in runs {
-      expect (a.score > b.score) == inspector.is_better(report.of(a.best()), report.of(b.best()))
+      expect (a.score > b.score)
+        == inspector.is_better(order, report.of(a.best()), report.of(b.best()))
     }
   }
 }
@@ -100,7 +101,7 @@ test "the last better arrangement is the same, however the tries are split into 
   seed: u32,
   turns: Turns,
 ) {
-  order = samples.random_order(seed)
+  order = each(samples.random_order(seed), samples.random_firm_order(seed))
   var run = search(order, 1, seed), sent = run.best()
   for tries in turns {
     next = run.after(tries)
@@ -131,4 +132,23 @@ test "a 20-foot container takes fourteen tables with their six chairs each" {
   set_time_limit(120s)
   best = search(samples.dining_rooms(20), 200).best()
   expect best.sets_loaded(0) >= 14 and best.carton_count() == 8 * best.sets_loaded(0)
+}
+
+test "no try trades firm volume for filler" (seed: u32) {
+  order = samples.random_firm_order(seed)
+  var run = Search.new(order, seed), last = 0
+  for _ in 0..8 {
+    run.try_once()
+    firm_volume = inspector.firm_volume(order, report.of(run.best()))
+    expect firm_volume >= last and firm_volume == run.score.firm_volume
+    last = firm_volume
+  }
+}
+
+test "a firm table goes, though two sofas would fill more" {
+  (firm, expected) = each((0, [0, 0, 2]), (1, [1, 0, 1]))
+  var order = samples.in_line([4000], tables: 1, sofas: 2)
+  order.pieces[0].firm = firm
+  best = search(order, 500).best()
+  expect [0, 1, 2].map(index => best.loaded(index)) == expected
 }
