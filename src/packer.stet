@@ -68,6 +68,7 @@ pub fn pack(
 
   var loaded = tally.whole(), turns = List.filled_by(demands.size, i => i)
   rng.shuffle(edit turns)
+  turns.sort_by(i => demands[i].reserved == 0)
   for i in turns {
     loaded[i] += top_up(
       edit hold,
@@ -80,6 +81,33 @@ pub fn pack(
   }
 
   Packing { peak: max(filled, hold.stack.placements.size), hold, loaded }
+}
+
+// Packs as much of the first `firm` demands as it can, and only then fills the room that's left.
+pub fn pack_firm_first(
+  base: Hold,
+  kept: [Placement],
+  catalog: Catalog,
+  demands: [Demand],
+  firm: Size,
+  style: Style,
+  edit rng: Rng,
+) -> Packing {
+  only_firm = List.filled_by(demands.size, i => Demand {
+    ..demands[i],
+    limit: if i < firm { demands[i].limit } else { 0 },
+    reserved: 0,
+  })
+
+  first = pack(base, kept, catalog, only_firm, style, edit rng)
+  rest = List.filled_by(demands.size, i => Demand {
+    line: demands[i].line,
+    limit: demands[i].limit - first.loaded[i],
+  })
+
+  var second = pack(first.hold, [], catalog, rest, style, edit rng)
+  for i, count in first.loaded { second.loaded[i] += count }
+  second
 }
 
 fn tally_for(hold: Hold, catalog: Catalog, demands: [Demand], fill_percent: Int) -> Tally {

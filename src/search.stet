@@ -35,6 +35,14 @@ fn Plan.unload(edit self, index: Size) {
 
 fn Plan.loaded(self, line: Size) -> Int { @counts.sum(counts => counts[line]) }
 
+fn Plan.lacks_firm(self, catalog: Catalog) -> Bool {
+  for index, line in catalog.lines {
+    if line.firm > 0 and @loaded(index) < line.firm { return true }
+  }
+
+  false
+}
+
 fn Plan.firm_volume(self, catalog: Catalog) -> Int {
   var volume = 0
   for index, line in catalog.lines {
@@ -111,7 +119,9 @@ fn Search.pack_all(edit self) -> Plan {
 
 fn Search.repack_some(edit self) -> Plan {
   var plan = @plan
-  used = used_count(plan.stacks)
+
+  // What's firm may need some other container's room, even an empty one's.
+  used = if plan.lacks_firm(@catalog) { plan.stacks.size } else { used_count(plan.stacks) }
   index = @rng.below(if @rng.chance(0.1) { plan.stacks.size } else { max(used, 1) })
   before = plan.stacks[index]
 
@@ -137,32 +147,57 @@ fn Search.repack_some(edit self) -> Plan {
 
 // Packs one container with the pieces and sets that the others don't hold.
 fn Search.repack(edit self, edit plan: Plan, index: Size, kept: [Placement], style: Style) {
-  demands = @demands_for(plan, index)
+  (firm, unsold) = @demands_for(plan, index)
+  demands = firm + unsold
   empty = Hold.new(@order.containers[index], @catalog.shapes)
-  packed = packer.pack(empty, kept, @catalog, demands, style, edit @rng)
+  packed = if firm.is_empty() {
+    packer.pack(empty, kept, @catalog, demands, style, edit @rng)
+  } else if @tries == 0 or @rng.chance(if plan.lacks_firm(@catalog) { 0.7 } else { 0.05 }) {
+    packer.pack_firm_first(empty, kept, @catalog, demands, firm.size, style, edit @rng)
+  } else {
+    // Mixing the firm ones with the rest fills better. They're all owed from the start, so any
+    // urgency would put them first again.
+    packer.pack(empty, kept, @catalog, demands, Style { ..style, urgency: 1.0 }, edit @rng)
+  }
+
   var counts = List.filled(@catalog.lines.size, 0)
   for i, demand in demands { counts[demand.line] += packed.loaded[i] }
   plan.counts[index] = Frozen.of(counts)
   plan.stacks[index] = Frozen.of(packed.hold.stack)
 }
 
-fn Search.demands_for(edit self, plan: Plan, index: Size) -> List<Demand> {
-  var demands = List.filled_by(@catalog.lines.size, line => {
-    held = plan.counts[index][line]
-    Demand { line, limit: @catalog.lines[line].quantity - plan.loaded(line) + held, held }
-  })
-
+// Returns the demands for what's firm, which reserve what the container had of it, and for the
+// rest.
+fn Search.demands_for(edit self, plan: Plan, index: Size) -> (List<Demand>, List<Demand>) {
   // Where lines share a piece, the first gets it. Sets begin ahead, since loose pieces are easier
   // to top up with.
+  var lines = List.filled_by(@catalog.lines.size, line => line)
   if not @order.sets.is_empty() {
     if @tries == 0 {
-      demands.sort_by(demand => demand.line < @order.pieces.size)
+      lines.sort_by(line => line < @order.pieces.size)
     } else {
-      @rng.shuffle(edit demands)
+      @rng.shuffle(edit lines)
     }
   }
 
-  demands
+  var firm = List<Demand>(), unsold = List<Demand>()
+  for line in lines {
+    held = plan.counts[index][line]
+    elsewhere = plan.loaded(line) - held
+    sold = max(@catalog.lines[line].firm - elsewhere, 0)
+    reserved = min(held, sold)
+    if sold > 0 {
+      firm.push(Demand { line, limit: sold, held: reserved, reserved })
+    }
+
+    unsold.push(Demand {
+      line,
+      limit: @catalog.lines[line].quantity - elsewhere - sold,
+      held: held - reserved,
+    })
+  }
+
+  (firm, unsold)
 }
 
 // Keeps nothing, or what's in front of some point, or what's below some level.

@@ -1,5 +1,5 @@
 import ./inspector
-import ./order { Carton, Container }
+import ./order { Carton, Container, Piece }
 import ./report
 import ./samples { carton, container, piece, set, twenty_foot }
 
@@ -151,4 +151,59 @@ test "a firm table goes, though two sofas would fill more" {
   order.pieces[0].firm = firm
   best = search(order, 500).best()
   expect [0, 1, 2].map(index => best.loaded(index)) == expected
+}
+
+test "even the first arrangement has all the firm furniture, and filler around it" {
+  var order = Order { containers: [twenty_foot], pieces: samples.furniture(8) }
+  index = each(0..order.pieces.size)
+  order.pieces[index].firm = order.pieces[index].quantity
+  run = search(order, 1)
+  expect run.best().left_behind(index) == 0 and run.plan.stacks[0].fill_percent() >= 65
+}
+
+test "a firm piece that fits nowhere doesn't keep the rest from filling the container" {
+  var order = samples.in_line([1500], chairs: 5, sofas: 2)
+  order.pieces[2].firm = 2
+  expect search(order, each(1, 20)).best().loaded(1) == 3
+}
+
+test "a firm piece moves to an empty container to make room for another" {
+  order = Order {
+    containers: [container(10, 2, 1), container(20, 1, 1)],
+    pieces: [carton(10, 1, 1), carton(2, 2, 1)].map(only => Piece {
+      name: only.name,
+      quantity: 1,
+      firm: 1,
+      cartons: [only],
+    }),
+  }
+
+  expect search(order, 100).best().cargoes.map(held => held.volume()) == [4, 10]
+}
+
+// The best firm volume and volume for `items`, each a length and whether it's firm, in one row.
+fn best_row(items: [(Int, Bool)], room: Int) -> (Int, Int) {
+  (length, is_firm) = items.first() else return (0, 0)
+  without = best_row(items[1..], room)
+  if length > room { return without }
+  rest = best_row(items[1..], room - length)
+  within = (rest.0 + length * Int(is_firm), rest.1 + length)
+  if within > without { within } else { without }
+}
+
+test "in a single row, the search finds the best choice of sets, firm pieces and filler" {
+  set_time_limit(120s)
+  var rng = random.new(each(0..60))
+  room = 500 * rng.between(2, 16)
+  var order = samples.in_line([room], rng.below(3), rng.below(4), rng.below(3), rng.below(3))
+  for edit each in order.pieces { each.firm = rng.between(0, each.quantity) }
+  order.sets[0].firm = rng.between(0, order.sets[0].quantity)
+
+  items = List.filled_by(order.sets[0].quantity, i => (2500, i < order.sets[0].firm))
+    + order.pieces.flat_map(
+      each => List.filled_by(each.quantity, i => (Int(each.cartons[0].length), i < each.firm))
+    )
+  (firm_length, length) = best_row(items, room)
+  score = search(order, 500).score
+  expect (score.firm_volume, score.volume) == (1_000_000 * firm_length, 1_000_000 * length)
 }

@@ -6,8 +6,9 @@ import ./catalog { Catalog, Line }
 // A wish for one of the catalog's lines.
 pub data Demand {
   line: Size,
-  limit: Int,     // the most that may be loaded
-  held: Int = 0,  // the most that cartons which are kept from an earlier packing may begin
+  limit: Int,         // the most that may be loaded
+  held: Int = 0,      // the most that cartons which are kept from an earlier packing may begin
+  reserved: Int = 0,  // how many are begun before any carton is placed
 }
 
 pub type Tally { rows: List<Row>, entries: List<Entry>, volume_left: Int, weight_left: Int }
@@ -30,7 +31,12 @@ pub fn Tally.new(catalog: Catalog, demands: [Demand], volume: Int, weight: Int) 
     }
   }
 
-  Tally { rows, entries, volume_left: volume, weight_left: weight }
+  var tally = Tally { rows, entries, volume_left: volume, weight_left: weight }
+  for entry, demand in demands {
+    if demand.reserved > 0 { tally.begin(entry, demand.reserved) }
+  }
+
+  tally
 }
 
 // How many of this carton are missing from the pieces that have been begun.
