@@ -1,9 +1,12 @@
 // An order together with what goes in each of its containers. Clients are only ever shown an
 // Arrangement, and one can only be made by `check`.
+part proofs/arrangement
+
 import ./cargo { Cargo, Placement }
 import ./geometry { Cuboid }
 import ./order {
-  Carton, Order, Orientation, Piece, PieceSet, has_clear_names, has_clear_sets, members_named,
+  Carton, Order, Orientation, Piece, PieceSet, has_clear_names, has_clear_sets, max_cartons,
+  members_named,
 }
 
 pub type Arrangement {
@@ -62,6 +65,13 @@ pub fn Arrangement.left_behind(self, piece: Size) -> Int {
       == @order.pieces[piece].quantity
   }
 
+  prove every carton in 0..@order.pieces[piece].cartons.size {
+    @cargoes.sum(held => count_in_set(held.placements, none, piece, carton))
+      == loose_loaded(@cargoes, piece)
+  } by {
+    loose_cartons_add_up(self, piece, carton)
+  }
+
   @order.pieces[piece].quantity - @loaded(piece)
 }
 
@@ -114,7 +124,7 @@ fn check_pieces(pieces: [Piece], placements: [Placement]) -> Bool {
 fn check_sets(order: Order, cargoes: [Cargo], loaded_sets: [LoadedSet]) -> Bool {
   claim result == keeps_sets_whole(order, cargoes, loaded_sets)
 
-  if not order.check_sets() { return false }
+  if not order.check_sets() or loaded_sets.size > max_cartons { return false }
   for i, held in cargoes {
     if not held.placements.all(placement => {
       placement.loaded_set is not some(index) or loaded_sets.get(index)?.container == i
@@ -149,6 +159,7 @@ fn check_members(
     expected = set.count_of(piece)
     for carton in 0..piece.cartons.size {
       found = own.count(placement => placement.piece == index and placement.carton == carton)
+      prove found == count_in_set(placements, loaded_set, index, carton)
       if found != expected { return false }
     }
   }
@@ -172,6 +183,7 @@ pub spec fn matches_order(order: Order, cargoes: [Cargo]) -> Bool {
 // Each loaded set has all of its cartons in its own container, and none in another.
 pub spec fn keeps_sets_whole(order: Order, cargoes: [Cargo], loaded_sets: [LoadedSet]) -> Bool {
   has_clear_sets(order)
+    and loaded_sets.size <= 10_000
     and (every i, held in cargoes {
       every p in held.placements {
         if p.loaded_set is some(k) { k < loaded_sets.size and loaded_sets[k].container == i }

@@ -76,8 +76,23 @@ fn find_room_for_piece(before: Arrangement, name: Name, question: Question) -> A
     max(wider.pieces[piece].quantity, before.loaded(piece) + extra.sum())
   after = arrangement.check(wider, cargoes, before.loaded_sets)
     else panic("the packer split an extra piece")
-  proof none_is_loaded(before, piece)
-  Answer { arrangement: after, extra, is_at_limit }
+  answer = Answer { arrangement: after, extra, is_at_limit }
+  prove every index, each in answer.arrangement.order.pieces {
+    (each.name == name) == (index == piece)
+  }
+
+  prove adds_just_the_extra(answer, before, question) by {
+    whole_pieces_were_added(answer, before, question, shares, true)
+  }
+
+  prove if piece == before.order.pieces.size { loose_loaded(before.cargoes, piece) == 0 } by {
+    none_is_loaded(before, piece)
+  }
+
+  prove keeps_the_pieces(answer, before, question)
+  prove keeps_the_sets(answer, before, question)
+  prove keeps_the_limits(answer, before, question)
+  answer
 }
 
 fn find_room_for_set(before: Arrangement, name: Name, question: Question) -> Answer
@@ -99,11 +114,42 @@ fn find_room_for_set(before: Arrangement, name: Name, question: Question) -> Ans
     question.up_to,
   )
 
-  var loaded_sets = before.loaded_sets
-  for container, count in extra { loaded_sets.grow_by(count, LoadedSet { set, container }) }
+  loaded_sets = before.loaded_sets + extra_sets(set, extra)
   wider.sets[set].quantity = max(wider.sets[set].quantity, before.sets_loaded(set) + extra.sum())
   after = arrangement.check(wider, cargoes, loaded_sets) else panic("the packer split an extra set")
-  Answer { arrangement: after, extra, is_at_limit }
+  answer = Answer { arrangement: after, extra, is_at_limit }
+  prove every index, each in before.order.sets { (each.name == name) == (index == set) }
+  prove every index, piece in before.order.pieces {
+    shares[index] == asked_share(before.order, question, piece.name)
+  }
+
+  prove adds_just_the_extra(answer, before, question) by {
+    whole_pieces_were_added(answer, before, question, shares, false)
+  }
+
+  prove adds_just_the_sets(answer, before, question)
+  prove keeps_the_pieces(answer, before, question)
+  prove keeps_the_sets(answer, before, question)
+  prove keeps_the_limits(answer, before, question)
+  answer
+}
+
+fn extra_sets(set: Size, extra: [Int]) -> List<LoadedSet> {
+  require every count in extra { count >= 0 }
+  claim result.size == extra.sum() and every loaded in result { loaded.set == set }
+  claim every i, count in extra { result.count(loaded => loaded.container == i) == count }
+
+  var added = List<LoadedSet>()
+  for container, count in extra {
+    invariant added.size == extra[..container].sum() and every loaded in added { loaded.set == set }
+    invariant every i in 0..extra.size {
+      added.count(loaded => loaded.container == i) == if i < container { extra[i] } else { 0 }
+    }
+
+    added.grow_by(count, LoadedSet { set, container })
+  }
+
+  added
 }
 
 // Returns the piece's index.
@@ -140,6 +186,22 @@ fn add_checked(
   cartons: Int,
   up_to: Quantity,
 ) -> Added {
+  require cartons > 0
+  claim nothing_moved(before.cargoes, result.cargoes) and result.extra.size == before.cargoes.size
+  claim every i, extra in result.extra {
+    gains(
+      before.cargoes[i].placements,
+      result.cargoes[i].placements,
+      extra,
+      shares,
+      line < shares.size,
+    )
+  }
+
+  claim every extra in result.extra { extra >= 0 }
+  claim result.extra.sum() <= up_to
+  claim is_limited(result.extra.sum(), result.is_at_limit, up_to, spare_cartons(before), cartons)
+
   allowed = (order.max_cartons - before.carton_count()) / cartons
   wanted = min(up_to, allowed)
 
@@ -489,27 +551,28 @@ spec fn keeps_the_sets(answer: Answer, before: Arrangement, question: Question) 
 }
 
 spec fn keeps_the_limits(answer: Answer, before: Arrangement, question: Question) -> Bool {
-  extra = answer.extra.sum()
-  spare = 10_000 - before.cargoes.sum(held => held.placements.size)
-  after = answer.arrangement.order
-  extra <= question.up_to
-    and (every piece in after.pieces {
+  (extra, up_to, spare) = (answer.extra.sum(), question.up_to, spare_cartons(before))
+  extra <= up_to
+    and (every piece in answer.arrangement.order.pieces {
       if question.piece == piece.name {
-        is_limited(answer, question.up_to, spare, piece.cartons.size)
+        is_limited(extra, answer.is_at_limit, up_to, spare, piece.cartons.size)
       }
     })
     and every set in before.order.sets {
       if question.set == set.name {
-        is_limited(answer, question.up_to, spare, cartons_in(set, before.order.pieces))
+        is_limited(extra, answer.is_at_limit, up_to, spare, cartons_in(set, before.order.pieces))
       }
     }
 }
 
-// Each extra one has `cartons`, and the arrangement could take `spare` more.
-spec fn is_limited(answer: Answer, up_to: Int, spare: Int, cartons: Int) -> Bool {
-  extra = answer.extra.sum()
+spec fn spare_cartons(before: Arrangement) -> Int {
+  10_000 - before.cargoes.sum(held => held.placements.size)
+}
+
+// Each extra one has so many `cartons`.
+spec fn is_limited(extra: Int, is_at_limit: Bool, up_to: Int, spare: Int, cartons: Int) -> Bool {
   (extra == 0 or extra * cartons <= spare)
-    and answer.is_at_limit == (extra == up_to or (extra + 1) * cartons > spare)
+    and is_at_limit == (extra == up_to or (extra + 1) * cartons > spare)
 }
 
 // Every carton is in the same container, in the same place, turned the same way and in the same

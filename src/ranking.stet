@@ -44,12 +44,16 @@ pub fn firm_volume(arrangement: Arrangement) -> Int {
   pieces = arrangement.order.pieces
   var volume = 0
   for index, piece in pieces {
+    invariant volume == firm_in_pieces(arrangement, index)
+
     if piece.firm > 0 {
       volume += min(piece.firm, arrangement.loaded(index)) * piece.volume()
     }
   }
 
   for index, set in arrangement.order.sets {
+    invariant volume == firm_in_pieces(arrangement, pieces.size) + firm_in_sets(arrangement, index)
+
     if set.firm == 0 { continue }
     volume += min(set.firm, arrangement.sets_loaded(index))
       * pieces.sum(piece => set.count_of(piece) * piece.volume())
@@ -71,11 +75,21 @@ pub spec fn is_better(a: Arrangement, b: Arrangement) -> Bool {
 pub spec fn firm_volume_of(arrangement: Arrangement) -> Int {
   opaque
 
-  (pieces, sets) = (arrangement.order.pieces, arrangement.order.sets)
-  range_list(0, pieces.size)
-      .sum(k => min(pieces[k].firm, loose_loaded(arrangement.cargoes, k)) * piece_volume(pieces[k]))
-    + range_list(0, sets.size).sum(
-      k => min(sets[k].firm, count_sets(arrangement.loaded_sets, k)) * set_volume(sets[k], pieces)
+  firm_in_pieces(arrangement, arrangement.order.pieces.size)
+    + firm_in_sets(arrangement, arrangement.order.sets.size)
+}
+
+spec fn firm_in_pieces(arrangement: Arrangement, end: Int) -> Int {
+  piece = arrangement.order.pieces.get(end - 1) else return 0
+  firm_in_pieces(arrangement, end - 1)
+    + min(piece.firm, loose_loaded(arrangement.cargoes, end - 1)) * piece_volume(piece)
+}
+
+spec fn firm_in_sets(arrangement: Arrangement, end: Int) -> Int {
+  set = arrangement.order.sets.get(end - 1) else return 0
+  firm_in_sets(arrangement, end - 1)
+    + min(set.firm, count_sets(arrangement.loaded_sets, end - 1)) * set_volume(
+      set, arrangement.order.pieces,
     )
 }
 

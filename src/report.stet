@@ -1,11 +1,12 @@
 // An arrangement as a client sees it.
-part proofs/report
+part proofs/report, proofs/report_sets
 
 import ./arrangement {
-  Arrangement, LoadedSet, count_in_set, count_of, count_sets, loose_loaded, total_loaded,
+  Arrangement, LoadedSet, count_ahead, count_in_set, count_of, is_carton, rank_of, count_sets,
+  loose_loaded, total_loaded,
 }
 import ./cargo { Cargo, Placement, reach_of, volume_of }
-import ./order { Order, Orientation, Piece, PieceSet, has_clear_names }
+import ./order { Name, Order, Orientation, Piece, PieceSet, members_named }
 
 pub data Report { volume: Int, containers: List<Contents>, left_behind: List<LeftBehind> }
 
@@ -102,6 +103,9 @@ fn contents_of(arrangement: Arrangement, i: Size, edit numbers: [List<Int>]) -> 
     box = placement.box
     numbers[placement.piece][placement.carton] += 1
     shift = if has_sets { shift_for_sets(held.placements, turn) } else { 0 }
+    proof loose_keep_their_turns(held.placements, turn)
+    prove numbers[placement.piece][placement.carton] + shift
+      == number_of(earlier, held.placements, turn)
     (set, set_number) = set_of(placement, arrangement)
     sequence.push(Step {
       piece: piece.name,
@@ -131,7 +135,12 @@ fn contents_of(arrangement: Arrangement, i: Size, edit numbers: [List<Int>]) -> 
 // How far a carton moves among those of its kind, when they're sorted by set. Extra pieces may come
 // anywhere in the sequence.
 fn shift_for_sets(placements: [Placement], turn: Size) -> Int {
+  require turn < placements.size
+  claim count_of(placements[..turn], placements[turn].piece, placements[turn].carton) + 1 + result
+    == place_of(placements, turn)
+
   own = placements[turn]
+  proof splits_at(placements, turn, own)
   placements[turn..].count(other => is_alike(other, own) and set_rank(other) < set_rank(own))
     - placements[..turn].count(other => is_alike(other, own) and set_rank(other) > set_rank(own))
 }
@@ -203,17 +212,17 @@ spec fn names_its_set(step: Step, arrangement: Arrangement, p: Placement) -> Boo
 
 spec fn number_of(earlier: [Cargo], placements: [Placement], turn: Int) -> Int {
   p = placements.get(turn) else return 0
-  count_in(earlier, p.piece, p.carton)
-    + count_ahead(placements, p.loaded_set else 10_000, p.piece, p.carton)
-    + count_in_set(placements[..turn], p.loaded_set, p.piece, p.carton)
-    + 1
+  count_in(earlier, p.piece, p.carton) + place_of(placements, turn)
 }
 
-// How many of this carton are in the loaded sets before the one at `rank`.
-spec fn count_ahead(placements: [Placement], rank: Int, piece: Int, carton: Int) -> Int {
-  placements.count(
-    p => p.piece == piece and p.carton == carton and (p.loaded_set else 10_000) < rank
-  )
+// A carton's place among those of its kind in its container, from 1.
+spec fn place_of(placements: [Placement], turn: Int) -> Int {
+  opaque
+
+  p = placements.get(turn) else return 0
+  count_ahead(placements, rank_of(p), p.piece, p.carton)
+    + count_in_set(placements[..turn], p.loaded_set, p.piece, p.carton)
+    + 1
 }
 
 spec fn count_in(cargoes: [Cargo], piece: Int, carton: Int) -> Int {
@@ -248,10 +257,6 @@ spec fn is_the_rest(left: LeftBehind, quantity: Int, firm: Int, loaded: Int) -> 
     and if left.firm is some(told) { told > 0 and told == firm - loaded } else { loaded >= firm }
 }
 
-spec fn listed(left_behind: [LeftBehind], piece: Str) -> Int {
-  left_behind.sum(left => if left.piece == piece { left.quantity } else { 0 })
-}
-
 spec fn has_counted(
   numbers: [List<Int>],
   pieces: [Piece],
@@ -271,9 +276,10 @@ spec fn has_counted(
 pub proof fn every_piece_is_whole_or_listed(report: Report, arrangement: Arrangement) {
   require describes(report, arrangement)
 
-  // The pieces that aren't listed are numbered from 1, and each is whole in one container.
+  // The pieces that aren't listed, loose or in sets, are numbered from 1, and each is whole in one
+  // container.
   claim every piece in arrangement.order.pieces {
-    every number in 1..=piece.quantity - listed(report.left_behind, piece.name) {
+    every number in 1..=unlisted(report, arrangement.order, piece) {
       any home in 0..report.containers.size { is_whole_in(report, home, piece, number) }
     }
   }
@@ -284,6 +290,12 @@ pub proof fn every_piece_is_whole_or_listed(report: Report, arrangement: Arrange
   }
 
   pieces = arrangement.order.pieces
+  prove every k, piece in pieces {
+    unlisted(report, arrangement.order, piece) == total_loaded(arrangement.cargoes, k)
+  } by {
+    unlisted_are_loaded(report, arrangement, k)
+  }
+
   prove every piece in 0..pieces.size {
     every number in 1..=total_loaded(arrangement.cargoes, piece) {
       any home in 0..report.containers.size { is_whole_in(report, home, pieces[piece], number) }
@@ -298,6 +310,180 @@ pub proof fn every_piece_is_whole_or_listed(report: Report, arrangement: Arrange
     }
   } by {
     step_was_ordered(report, arrangement, i, turn)
+  }
+}
+
+// Nor is a set split between containers, short of a carton, or neither loaded nor listed.
+pub proof fn every_set_is_whole_or_listed(report: Report, arrangement: Arrangement) {
+  require describes(report, arrangement)
+
+  // The sets that aren't listed are numbered from 1, and each is whole in one container.
+  claim every set in arrangement.order.sets {
+    every number in 1..=set.quantity - listed(report.left_behind, none, set.name) {
+      any home in 0..report.containers.size {
+        is_set_in(report, home, arrangement.order.pieces, set, number)
+      }
+    }
+  }
+
+  // Every other carton is loose.
+  claim every contents in report.containers {
+    every step in contents.sequence { is_loose_or_ordered(report, arrangement.order.sets, step) }
+  }
+
+  (pieces, sets) = (arrangement.order.pieces, arrangement.order.sets)
+  prove every s, set in sets {
+    set.quantity - listed(report.left_behind, none, set.name)
+      == count_sets(arrangement.loaded_sets, s)
+  } by {
+    set_is_listed(report, arrangement, s)
+  }
+
+  prove every s in 0..sets.size {
+    every number in 1..=count_sets(arrangement.loaded_sets, s) {
+      any home in 0..report.containers.size { is_set_in(report, home, pieces, sets[s], number) }
+    }
+  } by {
+    set_has_a_home(report, arrangement, s, number)
+  }
+
+  prove every i in 0..report.containers.size {
+    every turn in 0..report.containers[i].sequence.size {
+      is_loose_or_ordered(report, sets, report.containers[i].sequence[turn])
+    }
+  } by {
+    set_was_ordered(report, arrangement, i, turn)
+  }
+}
+
+// Nor is a table's top in one set, and its legs in another or loose.
+pub proof fn no_piece_is_in_two_sets(
+  report: Report,
+  arrangement: Arrangement,
+  i: Size,
+  a: Size,
+  b: Size,
+) {
+  spec steps = report.containers[i].sequence
+
+  require describes(report, arrangement), i < report.containers.size, a < steps.size, b < steps.size
+  require steps[a].piece == steps[b].piece, steps[a].number == steps[b].number
+
+  claim steps[a].set == steps[b].set and steps[a].set_number == steps[b].set_number
+
+  one_number_has_one_rank(report, arrangement, i, a, b)
+}
+
+// Nor does something that's sold stay behind without the salesperson being told.
+pub proof fn every_firm_one_is_loaded_or_listed(report: Report, arrangement: Arrangement) {
+  spec left_behind = report.left_behind
+
+  require describes(report, arrangement)
+
+  claim every piece in arrangement.order.pieces {
+    every carton in piece.cartons {
+      loose = loose_copies(report, piece.name, carton.name)
+      listed(left_behind, piece.name, none) == piece.quantity - loose
+        and listed_firm(left_behind, piece.name, none) == max(piece.firm - loose, 0)
+    }
+  }
+
+  // every_set_is_whole_or_listed shows that just so many are loaded.
+  claim every set in arrangement.order.sets {
+    loaded = set.quantity - listed(left_behind, none, set.name)
+    listed_firm(left_behind, none, set.name) == max(set.firm - loaded, 0)
+  }
+
+  prove every k, piece in arrangement.order.pieces {
+    is_listed(
+      left_behind,
+      piece.name,
+      none,
+      piece.quantity,
+      piece.firm,
+      loose_loaded(arrangement.cargoes, k),
+    )
+  } by {
+    piece_is_listed(report, arrangement, k)
+  }
+
+  prove every k, piece in arrangement.order.pieces {
+    every c, carton in piece.cartons {
+      loose_copies(report, piece.name, carton.name) == loose_loaded(arrangement.cargoes, k)
+    }
+  } by {
+    loose_copies_add_up(report, arrangement, k, c)
+  }
+
+  prove every s, set in arrangement.order.sets {
+    is_listed(
+      left_behind,
+      none,
+      set.name,
+      set.quantity,
+      set.firm,
+      count_sets(arrangement.loaded_sets, s),
+    )
+  } by {
+    set_is_listed(report, arrangement, s)
+  }
+}
+
+spec fn listed(left_behind: [LeftBehind], piece: Name?, set: Name?) -> Int {
+  left_behind.sum(left => if left.piece == piece and left.set == set { left.quantity } else { 0 })
+}
+
+spec fn listed_firm(left_behind: [LeftBehind], piece: Name?, set: Name?) -> Int {
+  left_behind.sum(left => if left.piece == piece and left.set == set {
+    left.firm else 0
+  } else {
+    0
+  })
+}
+
+// How many of a piece were ordered, loose or in sets, and aren't listed as left behind.
+spec fn unlisted(report: Report, order: Order, piece: Piece) -> Int {
+  opaque
+
+  piece.quantity
+    - listed(report.left_behind, piece.name, none)
+    + order.sets.sum(
+      set => (set.quantity - listed(report.left_behind, none, set.name))
+        * members_named(set, piece.name)
+    )
+}
+
+spec fn loose_copies(report: Report, piece: Str, carton: Str) -> Int {
+  report.containers.sum(contents => set_copies(contents.sequence, none, none, piece, carton))
+}
+
+// The container at `home` has the cartons of each of this set's members, and the others have none
+// of this set's.
+spec fn is_set_in(report: Report, home: Int, pieces: [Piece], set: PieceSet, number: Int) -> Bool {
+  every i, contents in report.containers {
+    every piece in pieces {
+      every carton in piece.cartons {
+        set_copies(contents.sequence, set.name, number, piece.name, carton.name)
+          == if i == home { members_named(set, piece.name) } else { 0 }
+      }
+    }
+  }
+}
+
+spec fn set_copies(sequence: [Step], set: Name?, number: Int?, piece: Str, carton: Str) -> Int {
+  sequence.count(
+    step => step.set == set
+      and step.set_number == number
+      and step.piece == piece
+      and step.carton == carton
+  )
+}
+
+spec fn is_loose_or_ordered(report: Report, sets: [PieceSet], step: Step) -> Bool {
+  number = step.set_number else return step.set is none
+  any set in sets {
+    step.set == set.name
+      and 1 <= number <= set.quantity - listed(report.left_behind, none, set.name)
   }
 }
 
@@ -318,6 +504,6 @@ spec fn is_part_of_order(report: Report, order: Order, step: Step) -> Bool {
   any piece in order.pieces {
     piece.name == step.piece
       and piece.cartons.any(carton => carton.name == step.carton)
-      and 1 <= step.number <= piece.quantity - listed(report.left_behind, piece.name)
+      and 1 <= step.number <= unlisted(report, order, piece)
   }
 }

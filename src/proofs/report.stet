@@ -1,40 +1,192 @@
 // Why the numbers in a report put each piece in one container.
 part of report
 
-// Within a container, a kind of carton takes the next numbers, once each.
-proof fn numbers_run_on(
+proof fn splits_at(placements: [Placement], turn: Int, own: Placement) {
+  spec rank = rank_of(own)
+
+  require 0 <= turn <= placements.size
+
+  claim count_ahead(placements, rank, own.piece, own.carton)
+    == count_ahead(placements[..turn], rank, own.piece, own.carton)
+      + placements[turn..].count(other => is_alike(other, own) and set_rank(other) < set_rank(own))
+  claim count_of(placements[..turn], own.piece, own.carton)
+    == count_ahead(placements[..turn], rank, own.piece, own.carton)
+      + count_in_set(placements[..turn], own.loaded_set, own.piece, own.carton)
+      + placements[..turn].count(other => is_alike(other, own) and set_rank(other) > set_rank(own))
+}
+
+proof fn loose_keep_their_turns(placements: [Placement], turn: Int) {
+  require 0 <= turn < placements.size
+  claim if every p in placements { p.loaded_set is none } {
+    place_of(placements, turn)
+      == count_of(placements[..turn], placements[turn].piece, placements[turn].carton) + 1
+  }
+}
+
+// Whether the cartons of this rank take this place among those of their kind.
+spec fn takes_place(
+  placements: [Placement],
+  rank: Int,
+  piece: Int,
+  carton: Int,
+  place: Int,
+) -> Bool {
+  count_ahead(placements, rank, piece, carton)
+    < place
+    <= count_ahead(placements, rank + 1, piece, carton)
+}
+
+proof fn ahead_grows(placements: [Placement], low: Int, high: Int, piece: Int, carton: Int) {
+  claim if low <= high {
+    count_ahead(placements, low, piece, carton) <= count_ahead(placements, high, piece, carton)
+  }
+}
+
+proof fn place_is_its_ranks(placements: [Placement], turn: Int) {
+  spec p = placements[turn]
+
+  require 0 <= turn < placements.size
+
+  claim takes_place(placements, rank_of(p), p.piece, p.carton, place_of(placements, turn))
+  claim 1 <= place_of(placements, turn) <= count_of(placements, p.piece, p.carton)
+
+  arrangement.ranks_add_up(placements, rank_of(p), p.piece, p.carton)
+  prove count_in_set(placements[..turn], p.loaded_set, p.piece, p.carton)
+    < count_in_set(placements, p.loaded_set, p.piece, p.carton)
+  ahead_grows(placements, rank_of(p) + 1, 10_001, p.piece, p.carton)
+}
+
+// The rank below `end` that takes this place.
+spec fn rank_at(placements: [Placement], piece: Int, carton: Int, place: Int, end: Int) -> Int {
+  decreases end
+  claim if end > 0
+      and count_ahead(placements, 0, piece, carton)
+        < place
+        <= count_ahead(placements, end, piece, carton) {
+    0 <= result < end and takes_place(placements, result, piece, carton, place)
+  }
+
+  if end <= 1 or place > count_ahead(placements, end - 1, piece, carton) {
+    end - 1
+  } else {
+    rank_at(placements, piece, carton, place, end - 1)
+  }
+}
+
+// How many of the first `turns` cartons are of this kind, and have this place.
+spec fn takers(placements: [Placement], piece: Int, carton: Int, place: Int, turns: Int) -> Int {
+  p = placements.get(turns - 1) else return 0
+  takers(placements, piece, carton, place, turns - 1)
+    + Int(p.piece == piece and p.carton == carton and place_of(placements, turns - 1) == place)
+}
+
+// Within a set, or among the loose ones, a kind of carton takes the next places, once each.
+proof fn places_run_on(
+  placements: [Placement],
+  loaded_set: Int?,
+  piece: Int,
+  carton: Int,
+  place: Int,
+  turns: Int,
+) {
+  spec rank = loaded_set else 10_000
+
+  require 0 <= turns <= placements.size, loaded_set != 10_000
+  require takes_place(placements, rank, piece, carton, place)
+  decreases turns
+
+  claim takers(placements, piece, carton, place, turns) == Int(
+    place - count_ahead(placements, rank, piece, carton)
+      <= count_in_set(placements[..turns], loaded_set, piece, carton)
+  )
+
+  if turns > 0 {
+    p = placements[turns - 1]
+    places_run_on(placements, loaded_set, piece, carton, place, turns - 1)
+    place_is_its_ranks(placements, turns - 1)
+    ahead_grows(placements, rank + 1, rank_of(p), piece, carton)
+    ahead_grows(placements, rank_of(p) + 1, rank, piece, carton)
+  }
+}
+
+proof fn no_place_is_outside(
+  placements: [Placement],
+  piece: Int,
+  carton: Int,
+  place: Int,
+  turns: Int,
+) {
+  require 0 <= turns <= placements.size, not 0 < place <= count_of(placements, piece, carton)
+  decreases turns
+  claim takers(placements, piece, carton, place, turns) == 0
+
+  if turns > 0 {
+    no_place_is_outside(placements, piece, carton, place, turns - 1)
+    place_is_its_ranks(placements, turns - 1)
+  }
+}
+
+proof fn each_place_is_taken_once(placements: [Placement], piece: Int, carton: Int, place: Int) {
+  claim takers(placements, piece, carton, place, placements.size)
+    == Int(0 < place <= count_of(placements, piece, carton))
+
+  if 0 < place <= count_of(placements, piece, carton) {
+    rank = rank_at(placements, piece, carton, place, 10_001)
+    arrangement.ranks_add_up(placements, rank, piece, carton)
+    if rank == 10_000 {
+      places_run_on(placements, none, piece, carton, place, placements.size)
+    } else {
+      places_run_on(placements, rank, piece, carton, place, placements.size)
+    }
+  } else {
+    no_place_is_outside(placements, piece, carton, place, placements.size)
+  }
+}
+
+proof fn numbers_follow_places(
   contents: Contents,
-  arrangement: Arrangement,
+  arranged: Arrangement,
   i: Int,
   piece: Int,
   carton: Int,
   number: Int,
   turns: Int,
 ) {
-  spec pieces = arrangement.order.pieces
-  spec earlier = arrangement.cargoes[..i]
-  spec held = arrangement.cargoes[i]
+  spec ordered = arranged.order.pieces[piece]
+  spec placements = arranged.cargoes[i].placements
 
-  require 0 <= i < arrangement.cargoes.size, describes_cargo(contents, arrangement, i)
-  require 0 <= piece < pieces.size, 0 <= carton < pieces[piece].cartons.size
-  require 0 <= turns <= held.placements.size
+  require 0 <= i < arranged.cargoes.size, describes_cargo(contents, arranged, i)
+  require is_carton(arranged, piece, carton), 0 <= turns <= placements.size
   decreases turns
 
-  claim copies(
-    contents.sequence[..turns],
-    pieces[piece].name,
-    number,
-    pieces[piece].cartons[carton].name,
-  )
-    == Int(
-      0
-        < number - count_in(earlier, piece, carton)
-        <= count_of(held.placements[..turns], piece, carton)
+  claim copies(contents.sequence[..turns], ordered.name, number, ordered.cartons[carton].name)
+    == takers(
+      placements,
+      piece,
+      carton,
+      number - count_in(arranged.cargoes[..i], piece, carton),
+      turns,
     )
 
   if turns > 0 {
-    numbers_run_on(contents, arrangement, i, piece, carton, number, turns - 1)
+    numbers_follow_places(contents, arranged, i, piece, carton, number, turns - 1)
+    names_tell_apart(contents.sequence[turns - 1], arranged, placements[turns - 1], piece, carton)
   }
+}
+
+proof fn names_tell_apart(
+  step: Step,
+  arranged: Arrangement,
+  p: Placement,
+  piece: Int,
+  carton: Int,
+) {
+  spec ordered = arranged.order.pieces[piece]
+
+  require is_carton(arranged, piece, carton), describes_carton(step, arranged.order.pieces, p)
+
+  claim (step.piece == ordered.name and step.carton == ordered.cartons[carton].name)
+    == (p.piece == piece and p.carton == carton)
 }
 
 proof fn cartons_keep_pace(arrangement: Arrangement, piece: Int, carton: Int, end: Int) {
@@ -92,7 +244,13 @@ proof fn piece_has_a_home(report: Report, arrangement: Arrangement, piece: Int, 
       ) == Int(i == home)
     }
   } by {
-    numbers_run_on(
+    each_place_is_taken_once(
+      cargoes[i].placements,
+      piece,
+      carton,
+      number - count_in(cargoes[..i], piece, carton),
+    )
+    numbers_follow_places(
       report.containers[i],
       arrangement,
       i,
@@ -116,6 +274,6 @@ proof fn step_was_ordered(report: Report, arrangement: Arrangement, i: Int, turn
   p = cargoes[i].placements[turn]
   cartons_keep_pace(arrangement, p.piece, p.carton, i)
   loaded_grows(cargoes, p.piece, i, cargoes.size)
-  prove count_of(cargoes[i].placements[..turn], p.piece, p.carton)
-    < count_of(cargoes[i].placements, p.piece, p.carton)
+  place_is_its_ranks(cargoes[i].placements, turn)
+  unlisted_are_loaded(report, arrangement, p.piece)
 }
