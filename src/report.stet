@@ -96,6 +96,8 @@ fn contents_of(arrangement: Arrangement, i: Size, edit numbers: [List<Int>]) -> 
     invariant has_counted(numbers, pieces, earlier, held.placements[..turn])
     invariant sequence.size == turn
     invariant every k in 0..turn { describes_carton(sequence[k], pieces, held.placements[k]) }
+
+    // Each step so far also has its set and its number.
     invariant every k in 0..turn { names_its_set(sequence[k], arrangement, held.placements[k]) }
     invariant every k in 0..turn { sequence[k].number == number_of(earlier, held.placements, k) }
 
@@ -332,12 +334,6 @@ pub proof fn every_set_is_whole_or_listed(report: Report, arrangement: Arrangeme
   }
 
   (pieces, sets) = (arrangement.order.pieces, arrangement.order.sets)
-  prove every s, set in sets {
-    set.quantity - listed(report.left_behind, none, set.name)
-      == count_sets(arrangement.loaded_sets, s)
-  } by {
-    set_is_listed(report, arrangement, s)
-  }
 
   prove every s in 0..sets.size {
     every number in 1..=count_sets(arrangement.loaded_sets, s) {

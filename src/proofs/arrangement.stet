@@ -93,11 +93,6 @@ proof fn one_more_set(sets: [PieceSet], loaded_sets: [LoadedSet], k: Int, piece:
   claim total_in_sets(sets, loaded_sets[..k + 1], piece)
     == total_in_sets(sets, loaded_sets[..k], piece) + members_named(sets[loaded_sets[k].set], piece)
 
-  prove every s in 0..sets.size {
-    count_sets(loaded_sets[..k + 1], s)
-      == count_sets(loaded_sets[..k], s) + Int(s == loaded_sets[k].set)
-  }
-
   sum_differs_at(
     range_list(0, sets.size),
     loaded_sets[k].set,

@@ -50,10 +50,8 @@ proof fn place_is_its_ranks(placements: [Placement], turn: Int) {
   claim takes_place(placements, rank_of(p), p.piece, p.carton, place_of(placements, turn))
   claim 1 <= place_of(placements, turn) <= count_of(placements, p.piece, p.carton)
 
-  arrangement.ranks_add_up(placements, rank_of(p), p.piece, p.carton)
   prove count_in_set(placements[..turn], p.loaded_set, p.piece, p.carton)
     < count_in_set(placements, p.loaded_set, p.piece, p.carton)
-  ahead_grows(placements, rank_of(p) + 1, 10_001, p.piece, p.carton)
 }
 
 // The rank below `end` that takes this place.
@@ -101,11 +99,8 @@ proof fn places_run_on(
   )
 
   if turns > 0 {
-    p = placements[turns - 1]
     places_run_on(placements, loaded_set, piece, carton, place, turns - 1)
     place_is_its_ranks(placements, turns - 1)
-    ahead_grows(placements, rank + 1, rank_of(p), piece, carton)
-    ahead_grows(placements, rank_of(p) + 1, rank, piece, carton)
   }
 }
 

@@ -45,10 +45,6 @@ proof fn piece_has_its_entry(all: [LeftBehind], arranged: Arrangement, k: Int) {
     loose_loaded(arranged.cargoes, k),
   )
 
-  prove every j in arranged.order.pieces.size..all.size { all[j].piece is none } by {
-    prove all[j].set == arranged.order.sets[j - arranged.order.pieces.size].name
-  }
-
   one_entry_counts(all, k, piece.name, none, all.size)
 }
 
@@ -66,10 +62,6 @@ proof fn set_has_its_entry(all: [LeftBehind], arranged: Arrangement, s: Int) {
     set.firm,
     count_sets(arranged.loaded_sets, s),
   )
-
-  prove every j in first..all.size {
-    all[j].piece is none and all[j].set == arranged.order.sets[j - first].name
-  }
 
   one_entry_counts(all, first + s, none, set.name, all.size)
 }
@@ -329,8 +321,6 @@ proof fn one_number_has_one_rank(report: Report, arranged: Arrangement, i: Int, 
   (p, q) = (placements[a], placements[b])
   prove p.piece == q.piece
   cartons_keep_pace(arranged, p.piece, p.carton, i)
-  cartons_keep_pace(arranged, q.piece, q.carton, i)
-  prove place_of(placements, a) == place_of(placements, b)
   place_is_that_of_first_carton(arranged, i, a)
   place_is_that_of_first_carton(arranged, i, b)
   ahead_grows(placements, rank_of(p) + 1, rank_of(q), p.piece, 0)
@@ -347,5 +337,4 @@ proof fn place_is_that_of_first_carton(arranged: Arrangement, i: Int, turn: Int)
 
   place_is_its_ranks(placements, turn)
   arrangement.sets_keep_pace(arranged, i, rank_of(p), p.piece, p.carton)
-  arrangement.sets_keep_pace(arranged, i, rank_of(p) + 1, p.piece, p.carton)
 }
