@@ -1,42 +1,31 @@
 // Runs the built server on real sockets, with the largest order and with many searches at once.
-import exec
 import json
 import net
 import random
-import settings
 import tasks
-import unix
 import server/listener { Connection }
 import /src/order { Carton, Container, Order, Orientation, Piece }
-import /src/protocol { Fit, Found, Pack, Refusal, Reply, Request, Room, Show, Stop }
+import /src/protocol { Fit, Found, Pack, Refusal, Request, Show, Stop }
 import /src/report { Report }
+import ./support/harness {
+  ask, cube, high_cube, pack, receive, send, show, two_carton_pieces, with_server,
+}
 
-const high_cube = Container { length: 12_032, width: 2352, height: 2698, payload: 26_500_000 }
 const bedrooms_json: [u8] = embed "bedrooms.json"
 
 fn main() {
-  program = Env.get("PROGRAM") else panic("PROGRAM isn't set")
-  port = settings.port("PORT") else panic("PORT isn't set")
-  command = exec.any_program(program, ["--listen", "127.0.0.1:{port}"])
-  :started(server) = exec.start(command, exec.Start { output: :pipe, error: :inherit })
-    else panic("the server didn't start")
-  if Exec.stream(server, :output)?.next() is none { panic("the server didn't start") }
-
-  (searcher_socket, asker_socket) = (net.connect("127.0.0.1", port), net.connect("127.0.0.1", port))
-  var searcher = listener.wrap_outgoing(searcher_socket.id(), 60s)
-  var asker = listener.wrap_outgoing(asker_socket.id(), 60s)
-  leave_replies_unread(port, pack_largest_order(edit asker))
-  ask_during_searches(edit searcher, edit asker)
-  ask_about_awkward_pieces(edit asker)
-  end_on_time(edit searcher)
-  repeat_in_turn(edit searcher)
-  repeat_at_once(edit searcher)
-
-  // On Windows, :term is a kill.
-  stopped = exec.stop(server, :term, 10s)
-  if stopped is not :exited(0) and Process.system() is not :windows {
-    panic("the server didn't stop cleanly")
-  }
+  with_server(port => {
+    (searcher_socket, asker_socket) =
+      (net.connect("127.0.0.1", port), net.connect("127.0.0.1", port))
+    var searcher = listener.wrap_outgoing(searcher_socket.id(), 60s)
+    var asker = listener.wrap_outgoing(asker_socket.id(), 60s)
+    leave_replies_unread(port, pack_largest_order(edit asker))
+    ask_during_searches(edit searcher, edit asker)
+    ask_about_awkward_pieces(edit asker)
+    end_on_time(edit searcher)
+    repeat_in_turn(edit searcher)
+    repeat_at_once(edit searcher)
+  })
 }
 
 // 10,000 cartons of 500 kinds, for 20 containers. Returns the handle.
@@ -234,58 +223,6 @@ fn pack_bedrooms(
 // This is for orders with one container.
 fn is_better(a: Report, b: Report) -> Bool {
   (a.volume, a.containers[0].free_length) > (b.volume, b.containers[0].free_length)
-}
-
-// Returns the handle of the last arrangement.
-fn pack(edit client: Connection, order: Order) -> Text {
-  send(edit client, :pack(Pack { id: "pack", order, tries: 3 }))
-  loop {
-    match receive(edit client) {
-      :arrangement(_) => {}
-      :done(done) => return done.handle else panic("there's no arrangement")
-      else => panic("the order was refused")
-    }
-  }
-}
-
-fn show(edit client: Connection, handle: Str) -> Report {
-  send(edit client, :show(Show { id: "show", handle }))
-  :arrangement(found) = receive(edit client) else panic("the handle wasn't shown")
-  found.arrangement
-}
-
-fn ask(edit client: Connection, question: Fit) -> Room {
-  send(edit client, :fit(question))
-  :room(room) = receive(edit client) else panic("the question was refused")
-  room
-}
-
-fn send(edit client: Connection, request: Request) {
-  client.send("{json.encode(request)}\n")
-  client.flush()
-}
-
-fn receive(edit client: Connection) -> Reply { json.decode<Reply>(client.read_line(16 << 20)) }
-
-fn cube(side: order.Millimeters) -> Carton {
-  Carton { name: "cube", length: side, width: side, height: side, weight: 1, max_load: 1000 }
-}
-
-fn two_carton_pieces(count: Size, quantity: order.Quantity) -> List<Piece> {
-  var rng = random.new(1)
-  List.filled_by(count, i => {
-    cartons = ["top", "base"].map(name => Carton {
-      name,
-      length: rng.between(400, 1800),
-      width: rng.between(300, 700),
-      height: rng.between(80, 400),
-      weight: rng.between(5000, 30_000),
-      max_load: rng.between(20_000, 400_000),
-      orientations: copy Orientation.all[..4],
-    })
-
-    Piece { name: "piece {i}", quantity, cartons }
-  })
 }
 
 // Their cartons are small, weak and all different, which is slowest for the packer.
