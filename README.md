@@ -1,6 +1,6 @@
 # Furniture container loading
 
-A TCP server that fits cartons into shipping containers. It keeps the cartons of each bed or table together, streams better arrangements as it finds them, and says how many more chairs an arrangement could take while the searches go on.
+A TCP server that fits cartons into shipping containers. It keeps the cartons of each bed or table together, and the pieces of each set. It loads what's already sold first, streams better arrangements as it finds them, and says how many more chairs an arrangement could take while the searches go on.
 
     stet build
     tmp/main --listen 127.0.0.1:9000
@@ -48,11 +48,11 @@ Lengths are whole millimeters, and weights are whole grams. `x` runs from the fr
 | Request | Fields | Replies |
 |-|-|-|
 | `pack` | `order`, and optionally `seconds` (10), `tries` (no limit) and `seed` (0) | An `arrangement` for each improvement, and then `done` |
-| `fit` | `handle`, the name of a `piece`, its `cartons` if it isn't in the order, and optionally `up_to` | `room` |
+| `fit` | `handle`, and optionally `up_to`. Then either the name of a `piece`, with its `cartons` if it isn't in the order, or the name of one of the order's sets as `set` | `room` |
 | `show` | `handle` | `arrangement` |
 | `stop` | Only the `id` of the call to stop | None of its own. A search ends with `done`, and another call with the error `stopped` |
 
-An **order** has `containers` and `pieces`, as in the example. A container has its inside `length`, `width` and `height`, and a `payload`. A piece has a `name`, a `quantity`, and the `cartons` that make up one of it.
+An **order** has `containers` and `pieces`, as in the example, and may have `sets`. A container has its inside `length`, `width` and `height`, and a `payload`. A piece has a `name`, a `quantity`, and the `cartons` that make up one of it.
 
 | A carton's field | Meaning |
 |-|-|
@@ -63,41 +63,55 @@ An **order** has `containers` and `pieces`, as in the example. A container has i
 
 | Reply | Fields |
 |-|-|
-| `arrangement` | A `handle`, and an `arrangement` with its `volume`, its `containers`, and a `left_behind` list of `piece` and `quantity` |
+| `arrangement` | A `handle`, and an `arrangement` with its `volume`, its `containers`, and a `left_behind` list of `piece` or `set`, `quantity`, and `firm` if any of those are |
 | `done` | A `reason` (`out_of_time`, `out_of_tries` or `stopped`), the number of `tries`, and the best `handle`, unless it was stopped before it had one |
-| `room` | How many `extra` pieces fit, the same `by_container`, and the `handle` of the arrangement that has them. `is_at_limit` says that the count ended at `up_to` or at 10,000 cartons |
+| `room` | How many `extra` pieces or sets fit, the same `by_container`, and the `handle` of the arrangement that has them. `is_at_limit` says that the count ended at `up_to` or at 10,000 cartons |
 | `error` | A `code` and a `message`. It ends its call. One with no `id` ends the connection |
 
-Each container of an arrangement has its `volume`, `weight`, `free_length` at the door, and `sequence` of cartons in the order of loading. A carton there has its `piece`, `number` and `carton` (as in bed, 3, headboard), its `orientation`, its corner `x`, `y` and `z`, its `length`, `width` and `height` as it stands, and the `load` on it.
+Each container of an arrangement has its `volume`, `weight`, `free_length` at the door, and `sequence` of cartons in the order of loading. A carton there has its `piece`, `number` and `carton` (as in bed, 3, headboard), its `orientation`, its corner `x`, `y` and `z`, its `length`, `width` and `height` as it stands, and the `load` on it. If it's in a set, it also has that `set` and its `set_number`.
 
 The codes are `bad_request`, `unknown_handle`, `id_in_use`, `busy`, `stopped`, `too_long`, `idle`, `shutting_down` and `internal_error`. A request that reuses a running call's id is refused, and that call goes on.
 
-One arrangement is better than another if it loads more volume. Ties go to the one that leaves more containers empty at the end of the list, then less in the last one that's used, and then more room at that one's door.
+One arrangement is better than another if it loads more firm volume, or else as much of that and more volume. Ties go to the one that leaves more containers empty at the end of the list, then less in the last one that's used, and then more room at that one's door.
+
+**Sets.** A set travels whole in one container, or stays behind whole. This is twenty tables with six chairs each, of which eight are sold:
+
+```json
+"sets": [{"name": "dining", "quantity": 20, "firm": 8,
+          "members": [{"piece": "table", "quantity": 1}, {"piece": "chair", "quantity": 6}]}]
+```
+
+Its `members` name pieces of the order, each once and with a `quantity` of 1 or more. A piece may be in several sets. Its own `quantity` counts only *loose* ones, on top of those in sets, and may be 0. `set_number` runs from 1 for each set's name, and a piece's `number` runs over loose ones and those in sets together. `left_behind` lists the loose pieces and then the sets, in the order given.
+
+**Firm quantities.** A piece or a set may have `firm`, from 0 (the default) to its `quantity`, which says how many are already sold. A piece's counts only loose ones. The first ones loaded count as the firm ones, and *firm volume* is the volume of their cartons. It counts ahead of all else, so a better arrangement may have less `volume`. If the firm ones don't all fit, the remaining room is still filled, and `left_behind` says how many stayed, as in `{"set": "dining", "quantity": 13, "firm": 1}`.
+
+**Asking about a set.** `extra`, `by_container`, `up_to` and `is_at_limit` then count whole sets, and all that's said here of extra pieces holds for them. The set's `quantity` may be 0. Extra sets come out of those that were left behind, firm ones first, and take the next numbers. Extra pieces are always loose, and come out of the loose ones in the same way. No question raises `firm`, or changes a carton's set or `set_number`.
 
 **Asking for fewer.** What `fit` gives without `up_to` is the *full count*. An `up_to` at or above it gets the full count, and a smaller one gets exactly `up_to`. There is one exception: extra pieces may so hold each other up that no safe arrangement of the smaller number is found, as when two counters' tops each need both bases. Then the answer is fewer, with `is_at_limit` false. Whatever count a handle gives, it gives again if you ask for just that many.
 
-**Limits.** A line may be 1 MiB, a name 64 bytes, a length 20 m, a weight 100 t and a search 600 seconds. An order may have 20 containers and 10,000 cartons of 500 kinds, with 100 to a piece. A connection may run 16 searches and 16 other calls, and an address 64 of each. A call counts until its last reply has been sent.
+**Limits.** A line may be 1 MiB, a name 64 bytes, a length 20 m, a weight 100 t and a search 600 seconds. An order may have 20 containers and 10,000 cartons of 500 kinds, counting those in sets, with 100 to a piece or a set. It may have 100 entries in `sets`. A connection may run 16 searches and 16 other calls, and an address 64 of each. A call counts until its last reply has been sent.
 
 ## What's proved, and what's tested
 The packer isn't proved. Every arrangement is **checked before it gets a handle**, and the check is proved to accept exactly those that keep these rules:
 - No cartons overlap or stick out, and no container is over its payload.
 - Each carton has its ordered size and weight, stands a permitted way and has its support. None carries more than its `max_load`.
 - No carton is loaded under or directly behind one that's already in.
-- Each container holds only whole pieces, and no more are loaded than were ordered. Each piece has cartons, and their names tell them apart.
+- Each container holds only whole pieces, and no more loose ones are loaded than were ordered. Each piece has cartons, and their names tell them apart.
+- Each set that's loaded has just its members' cartons, all in one container, and no more sets are loaded than were ordered.
 
 If a check failed, the call would end with `internal_error`. No proof says that this can't happen, so what follows is proved of the replies that are made.
 
-**Orders.** An order passes validation exactly if it's within the limits on containers and cartons, each piece has a carton, and no name is repeated among the pieces or within one.
+**Orders.** An order passes validation exactly if it's within the limits on containers, cartons and sets, each piece has a carton, each set has members that are pieces of the order, and no name is repeated among the pieces, among the sets or within one of them. That `firm` is at most `quantity` is checked as each request is read.
 
-**What's in a reply.** The JSON of an `arrangement` gives a checked arrangement's cartons in order, with their names, places and loads, and its true `volume`, `weight` and `free_length`. The cartons with one `piece` and `number` are one whole piece, in one container. The numbers run from 1, and `left_behind` lists exactly the rest of the order.
+**What's in a reply.** The JSON of an `arrangement` gives a checked arrangement's cartons in order, with their names, places and loads, and its true `volume`, `weight` and `free_length`. The cartons with one `piece` and `number` are one whole piece, in one container. They're all in the same set, or all loose. The cartons with one `set` and `set_number` are one whole set, in one container. Both kinds of number run from 1 without gaps. `left_behind` lists exactly the rest of the order, pieces first, and an entry has `firm` exactly if firm ones stayed behind, with their true count.
 
-**Searches.** Each arrangement that a search sends is of the order that was asked for, and is better than the one before, as defined above with its three ties. `done` names the last one. A search never replaces its best arrangement with a tie.
+**Searches.** Each arrangement that a search sends is of the order that was asked for, and is better than the one before, as defined above with its three ties. So none has less firm volume than the one before. That the search counted its firm volume rightly is **checked on every call**. `done` names the last one. A search never replaces its best arrangement with a tie.
 
-**Questions.** A `room` is about the arrangement that the question's handle holds. If no piece fits it has that same handle, and otherwise one that holds the result:
-- `by_container` is how many of the piece each container gained, and `extra` is their sum.
+**Questions.** A `room` is about the arrangement that the question's handle holds. If nothing fits it has that same handle, and otherwise one that holds the result:
+- `by_container` is how many of the piece or set each container gained, and `extra` is their sum.
 - `extra` is at most `up_to`, and doesn't take the arrangement past 10,000 cartons. `is_at_limit` is true exactly if one more would pass either limit.
-- Nothing has moved, and no other carton was added.
-- The order is as it was, except that it gains the piece if that's new, and the piece's quantity grows by what wasn't left behind.
+- Nothing has moved, and no other carton was added. Each carton keeps its set and `set_number`, or stays loose. Extra pieces are loose, and extra sets take the next numbers.
+- The order is as it was, except that it gains the piece if that's new, and the piece's or set's quantity grows by what wasn't left behind. No `firm` changes.
 
 That the packer moved nothing, added nothing else and kept within those limits is **checked on every call**, by proved checks. The rest is proved from that.
 
@@ -106,9 +120,10 @@ That the packer moved nothing, added nothing else and kept within those limits i
 **Sharing the server.** A connection's limit on calls counts only calls of the same kind, and an address's only its own of that kind. Giving each call its kind and address, and counting it until its last reply is sent, are only tested. A waiting reply is only replaced by a newer one with the same `id`, and the rest leave the connection's queue in order.
 
 The proofs stop at the lines that a call makes, and at each single change to the archive or to a connection's queue. They take it that the library commits those changes, and that a forgotten handle's 128 random bits don't come up again. These are **only tested**:
-- That the packer's arrangements pass the checks, and how full they are. Mixed furniture typically fills 75 to 90% of a container in five seconds. Thousands of small, odd cartons in one container fill far less, and can take half a minute to give a first arrangement.
+- That the packer's arrangements pass the checks, and how full they are. Mixed furniture typically fills 75 to 90% of a container in five seconds. Thousands of small, odd cartons in one container fill far less, and can take half a minute to give a first arrangement, or over a minute if they're in large sets.
+- How much of what's firm gets in. The search tries it first, but may leave a firm one behind that some other packing would take.
 - That a search makes its tries, finds improvements and ends when it should.
-- That `fit` finds the room that there is. It ends by searching every gap for one more piece, within a limit on its work that thousands of cartons can reach. For a single carton, it left a place unused in 2 of 40,000 random cases. A piece of several cartons is tried in only some ways, and another packing of the extra pieces might fit more.
+- That `fit` finds the room that there is. It ends by searching every gap for one more piece, within a limit on its work that thousands of cartons can reach. For a single carton, it left a place unused in 2 of 40,000 random cases. A piece or a set of several cartons is tried in only some ways, and another packing of the extra pieces might fit more.
 - How long `fit` takes. For ordinary furniture it's well under a second. It has no time limit, and a piece of 100 small cartons in 20 containers can take a quarter of a minute or more.
 - That the answers with and without `up_to` agree.
 - That the same order, `seed` and `tries` end with the same arrangement.
@@ -120,8 +135,8 @@ The proofs stop at the lines that a call makes, and at each single change to the
 |-|-|
 | order, geometry | What clients describe, and boxes |
 | cargo, arrangement | The rules, and their proved checks |
-| stack, spaces, hold, catalog, tally, packer | Packing one container |
+| stack, spaces, hold, catalog, tally, packer, labels | Packing one container, and giving its cartons to sets |
 | search, ranking, extra | Improving an arrangement, what better means, and finding room in one |
 | protocol, report | The messages |
 | main, talk, session, calls, archive, quota | The server |
-| proofs/ | Lemmas for report and extra |
+| proofs/ | Lemmas for arrangement, report and extra |
