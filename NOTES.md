@@ -17,6 +17,8 @@ None.
 11. All the pieces of one set travel in the same container, or none goes, and whatever isn't loaded is listed.
 12. A search never trades firm volume for filler: no arrangement that it sends has less firm volume than the one before.
 13. If anything firm is left behind, I'm told exactly how many.
+14. A delay moves, adds and loses no carton.
+15. After a delay, the handle that I asked about still shows the sequence that it had, for as long as it's kept.
 
 ## Other rules
 - Extra pieces may come anywhere in the loading sequence, since the container isn't loaded while its order is open.
@@ -35,6 +37,9 @@ None.
 - Extra pieces are loose. Extra pieces or sets come out of those that were left behind, firm ones first, and raise the order's quantity only beyond that. No question raises `firm`.
 - They go in the earliest container that has room, even if leaving room there would reach `up_to` exactly. Like pieces may then be numbered differently, but a carton keeps its set and `set_number`, or stays loose.
 - If no extra piece fits, the answer has the handle that was asked about.
+- A `delay` names pieces, and never sets. If a set has a piece's name, the name means the piece.
+- A `delay` with an empty list or a repeated name is a `bad_request` even if its handle is wrong too.
+- A piece counts as added by a `fit` only under that answer's handle and those that come from it, and only if at least one fitted.
 - A question may give the cartons of a piece that's in the order only if they're the same. Questions may add new pieces until an arrangement has 1,000 kinds of carton.
 - When the archive is full, the address that holds the most loses a handle: first one that was bettered ten minutes ago or more and hasn't been used since, or else the one that was used longest ago, even if it's a finished search's.
 - A search uses its newest handle as it runs and when it ends, and brings it back if it was forgotten meanwhile.
