@@ -1,6 +1,6 @@
 // A slow, plain model that goes over a report as the crew would. It loads the container one cubic
 // millimeter at a time, so it only suits tiny orders. It calls none of the program's code.
-import ./order { Carton, Container, Order, PieceSet }
+import ./order { Carton, Container, Name, Order, PieceSet }
 import ./report { Contents, LeftBehind, Report, Step }
 
 pub fn inspect(order: Order, report: Report) {
@@ -107,6 +107,53 @@ pub fn firm_volume(order: Order, report: Report) -> Int {
   }
 
   volume
+}
+
+// Only the sequences and the pieces' numbers may differ.
+pub fn inspect_delay(before: Report, after: Report, late: [Name]) {
+  var expected = unnumbered(before)
+  for edit contents in expected.containers {
+    early = loadable_without(contents.sequence, late)
+    contents.sequence.sort_by(step => not early.has(step))
+  }
+
+  expect unnumbered(after) == expected
+}
+
+fn unnumbered(take report: Report) -> Report {
+  for edit contents in report.containers {
+    for edit step in contents.sequence { step.number = 0 }
+  }
+
+  report
+}
+
+// The crew ignores the sequence. It goes on loading whatever has arrived, so long as that leaves a
+// way in, from above and from the door, to every millimeter that's still to be filled.
+fn loadable_without(steps: [Step], late: [Name]) -> List<Step> {
+  var loaded = List<Step>(), outside = steps.reversed()
+  while outside.find_where(step => {
+    not late.has(step.piece) and not outside.any(other => shuts_in(step, other))
+  }) is some(at) {
+    loaded.push(outside.remove(at))
+  }
+
+  loaded
+}
+
+fn shuts_in(step: Step, other: Step) -> Bool {
+  for y in step.y..step.y + step.width {
+    if not other.y <= y < other.y + other.width { continue }
+    for x in step.x..step.x + step.length {
+      if other.x <= x < other.x + other.length and other.z < step.z { return true }
+    }
+
+    for z in step.z..step.z + step.height {
+      if other.z <= z < other.z + other.height and other.x < step.x { return true }
+    }
+  }
+
+  false
 }
 
 fn load(order: Order, container: Container, contents: Contents) {

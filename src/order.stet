@@ -170,7 +170,7 @@ pub fn Order.check_names(self) -> Bool {
 
 pub fn count_kinds(pieces: [Piece]) -> Int { pieces.sum(piece => piece.cartons.size) }
 
-fn first_repeated(names: [Name]) -> Name? {
+pub fn first_repeated(names: [Name]) -> Name? {
   claim (result is none) == names.all_distinct(name => name)
 
   var seen = Set<Text>()
