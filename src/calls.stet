@@ -6,8 +6,9 @@ import shared_state
 import tasks
 import ./archive { Client, Shelf }
 import ./arrangement { Arrangement }
+import ./delay
 import ./extra { Answer, Question }
-import ./protocol { Done, EndReason, Fit, Found, Pack, Refusal, Reply, Request, Room, Show }
+import ./protocol { Delay, Done, EndReason, Fit, Found, Pack, Refusal, Reply, Request, Room, Show }
 import ./ranking { is_better, is_score_of }
 import ./report
 import ./search { Search }
@@ -25,6 +26,7 @@ pub fn carry_out(request: Request, client: Client) -> Frozen<Text> fails Refusal
   match request {
     :pack(pack) => Frozen.of(Reply.done(search_for(pack, client)).line())
     :fit(fit) => Frozen.of(Reply.room(find_room(fit, client)).line())
+    :delay(late) => delay_pieces(late, client)
     :show(show) => show_handle(show)
     :stop(_) => panic("a stop isn't a call")
   }
@@ -197,6 +199,24 @@ fn ask(before: Arrangement, request: Fit) -> Answer fails Refusal {
   computed else stopped(request.id)
 }
 
+fn delay_pieces(request: Delay, client: Client) -> Frozen<Text> fails Refusal {
+  before = look_up(request.id, request.handle)
+  after = Frozen.of(resequence(before, request))
+  is_changed = after.cargoes != before.cargoes
+  handle: Text = if is_changed { new_handle() } else { request.handle }
+  line = cores.compute(() => describe(request.id, handle, after)) else stopped(request.id)
+  if is_changed { archive.shelve(handle, after, client) }
+  line
+}
+
+fn resequence(before: Arrangement, request: Delay) -> Arrangement fails Refusal {
+  computed = cores.compute(() => delay.resequence(before, request.pieces)) catch e {
+    fail Refusal { id: request.id, code: :bad_request, message: e.reason }
+  }
+
+  computed else stopped(request.id)
+}
+
 fn show_handle(request: Show) -> Frozen<Text> fails Refusal {
   claim if succeeds { shows_what_is_kept(result.value, request) }
 
@@ -234,6 +254,9 @@ spec fn is_last_reply(line: Str, request: Request) -> Bool {
     }
     :fit(fit) => any find_room(asked) returned room {
       identical(asked, fit) and json.means(line, Reply.room(room))
+    }
+    :delay(late) => any delay_pieces(asked) returned shown {
+      identical(asked, late) and line == shown.value
     }
     :show(show) => any show_handle(asked) returned shown {
       identical(asked, show) and line == shown.value

@@ -1,10 +1,11 @@
 // The messages that clients send and receive. Each is one line of JSON.
 import json { Json }
+import ./delay
 import ./extra { Question }
 import ./order { Carton, Name, Order, Quantity }
 import ./report { Report }
 
-pub type Request = pack(Pack) | fit(Fit) | show(Show) | stop(Stop)
+pub type Request = pack(Pack) | fit(Fit) | delay(Delay) | show(Show) | stop(Stop)
 
 pub type Seconds = Int where 1 <= it <= 600
 pub type Tries = Int where 1 <= it
@@ -24,6 +25,9 @@ pub data Fit {
 pub fn Fit.question(self) -> Question {
   Question { piece: @piece, set: @set, cartons: @cartons, up_to: @up_to }
 }
+
+// `pieces` names those that are late.
+pub data Delay { id: Name, handle: Name, pieces: List<Name> }
 
 pub data Show { id: Name, handle: Name }
 pub data Stop { id: Name }
@@ -65,6 +69,7 @@ pub fn parse_request(line: [u8]) -> Request fails Refusal {
   {
     if request is :pack(pack) { pack.order.validate() }
     if request is :fit(fit) { fit.question().validate() }
+    if request is :delay(late) { delay.validate(late.pieces) }
   } catch e {
     fail Refusal { id: request.id(), code: :bad_request, message: e.reason }
   }
@@ -76,6 +81,7 @@ pub fn Request.id(self) -> Str {
   match self {
     :pack(pack) => pack.id
     :fit(fit) => fit.id
+    :delay(late) => late.id
     :show(show) => show.id
     :stop(stop) => stop.id
   }

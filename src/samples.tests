@@ -102,6 +102,24 @@ pub fn in_line(
   }
 }
 
+// The same, side by side in containers of these widths, so that any sequence would work.
+pub fn abreast(
+  widths: [Millimeters],
+  tables: Quantity = 0,
+  chairs: Quantity = 0,
+  sofas: Quantity = 0,
+  dining: Quantity = 0,
+) -> Order {
+  var order = in_line(widths, tables, chairs, sofas, dining)
+  for edit room in order.containers { (room.length, room.width) = (room.width, room.length) }
+  for edit each in order.pieces {
+    edit only = each.cartons[0]
+    (only.length, only.width) = (only.width, only.length)
+  }
+
+  order
+}
+
 fn slab(name: Str, quantity: Quantity, length: Millimeters) -> Piece {
   piece(name, quantity, [
     Carton { ..packed(name, (length, 1000, 1000), 10, 0), orientations: [:lwh] },
