@@ -5,10 +5,10 @@ import random
 import tasks
 import server/listener { Connection }
 import /src/order { Carton, Container, Order, Orientation, Piece }
-import /src/protocol { Fit, Found, Pack, Refusal, Request, Show, Stop }
+import /src/protocol { Delay, Fit, Found, Pack, Refusal, Request, Show, Stop }
 import /src/report { Report }
 import ./support/harness {
-  ask, cube, high_cube, pack, receive, send, show, two_carton_pieces, with_server,
+  ask, cube, delay, high_cube, pack, receive, send, show, two_carton_pieces, with_server,
 }
 
 const bedrooms_json: [u8] = embed "bedrooms.json"
@@ -19,7 +19,11 @@ fn main() {
       (net.connect("127.0.0.1", port), net.connect("127.0.0.1", port))
     var searcher = listener.wrap_outgoing(searcher_socket.id(), 60s)
     var asker = listener.wrap_outgoing(asker_socket.id(), 60s)
-    leave_replies_unread(port, pack_largest_order(edit asker))
+    largest = pack_largest_order(edit asker)
+    delay_largest_order(edit asker, largest)
+    delay_behind_questions(edit asker, largest)
+    delay_fullest_container(edit asker)
+    leave_replies_unread(port, largest)
     ask_during_searches(edit searcher, edit asker)
     ask_about_awkward_pieces(edit asker)
     end_on_time(edit searcher)
@@ -48,6 +52,60 @@ fn pack_largest_order(edit client: Connection) -> Text {
   room = ask(edit client, dice)
   if room.extra != left or not room.is_at_limit { panic("{room.extra} dice fit") }
   handle
+}
+
+fn delay_largest_order(edit client: Connection, handle: Str) {
+  before = show(edit client, handle)
+  late = delay(edit client, handle, List.filled_by(25, i => "piece {10 * i}"))
+  if late.handle == handle or places_in(late.arrangement) != places_in(before) {
+    panic("a delay did nothing, or moved a carton")
+  }
+
+  if show(edit client, handle) != before {
+    panic("a delay changed the handle that it was asked of")
+  }
+
+  if delay(edit client, handle, List.filled_by(250, i => "piece {i}")).handle != handle {
+    panic("the sequence changed, though everything was late")
+  }
+}
+
+fn places_in(shown: Report) -> List<List<(Int, Int, Int, Text, Int)>> {
+  shown.containers.map(contents => {
+    contents.sequence.map(step => (step.x, step.y, step.z, step.piece, step.load)).sorted()
+  })
+}
+
+// Sixteen slow questions leave no place for a delay.
+fn delay_behind_questions(edit client: Connection, handle: Str) {
+  requests = List.filled_by(16, i => Request.fit(Fit {
+    id: "{i}",
+    handle,
+    piece: "dice",
+    cartons: [cube(1)],
+  }))
+    + [Request.delay(Delay { id: "delay", handle, pieces: ["piece 0"] })]
+    + List.filled_by(16, i => Request.stop(Stop { id: "{i}" }))
+  client.send(requests.map(request => "{json.encode(request)}\n").join(""))
+  client.flush()
+  replies = List.filled_by(17, _ => receive(edit client))
+  if not replies.any(reply => reply is :error(Refusal { id: "delay", code: :busy, .. })) {
+    panic("a delay didn't count among the other calls")
+  }
+}
+
+// 10,000 cartons stand side by side in one container, so each is compared with all that wait.
+fn delay_fullest_container(edit client: Connection) {
+  pieces = ["left", "right"].map(name => Piece { name, quantity: 5000, cartons: [cube(2)] })
+  row = Container { ..high_cube, length: 2, width: 20_000, height: 2 }
+  handle = pack(edit client, Order { containers: [row], pieces }, tries: 1)
+  for (late, ready) in [("left", "right"), ("right", "left")] {
+    sequence = delay(edit client, handle, [late]).arrangement.containers[0].sequence
+    if sequence.map(step => step.piece)
+        != List<Text>.filled(5000, ready) + List.filled(5000, late) {
+      panic("the late half of a row didn't go last")
+    }
+  }
 }
 
 // The sockets take only a few of these replies, so the server would have to keep over a hundred.
@@ -96,6 +154,10 @@ fn ask_during_searches(edit searcher: Connection, edit asker: Connection) {
 
   took = Clock.monotonic() - start
   if took > 20s { panic("ten questions took {took}") }
+
+  _ = delay(edit asker, handle, ["piece 0"])
+  waited = Clock.monotonic() - start - took
+  if waited > 5s { panic("a delay took {waited}") }
 
   for seed in 0..16 { send(edit searcher, :stop(Stop { id: "{seed}" })) }
   while not volumes.is_empty() {

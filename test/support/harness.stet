@@ -6,8 +6,8 @@ import random
 import settings
 import unix
 import server/listener { Connection }
-import /src/order { Carton, Container, Order, Orientation, Piece }
-import /src/protocol { Fit, Pack, Reply, Request, Room, Show }
+import /src/order { Carton, Container, Name, Order, Orientation, Piece }
+import /src/protocol { Delay, Fit, Found, Pack, Reply, Request, Room, Show }
 import /src/report { Report }
 
 pub const high_cube = Container { length: 12_032, width: 2352, height: 2698, payload: 26_500_000 }
@@ -51,6 +51,12 @@ pub fn ask(edit client: Connection, question: Fit) -> Room {
   send(edit client, :fit(question))
   :room(room) = receive(edit client) else panic("the question was refused")
   room
+}
+
+pub fn delay(edit client: Connection, handle: Str, take pieces: List<Name>) -> Found {
+  send(edit client, :delay(Delay { id: "delay", handle, pieces }))
+  :arrangement(found) = receive(edit client) else panic("the delay was refused")
+  found
 }
 
 pub fn send(edit client: Connection, request: Request) {
