@@ -200,16 +200,28 @@ fn ask(before: Arrangement, request: Fit) -> Answer fails Refusal {
 }
 
 fn delay_pieces(request: Delay, client: Client) -> Frozen<Text> fails Refusal {
+  claim if succeeds { shows_the_delay(result.value, request) }
+
+  // It only adds to the archive, and then under a handle that it has just made.
+  claim before archive.shelve(handle) { last new_handle returned made and made == handle }
+  claim never uses Shelf except [archive.fetch, archive.shelve]
+
   before = look_up(request.id, request.handle)
-  after = Frozen.of(resequence(before, request))
-  is_changed = after.cargoes != before.cargoes
-  handle: Text = if is_changed { new_handle() } else { request.handle }
-  line = cores.compute(() => describe(request.id, handle, after)) else stopped(request.id)
-  if is_changed { archive.shelve(handle, after, client) }
+  after = resequence(before, request)
+  if after.cargoes == before.cargoes { return describe_aside(request.id, request.handle, before) }
+
+  handle = new_handle()
+  line = describe_aside(request.id, handle, after)
+  archive.shelve(handle, Frozen.of(after), client)
   line
 }
 
 fn resequence(before: Arrangement, request: Delay) -> Arrangement fails Refusal {
+  claim if succeeds { delay.is_resequenced(result, before, request.pieces) }
+  claim if fails Refusal { code: :bad_request, .. } {
+    not delay.are_ordered(before.order.pieces, request.pieces)
+  }
+
   computed = cores.compute(() => delay.resequence(before, request.pieces)) catch e {
     fail Refusal { id: request.id, code: :bad_request, message: e.reason }
   }
@@ -221,7 +233,7 @@ fn show_handle(request: Show) -> Frozen<Text> fails Refusal {
   claim if succeeds { shows_what_is_kept(result.value, request) }
 
   found = look_up(request.id, request.handle)
-  cores.compute(() => describe(request.id, request.handle, found)) else stopped(request.id)
+  describe_aside(request.id, request.handle, found)
 }
 
 // Whoever has a handle may use it, so it mustn't be guessed.
@@ -233,6 +245,13 @@ fn look_up(id: Str, handle: Str) -> Frozen<Arrangement> fails Refusal {
     code: :unknown_handle,
     message: "this handle is wrong, or was forgotten",
   }
+}
+
+// Describes it on a helper thread.
+fn describe_aside(id: Str, handle: Str, found: Arrangement) -> Frozen<Text> fails Refusal {
+  claim if succeeds { shows(result.value, id, handle, found) }
+
+  cores.compute(() => describe(id, handle, found)) else stopped(id)
 }
 
 fn describe(id: Str, handle: Str, found: Arrangement) -> Frozen<Text> {
@@ -321,6 +340,22 @@ spec fn is_true_answer(room: Room, request: Fit) -> Bool {
           }
       }
     }
+}
+
+// It shows this delay of what this handle holds. If a sequence changed, its own handle holds that.
+spec fn shows_the_delay(line: Str, request: Delay) -> Bool {
+  any archive.fetch(asked) returned some(before) {
+    asked == request.handle and any resequence returned after {
+      delay.is_resequenced(after, before, request.pieces)
+        and if after.cargoes == before.cargoes {
+          shows(line, request.id, asked, before)
+        } else {
+          any new_handle returned handle {
+            was_shelved(handle, after) and shows(line, request.id, handle, after)
+          }
+        }
+    }
+  }
 }
 
 spec fn was_shelved(handle: Str, arrangement: Arrangement) -> Bool {

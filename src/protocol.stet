@@ -61,6 +61,7 @@ pub Reply is Json { tag = :member("type") }
 pub fn parse_request(line: [u8]) -> Request fails Refusal {
   claim if succeeds { json.means_strictly(json.unmarked(line), result) }
   claim if succeeds and result is :pack(pack) { order.is_valid_order(pack.order) }
+  claim if succeeds and result is :delay(late) { delay.is_clear(late.pieces) }
 
   request = json.decode_strict<Request>(line) catch e {
     fail Refusal { id: id_in(line), code: :bad_request, message: "{e}" }
