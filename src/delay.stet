@@ -1,9 +1,10 @@
 // Changes the loading sequence when some pieces are late, so that the crew can start on the rest.
 part proofs/delay
 
-import ./arrangement { Arrangement }
+import ./arrangement { Arrangement, count_in_set, loose_loaded }
 import ./cargo { Cargo, Placement }
 import ./order { InvalidOrder, Name, Piece }
+import ./report { Contents, Report, Step }
 
 // Tests what can be tested without the order.
 pub fn validate(late: [Name]) fails InvalidOrder {
@@ -127,4 +128,35 @@ spec fn is_late_carton(p: Placement, is_late: [Bool]) -> Bool { is_late.get(p.pi
 
 spec fn keeps_order(some_of: [Placement], all: [Placement]) -> Bool {
   some_of == all.filter(p => some_of.has(p))
+}
+
+// What must never happen, in the words of someone who has only the two replies: the new one
+// disagrees with the plan that has gone out, in anything but the sequence and the pieces' numbers.
+pub proof fn the_plan_still_holds(
+  now: Report,
+  was: Report,
+  after: Arrangement,
+  before: Arrangement,
+  late: [Name],
+) {
+  require is_resequenced(after, before, late)
+  require report.describes(now, after), report.describes(was, before)
+
+  claim now.volume == was.volume and now.left_behind == was.left_behind
+  claim now.containers.size == was.containers.size
+  claim every i, contents in was.containers { has_same_contents(now.containers[i], contents) }
+
+  prove every i, contents in was.containers { has_same_contents(now.containers[i], contents) } by {
+    contents_are_kept(now, was, after, before, i)
+  }
+
+  rest_is_kept(now, was, after, before)
+}
+
+spec fn has_same_contents(now: Contents, was: Contents) -> Bool {
+  (now.volume, now.weight, now.free_length) == (was.volume, was.weight, was.free_length)
+    and now.sequence.size == was.sequence.size
+    and every step in was.sequence {
+      any same in now.sequence { Step { ..same, number: step.number } == step }
+    }
 }

@@ -57,3 +57,65 @@ proof fn order_is_kept(held: Cargo, turn: Int, taken: [Placement]) {
   filter_join(done, [next], p => taken.has(p))
   filter_join(done, [next], p => (taken + [next]).has(p))
 }
+
+spec fn has_same_cartons(after: Arrangement, before: Arrangement) -> Bool {
+  after.order == before.order
+    and after.loaded_sets == before.loaded_sets
+    and after.cargoes.size == before.cargoes.size
+    and every i, held in before.cargoes {
+      is_permutation(after.cargoes[i].placements, held.placements)
+    }
+}
+
+proof fn contents_are_kept(
+  now: Report,
+  was: Report,
+  after: Arrangement,
+  before: Arrangement,
+  i: Int,
+) {
+  spec new_cartons = after.cargoes[i].placements
+  spec old_cartons = before.cargoes[i].placements
+
+  require has_same_cartons(after, before), 0 <= i < before.cargoes.size
+  require report.describes(now, after), report.describes(was, before)
+
+  claim has_same_contents(now.containers[i], was.containers[i])
+
+  permutation_has_same_items(new_cartons, old_cartons)
+  prove every k in 0..old_cartons.size {
+    any j in 0..new_cartons.size { new_cartons[j] == old_cartons[k] }
+  }
+}
+
+proof fn rest_is_kept(now: Report, was: Report, after: Arrangement, before: Arrangement) {
+  require has_same_cartons(after, before)
+  require report.describes(now, after), report.describes(was, before)
+  claim now.left_behind == was.left_behind
+
+  prove every piece in 0..before.order.pieces.size {
+    loose_loaded(after.cargoes, piece) == loose_loaded(before.cargoes, piece)
+  } by {
+    loose_ones_are_kept(after.cargoes, before.cargoes, piece)
+  }
+}
+
+proof fn loose_ones_are_kept(after: [Cargo], before: [Cargo], piece: Int) {
+  require after.size == before.size
+  require every i, held in before { is_permutation(after[i].placements, held.placements) }
+  decreases before.size
+
+  claim loose_loaded(after, piece) == loose_loaded(before, piece)
+
+  if before.size > 0 {
+    spec last = before.size - 1
+    loose_ones_are_kept(after[..last], before[..last], piece)
+    permutation_filter(
+      after[last].placements,
+      before[last].placements,
+      p => p.piece == piece and p.carton == 0 and p.loaded_set is none,
+    )
+    prove count_in_set(after[last].placements, none, piece, 0)
+      == count_in_set(before[last].placements, none, piece, 0)
+  }
+}
