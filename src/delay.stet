@@ -1,7 +1,7 @@
 // Changes the loading sequence when some pieces are late, so that the crew can start on the rest.
 part proofs/delay
 
-import ./arrangement { Arrangement, count_in_set, loose_loaded }
+import ./arrangement { Arrangement, loose_loaded }
 import ./cargo { Cargo, Placement }
 import ./order { InvalidOrder, Name, Piece }
 import ./report { Contents, Report, Step }

@@ -36,8 +36,6 @@ proof fn none_starts_better(
   prove other.placements[..early].count(p => not waiting.has(p)) == early
   prove other.placements.count(p => not waiting.has(p)) >= early
   prove waiting.count(p => not waiting.has(p)) == 0
-  prove (ready + waiting).count(p => not waiting.has(p)) <= ready.size
-  permutation_filter(other.placements, ready + waiting, p => not waiting.has(p))
 }
 
 // No carton is in a cargo twice, so the next one may be taken or left.
@@ -51,11 +49,7 @@ proof fn order_is_kept(held: Cargo, turn: Int, taken: [Placement]) {
   claim keeps_order(taken + [next], held.placements[..turn + 1])
 
   prove every p in done { p != next }
-  prove not taken.has(next)
-  prove held.placements[..turn + 1] == done + [next]
   filter_same(done, p => taken.has(p), p => (taken + [next]).has(p))
-  filter_join(done, [next], p => taken.has(p))
-  filter_join(done, [next], p => (taken + [next]).has(p))
 }
 
 spec fn has_same_cartons(after: Arrangement, before: Arrangement) -> Bool {
@@ -115,7 +109,5 @@ proof fn loose_ones_are_kept(after: [Cargo], before: [Cargo], piece: Int) {
       before[last].placements,
       p => p.piece == piece and p.carton == 0 and p.loaded_set is none,
     )
-    prove count_in_set(after[last].placements, none, piece, 0)
-      == count_in_set(before[last].placements, none, piece, 0)
   }
 }
