@@ -1,6 +1,6 @@
 # Furniture container loading
 
-A TCP server that fits cartons into shipping containers. It keeps the cartons of each bed or table together, and the pieces of each set. It loads what's already sold first, streams better arrangements as it finds them, and says how many more chairs an arrangement could take while the searches go on.
+A TCP server that fits cartons into shipping containers. It keeps the cartons of each bed or table together, and the pieces of each set. It loads what's already sold first, streams better arrangements as it finds them, and says how many more chairs an arrangement could take while the searches go on. If some pieces are late on loading day, it changes the sequence so that the crew can start on the rest.
 
     stet build
     tmp/main --listen 127.0.0.1:9000
@@ -49,6 +49,7 @@ Lengths are whole millimeters, and weights are whole grams. `x` runs from the fr
 |-|-|-|
 | `pack` | `order`, and optionally `seconds` (10), `tries` (no limit) and `seed` (0) | An `arrangement` for each improvement, and then `done` |
 | `fit` | `handle`, and optionally `up_to`. Then either the name of a `piece`, with its `cartons` if it isn't in the order, or the name of one of the order's sets as `set` | `room` |
+| `delay` | `handle`, and `pieces`, a list of the names of those that are late | One `arrangement` |
 | `show` | `handle` | `arrangement` |
 | `stop` | Only the `id` of the call to stop | None of its own. A search ends with `done`, and another call with the error `stopped` |
 
@@ -89,6 +90,16 @@ Its `members` name pieces of the order, each once and with a `quantity` of 1 or 
 
 **Asking for fewer.** What `fit` gives without `up_to` is the *full count*. An `up_to` at or above it gets the full count, and a smaller one gets exactly `up_to`. There is one exception: extra pieces may so hold each other up that no safe arrangement of the smaller number is found, as when two counters' tops each need both bases. Then the answer is fewer, with `is_at_limit` false. Whatever count a handle gives, it gives again if you ask for just that many.
 
+**Late pieces.** A `delay` gives each container a new `sequence`, with as many cartons as possible before the first late one:
+
+```json
+{"type": "delay", "id": "3", "handle": "…", "pieces": ["table"]}
+```
+
+Every carton of the named pieces is late, loose or in a set. A carton also has to wait if it's above a late one or between it and the door, or is in the way of another that waits. The cartons that can go first keep their order among themselves, and so do the rest. Nothing else changes, except that like pieces may be numbered differently. The reply has a new handle, or the one that you asked about if no sequence changed, and the old handle goes on showing the old sequence. The delay isn't remembered, so a later `fit` or `delay` may change the sequence again. If a second truck is late too, name the pieces of both.
+
+You may name a piece that wasn't loaded, or one that a `fit` added. An empty list, a name given twice, or a name that's no piece of the order is a `bad_request`.
+
 **Limits.** A line may be 1 MiB, a name 64 bytes, a length 20 m, a weight 100 t and a search 600 seconds. An order may have 20 containers and 10,000 cartons of 500 kinds, counting those in sets, with 100 to a piece or a set. It may have 100 entries in `sets`. A connection may run 16 searches and 16 other calls, and an address 64 of each. A call counts until its last reply has been sent.
 
 ## What's proved, and what's tested
@@ -115,6 +126,15 @@ If a check failed, the call would end with `internal_error`. No proof says that 
 
 That the packer moved nothing, added nothing else and kept within those limits is **checked on every call**, by proved checks. The rest is proved from that.
 
+**Delays.** The reply to a `delay` is about the arrangement that its handle holds. If no sequence changes it has that same handle, and otherwise a new one that holds the result:
+- Each container has the same cartons, with the same places, orientations, loads, sets and `set_number`s. The order, the totals and `left_behind` are the same.
+- No sequence that keeps the loading rules has more cartons before the first late one.
+- Those cartons keep their order among themselves, and so do the rest.
+- A list of names passes exactly if it isn't empty, has no name twice, and names only pieces of the order.
+- A delay only looks its handle up and adds a new one, so the old one shows what it did for as long as it's kept.
+
+That the new sequence keeps the loading rules is **checked on every call**, as for any arrangement.
+
 **Handles.** An arrangement is kept under the handle that it's sent with, and `show` describes what its handle holds. Nothing that the archive does makes a handle show another arrangement while it's kept. If a search brings its newest handle back after it was forgotten, it has the same arrangement. What the archive counts for an arrangement covers its order's names and lists.
 
 **Sharing the server.** A connection's limit on calls counts only calls of the same kind, and an address's only its own of that kind. Giving each call its kind and address, and counting it until its last reply is sent, are only tested. A waiting reply is only replaced by a newer one with the same `id`, and the rest leave the connection's queue in order.
@@ -125,10 +145,11 @@ The proofs stop at the lines that a call makes, and at each single change to the
 - That a search makes its tries, finds improvements and ends when it should.
 - That `fit` finds the room that there is. It ends by searching every gap for one more piece, within a limit on its work that thousands of cartons can reach. For a single carton, it left a place unused in 2 of 40,000 random cases. A piece or a set of several cartons is tried in only some ways, and another packing of the extra pieces might fit more.
 - How long `fit` takes. For ordinary furniture it's well under a second. It has no time limit, and a piece of 100 small cartons in 20 containers can take a quarter of a minute or more.
+- That a `delay`'s sequence passes the checks, and how long it takes. For 10,000 cartons in one container it's about half a second.
 - That the answers with and without `up_to` agree.
 - That the same order, `seed` and `tries` end with the same arrangement.
 - The rest of the archive's count of memory, which handle it forgets when it's full, and that a search's newest handle works until it ends.
-- Carrying lines between the socket and the calls, the spelling of the messages, errors, stops and timeouts, and that questions are answered during searches.
+- Carrying lines between the socket and the calls, the spelling of the messages, errors, stops and timeouts, and that questions and delays are answered during searches.
 
 ## The source
 | In src/ | Job |
@@ -137,6 +158,7 @@ The proofs stop at the lines that a call makes, and at each single change to the
 | cargo, arrangement | The rules, and their proved checks |
 | stack, spaces, hold, catalog, tally, packer, labels | Packing one container, and giving its cartons to sets |
 | search, ranking, extra | Improving an arrangement, what better means, and finding room in one |
+| delay | A new sequence for when pieces are late |
 | protocol, report | The messages |
 | main, talk, session, calls, archive, quota | The server |
-| proofs/ | Lemmas for arrangement, report and extra |
+| proofs/ | Lemmas for arrangement, report, extra and delay |
