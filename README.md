@@ -130,7 +130,7 @@ That the packer moved nothing, added nothing else and kept within those limits i
 - Each container has the same cartons, with the same places, orientations, loads, sets and `set_number`s. The order, the totals and `left_behind` are the same.
 - No sequence that keeps the loading rules has more cartons before the first late one.
 - Those cartons keep their order among themselves, and so do the rest.
-- A list of names passes exactly if it isn't empty, has no name twice, and names only pieces of the order.
+- A list of names passes validation exactly if it isn't empty, has no name twice, and names only pieces of the order.
 - A delay only looks its handle up and adds a new one, so the old one shows what it did for as long as it's kept.
 
 That the new sequence keeps the loading rules is **checked on every call**, as for any arrangement.
