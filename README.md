@@ -110,6 +110,8 @@ The packer isn't proved. Every arrangement is **checked before it gets a handle*
 - Each container holds only whole pieces, and no more loose ones are loaded than were ordered. Each piece has cartons, and their names tell them apart.
 - Each set that's loaded has just its members' cartons, all in one container, and no more sets are loaded than were ordered.
 
+The rules don't consider the door frame or the balance of the load.
+
 If a check failed, the call would end with `internal_error`. No proof says that this can't happen, so what follows is proved of the replies that are made.
 
 **Orders.** An order passes validation exactly if it's within the limits on containers, cartons and sets, each piece has a carton, each set has members that are pieces of the order, and no name is repeated among the pieces, among the sets or within one of them. That `firm` is at most `quantity` is checked as each request is read.
@@ -121,34 +123,37 @@ If a check failed, the call would end with `internal_error`. No proof says that 
 **Questions.** A `room` is about the arrangement that the question's handle holds. If nothing fits it has that same handle, and otherwise one that holds the result:
 - `by_container` is how many of the piece or set each container gained, and `extra` is their sum.
 - `extra` is at most `up_to`, and doesn't take the arrangement past 10,000 cartons. `is_at_limit` is true exactly if one more would pass either limit.
-- Nothing has moved, and no other carton was added. Each carton keeps its set and `set_number`, or stays loose. Extra pieces are loose, and extra sets take the next numbers.
+- No carton has moved, and no other was added. The loading sequence may change, even among the cartons that were there.
+- Each carton keeps its set and `set_number`, or stays loose. Extra pieces are loose, and extra sets take the next numbers.
 - The order is as it was, except that it gains the piece if that's new, and the piece's or set's quantity grows by what wasn't left behind. No `firm` changes.
 
 That the packer moved nothing, added nothing else and kept within those limits is **checked on every call**, by proved checks. The rest is proved from that.
 
 **Delays.** The reply to a `delay` is about the arrangement that its handle holds. If no sequence changes it has that same handle, and otherwise a new one that holds the result:
-- Each container has the same cartons, with the same places, orientations, loads, sets and `set_number`s. The order, the totals and `left_behind` are the same.
+- Each container has the same cartons, with the same places, orientations, loads, sets and `set_number`s. What was ordered, the totals and `left_behind` are the same. A piece's `number` may change.
 - No sequence that keeps the loading rules has more cartons before the first late one.
-- Those cartons keep their order among themselves, and so do the rest.
+- The cartons before the first late one keep their order among themselves, and so do the rest.
 - A list of names passes validation exactly if it isn't empty, has no name twice, and names only pieces of the order.
-- A delay only looks its handle up and adds a new one, so the old one shows what it did for as long as it's kept.
+- The handle that you asked about shows its old sequence for as long as it's kept.
 
 That the new sequence keeps the loading rules is **checked on every call**, as for any arrangement.
 
-**Handles.** An arrangement is kept under the handle that it's sent with, and `show` describes what its handle holds. Nothing that the archive does makes a handle show another arrangement while it's kept. If a search brings its newest handle back after it was forgotten, it has the same arrangement. What the archive counts for an arrangement covers its order's names and lists.
+**Handles.** The server keeps arrangements in memory, in its *archive*. For as long as a handle is kept, `show` describes the arrangement that it was given for, and never another. If a search brings its newest handle back after it was forgotten, it has the same arrangement. An order's names and lists count toward `--archive-mb`.
 
-**Sharing the server.** A connection's limit on calls counts only calls of the same kind, and an address's only its own of that kind. Giving each call its kind and address, and counting it until its last reply is sent, are only tested. A waiting reply is only replaced by a newer one with the same `id`, and the rest leave the connection's queue in order.
+No proof says how long a handle is kept. A restart forgets them all. When the archive is full, any new handle pushes out older ones, which may include a finished search's or the one that a `fit` or a `delay` was asked about.
 
-The proofs stop at the lines that a call makes, and at each single change to the archive or to a connection's queue. They take it that the library commits those changes, and that a forgotten handle's 128 random bits don't come up again. These are **only tested**:
+**Sharing the server.** Searches and other calls count against separate limits, so searches can't use up the allowance for questions. Nor can one address use up another's. That each call is counted against the right limits, until its last reply is sent, is only tested. A reply that's waiting to be sent is only replaced by a newer one with the same `id`, and the rest leave the connection's queue in order.
+
+The proofs stop at the lines that a call makes, and at each single change to the archive or to a connection's queue. They assume that Stet's library carries out those changes, and that a forgotten handle's 128 random bits don't come up again. These are **only tested**:
 - That the packer's arrangements pass the checks, and how full they are. Mixed furniture typically fills 75 to 90% of a container in five seconds. Thousands of small, odd cartons in one container fill far less, and can take half a minute to give a first arrangement, or over a minute if they're in large sets.
 - How much of what's firm gets in. The search tries it first, but may leave a firm one behind that some other packing would take.
 - That a search makes its tries, finds improvements and ends when it should.
-- That `fit` finds the room that there is. It ends by searching every gap for one more piece, within a limit on its work that thousands of cartons can reach. For a single carton, it left a place unused in 2 of 40,000 random cases. A piece or a set of several cartons is tried in only some ways, and another packing of the extra pieces might fit more.
+- That `fit` finds the room that there is. It ends by searching every gap for one more piece, within a limit on its work that thousands of cartons can reach. For a single carton, it left a place unused in 2 of 40,000 random cases. A piece or a set of several cartons is tried in only some ways, so more might fit, and asking again about the answer's handle sometimes finds them.
 - How long `fit` takes. For ordinary furniture it's well under a second. It has no time limit, and a piece of 100 small cartons in 20 containers can take a quarter of a minute or more.
 - That a `delay`'s sequence passes the checks, and how long it takes. For 10,000 cartons in one container it's about half a second.
-- That the answers with and without `up_to` agree.
+- That the answers with and without `up_to` agree. REVIEWS.md has a case where they don't.
 - That the same order, `seed` and `tries` end with the same arrangement.
-- The rest of the archive's count of memory, which handle it forgets when it's full, and that a search's newest handle works until it ends.
+- That the archive counts the rest of an arrangement's memory, which handle it forgets when it's full, and that a search's newest handle works until it ends.
 - Carrying lines between the socket and the calls, the spelling of the messages, errors, stops and timeouts, and that questions and delays are answered during searches.
 
 ## The source
