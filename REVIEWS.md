@@ -1,5 +1,32 @@
 # Reviews
 
+## 2027-01-09, second review, at d9f6ddf
+One new bug: a search can leave pieces behind while a container stays empty, though the whole order fits. The code hasn't changed since the review below, so its two bugs and six questions are still open.
+
+**What I tried,** all through the built server, and mostly on how good the answers are:
+- 6,000 tiny orders in one to three containers, against the best answer found by trying every choice.
+- 200 furniture orders, each also with everything firm, with its lists reversed, and with a piece that fits nowhere. Another 453 in two or three containers, whose firm quantities were known to fit, with filler on top. No firm one stayed behind in those 453.
+- A `fit` of whatever 500 searches had left behind, 3,500 `fit`s in empty containers against a plain grid, and asking twice in orders of 5 to 20 containers.
+- The time that `fit` takes in 600 flat-pack orders with sets, in up to 20 containers. None took over four seconds.
+- Whether a stack would tip off its support, in 60 showroom plans. I checked each carton together with what rests only on it, and none would.
+- A 600-second search, slow readers, a request that comes a byte at a time, 500 stops that race their search, stopping or abandoning a long `fit`, and 16 large searches with 16 unread `show`s on one connection. All were handled.
+
+Below, a high cube is 12032 × 2352 × 2698, with `payload` 26500000, and a standard 40-foot container is 12032 × 2352 × 2393, with `payload` 26700000. Pieces have the cartons that test/showroom.json gives them, and are listed in the order shown.
+
+### Bug
+**3. Firm pieces keep the only container that other pieces fit in, and those stay behind while another container is empty.**
+- Input: `pack` a high cube and then a standard container, with the default `seconds`. The pieces are chair 168 (firm 168) and armoire 30. An armoire is one upright carton of 1200 × 650 × 2450, with `weight` 90000 and `max_load` 0, so only the high cube can take it.
+- Right answer: the armoires in the high cube, the chairs in the standard container, and nothing left behind. That has the same firm volume and twice the volume, so README.md calls it better. The server finds it if the chairs aren't firm, if the armoires are firm too, or, in one try, if the containers are listed the other way round.
+- What it did: 168 chairs and 3 armoires in the high cube, nothing in the standard container, and 27 armoires left behind. A `fit` of armoire then gives 0. So marking the chairs as sold costs 27 armoires. Seeds 0 to 4 all end that way, and so does a search of 120 seconds and 716,736 tries.
+- With nightstand 460 (firm 460) in place of the chairs, all 30 armoires stay behind. With 70% of each showroom quantity, all firm, 23 do.
+- It doesn't always take a firm piece, or a tall one. Of the 6,000 tiny orders, at `tries` 2000, 25 left something behind though everything fits. In 8 of those a container was empty, and 2 had nothing firm. For one, take cartons and containers that are 1000 long, with `lwh` only, `weight` 30000, `max_load` 0 and `payload` 1000000. The containers are 4500 wide by 1200 high, and 4000 by 1000. The pieces are four of 1000 by 1000, and two of 500 by 1100. One of the tall ones stays behind, and the second container is empty.
+
+### For the owner to decide
+README.md names both gaps, but each could hurt a user.
+
+7. **May listing more containers lower what `fit` finds in the first?** With only bed 0 in the order, and `tries` 1, one empty standard container takes 169 beds. With two of them, `up_to` 169 gives [166, 3], so it opens the second. Likewise 255 tables fit in one, but with 20 listed they go as [237, 18, 0, …]. Unlike in bug 2, asking again finds no more in the first container. A single carton can even get fewer than plain rows hold: 522 upright ones of 1120 × 410 × 250 (`weight` 36000, `max_load` 612000) fit in one, and 486 if ten are listed.
+8. **May a search leave sold pieces behind that fit in its own arrangement?** Pack a high cube and a standard container with sideboard 71 (firm 35) and nightstand 771 (firm 771), `tries` 3000 and `seed` 0. Five firm nightstands stay behind, though a `fit` on that handle finds room for 7. Ten seconds mended this order, but another still left 26 firm ones, with room for 2. In 23 of 500 orders, `fit` found room for something that the search had left behind.
+
 ## 2027-01-09, at c3000d3
 Two bugs, both in `fit`, which says that fewer fit than do. No reply broke a loading rule, and I found no fault in `delay`'s sequences.
 
