@@ -2,7 +2,7 @@ import ./geometry
 import ./inspector
 import ./order { Container }
 import ./report
-import ./samples { carton, container, piece, twenty_foot }
+import ./samples { carton, container, forty_foot, piece, twenty_foot }
 import ./search { Search }
 
 const chair = carton(500, 500, 500)
@@ -501,4 +501,14 @@ test "extra ones come out of the firm ones that were left behind, and no more be
   full = find_room(two_sets, Question { piece: "chair" }).arrangement
   expect report.of(full).left_behind == [report.LeftBehind { set: "dining", quantity: 1 }]
   expect (full.order.pieces[1].quantity, full.order.pieces[1].firm) == (8, 3)
+}
+
+fn empty(take containers: List<Container>) -> Arrangement { packed(containers, []) }
+
+test "the first of several empty containers takes as many as it would alone" {
+  drawers = piece("drawers", 0, [crate((1120, 410, 250), 36, 612)])
+  (about, listed, count) =
+    each((samples.beds(0), 2, 169), (samples.tables(0), 20, 255), (drawers, 10, 522))
+  expect ask(empty(List.filled(listed, forty_foot)), about, count).extra
+    == [count] + List.filled(listed - 1, 0)
 }
