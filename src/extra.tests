@@ -512,3 +512,46 @@ test "the first of several empty containers takes as many as it would alone" {
   expect ask(empty(List.filled(listed, forty_foot)), about, count).extra
     == [count] + List.filled(listed - 1, 0)
 }
+
+fn with_empty(before: Arrangement, more: [Container]) -> Arrangement {
+  arrangement.check(
+    Order { ..before.order, containers: before.order.containers + more },
+    before.cargoes + empty(more).cargoes,
+    before.loaded_sets,
+  ) else panic("not valid")
+}
+
+// About a set, or about a piece of several cartons if the order has one.
+fn random_question(order: Order, seed: u32) -> Question {
+  var rng = random.new(seed)
+  if rng.chance(0.4) { return Question { set: order.sets[0].name } }
+  Question {
+    piece: (rng.choice(order.pieces.filter(each => each.cartons.size > 1))
+      else order.pieces[0]).name,
+  }
+}
+
+fn expect_no_fewer_with(before: Arrangement, more: [Container], question: Question) {
+  full = find_room(before, question).extra.sum()
+  for up_to in [full / 2, full, full + 1] {
+    counts = find_room(with_empty(before, more), Question { ..question, up_to }).extra
+    for i, count in find_room(before, Question { ..question, up_to }).extra {
+      expect counts[i] >= count
+    }
+  }
+}
+
+test "empty containers at the end of the list never lower the count in an earlier one" (seed: u32) {
+  order = samples.random_order_with_sets(seed)
+  more = samples.random_order(seed +% 1).containers
+  expect_no_fewer_with(Search.new(order, seed).after(1).best(), more, random_question(order, seed))
+}
+
+// A question only runs short of work where hundreds of cartons fit.
+test "nor do they lower the count of furniture in a 40-foot container" {
+  set_time_limit(120s)
+  seed = u32(each(0..12))
+  order = Order { ..samples.random_showroom(seed, 6), containers: [forty_foot] }
+  more = List.filled(19, twenty_foot)
+  expect_no_fewer_with(Search.new(order, seed).after(1).best(), more, random_question(order, seed))
+}

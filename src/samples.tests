@@ -166,6 +166,46 @@ pub fn tables(quantity: Quantity) -> Piece {
   ])
 }
 
+pub fn sofas(quantity: Quantity) -> Piece {
+  piece("sofa", quantity, [
+    Carton { ..packed("sofa", (2150, 930, 720), 58, 70), orientations: [:lwh, :wlh, :whl, :hwl] },
+  ])
+}
+
+pub fn nightstands(quantity: Quantity) -> Piece {
+  piece("nightstand", quantity, [packed("nightstand", (520, 450, 590), 16, 80)])
+}
+
+pub fn sideboards(quantity: Quantity) -> Piece {
+  piece("sideboard", quantity, [packed("sideboard", (1660, 510, 860), 62, 120)])
+}
+
+// Up to `most` of each of the showroom's pieces, some of them sold, and a set of two of the kinds.
+// It's all in one 20-foot container.
+pub fn random_showroom(seed: u32, most: Quantity) -> Order {
+  var rng = random.new(seed)
+  var pieces: List<Piece> = [
+    beds(0),
+    tables(0),
+    wardrobes(0),
+    chairs(0),
+    sofas(0),
+    nightstands(0),
+    sideboards(0),
+  ]
+  for edit each in pieces {
+    each.quantity = rng.between(0, most)
+    each.firm = rng.between(0, each.quantity) * rng.below(2)
+  }
+
+  members = rng.sample(pieces, 2).map(chosen => Member { piece: chosen.name, quantity: 1 })
+  Order {
+    containers: [twenty_foot],
+    pieces,
+    sets: [PieceSet { name: "suite", quantity: rng.between(0, most / 4), members }],
+  }
+}
+
 // Each is a table and six chairs.
 pub fn dining_rooms(quantity: Quantity) -> Order {
   Order {
