@@ -19,6 +19,7 @@ None.
 13. If anything firm is left behind, I'm told exactly how many.
 14. A delay moves, adds and loses no carton.
 15. After a delay, the handle that I asked about still shows the sequence that it had, for as long as it's kept.
+16. Listing more empty containers never lowers what `fit` finds in an earlier one.
 
 ## Other rules
 - Extra pieces may come anywhere in the loading sequence, since the container isn't loaded while its order is open.
@@ -32,7 +33,7 @@ None.
 - Handles needn't outlast a restart.
 - A question has no time limit, and a search always finishes its first arrangement, even if that takes longer than its `seconds`. A later try is dropped when the time is up. A search goes on when everything is loaded, to make more room at the door.
 - A search that ends `out_of_tries` repeats place for place and in the same sequence, however busy the server is and however slowly the client reads. The handles, and the arrangements on the way, may differ. Of equally good arrangements it keeps the first, and `done` names the last one sent.
-- The same question about an arrangement gets the same count.
+- The same question about an arrangement gets the same count. A question spends less work on each container than on the one before, so a later one may take fewer than a like one earlier in the list.
 - A client that reads slowly skips to each search's newest arrangement. One that reads nothing for a minute while replies wait, or sends nothing for half an hour, is disconnected.
 - Extra pieces are loose. Extra pieces or sets come out of those that were left behind, firm ones first, and raise the order's quantity only beyond that. No question raises `firm`.
 - They go in the earliest container that has room, even if leaving room there would reach `up_to` exactly. Like pieces may then be numbered differently, but a carton keeps its set and `set_number`, or stays loose.

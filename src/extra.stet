@@ -229,7 +229,7 @@ fn add_more(
   for i, edit held in fuller {
     while extra.sum() < wanted {
       (limit, enough) = (allowed - extra.sum(), wanted - extra.sum())
-      loader = Loader.new(held, catalog, line, max_work / before.cargoes.size)
+      loader = Loader.new(held, i, catalog, line)
       var loaded = loader.fill_gaps(loader.best_try([], limit, enough), enough)
       is_ample = loader.count(loaded) > enough
       if is_ample {
@@ -262,13 +262,15 @@ fn add_more(
 // Adds more of one loose piece or set to one container.
 data Loader { base: Hold, catalog: read Catalog, line: Size, work: Int }
 
-fn Loader.new(held: Cargo, catalog: Catalog, line: Size, work: Int) -> Loader {
+// `position` is the container's in the order. Later ones get less work, which keeps twenty of them
+// quick, and none gets less because others follow it.
+fn Loader.new(held: Cargo, position: Size, catalog: Catalog, line: Size) -> Loader {
   var base = Hold.new(held.container, catalog.shapes)
   for placement in held.placements {
     if not base.restore(placement) { panic("a checked cargo couldn't be loaded again") }
   }
 
-  Loader { base, catalog, line, work }
+  Loader { base, catalog, line, work: max_work / (position + 1) }
 }
 
 // Adds at most `limit`, counting `kept`, and stops at the first try that has `enough`. The
