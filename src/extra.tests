@@ -555,3 +555,24 @@ test "nor do they lower the count of furniture in a 40-foot container" {
   more = List.filled(19, twenty_foot)
   expect_no_fewer_with(Search.new(order, seed).after(1).best(), more, random_question(order, seed))
 }
+
+test "tables go in the first container for as long as it has room" {
+  pieces: List<Piece> = [samples.beds(11), samples.tables(0)]
+  expect ask(packed([twenty_foot, twenty_foot], pieces), samples.tables(0), 94).extra == [94, 0]
+}
+
+test "no more tables fit once the full count of them is in" {
+  bedrooms: List<Piece> = [
+    samples.wardrobes(15),
+    samples.nightstands(20),
+    samples.beds(0),
+    samples.chairs(14),
+  ]
+  (before, at_least) = each(
+    (packed([twenty_foot], [samples.beds(11), samples.tables(0)]), 94),
+    (Search.new(Order { containers: [forty_foot], pieces: bedrooms }, 508).after(20).best(), 190),
+  )
+
+  full = ask(before, samples.tables(0))
+  expect full.extra.sum() >= at_least and ask(full.arrangement, samples.tables(0)).extra == [0]
+}
