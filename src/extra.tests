@@ -576,3 +576,12 @@ test "no more tables fit once the full count of them is in" {
   full = ask(before, samples.tables(0))
   expect full.extra.sum() >= at_least and ask(full.arrangement, samples.tables(0)).extra == [0]
 }
+
+test "a full count leaves no room that asking again would find, for any piece or set" {
+  set_time_limit(120s)
+  seed = u32(each(0..300))
+  order = samples.random_roomy_order(seed)
+  question = random_question(order, seed)
+  full = find_room(Search.new(order, seed).after(1).best(), question)
+  expect find_room(full.arrangement, question).extra.sum() == 0
+}

@@ -87,6 +87,15 @@ pub fn random_firm_order(seed: u32) -> Order {
   order
 }
 
+// Small and odd too, but with room for dozens of each piece, so that they're stacked on each other.
+pub fn random_roomy_order(seed: u32) -> Order {
+  order = random_order_with_sets(seed)
+  Order {
+    ..order,
+    containers: order.containers.map(room => container(2 * room.length, room.width, room.height)),
+  }
+}
+
 // Tables, chairs and sofas in containers of these lengths. Only lengths matter, and nothing stacks.
 pub fn in_line(
   lengths: [Millimeters],
