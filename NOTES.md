@@ -20,6 +20,7 @@ None.
 14. A delay moves, adds and loses no carton.
 15. After a delay, the handle that I asked about still shows the sequence that it had, for as long as it's kept.
 16. Listing more empty containers never lowers what `fit` finds in an earlier one.
+17. A full count leaves no room that asking again would find.
 
 ## Other rules
 - Extra pieces may come anywhere in the loading sequence, since the container isn't loaded while its order is open.

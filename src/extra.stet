@@ -203,7 +203,7 @@ fn add_checked(
 
   var catalog = Catalog.new(wider.pieces, wider.sets)
   catalog.shapes = catalog.shapes_of(line)
-  (cargoes, extra) = add_more(before, catalog, line, allowed, wanted)
+  (cargoes, extra) = add_more(before, catalog, line, wanted)
   if not check_unmoved(before.cargoes, cargoes) { panic("the packer moved a carton") }
   if not check_gains(before.cargoes, cargoes, extra, shares, is_loose: line < shares.size) {
     panic("the packer added or lost some other piece")
@@ -215,22 +215,21 @@ fn add_checked(
 
 // Returns the fuller cargoes, and how many each has gained.
 //
-// The packer packs differently under each limit, and a lower one may get more in. So only a packing
-// under `allowed`, which doesn't depend on `wanted`, decides how many a container has room for.
+// A fresh start now and then finds more room, as a second question would. So a container is only
+// full when one finds none in the very cargo that's returned.
 fn add_more(
   before: Arrangement,
   catalog: Catalog,
   line: Size,
-  allowed: Int,
   wanted: Int,
 ) -> (List<Cargo>, List<Int>) {
   var fuller = copy before.cargoes, extra = List.filled(before.cargoes.size, 0)
   var loaded_sets = copy before.loaded_sets, has_room_for_more = false
   for i, edit held in fuller {
     while extra.sum() < wanted {
-      (limit, enough) = (allowed - extra.sum(), wanted - extra.sum())
+      enough = wanted - extra.sum()
       loader = Loader.new(held, i, catalog, line)
-      var loaded = loader.fill_gaps(loader.best_try([], limit, enough), enough)
+      var loaded = loader.at_least(enough)
       is_ample = loader.count(loaded) > enough
       if is_ample {
         has_room_for_more = true
@@ -243,17 +242,14 @@ fn add_more(
       counts = List.filled_by(catalog.lines.size, each => if each == line { count } else { 0 })
       held =
         labels.to_cargo(loaded.stack, held.placements.size, counts, catalog, i, edit loaded_sets)
-
-      // A fresh start now and then finds room for another set, as a second question would. Loose
-      // pieces don't get one, since that would change the counts that clients get for them.
-      if is_ample or line < catalog.pieces.size { break }
+      if is_ample { break }
     }
   }
 
   // The pieces hold each other up. Settle on a number that will be given again if it's asked for.
   if has_room_for_more and extra.sum() < wanted {
     // allow(may-not-terminate): each call wants fewer than the last, and 0 is always reached.
-    return add_more(before, catalog, line, allowed, extra.sum())
+    return add_more(before, catalog, line, extra.sum())
   }
 
   (fuller, extra)
@@ -271,6 +267,15 @@ fn Loader.new(held: Cargo, position: Size, catalog: Catalog, line: Size) -> Load
   }
 
   Loader { base, catalog, line, work: max_work / (position + 1) }
+}
+
+// Adds `enough` or more, or else as many as it can.
+//
+// The packer packs differently under each limit, and a lower one may get more in. So this limit
+// depends neither on what was asked for nor on what the other containers hold.
+fn Loader.at_least(self, enough: Int) -> Hold {
+  limit = (order.max_cartons - @base.stack.placements.size) / @catalog.lines[@line].totals.cartons
+  @fill_gaps(@best_try([], limit, enough), enough)
 }
 
 // Adds at most `limit`, counting `kept`, and stops at the first try that has `enough`. The
