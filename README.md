@@ -162,7 +162,8 @@ The proofs stop at the lines that a call makes, and at each single change to the
 | order, geometry | What clients describe, and boxes |
 | cargo, arrangement | The rules, and their proved checks |
 | stack, spaces, hold, catalog, tally, packer, labels | Packing one container, and giving its cartons to sets |
-| search, ranking, extra | Improving an arrangement, what better means, and finding room in one |
+| search, ranking | Improving an arrangement, and what better means |
+| extra, loader | Finding room in an arrangement |
 | delay | A new sequence for when pieces are late |
 | protocol, report | The messages |
 | main, talk, session, calls, archive, quota | The server |

@@ -1,4 +1,6 @@
+import random
 import ./geometry
+import ./hold { Hold }
 import ./inspector
 import ./order { Container }
 import ./report
