@@ -587,3 +587,44 @@ test "a full count leaves no room that asking again would find, for any piece or
   full = find_room(Search.new(order, seed).after(1).best(), question)
   expect find_room(full.arrangement, question).extra.sum() == 0
 }
+
+fn sold(take ordered: Piece, firm: Quantity) -> Piece { Piece { ..ordered, firm } }
+
+test "asking for more beds never gets fewer" {
+  before = packed(
+    [twenty_foot],
+    [
+      samples.wardrobes(0),
+      samples.sideboards(4),
+      samples.beds(0),
+      sold(samples.tables(6), 3),
+      samples.sofas(3),
+      samples.nightstands(24),
+      sold(samples.chairs(29), 26),
+    ],
+  )
+
+  full = ask(before, samples.beds(0)).extra.sum()
+  told = List.filled_by(full + 1, up_to => ask(before, samples.beds(0), up_to).extra.sum())
+  expect full >= 12 and told[..6] == [0, 1, 2, 3, 4, 5] and told.is_sorted()
+}
+
+test "eight sets fit where one of nine has nothing on it" {
+  pieces: List<Piece> = [
+    samples.wardrobes(2),
+    samples.nightstands(13),
+    sold(samples.beds(7), 2),
+    samples.sofas(4),
+    sold(samples.tables(10), 8),
+    samples.sideboards(3),
+  ]
+
+  suites = order.PieceSet { ..samples.set("s", 3, [("table", 1), ("bed", 1)]), firm: 2 }
+  before =
+    Search.new(Order { containers: [twenty_foot], pieces, sets: [suites] }, 0).after(1).best()
+  expect ask_for_set(before, "s").extra.sum() >= 9
+
+  eight = ask_for_set(before, "s", 8)
+  expect eight.extra == [8] and eight.is_at_limit
+  expect ask_for_set(before, "s", 6).extra == [6] and 6 <= ask_for_set(before, "s", 7).extra[0] <= 7
+}
