@@ -628,3 +628,67 @@ test "eight sets fit where one of nine has nothing on it" {
   expect eight.extra == [8] and eight.is_at_limit
   expect ask_for_set(before, "s", 6).extra == [6] and 6 <= ask_for_set(before, "s", 7).extra[0] <= 7
 }
+
+// Takes one of each of `kinds` out of `cartons`, each with nothing left on it, if it can.
+fn take_out_one(
+  edit cartons: List<Placement>,
+  fixed: [Placement],
+  take kinds: List<(Size, Size)>,
+  edit rng: random.Rng,
+) -> Bool {
+  var rest = copy cartons
+  while not kinds.is_empty() {
+    free = rng.choice(rest.filter(each => {
+      kinds.has((each.piece, each.carton))
+        and not fixed.any(was => was.box == each.box)
+        and not rest.any(upper => upper.box.contact_with(each.box) > 0)
+    })) else return false
+
+    rest.retain(each => each != free)
+    kinds.remove(kinds.find((free.piece, free.carton)) else panic("it wasn't wanted"))
+  }
+
+  cartons = rest
+  true
+}
+
+// How many extra ones a crew gets out of the `full` count, one after another, choosing at random.
+fn count_removable(before: Arrangement, full: Answer, question: Question, seed: u32) -> Int {
+  order = before.order
+  members = order.sets.first_where(set => question.set == set.name)
+  var kinds = List<(Size, Size)>(), rng = random.new(seed), removed = 0
+  for index, each in order.pieces {
+    share = if members is some(set) { set.count_of(each) } else { Int(question.piece == each.name) }
+    for carton in 0..each.cartons.size { kinds.grow_by(share, (index, carton)) }
+  }
+
+  for i, held in reverse before.cargoes {
+    var cartons = copy full.arrangement.cargoes[i].placements
+    while take_out_one(edit cartons, held.placements, kinds, edit rng) { removed += 1 }
+
+    // An empty container at the end mustn't take any from an earlier one.
+    is_spare = before.cargoes[i..].all(later => later.placements.is_empty())
+    if is_spare and cartons.size > 0 { break }
+  }
+
+  removed
+}
+
+test "a larger up_to never gets fewer, and gets just that if the rest can be taken out" {
+  set_time_limit(120s)
+  seed = u32(each(0..2000))
+  order = samples.random_counters(seed)
+  before = Search.new(order, seed).after(1).best()
+  question = random_question(order, seed)
+  full = find_room(before, question)
+  count = full.extra.sum()
+
+  told = List.filled_by(count + 1, up_to => {
+    find_room(before, Question { ..question, up_to }).extra.sum()
+  })
+
+  expect told.is_sorted() and told.all(given => told[given] == given)
+  for up_to in count - count_removable(before, full, question, seed)..=count {
+    expect told[up_to] == up_to
+  }
+}

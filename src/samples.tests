@@ -237,6 +237,48 @@ pub fn counter() -> List<Carton> {
   ]
 }
 
+// Crates in cramped containers, and no counters yet. A counter's top may need several bases under
+// it, so that some numbers of them can't be loaded.
+pub fn random_counters(seed: u32) -> Order {
+  var rng = random.new(seed)
+  span = rng.between(2, 6)
+  base = Carton {
+    ..slim("base", rng.between(1, 2), rng.between(2, 4), 10, 30, edit rng),
+    min_support: 100,
+  }
+
+  top = Carton {
+    ..slim("top", span, 1, rng.between(1, 3), 9, edit rng),
+    min_support: rng.between(60, 100),
+  }
+
+  legs = slim("legs", rng.between(1, 3), rng.between(1, 2), rng.between(1, 10), 20, edit rng)
+  crate = slim("crate", rng.between(1, 4), rng.between(1, 3), 1, 100, edit rng)
+  Order {
+    containers: List.filled_by(
+      rng.between(1, 3),
+      _ => container(span + rng.between(0, 6), rng.between(1, 2), rng.between(3, 10)),
+    ),
+    pieces: [
+      piece("counter", 0, if rng.chance(0.5) { [base, top] } else { [base, top, legs] }),
+      piece("crate", rng.between(0, 8), [crate]),
+    ],
+    sets: [set("bar", 0, [("counter", 1), ("crate", 1)])],
+  }
+}
+
+// It's one millimeter wide, and carries at most `max_kg`.
+fn slim(
+  name: Str,
+  length: Millimeters,
+  height: Millimeters,
+  kg: Int,
+  max_kg: Int,
+  edit rng: random.Rng,
+) -> Carton {
+  Carton { ..packed(name, (length, 1, height), kg, rng.between(0, max_kg)), orientations: [:lwh] }
+}
+
 // About 4.4 cubic meters for each `lot`.
 pub fn furniture(lots: Int) -> List<Piece> {
   [
