@@ -20,7 +20,7 @@ None.
 14. A delay moves, adds and loses no carton.
 15. After a delay, the handle that I asked about still shows the sequence that it had, for as long as it's kept.
 16. Listing more empty containers never lowers what `fit` finds in an earlier one.
-17. A full count leaves no room that asking again would find.
+17. A full count leaves no room that asking again would find, and a larger `up_to` never gets me fewer.
 
 ## Other rules
 - Extra pieces may come anywhere in the loading sequence, since the container isn't loaded while its order is open.
@@ -37,7 +37,8 @@ None.
 - The same question about an arrangement gets the same count. A question spends less work on each container than on the one before, so a later one may take fewer than a like one earlier in the list.
 - A client that reads slowly skips to each search's newest arrangement. One that reads nothing for a minute while replies wait, or sends nothing for half an hour, is disconnected.
 - Extra pieces are loose. Extra pieces or sets come out of those that were left behind, firm ones first, and raise the order's quantity only beyond that. No question raises `firm`.
-- They go in the earliest container that has room, even if leaving room there would reach `up_to` exactly. Like pieces may then be numbered differently, but a carton keeps its set and `set_number`, or stays loose.
+- They go in the earliest container that has room. Room is left there only if `up_to` can't be reached otherwise, and can by taking extra ones out of the full count. Even then, none is left for the sake of an empty container at the end of the list, since rule 16 comes first.
+- After a `fit`, like pieces may be numbered differently, but a carton keeps its set and `set_number`, or stays loose.
 - If no extra piece fits, the answer has the handle that was asked about.
 - A `delay` names pieces, and never sets. If a set has a piece's name, the name means the piece.
 - A `delay` with an empty list or a repeated name is a `bad_request` even if its handle is wrong too.

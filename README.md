@@ -88,7 +88,9 @@ Its `members` name pieces of the order, each once and with a `quantity` of 1 or 
 
 **Asking about a set.** `extra`, `by_container`, `up_to` and `is_at_limit` then count whole sets, and all that's said here of extra pieces holds for them. The set's `quantity` may be 0. Extra sets come out of those that were left behind, firm ones first, and take the next numbers. Extra pieces are always loose, and come out of the loose ones in the same way. No question raises `firm`, or changes a carton's set or `set_number`.
 
-**Asking for fewer.** What `fit` gives without `up_to` is the *full count*. An `up_to` at or above it gets the full count, and a smaller one gets exactly `up_to`. There is one exception: extra pieces may so hold each other up that no safe arrangement of the smaller number is found, as when two counters' tops each need both bases. Then the answer is fewer, with `is_at_limit` false. Whatever count a handle gives, it gives again if you ask for just that many.
+**Asking for fewer.** What `fit` gives without `up_to` is the *full count*, and asking again about its handle gives 0. An `up_to` at or above it gets the full count, and a smaller one gets exactly `up_to`. There is one exception: extra pieces may so hold each other up that no safe arrangement of the smaller number is found, as when two counters' tops each need both bases. Then the answer is fewer, with `is_at_limit` false, but never fewer than a smaller `up_to` gets. You do get each count that's reached by taking extra ones with nothing else on them out of the full count, one after another. Whatever count a handle gives, it gives again if you ask for just that many.
+
+Earlier containers are filled first. Empty containers at the end of the list never lower the count in an earlier one, not even to reach `up_to` exactly.
 
 **Late pieces.** A `delay` gives each container a new `sequence`, with as many cartons as possible before the first late one:
 
@@ -148,10 +150,10 @@ The proofs stop at the lines that a call makes, and at each single change to the
 - That the packer's arrangements pass the checks, and how full they are. Mixed furniture typically fills 75 to 90% of a container in five seconds. Thousands of small, odd cartons in one container fill far less, and can take half a minute to give a first arrangement, or over a minute if they're in large sets.
 - How much of what's firm gets in. The search tries it first, but may leave a firm one behind that some other packing would take.
 - That a search makes its tries, finds improvements and ends when it should.
-- That `fit` finds the room that there is. It ends by searching every gap for one more piece, within a limit on its work that thousands of cartons can reach. For a single carton, it left a place unused in 2 of 40,000 random cases. A piece or a set of several cartons is tried in only some ways, so more might fit, and asking again about the answer's handle sometimes finds them.
-- How long `fit` takes. For ordinary furniture it's well under a second. It has no time limit, and a piece of 100 small cartons in 20 containers can take a quarter of a minute or more.
+- That `fit` finds the room that there is. It ends by searching every gap for one more piece, within a limit on its work that thousands of cartons can reach. For a single carton, it left a place unused in 2 of 40,000 random cases. A piece or a set of several cartons is tried in only some ways, so more might fit.
+- How long `fit` takes. For ordinary furniture it's well under a second in one container, and about a second in twenty. It has no time limit, and a piece of 100 small cartons in 20 containers can take half a minute or more.
 - That a `delay`'s sequence passes the checks, and how long it takes. For 10,000 cartons in one container it's about half a second.
-- That the answers with and without `up_to` agree. REVIEWS.md has a case where they don't.
+- That the answers with and without `up_to` agree, that a full count leaves no room for a second question, and that empty containers lower no count. The search for extra ones to take out has a limit on its work, which a deep pile of hundreds of cartons could reach.
 - That the same order, `seed` and `tries` end with the same arrangement.
 - That the archive counts the rest of an arrangement's memory, which handle it forgets when it's full, and that a search's newest handle works until it ends.
 - Carrying lines between the socket and the calls, the spelling of the messages, errors, stops and timeouts, and that questions and delays are answered during searches.
@@ -163,7 +165,7 @@ The proofs stop at the lines that a call makes, and at each single change to the
 | cargo, arrangement | The rules, and their proved checks |
 | stack, spaces, hold, catalog, tally, packer, labels | Packing one container, and giving its cartons to sets |
 | search, ranking | Improving an arrangement, and what better means |
-| extra, loader | Finding room in an arrangement |
+| extra, loader, pile | Finding room in an arrangement, and taking extra ones back out |
 | delay | A new sequence for when pieces are late |
 | protocol, report | The messages |
 | main, talk, session, calls, archive, quota | The server |

@@ -5,7 +5,7 @@ import ./arrangement { Arrangement, LoadedSet, count_in_set, count_of, count_set
 import ./cargo { Cargo, Placement }
 import ./catalog { Catalog }
 import ./labels
-import ./loader { Loader }
+import ./loader
 import ./order { Carton, InvalidOrder, Name, Order, Piece, Quantity, cartons_in, members_named }
 
 // The largest order still leaves room to ask about pieces that aren't in it.
@@ -189,9 +189,7 @@ fn add_checked(
   allowed = (order.max_cartons - before.carton_count()) / cartons
   wanted = min(up_to, allowed)
 
-  var catalog = Catalog.new(wider.pieces, wider.sets)
-  catalog.shapes = catalog.shapes_of(line)
-  (cargoes, extra) = add_more(before, catalog, line, wanted)
+  (cargoes, extra) = add_more(before, Catalog.new(wider.pieces, wider.sets), line, allowed, wanted)
   if not check_unmoved(before.cargoes, cargoes) { panic("the packer moved a carton") }
   if not check_gains(before.cargoes, cargoes, extra, shares, is_loose: line < shares.size) {
     panic("the packer added or lost some other piece")
@@ -202,42 +200,27 @@ fn add_checked(
 }
 
 // Returns the fuller cargoes, and how many each has gained.
-//
-// A fresh start now and then finds more room, as a second question would. So a container is only
-// full when one finds none in the very cargo that's returned.
 fn add_more(
   before: Arrangement,
   catalog: Catalog,
   line: Size,
+  allowed: Int,
   wanted: Int,
 ) -> (List<Cargo>, List<Int>) {
   var fuller = copy before.cargoes, extra = List.filled(before.cargoes.size, 0)
-  var loaded_sets = copy before.loaded_sets, has_room_for_more = false
-  for i, edit held in fuller {
-    while extra.sum() < wanted {
-      enough = wanted - extra.sum()
-      loader = Loader.new(held, i, catalog, line)
-      var loaded = loader.at_least(enough)
-      is_ample = loader.count(loaded) > enough
-      if is_ample {
-        has_room_for_more = true
-        loaded = loader.fill_gaps(loader.cut_down(loaded, enough), enough)
-      }
-
-      count = loader.count(loaded)
-      if count == 0 { break }
-      extra[i] += count
-      counts = List.filled_by(catalog.lines.size, each => if each == line { count } else { 0 })
-      held =
-        labels.to_cargo(loaded.stack, held.placements.size, counts, catalog, i, edit loaded_sets)
-      if is_ample { break }
-    }
-  }
-
-  // The pieces hold each other up. Settle on a number that will be given again if it's asked for.
-  if has_room_for_more and extra.sum() < wanted {
-    // allow(may-not-terminate): each call wants fewer than the last, and 0 is always reached.
-    return add_more(before, catalog, line, extra.sum())
+  var loaded_sets = copy before.loaded_sets
+  for i, gain in loader.load_all(before.cargoes, catalog, line, allowed, wanted) {
+    if gain.count == 0 { continue }
+    extra[i] = gain.count
+    counts = List.filled_by(catalog.lines.size, each => if each == line { gain.count } else { 0 })
+    fuller[i] = labels.to_cargo(
+      gain.stack,
+      before.cargoes[i].placements,
+      counts,
+      catalog,
+      i,
+      edit loaded_sets,
+    )
   }
 
   (fuller, extra)

@@ -210,7 +210,7 @@ test "where pieces hold each other up, a count that was given is given again" {
   ])
 
   told = List.filled_by(12, up_to => ask(before, workbench, up_to).extra.sum())
-  expect told[9] < 9 and told[10] == 10
+  expect told[9] == 9 and told[10] == 10
   expect told.all(count => told[count] == count)
 }
 
@@ -691,4 +691,13 @@ test "a larger up_to never gets fewer, and gets just that if the rest can be tak
   for up_to in count - count_removable(before, full, question, seed)..=count {
     expect told[up_to] == up_to
   }
+}
+
+// The last container's two counters hold each other up, and the first one's stand apart.
+test "a count is reached by leaving room in an earlier container, unless the later one is empty" {
+  (has_lamp, expected) = each((true, [0, 2]), (false, [1, 0]))
+  lamp = piece("lamp", Int(has_lamp), [carton(100, 100, 1200)])
+  before = packed([container(3000, 1000, 1000), container(2100, 1000, 1200)], [lamp])
+  counter = piece("counter", 0, samples.counter())
+  expect ask(before, counter).extra == [1, 2] and ask(before, counter, 2).extra == expected
 }

@@ -1,16 +1,17 @@
 // Says which set each carton belongs to. The packer only counts cartons, since like ones can stand
 // in for each other.
 import ./arrangement { LoadedSet }
-import ./cargo { Cargo, SetIndex }
+import ./cargo { Cargo, Placement, SetIndex }
 import ./catalog { Catalog }
 import ./ranking { fill_of }
 import ./stack { Stack }
 
-// The stack's cartons from `start` on make up `counts` of each of the catalog's lines. This adds
-// the sets among those to `loaded_sets`. The first cartons that the crew loads go to the first set.
+// Apart from those that were there `before`, the stack's cartons make up `counts` of each of the
+// catalog's lines. This adds the sets among those to `loaded_sets`. The first cartons that the crew
+// loads go to the first set.
 pub fn to_cargo(
   stack: Stack,
-  start: Size,
+  before: [Placement],
   counts: [Int],
   catalog: Catalog,
   container: Size,
@@ -30,6 +31,6 @@ pub fn to_cargo(
   }
 
   var labeled = copy stack
-  labeled.assign_sets(start, edit waiting)
+  labeled.assign_sets(before, edit waiting)
   labeled.to_cargo()
 }

@@ -1,10 +1,12 @@
-// Adds more of one loose piece or set to one container, without moving what's in it.
+// Adds more of one loose piece or set to containers, without moving what's in them.
 import random
 import ./cargo { Cargo, Placement }
 import ./catalog { Catalog, Shape }
 import ./hold { Hold }
-import ./order
+import ./order { Container }
 import ./packer { Style }
+import ./pile { Pile }
+import ./stack { Stack }
 import ./tally { Demand }
 
 const max_tries = 32
@@ -16,24 +18,139 @@ const max_work = 10_000_000
 // Filling the gaps may take this many times the work of the tries, since its steps are quicker.
 const gap_work_factor = 30
 
-pub type Loader { base: Hold, catalog: read Catalog, line: Size, work: Int }
+// A container with `count` more of one of the catalog's lines. `has_spare_room` says that it was
+// found to take more than were wanted.
+pub data Gain { stack: Stack, count: Int, has_spare_room: Bool }
 
-// `position` is the container's in the order. Later ones get less work, which keeps twenty of them
-// quick, and none gets less because others follow it.
-pub fn Loader.new(held: Cargo, position: Size, catalog: Catalog, line: Size) -> Loader {
-  var base = Hold.new(held.container, catalog.shapes)
-  for placement in held.placements {
+// Adds `wanted` to the containers from the first on, or as many as it can. The full count is what
+// it gives when that's all that are `allowed`. It stops at the last container that it needs.
+//
+// A larger `wanted` never gets fewer, since each step here and below either does just what it did
+// for one less, or else reaches `wanted`.
+pub fn load_all(
+  cargoes: [Cargo],
+  catalog: Catalog,
+  line: Size,
+  allowed: Int,
+  wanted: Int,
+) -> List<Gain> {
+  var gains = List<Gain>(), full = List<Gain>()
+  for position, held in cargoes {
+    if total(gains) == wanted { break }
+    gains.push(
+      load(held.container, held.placements, position, catalog, line, wanted - total(gains))
+    )
+    if total(gains) == wanted or not gains.any(gain => gain.has_spare_room) { continue }
+
+    // Some hold each other up, but others may come out of the full count in their place.
+    for at in full.size..=position {
+      full.push(
+        load(
+          cargoes[at].container,
+          cargoes[at].placements,
+          at,
+          catalog,
+          line,
+          allowed - total(full),
+        )
+      )
+    }
+
+    // An empty container at the end of the list never takes any from an earlier one.
+    start = if cargoes[position..].all(later => later.placements.is_empty()) { position } else { 0 }
+    surplus = total(gains[..start]) + total(full[start..]) - wanted
+    if surplus > 0
+        and thin_out(full[start..], cargoes[start..], catalog.cartons_of(line), surplus)
+          is some(thinned) {
+      gains = gains[..start] + thinned
+    }
+  }
+
+  gains
+}
+
+fn total(gains: [Gain]) -> Int { gains.sum(gain => gain.count) }
+
+// Takes the `surplus` out one after another, from the last container that will give them up.
+fn thin_out(full: [Gain], before: [Cargo], cartons: [(Size, Size)], surplus: Int) -> List<Gain>? {
+  var gains = copy full, left = surplus
+  for at in reverse 0..gains.size {
+    edit gain = gains[at]
+    if left == 0 or gain.count == 0 { continue }
+    extras = Pile.new(gain.stack, before[at].placements, cartons)
+    count = extras.count_removable(min(left, gain.count))
+    gain.stack = extras.without(count) else panic("they were removable")
+    gain.count -= count
+    left -= count
+  }
+
+  if left == 0 { gains } else { none }
+}
+
+// Adds `wanted` to the container at this `position` in the order, or as many as it can.
+//
+// A fresh start now and then finds more room, as a second question would. So the container is only
+// full when one finds none, in the very sequence that's returned.
+pub fn load(
+  container: Container,
+  placements: [Placement],
+  position: Size,
+  catalog: Catalog,
+  line: Size,
+  wanted: Int,
+) -> Gain {
+  own = Catalog { ..catalog, shapes: catalog.shapes_of(line) }
+  var gain = Loader.new(container, placements, position, own, line).at_most(wanted)
+  while 0 < gain.count < wanted {
+    more = Loader.new(container, gain.stack.in_sequence(), position, own, line)
+      .at_most(wanted - gain.count)
+    gain.has_spare_room = gain.has_spare_room or more.has_spare_room
+    if more.count == 0 { break }
+    (gain.stack, gain.count) = (more.stack, gain.count + more.count)
+  }
+
+  gain
+}
+
+// One start on one container. Its catalog has only the shapes of its line.
+data Loader { base: Hold, catalog: read Catalog, line: Size, work: Int }
+
+// Later containers get less work, which keeps twenty of them quick, and none gets less because
+// others follow it.
+fn Loader.new(
+  container: Container,
+  placements: [Placement],
+  position: Size,
+  catalog: Catalog,
+  line: Size,
+) -> Loader {
+  var base = Hold.new(container, catalog.shapes)
+  for placement in placements {
     if not base.restore(placement) { panic("a checked cargo couldn't be loaded again") }
   }
 
   Loader { base, catalog, line, work: max_work / (position + 1) }
 }
 
+// Where the pieces hold each other up, it tries each smaller count just as if that was wanted.
+fn Loader.at_most(self, wanted: Int) -> Gain {
+  for count in reverse 1..=wanted {
+    ample = @at_least(count)
+    if @count(ample) <= count {
+      return Gain { count: @count(ample), stack: ample.stack, has_spare_room: count < wanted }
+    }
+
+    if @cut_down(ample, count) is some(stack) { return Gain { stack, count, has_spare_room: true } }
+  }
+
+  Gain { stack: @base.stack, count: 0, has_spare_room: wanted > 0 }
+}
+
 // Adds `enough` or more, or else as many as it can.
 //
 // The packer packs differently under each limit, and a lower one may get more in. So this limit
 // depends neither on what was asked for nor on what the other containers hold.
-pub fn Loader.at_least(self, enough: Int) -> Hold {
+fn Loader.at_least(self, enough: Int) -> Hold {
   limit = (order.max_cartons - @base.stack.placements.size) / @catalog.lines[@line].totals.cartons
   @fill_gaps(@best_try([], limit, enough), enough)
 }
@@ -65,7 +182,7 @@ fn Loader.best_try(self, kept: [Placement], limit: Int, enough: Int) -> Hold {
 }
 
 // Adds one piece or set at a time, in the gaps that a try left, until there are `enough`.
-pub fn Loader.fill_gaps(self, take loaded: Hold, enough: Int) -> Hold {
+fn Loader.fill_gaps(self, take loaded: Hold, enough: Int) -> Hold {
   var work_left = gap_work_factor * @work
   while @count(loaded) < enough and work_left > 0 {
     loaded = @with_one_more(loaded, edit work_left) else break
@@ -102,13 +219,18 @@ fn Loader.share_of(self, piece: Size) -> Int {
   @catalog.lines[@line].parts.sum(part => if part.piece == piece { part.count } else { 0 })
 }
 
-// Returns `wanted`, which is fewer than `ample` has, or as many as it can. Packing afresh
-// comes first, since taking cartons out leaves gaps.
-pub fn Loader.cut_down(self, ample: Hold, wanted: Int) -> Hold {
+// Returns just `wanted`, which is fewer than `ample` has, if it can. Packing afresh comes first,
+// since taking cartons out leaves gaps.
+fn Loader.cut_down(self, ample: Hold, wanted: Int) -> Stack? {
   fresh = @best_try([], limit: wanted, enough: wanted)
-  if @count(fresh) == wanted { return fresh }
+  if @count(fresh) == wanted { return fresh.stack }
+
+  extras = Pile.new(ample.stack, @base.stack.placements, @catalog.cartons_of(@line))
+  if extras.without(@count(ample) - wanted) is some(stack) { return stack }
+
   thinned = @best_try(@most_burdened(ample, wanted), limit: wanted, enough: wanted)
-  if @count(thinned) > @count(fresh) { thinned } else { fresh }
+  filled = @fill_gaps(if @count(thinned) > @count(fresh) { thinned } else { fresh }, wanted)
+  if @count(filled) == wanted { filled.stack } else { none }
 }
 
 // Returns, from the floor up, the extra cartons that carry the most, enough for `count` of the
@@ -127,6 +249,6 @@ fn Loader.extra_cartons(self, loaded: Hold) -> [Placement] {
   loaded.stack.placements[@base.stack.placements.size..]
 }
 
-pub fn Loader.count(self, loaded: Hold) -> Int {
+fn Loader.count(self, loaded: Hold) -> Int {
   @extra_cartons(loaded).size / @catalog.lines[@line].totals.cartons
 }

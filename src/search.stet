@@ -102,7 +102,7 @@ pub fn Search.best(self) -> Arrangement {
 
   var cargoes = List<Cargo>(), loaded_sets = List<LoadedSet>()
   for i, stack in @best_plan.stacks {
-    cargoes.push(labels.to_cargo(stack, 0, @best_plan.counts[i], @catalog, i, edit loaded_sets))
+    cargoes.push(labels.to_cargo(stack, [], @best_plan.counts[i], @catalog, i, edit loaded_sets))
   }
 
   best = arrangement.check(@order, cargoes, loaded_sets)

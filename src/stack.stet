@@ -147,15 +147,20 @@ pub fn Stack.in_sequence(self) -> List<Placement> {
   @sequence.map(index => @placements[index])
 }
 
-// In the order of loading, gives each carton from `start` on to the next set that's waiting for its
-// piece and carton.
-pub fn Stack.assign_sets(edit self, start: Size, edit waiting: Map<(Size, Size), Deque<SetIndex>>) {
+// In the order of loading, gives each carton that wasn't there `before` to the next set that's
+// waiting for its piece and carton.
+pub fn Stack.assign_sets(
+  edit self,
+  before: [Placement],
+  edit waiting: Map<(Size, Size), Deque<SetIndex>>,
+) {
   claim @container == old @container and @placements.size == old @placements.size
   claim every i in 0..@placements.size { @placements[i].box == (old @placements)[i].box }
 
+  settled = Set.of(before.map(placement => placement.box))
   for index in @sequence {
-    if index < start { continue }
     edit placement = @placements[index]
+    if settled.has(placement.box) { continue }
     edit sets = waiting.get((placement.piece, placement.carton)) else continue
     placement.loaded_set = sets.pop_front()
   }
