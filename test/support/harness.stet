@@ -7,7 +7,7 @@ import settings
 import unix
 import server/listener { Connection }
 import /src/order { Carton, Container, Name, Order, Orientation, Piece }
-import /src/protocol { Delay, Fit, Found, Pack, Reply, Request, Room, Show }
+import /src/protocol { Delay, Done, Fit, Found, Pack, Reply, Request, Room, Show }
 import /src/report { Report }
 
 pub const high_cube = Container { length: 12_032, width: 2352, height: 2698, payload: 26_500_000 }
@@ -31,11 +31,16 @@ pub fn with_server<E>(script: fn(net.Port) fails E) {
 
 // Returns the handle of the last arrangement.
 pub fn pack(edit client: Connection, order: Order, tries: protocol.Tries = 3) -> Text {
-  send(edit client, :pack(Pack { id: "pack", order, tries, seconds: 600 }))
+  search(edit client, Pack { id: "pack", order, tries, seconds: 600 }).handle
+    else panic("there's no arrangement")
+}
+
+pub fn search(edit client: Connection, request: Pack) -> Done {
+  send(edit client, :pack(request))
   loop {
     match receive(edit client) {
       :arrangement(_) => {}
-      :done(done) => return done.handle else panic("there's no arrangement")
+      :done(done) => return done
       else => panic("the order was refused")
     }
   }
