@@ -3,7 +3,7 @@ import json
 import tasks
 import server/scenarios { checkpoint, send_sigterm, write_bytes, write_bytes_until }
 import ./inspector
-import ./order { Name, Order, Quantity }
+import ./order { Carton, Name, Order, Quantity }
 import ./protocol {
   Delay, Done, EndReason, Fit, Found, Pack, Refusal, Reply, Request, Room, Show, Stop,
 }
@@ -130,6 +130,61 @@ test "a search ends when its time is up" with scenarios {
     replies = send_until_done("a", :pack(Pack { id: "1", order: chairs(1), seconds: 2 }))
     expect replies.last() is some(:done(Done { reason: :out_of_time, .. }))
     expect 2000 <= checkpoint().at - since.at < 2300
+  })
+}
+
+// Asks about as many as were left behind, since more of them might hold each other up.
+fn room_for(handle: Str, left: LeftBehind) -> Int {
+  ask("a", Fit { id: "q", handle, piece: left.piece, set: left.set, up_to: left.quantity }).extra
+}
+
+test "a search that runs out of tries leaves nothing behind that fit finds room for"
+    with scenarios {
+  seed = u32(each(0..150))
+  order = samples.random_firm_order(seed)
+  with_server(() => {
+    replies = send_until_done("a", :pack(Pack { id: "1", order, tries: 1 + seed % 3 }))
+    [.., :arrangement(found), :done(done)] = replies else panic("wrong replies")
+    expect done.reason is :out_of_tries and done.handle == found.handle
+    inspector.inspect(order, found.arrangement)
+    expect found.arrangement.left_behind.all(left => room_for(found.handle, left) == 0)
+  })
+}
+
+// Neither stool can carry the vase alone, and no try puts it where it's flush with neither.
+fn vase_on_two_stools() -> Order {
+  stool = Carton { ..carton(2, 1, 1), max_load: 500, orientations: [:lwh] }
+  Order {
+    containers: [container(4, 1, 2)],
+    pieces: [piece("stool", 2, [stool]), piece("vase", 1, [Carton { ..stool, max_load: 0 }])],
+  }
+}
+
+test "nor does one that runs out of time, and its tries give the same plan again" with scenarios {
+  set_time_limit(120s)
+  order = each(vase_on_two_stools(), samples.random_firm_order(0), samples.random_firm_order(1))
+  with_server(() => {
+    replies = send_until_done("a", :pack(Pack { id: "1", order, seconds: 1 }))
+    [.., :arrangement(found), :done(done)] = replies else panic("wrong replies")
+    expect done.reason is :out_of_time and done.handle == found.handle
+    expect found.arrangement.left_behind.all(left => room_for(found.handle, left) == 0)
+
+    again = send_until_done("a", :pack(Pack { id: "1", order, tries: done.tries }))
+    expect reports_in(again).last() == found.arrangement
+  })
+}
+
+test "firm ones get the room that a search's last try left" with scenarios {
+  order = samples.random_firm_order(u32(each(0..150)))
+  with_server(() => {
+    replies = send_until_done("a", :pack(Pack { id: "1", order, tries: 1 }))
+    [:arrangement(first), ..] = replies else panic("wrong replies")
+    has_room = first.arrangement.left_behind.any(left => {
+      left.firm is some(quantity) and room_for(first.handle, LeftBehind { ..left, quantity }) > 0
+    })
+
+    volumes = reports_in(replies).map(report => inspector.firm_volume(order, report))
+    expect not has_room or volumes.last() != volumes.first()
   })
 }
 
