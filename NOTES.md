@@ -21,6 +21,7 @@ None.
 15. After a delay, the handle that I asked about still shows the sequence that it had, for as long as it's kept.
 16. Listing more empty containers never lowers what `fit` finds in an earlier one.
 17. A full count leaves no room that asking again would find, and a larger `up_to` never gets me fewer.
+18. A search that runs out of time or tries leaves nothing behind that `fit` finds room for in its last arrangement. README.md gives the limit for huge orders, and the exception for pieces that hold each other up.
 
 ## Other rules
 - Extra pieces may come anywhere in the loading sequence, since the container isn't loaded while its order is open.
@@ -32,7 +33,7 @@ None.
 - In each container, the pieces that are in sets are numbered before the loose ones. All the cartons of one numbered piece are in the same set, or are all loose.
 - The door frame and the balance aren't considered.
 - Handles needn't outlast a restart.
-- A question has no time limit, and a search always finishes its first arrangement, even if that takes longer than its `seconds`. A later try is dropped when the time is up. A search goes on when everything is loaded, to make more room at the door.
+- A question has no time limit, and a search always finishes its first arrangement, even if that takes longer than its `seconds`. A later try is dropped when the time is up. Topping up at the end isn't counted in `tries`, and takes the largest pieces and sets first. A search goes on when everything is loaded, to make more room at the door.
 - A search that ends `out_of_tries` repeats place for place and in the same sequence, however busy the server is and however slowly the client reads. The handles, and the arrangements on the way, may differ. Of equally good arrangements it keeps the first, and `done` names the last one sent.
 - The same question about an arrangement gets the same count. A question spends less work on each container than on the one before, so a later one may take fewer than a like one earlier in the list.
 - A client that reads slowly skips to each search's newest arrangement. One that reads nothing for a minute while replies wait, or sends nothing for half an hour, is disconnected.

@@ -86,6 +86,10 @@ Its `members` name pieces of the order, each once and with a `quantity` of 1 or 
 
 **Firm quantities.** A piece or a set may have `firm`, from 0 (the default) to its `quantity`, which says how many are already sold. A piece's counts only loose ones. The first ones loaded count as the firm ones, and *firm volume* is the volume of their cartons. It counts ahead of all else, so a better arrangement may have less `volume`. If the firm ones don't all fit, the remaining room is still filled, and `left_behind` says how many stayed, as in `{"set": "dining", "quantity": 13, "firm": 1}`.
 
+**How a search ends.** When it runs out of time or tries, it *tops up* its best arrangement with whatever is left behind that `fit` finds room for, firm ones first, and sends that if any went in. So a `fit` on `done`'s handle finds no room for what's still left behind, unless it's only for more than were left, which hold each other up. This runs past `seconds`, by under a second for a few kinds of furniture, and by up to ten seconds or so for 199 kinds in 20 containers. A `stop` ends it at once, without the top-up. The same order and `seed`, with `done`'s `tries`, give the same plan.
+
+The top-up's work is limited, to about half a second, in two cases: if the order has 200 kinds of carton or more, or if it has 2,000 cartons or more and one container holds over 1,000. It then has 20 million steps, and skips what they don't cover. Looking for room for a piece or set of *c* cartons, in a container that holds *n*, costs *c* × (*n* + 100)² steps.
+
 **Asking about a set.** `extra`, `by_container`, `up_to` and `is_at_limit` then count whole sets, and all that's said here of extra pieces holds for them. The set's `quantity` may be 0. Extra sets come out of those that were left behind, firm ones first, and take the next numbers. Extra pieces are always loose, and come out of the loose ones in the same way. No question raises `firm`, or changes a carton's set or `set_number`.
 
 **Asking for fewer.** What `fit` gives without `up_to` is the *full count*, and asking again about its handle gives 0. An `up_to` at or above it gets the full count, and a smaller one gets exactly `up_to`. There is one exception: extra pieces may so hold each other up that no safe arrangement of the smaller number is found, as when two counters' tops each need both bases. Then the answer is fewer, with `is_at_limit` false, but never fewer than a smaller `up_to` gets. You do get each count that's reached by taking extra ones with nothing else on them out of the full count, one after another. Whatever count a handle gives, it gives again if you ask for just that many.
@@ -149,7 +153,7 @@ No proof says how long a handle is kept. A restart forgets them all. When the ar
 The proofs stop at the lines that a call makes, and at each single change to the archive or to a connection's queue. They assume that Stet's library carries out those changes, and that a forgotten handle's 128 random bits don't come up again. These are **only tested**:
 - That the packer's arrangements pass the checks, and how full they are. Mixed furniture typically fills 75 to 90% of a container in five seconds. Thousands of small, odd cartons in one container fill far less, and can take half a minute to give a first arrangement, or over a minute if they're in large sets.
 - How much of what's firm gets in. The search tries it first, but may leave a firm one behind that some other packing would take.
-- That a search makes its tries, finds improvements and ends when it should.
+- That a search makes its tries, finds improvements, ends when it should, and leaves nothing behind that `fit` finds room for.
 - That `fit` finds the room that there is. It ends by searching every gap for one more piece, within a limit on its work that thousands of cartons can reach. For a single carton, it left a place unused in 2 of 40,000 random cases. A piece or a set of several cartons is tried in only some ways, so more might fit.
 - How long `fit` takes. For ordinary furniture it's well under a second in one container, and about a second in twenty. It has no time limit, and a piece of 100 small cartons in 20 containers can take half a minute or more.
 - That a `delay`'s sequence passes the checks, and how long it takes. For 10,000 cartons in one container it's about half a second.
@@ -164,7 +168,7 @@ The proofs stop at the lines that a call makes, and at each single change to the
 | order, geometry | What clients describe, and boxes |
 | cargo, arrangement | The rules, and their proved checks |
 | stack, spaces, hold, catalog, tally, packer, labels | Packing one container, and giving its cartons to sets |
-| search, ranking | Improving an arrangement, and what better means |
+| search, plan, leftovers, ranking | Improving an arrangement, topping it up, and what better means |
 | extra, loader, pile | Finding room in an arrangement, and taking extra ones back out |
 | delay | A new sequence for when pieces are late |
 | protocol, report | The messages |

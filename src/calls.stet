@@ -94,13 +94,13 @@ fn search_for(request: Pack, client: Client) -> Done {
 
     is_first = progress.sent is none
     time_left = if is_first { forever } else { deadline - Clock.monotonic() }
-    duration = take_turn(id, edit progress, tries, time_left) else return progress.done(
-      id,
-      if is_first or tasks.is_canceled() { :stopped } else { :out_of_time },
-    )
+    duration = take_turn(id, edit progress, tries, time_left) else {
+      if is_first or tasks.is_canceled() { return progress.done(id, :stopped) }
+      return finish(id, edit progress, :out_of_time)
+    }
 
-    if progress.search.tries == request.tries { return progress.done(id, :out_of_tries) }
-    if Clock.monotonic() >= deadline { return progress.done(id, :out_of_time) }
+    if progress.search.tries == request.tries { return finish(id, edit progress, :out_of_tries) }
+    if Clock.monotonic() >= deadline { return finish(id, edit progress, :out_of_time) }
     if duration < shortest_turn and tasks.sleep(shortest_turn - duration) is not :woke {
       return progress.done(id, :stopped)
     }
@@ -115,9 +115,22 @@ fn take_turn(id: Str, edit progress: Progress, tries: Int, time_left: Duration) 
   start = Clock.monotonic()
   next = try advance(progress.search, tries, time_left)
   duration = Clock.monotonic() - start
+  if move_on(id, edit progress, next) { duration } else { none }
+}
+
+// Ends a search that wasn't stopped, by loading whatever `fit` would find room for. Only a stop
+// cuts that short.
+fn finish(id: Str, edit progress: Progress, reason: EndReason) -> Done {
+  next = cores.compute(() => progress.search.topped_up()) else return progress.done(id, :stopped)
+  is_finished = move_on(id, edit progress, next)
+  progress.done(id, if is_finished { reason } else { :stopped })
+}
+
+// Sends `next`'s arrangement if it's better. Returns false if the call is canceled first.
+fn move_on(id: Str, edit progress: Progress, take next: Search) -> Bool {
   if progress.sent is none or next.score > progress.search.score {
     handle = new_handle()
-    (best, line) = try describe_best(id, handle, next)
+    (best, line) = describe_best(id, handle, next) else return false
     if progress.sent is some(previous) {
       shared_state.change(
         Shelf,
@@ -133,7 +146,7 @@ fn take_turn(id: Str, edit progress: Progress, tries: Int, time_left: Duration) 
   }
 
   progress.search = next
-  duration
+  true
 }
 
 fn advance(search: Search, tries: Int, time_left: Duration) -> Search? {

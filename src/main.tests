@@ -3,7 +3,7 @@ import json
 import tasks
 import server/scenarios { checkpoint, send_sigterm, write_bytes, write_bytes_until }
 import ./inspector
-import ./order { Carton, Name, Order, Quantity }
+import ./order { Name, Order, Quantity }
 import ./protocol {
   Delay, Done, EndReason, Fit, Found, Pack, Refusal, Reply, Request, Room, Show, Stop,
 }
@@ -151,18 +151,10 @@ test "a search that runs out of tries leaves nothing behind that fit finds room 
   })
 }
 
-// Neither stool can carry the vase alone, and no try puts it where it's flush with neither.
-fn vase_on_two_stools() -> Order {
-  stool = Carton { ..carton(2, 1, 1), max_load: 500, orientations: [:lwh] }
-  Order {
-    containers: [container(4, 1, 2)],
-    pieces: [piece("stool", 2, [stool]), piece("vase", 1, [Carton { ..stool, max_load: 0 }])],
-  }
-}
-
 test "nor does one that runs out of time, and its tries give the same plan again" with scenarios {
   set_time_limit(120s)
-  order = each(vase_on_two_stools(), samples.random_firm_order(0), samples.random_firm_order(1))
+  order =
+    each(samples.vase_on_two_stools(), samples.random_firm_order(0), samples.random_firm_order(1))
   with_server(() => {
     replies = send_until_done("a", :pack(Pack { id: "1", order, seconds: 1 }))
     [.., :arrangement(found), :done(done)] = replies else panic("wrong replies")

@@ -279,6 +279,15 @@ fn slim(
   Carton { ..packed(name, (length, 1, height), kg, rng.between(0, max_kg)), orientations: [:lwh] }
 }
 
+// Neither stool can carry the vase alone, and no try puts it where it's flush with neither.
+pub fn vase_on_two_stools() -> Order {
+  stool = Carton { ..carton(2, 1, 1), max_load: 500, orientations: [:lwh] }
+  Order {
+    containers: [container(4, 1, 2)],
+    pieces: [piece("stool", 2, [stool]), piece("vase", 1, [Carton { ..stool, max_load: 0 }])],
+  }
+}
+
 // About 4.4 cubic meters for each `lot`.
 pub fn furniture(lots: Int) -> List<Piece> {
   [

@@ -6,8 +6,10 @@ import ./cargo { Cargo, Placement }
 import ./catalog { Catalog }
 import ./hold { Hold }
 import ./labels
+import ./leftovers
 import ./order { Order }
 import ./packer { Style }
+import ./plan { Plan }
 import ./ranking { Score, is_score, is_score_of, score_of, stack_fills, used_count }
 import ./stack { Stack }
 import ./tally { Demand }
@@ -24,35 +26,6 @@ pub type Search {
   pub readonly tries: Int = 0,
 }
   claim is_score(@score, stack_fills(@best_plan.stacks))
-
-// Each container's cartons, and how many of each of the catalog's lines they make up.
-data Plan { stacks: List<Frozen<Stack>>, counts: List<Frozen<List<Int>>> }
-
-fn Plan.unload(edit self, index: Size) {
-  @stacks[index] = Frozen.of(Stack.new(@stacks[index].container))
-  @counts[index] = Frozen.of(List.filled(@counts[index].size, 0))
-}
-
-fn Plan.loaded(self, line: Size) -> Int { @counts.sum(counts => counts[line]) }
-
-fn Plan.lacks_firm(self, catalog: Catalog) -> Bool {
-  for index, line in catalog.lines {
-    if line.firm > 0 and @loaded(index) < line.firm { return true }
-  }
-
-  false
-}
-
-fn Plan.firm_volume(self, catalog: Catalog) -> Int {
-  var volume = 0
-  for index, line in catalog.lines {
-    if line.firm > 0 {
-      volume += min(line.firm, @loaded(index)) * line.totals.volume
-    }
-  }
-
-  volume
-}
 
 // The same order and seed always give the same tries.
 pub fn Search.new(take order: Order, seed: Int) -> Search {
@@ -90,11 +63,24 @@ fn Search.try_once(edit self) {
   claim @score >= old @score
   claim @score > old @score or identical(@best_plan, old @best_plan)
 
-  proposal = if @tries == 0 { @pack_all() } else { @repack_some() }
+  @consider(if @tries == 0 { @pack_all() } else { @repack_some() })
+  @tries += 1
+}
+
+// The search with its best arrangement topped up from what's left behind. That isn't a try, and
+// depends on nothing but that arrangement, so a search that's repeated ends the same way.
+pub fn Search.topped_up(self) -> Search {
+  claim identical(result.order, @order) and result.tries == @tries and result.score >= @score
+
+  var next = self
+  next.consider(leftovers.load(@best_plan, @catalog))
+  next
+}
+
+fn Search.consider(edit self, take proposal: Plan) {
   score = score_of(proposal.stacks, proposal.firm_volume(@catalog))
   if score > @score { @best_plan = proposal }
   if score >= @score { (@plan, @score) = (proposal, score) }
-  @tries += 1
 }
 
 pub fn Search.best(self) -> Arrangement {

@@ -3,8 +3,10 @@ import json
 import net
 import server/listener { Connection }
 import /src/order { Container, Order, Piece, Quantity }
-import /src/protocol { Fit, Pack }
-import ./support/harness { ask, high_cube, pack, search, show, with_server }
+import /src/protocol { Done, Fit, Pack, Stop }
+import ./support/harness {
+  ask, high_cube, pack, receive, search, send, show, two_carton_pieces, with_server,
+}
 
 const showroom_json: [u8] = embed "showroom.json"
 const forty_foot = Container { ..high_cube, height: 2393, payload: 26_700_000 }
@@ -14,6 +16,8 @@ fn main() {
     socket = net.connect("127.0.0.1", port)
     var client = listener.wrap_outgoing(socket.id(), 300s)
     load_sold_nightstands(edit client)
+    load_twenty_containers(edit client)
+    stop_while_topping_up(edit client)
   })
 }
 
@@ -38,6 +42,32 @@ fn load_sold_nightstands(edit client: Connection) {
   }
 }
 
+// Thousands of cartons of ordinary furniture aren't held to the limit on work.
+fn load_twenty_containers(edit client: Connection) {
+  pieces = showroom().pieces.map(piece => {
+    Piece { ..piece, quantity: 26 * piece.quantity, firm: 13 * piece.quantity }
+  })
+
+  order = Order { containers: List.filled(20, high_cube), pieces }
+  expect_no_room(edit client, pack(edit client, order))
+}
+
+// Asking about each of these pieces in each container takes seconds.
+fn stop_while_topping_up(edit client: Connection) {
+  order = Order {
+    containers: List.filled(20, Container { ..high_cube, length: 6000 }),
+    pieces: two_carton_pieces(99, 50),
+  }
+
+  send(edit client, :pack(Pack { id: "pack", order, tries: 1 }))
+  :arrangement(first) = receive(edit client) else panic("there's no arrangement")
+  start = Clock.monotonic()
+  send(edit client, :stop(Stop { id: "pack" }))
+  :done(Done { reason: :stopped, handle, .. }) = receive(edit client) else panic("it didn't stop")
+  took = Clock.monotonic() - start
+  if handle != first.handle or took > 2s { panic("a stop took {took}, or lost the handle") }
+}
+
 fn expect_no_room(edit client: Connection, handle: Str) {
   for left in show(edit client, handle).left_behind {
     room = ask(edit client, Fit { id: "fit", handle, piece: left.piece, set: left.set })
@@ -47,8 +77,10 @@ fn expect_no_room(edit client: Connection, handle: Str) {
   }
 }
 
+fn showroom() -> Order { json.decode<Order>(showroom_json) }
+
 fn furniture(name: Str, quantity: Quantity, firm: Quantity = 0) -> Piece {
-  showroom = json.decode<Order>(showroom_json)
-  found = showroom.pieces.first_where(piece => piece.name == name) else panic("there's no {name}")
+  pieces = showroom().pieces
+  found = pieces.first_where(piece => piece.name == name) else panic("there's no {name}")
   Piece { ..found, quantity, firm }
 }
