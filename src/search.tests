@@ -207,3 +207,19 @@ test "in a single row, the search finds the best choice of sets, firm pieces and
   score = search(order, 500).score
   expect (score.firm_volume, score.volume) == (1_000_000 * firm_length, 1_000_000 * length)
 }
+
+// It's 1000 long, like its containers, and nothing may rest on it.
+fn panel(name: Str, quantity: Int, width: Int, height: Int) -> Piece {
+  piece(name, quantity, [
+    Carton { ..carton(1000, width, height), weight: 30_000, max_load: 0, orientations: [:lwh] },
+  ])
+}
+
+test "low pieces move to an empty container, to make way for a tall one" {
+  order = Order {
+    containers: [container(1000, 4500, 1200), container(1000, 4000, 1000)],
+    pieces: [panel("low", 4, 1000, 1000), panel("tall", 2, 500, 1100)],
+  }
+
+  expect report.of(search(order, 2000).best()).left_behind == []
+}
