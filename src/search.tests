@@ -223,3 +223,66 @@ test "low pieces move to an empty container, to make way for a tall one" {
 
   expect report.of(search(order, 2000).best()).left_behind == []
 }
+
+// One of a row of panels, or the room that's left for them.
+data Slot { width: Int, height: Int, weight: Int }
+
+// Tries each panel in each of the `rooms`.
+fn can_stow(panels: [Slot], rooms: [Slot]) -> Bool {
+  first = panels.first() else return true
+  for i, room in rooms {
+    if first.width > room.width or first.height > room.height or first.weight > room.weight {
+      continue
+    }
+
+    var rest = copy rooms
+    rest[i] = Slot { ..room, width: room.width - first.width, weight: room.weight - first.weight }
+    if can_stow(panels[1..], rest) { return true }
+  }
+
+  false
+}
+
+// Some panels are too tall for some containers, and some too heavy.
+fn random_panels(seed: Int) -> Order {
+  var rng = random.new(seed)
+  containers = List.filled_by(rng.between(2, 4), _ => Container {
+    ..container(1000, 500 * rng.between(2, 8), 100 * rng.between(10, 12)),
+    payload: 30_000 * rng.between(3, 10),
+  })
+
+  pieces = List.filled_by(rng.between(2, 3), i => {
+    var each = panel("{i}", rng.between(1, 4), 500 * rng.between(1, 4), 100 * rng.between(10, 12))
+    each.cartons[0].weight *= rng.between(1, 4)
+    each.firm = each.quantity * rng.below(2)
+    each
+  })
+
+  Order { containers, pieces }
+}
+
+test "no piece stays behind that would fit if one container's pieces moved to room in the others" {
+  set_time_limit(120s)
+  order = random_panels(each(0..200))
+  best = search(order, 500).topped_up().best()
+  rows = best.cargoes.map(held => {
+    held.placements.map(p => Slot { width: p.box.width, height: p.box.height, weight: p.weight })
+  })
+
+  for index, ordered in order.pieces {
+    if best.left_behind(index) == 0 { continue }
+    Carton { width, height, weight, .. } = ordered.cartons[0]
+    for emptied in 0..rows.size {
+      rooms = List.filled_by(rows.size, i => {
+        (room, row) = (order.containers[i], if i == emptied { rows[i][..0] } else { rows[i][..] })
+        Slot {
+          width: room.width - row.sum(slot => slot.width),
+          height: room.height,
+          weight: room.payload - row.sum(slot => slot.weight),
+        }
+      })
+
+      expect not can_stow(rows[emptied] + [Slot { width, height, weight }], rooms)
+    }
+  }
+}
