@@ -86,6 +86,8 @@ Its `members` name pieces of the order, each once and with a `quantity` of 1 or 
 
 **Firm quantities.** A piece or a set may have `firm`, from 0 (the default) to its `quantity`, which says how many are already sold. A piece's counts only loose ones. The first ones loaded count as the firm ones, and *firm volume* is the volume of their cartons. It counts ahead of all else, so a better arrangement may have less `volume`. If the firm ones don't all fit, the remaining room is still filled, and `left_behind` says how many stayed, as in `{"set": "dining", "quantity": 13, "firm": 1}`.
 
+**Making way.** While something is left behind, one try in ten takes a container that it could go in, offers that container's pieces to some of the others, firm or not, and packs it again. So a piece gets in if the container that it needs holds pieces that others have room for. The limit is that this is tried at random, for one container at a time, and is kept only if the result is no worse. It may take a few thousand tries, and more in a long list of containers that are nearly full. It can miss a packing that needs several containers rearranged at once.
+
 **How a search ends.** When it runs out of time or tries, it *tops up* its best arrangement with whatever is left behind that `fit` finds room for, firm ones first, and sends that if any went in. So a `fit` on `done`'s handle finds no room for what's still left behind, unless it's only for more than were left, which hold each other up. This runs past `seconds`, by under a second for a few kinds of furniture, and by up to ten seconds or so for 199 kinds in 20 containers. A `stop` ends it at once, without the top-up. The same order and `seed`, with `done`'s `tries`, give the same plan.
 
 The top-up's work is limited, to about half a second, in two cases: if the order has 200 kinds of carton or more, or if it has 2,000 cartons or more and one container holds over 1,000. It then has 20 million steps, and skips what they don't cover. Looking for room for a piece or set of *c* cartons, in a container that holds *n*, costs *c* × (*n* + 100)² steps.
@@ -152,6 +154,7 @@ No proof says how long a handle is kept. A restart forgets them all. When the ar
 
 The proofs stop at the lines that a call makes, and at each single change to the archive or to a connection's queue. They assume that Stet's library carries out those changes, and that a forgotten handle's 128 random bits don't come up again. These are **only tested**:
 - That the packer's arrangements pass the checks, and how full they are. Mixed furniture typically fills 75 to 90% of a container in five seconds. Thousands of small, odd cartons in one container fill far less, and can take half a minute to give a first arrangement, or over a minute if they're in large sets.
+- That a search makes way for what's left behind. In 30,000 tiny orders, 2,000 tries left no piece behind that moving one container's pieces would have let in.
 - How much of what's firm gets in. The search tries it first, but may leave a firm one behind that some other packing would take.
 - That a search makes its tries, finds improvements, ends when it should, and leaves nothing behind that `fit` finds room for.
 - That `fit` finds the room that there is. It ends by searching every gap for one more piece, within a limit on its work that thousands of cartons can reach. For a single carton, it left a place unused in 2 of 40,000 random cases. A piece or a set of several cartons is tried in only some ways, so more might fit.

@@ -1,7 +1,7 @@
 // What the packer works out about an order's pieces and sets before it starts.
 import ./cargo { Placement }
 import ./geometry { Extent, Offset }
-import ./order { Grams, Orientation, Percent, Piece, PieceSet, Weight }
+import ./order { Container, Grams, Orientation, Percent, Piece, PieceSet, Weight }
 
 // One carton, turned one of its permitted ways.
 pub data Shape {
@@ -79,6 +79,15 @@ fn line_of(set: PieceSet, pieces: [Piece], totals: [Totals]) -> Line {
 pub fn Catalog.shapes_of(self, line: Size) -> List<Shape> {
   parts = @lines[line].parts
   @shapes.filter(shape => parts.any(part => part.piece == shape.piece))
+}
+
+// Whether each of this line's cartons fits the empty container, and it isn't too heavy.
+pub fn Catalog.might_fit(self, line: Size, container: Container) -> Bool {
+  (shapes, inside) = (@shapes_of(line), geometry.inside_of(container))
+  @lines[line].totals.weight <= container.payload
+    and shapes
+      .chunks_by(shape => (shape.piece, shape.carton))
+      .all(ways => ways.any(shape => shape.extent.fits_in(inside)))
 }
 
 // The piece and the carton index of every carton in one of this line.

@@ -1,5 +1,5 @@
 // Looks for better and better arrangements of an order. Each try unloads part of a container and
-// packs it again in a random style, and is kept unless it's worse.
+// packs it again in a random style, and is kept unless it's worse. Some move its pieces to others.
 import random { Rng }
 import ./arrangement { Arrangement, LoadedSet }
 import ./cargo { Cargo, Placement }
@@ -63,7 +63,15 @@ fn Search.try_once(edit self) {
   claim @score >= old @score
   claim @score > old @score or identical(@best_plan, old @best_plan)
 
-  @consider(if @tries == 0 { @pack_all() } else { @repack_some() })
+  proposal = if @tries == 0 {
+    @pack_all()
+  } else if @needed_container() is some(index) {
+    @make_way(index)
+  } else {
+    @repack_some()
+  }
+
+  @consider(proposal)
   @tries += 1
 }
 
@@ -130,6 +138,51 @@ fn Search.repack_some(edit self) -> Plan {
 
   plan
 }
+
+// Now and then, picks a container that could take something that's left behind.
+fn Search.needed_container(edit self) -> Size? {
+  if @plan.stacks.size == 1 { return none }
+  left =
+    indexes(@catalog.lines.size).filter(line => @plan.loaded(line) < @catalog.lines[line].quantity)
+  if left.is_empty() or not @rng.chance(0.1) { return none }
+  line = try @rng.choice(left)
+  @rng.choice(
+    indexes(@plan.stacks.size).filter(index => @catalog.might_fit(line, @order.containers[index]))
+  )
+}
+
+// Offers one container's pieces to some of the others, and then packs it with what they didn't take
+// and what was left behind.
+fn Search.make_way(edit self, index: Size) -> Plan {
+  var plan = @plan
+  plan.unload(index)
+
+  var others = indexes(plan.stacks.size).filter(other => other != index)
+  @rng.shuffle(edit others)
+  if @rng.chance(0.7) { others.sort_by(other => -plan.stacks[other].free_volume()) }
+  for other in others {
+    stack = plan.stacks[other]
+    kept = if @rng.chance(0.5) { stack.in_sequence() } else { part_to_keep(stack, edit @rng) }
+    @repack(edit plan, other, kept, Style.random(edit @rng, 100))
+    if @rng.chance(0.4) { break }
+  }
+
+  // Whatever is still its own may stay in place.
+  plan.counts[index] = Frozen.of(List.filled_by(@catalog.lines.size, line => {
+    min(@plan.counts[index][line], @catalog.lines[line].quantity - plan.loaded(line))
+  }))
+
+  kept = if @rng.chance(0.5) {
+    List<Placement>()
+  } else {
+    part_to_keep(@plan.stacks[index], edit @rng)
+  }
+
+  @repack(edit plan, index, kept, Style.random(edit @rng, 100))
+  plan
+}
+
+fn indexes(count: Size) -> List<Size> { List.filled_by(count, index => index) }
 
 // Packs one container with the pieces and sets that the others don't hold.
 fn Search.repack(edit self, edit plan: Plan, index: Size, kept: [Placement], style: Style) {

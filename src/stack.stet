@@ -138,6 +138,8 @@ fn add_footing(edit all: List<Contact>, contacts: [Contact]) -> Footing {
 
 pub fn Stack.fill_percent(self) -> Int { 100 * @volume / geometry.inside_of(@container).volume() }
 
+pub fn Stack.free_volume(self) -> Int { geometry.inside_of(@container).volume() - @volume }
+
 pub fn Stack.in_sequence(self) -> List<Placement> {
   claim is_permutation(result, @placements)
 
