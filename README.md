@@ -126,7 +126,7 @@ If a check failed, the call would end with `internal_error`. No proof says that 
 
 **What's in a reply.** The JSON of an `arrangement` gives a checked arrangement's cartons in order, with their names, places and loads, and its true `volume`, `weight` and `free_length`. The cartons with one `piece` and `number` are one whole piece, in one container. They're all in the same set, or all loose. The cartons with one `set` and `set_number` are one whole set, in one container. Both kinds of number run from 1 without gaps. `left_behind` lists exactly the rest of the order, pieces first, and an entry has `firm` exactly if firm ones stayed behind, with their true count.
 
-**Searches.** Each arrangement that a search sends is of the order that was asked for, and is better than the one before, as defined above with its three ties. So none has less firm volume than the one before. That the search counted its firm volume rightly is **checked on every call**. `done` names the last one. A search never replaces its best arrangement with a tie.
+**Searches.** Each arrangement that a search sends is of the order that was asked for, and is better than the one before, as defined above with its three ties. So none has less firm volume than the one before. That the search counted its firm volume rightly is **checked on every call**. `done` names the last one. Unless the search was stopped, it has run its top-up, and that last one is as good as the result. What the top-up finds is only tested. A search never replaces its best arrangement with a tie.
 
 **Questions.** A `room` is about the arrangement that the question's handle holds. If nothing fits it has that same handle, and otherwise one that holds the result:
 - `by_container` is how many of the piece or set each container gained, and `extra` is their sum.

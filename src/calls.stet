@@ -72,6 +72,13 @@ fn search_for(request: Pack, client: Client) -> Done {
     last archive.shelve(given, kept) returned _ and given == handle and identical(again, kept)
   }
 
+  // However its time or tries run out, the last arrangement is as good as the topped-up one.
+  claim if result.reason is not :stopped {
+    last top_up returned some(topped)
+      and last archive.shelve(_, kept) returned _
+      and is_score_of(topped.score, kept)
+  }
+
   claim result.id == request.id
   claim if result.handle is some(handle) {
     last archive.shelve(given) returned _ and given == handle
@@ -121,7 +128,7 @@ fn take_turn(id: Str, edit progress: Progress, tries: Int, time_left: Duration) 
 // Ends a search that wasn't stopped, by loading whatever `fit` would find room for. Only a stop
 // cuts that short.
 fn finish(id: Str, edit progress: Progress, reason: EndReason) -> Done {
-  next = cores.compute(() => progress.search.topped_up()) else return progress.done(id, :stopped)
+  next = top_up(progress.search) else return progress.done(id, :stopped)
   is_finished = move_on(id, edit progress, next)
   progress.done(id, if is_finished { reason } else { :stopped })
 }
@@ -160,6 +167,15 @@ fn advance(search: Search, tries: Int, time_left: Duration) -> Search? {
     () => cores.compute(() => search.after(tries)),
     () => { _ = tasks.sleep(time_left) },
   )
+}
+
+fn top_up(search: Search) -> Search? {
+  claim if result is some(next) {
+    identical(next.order, search.order)
+      and (next.score > search.score or identical(next.score, search.score))
+  }
+
+  cores.compute(() => search.topped_up())
 }
 
 fn describe_best(id: Str, handle: Str, search: Search) -> (Frozen<Arrangement>, Frozen<Text>)? {

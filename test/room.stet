@@ -37,7 +37,7 @@ fn make_way_for_armoires(edit client: Connection) {
   for sold in [furniture("chair", 168, firm: 168), furniture("nightstand", 460, firm: 460)] {
     order = Order {
       containers: [high_cube, forty_foot],
-      pieces: [sold, Piece { name: "armoire", quantity: 30, cartons: [armoire] }],
+      pieces: [sold, Piece { name: "armoire", quantity: 30, cartons: [copy armoire] }],
     }
 
     for seed in 0..5 {
