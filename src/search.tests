@@ -208,6 +208,24 @@ test "in a single row, the search finds the best choice of sets, firm pieces and
   expect (score.firm_volume, score.volume) == (1_000_000 * firm_length, 1_000_000 * length)
 }
 
+// Only the high cube can take the armoires, and the other container has just room for the rest.
+test "sold pieces move out of the high cube within 3,000 tries, to make way for armoires" {
+  set_time_limit(120s)
+  sold = each(samples.chairs(168), samples.nightstands(460))
+  armoire = Carton { ..carton(1200, 650, 2450), weight: 90_000, max_load: 0 }
+  high_cube = Container { ..samples.forty_foot, height: 2698, payload: 26_500_000 }
+  order = Order {
+    containers: [high_cube, samples.forty_foot],
+    pieces: [Piece { ..sold, firm: sold.quantity }, piece("armoire", 30, [armoire])],
+  }
+
+  // No later try could leave anything behind again, since the score never falls.
+  ordered = order.pieces.sum(each => each.quantity * each.volume())
+  var run = Search.new(order, each(0..5))
+  while run.tries < 3000 and run.score.volume < ordered { run.try_once() }
+  expect report.of(run.best()).left_behind == []
+}
+
 // It's 1000 long, like its containers, and nothing may rest on it.
 fn panel(name: Str, quantity: Int, width: Int, height: Int) -> Piece {
   piece(name, quantity, [

@@ -2,7 +2,7 @@
 import json
 import net
 import server/listener { Connection }
-import /src/order { Carton, Container, Order, Piece, Quantity }
+import /src/order { Container, Order, Piece, Quantity }
 import /src/protocol { Done, Fit, Pack, Stop }
 import ./support/harness {
   ask, high_cube, pack, receive, search, send, show, two_carton_pieces, with_server,
@@ -15,38 +15,10 @@ fn main() {
   with_server(port => {
     socket = net.connect("127.0.0.1", port)
     var client = listener.wrap_outgoing(socket.id(), 300s)
-    make_way_for_armoires(edit client)
     load_sold_nightstands(edit client)
     load_twenty_containers(edit client)
     stop_while_topping_up(edit client)
   })
-}
-
-// Only the high cube can take the armoires, and the other container has just enough room for the
-// rest.
-fn make_way_for_armoires(edit client: Connection) {
-  armoire = Carton {
-    name: "armoire",
-    length: 1200,
-    width: 650,
-    height: 2450,
-    weight: 90_000,
-    max_load: 0,
-  }
-
-  for sold in [furniture("chair", 168, firm: 168), furniture("nightstand", 460, firm: 460)] {
-    order = Order {
-      containers: [high_cube, forty_foot],
-      pieces: [sold, Piece { name: "armoire", quantity: 30, cartons: [copy armoire] }],
-    }
-
-    for seed in 0..5 {
-      done =
-        search(edit client, Pack { id: "pack", order: copy order, seconds: 600, tries: 3000, seed })
-      left = show(edit client, done.handle else panic("there's no arrangement")).left_behind
-      if not left.is_empty() { panic("with seed {seed}, {left[0].quantity} stayed behind") }
-    }
-  }
 }
 
 fn load_sold_nightstands(edit client: Connection) {
