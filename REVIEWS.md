@@ -1,4 +1,5 @@
 # Reviews
+Nothing below is still open. Bugs 1 to 3 and questions 7 and 8 are fixed, and the owner settled questions 1 to 6 as the program stands.
 
 ## 2027-01-09, second review, at d9f6ddf
 One new bug: a search can leave pieces behind while a container stays empty, though the whole order fits. The code hasn't changed since the review below, so its two bugs and six questions are still open.

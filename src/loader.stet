@@ -36,34 +36,24 @@ pub fn load_all(
 ) -> List<Gain> {
   var gains = List<Gain>(), full = List<Gain>()
   for position, held in cargoes {
-    if total(gains) == wanted { break }
-    gains.push(
-      load(held.container, held.placements, position, catalog, line, wanted - total(gains))
-    )
+    missing = wanted - total(gains)
+    if missing == 0 { break }
+    gains.push(load(held.container, held.placements, position, catalog, line, missing))
     if total(gains) == wanted or not gains.any(gain => gain.has_spare_room) { continue }
 
     // Some hold each other up, but others may come out of the full count in their place.
     for at in full.size..=position {
-      full.push(
-        load(
-          cargoes[at].container,
-          cargoes[at].placements,
-          at,
-          catalog,
-          line,
-          allowed - total(full),
-        )
-      )
+      (earlier, most) = (cargoes[at], allowed - total(full))
+      full.push(load(earlier.container, earlier.placements, at, catalog, line, most))
     }
 
     // An empty container at the end of the list never takes any from an earlier one.
     start = if cargoes[position..].all(later => later.placements.is_empty()) { position } else { 0 }
     surplus = total(gains[..start]) + total(full[start..]) - wanted
-    if surplus > 0
-        and thin_out(full[start..], cargoes[start..], catalog.cartons_of(line), surplus)
-          is some(thinned) {
-      gains = gains[..start] + thinned
-    }
+    if surplus <= 0 { continue }
+    thinned =
+      thin_out(full[start..], cargoes[start..], catalog.cartons_of(line), surplus) else continue
+    gains = gains[..start] + thinned
   }
 
   gains
@@ -126,7 +116,7 @@ fn Loader.new(
 ) -> Loader {
   var base = Hold.new(container, catalog.shapes)
   for placement in placements {
-    if not base.restore(placement) { panic("a checked cargo couldn't be loaded again") }
+    if not base.restore(placement) { panic("a safe cargo couldn't be loaded again") }
   }
 
   Loader { base, catalog, line, work: max_work / (position + 1) }

@@ -133,9 +133,8 @@ test "a search ends when its time is up" with scenarios {
   })
 }
 
-// Asks about as many as were left behind, since more of them might hold each other up.
 fn room_for(handle: Str, left: LeftBehind) -> Int {
-  ask("a", Fit { id: "q", handle, piece: left.piece, set: left.set, up_to: left.quantity }).extra
+  ask("a", Fit { id: "q", handle, piece: left.piece, set: left.set }).extra
 }
 
 test "a search that runs out of tries leaves nothing behind that fit finds room for"
@@ -172,7 +171,7 @@ test "firm ones get the room that a search's last try left" with scenarios {
     replies = send_until_done("a", :pack(Pack { id: "1", order, tries: 1 }))
     [:arrangement(first), ..] = replies else panic("wrong replies")
     has_room = first.arrangement.left_behind.any(left => {
-      left.firm is some(quantity) and room_for(first.handle, LeftBehind { ..left, quantity }) > 0
+      left.firm is not none and room_for(first.handle, left) > 0
     })
 
     volumes = reports_in(replies).map(report => inspector.firm_volume(order, report))
