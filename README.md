@@ -88,9 +88,9 @@ Its `members` name pieces of the order, each once and with a `quantity` of 1 or 
 
 **Making way.** While something is left behind, one try in ten takes a container that it could go in, offers that container's pieces to some of the others, firm or not, and packs it again. So a piece gets in if the container that it needs holds pieces that others have room for. The limit is that this is tried at random, for one container at a time, and is kept only if the result is no worse. It may take a few thousand tries, and more in a long list of containers that are nearly full. It can miss a packing that needs several containers rearranged at once.
 
-**How a search ends.** When it runs out of time or tries, it *tops up* its best arrangement with whatever is left behind that `fit` finds room for, firm ones first, and sends that if any went in. So a `fit` on `done`'s handle finds no room for what's still left behind, unless it's only for more than were left, which hold each other up. This runs past `seconds`, by under a second for a few kinds of furniture, and by up to ten seconds or so for 199 kinds in 20 containers. A `stop` ends it at once, without the top-up. The same order and `seed`, with `done`'s `tries`, give the same plan.
+**How a search ends.** When it runs out of time or tries, it *tops up* its best arrangement with whatever is left behind that `fit` finds room for, firm ones first, and sends that if any went in. So a `fit` on `done`'s handle finds no room for what's still left behind, unless it's only for more than were left, which hold each other up. This runs past `seconds`, by under a second for a few kinds of furniture. In 20 containers, it can be ten seconds for 199 kinds of carton, and a minute or more if 100 large sets are left behind. A `stop` ends it at once, without the top-up. The same order and `seed`, with `done`'s `tries`, give the same plan.
 
-The top-up's work is limited, to about half a second, in two cases: if the order has 200 kinds of carton or more, or if it has 2,000 cartons or more and one container holds over 1,000. It then has 20 million steps, and skips what they don't cover. Looking for room for a piece or set of *c* cartons, in a container that holds *n*, costs *c* × (*n* + 100)² steps.
+The top-up's work is limited, usually to about half a second, in two cases: if the order's kinds of carton and entries in `sets` come to 200 or more, or if it has 2,000 cartons or more and one container holds over 1,000. It then has 20 million steps, and skips what they don't cover. Looking for room for a piece or set of *c* cartons, in a container that holds *n*, costs *c* × (*n* + 100)² steps.
 
 **Asking about a set.** `extra`, `by_container`, `up_to` and `is_at_limit` then count whole sets, and all that's said here of extra pieces holds for them. The set's `quantity` may be 0. Extra sets come out of those that were left behind, firm ones first, and take the next numbers. Extra pieces are always loose, and come out of the loose ones in the same way. No question raises `firm`, or changes a carton's set or `set_number`.
 

@@ -30,11 +30,11 @@ pub fn load(take plan: Plan, catalog: Catalog) -> Plan {
   leftovers.plan
 }
 
-// Whether it has hundreds of kinds of carton, or thousands of small ones.
+// Whether it has hundreds of kinds of carton and set, or thousands of small cartons.
 fn is_huge(plan: Plan, catalog: Catalog) -> Bool {
+  kinds = catalog.pieces.sum(piece => piece.cartons) + catalog.lines[catalog.pieces.size..].size
   cartons = catalog.lines.sum(line => line.quantity * line.totals.cartons)
-  catalog.pieces.sum(piece => piece.cartons) >= 200
-    or (cartons >= 2000 and plan.stacks.any(stack => stack.placements.size > 1000))
+  kinds >= 200 or (cartons >= 2000 and plan.stacks.any(stack => stack.placements.size > 1000))
 }
 
 // Goes round the lines until none finds room in this container, since one that goes in may give
@@ -59,7 +59,7 @@ fn Leftovers.fill(edit self, index: Size, goal: Goal) {
 fn Leftovers.add(edit self, index: Size, line: Size, goal: Goal) -> Bool {
   (ordered, stack) = (@catalog.lines[line], @plan.stacks[index])
   wanted = (if goal is :firm { ordered.firm } else { ordered.quantity }) - @plan.loaded(line)
-  if wanted <= 0 { return false }
+  if wanted <= 0 or ordered.totals.volume > stack.free_volume() { return false }
 
   if edit @work_left is some(left) {
     work = ordered.totals.cartons * (stack.placements.size + 100).pow(2)

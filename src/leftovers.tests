@@ -7,14 +7,19 @@ import ./stack { Stack }
 fn vase_after(containers: Size, poles: Size) -> Order {
   order = samples.vase_on_two_stools()
   Order {
-    containers: List.filled(containers, container(1, 1, 1)) + order.containers,
-    pieces: order.pieces + List.filled_by(poles, i => piece("pole {i}", 1, [carton(9, 1, 1)])),
+    containers: List.filled(containers, container(1, 9, 9)) + order.containers,
+    pieces: order.pieces + List.filled_by(poles, i => piece("pole {i}", 1, [
+      Carton { ..carton(5, 1, 1), orientations: [:lwh] },
+    ])),
   }
 }
 
 test "the limit on work only begins at 200 kinds, and still covers a small container" {
-  (containers, poles, vases) = each((19, 197, 1), (19, 198, 0), (0, 498, 1))
-  run = Search.new(vase_after(containers, poles), 0).after(1)
+  (containers, poles, sets, vases) =
+    each((19, 197, 0, 1), (19, 198, 0, 0), (19, 197, 1, 0), (0, 498, 0, 1))
+  var order = vase_after(containers, poles)
+  order.sets.grow_by(sets, samples.set("pair", 0, [("stool", 2)]))
+  run = Search.new(order, 0).after(1)
   expect run.best().loaded(1) == 0 and run.topped_up().best().loaded(1) == vases
 }
 
