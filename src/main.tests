@@ -3,12 +3,12 @@ import json
 import tasks
 import server/scenarios { checkpoint, send_sigterm, write_bytes, write_bytes_until }
 import ./inspector
-import ./order { Name, Order, Quantity }
+import ./order { Container, Name, Order, Piece, Quantity }
 import ./protocol {
   Delay, Done, EndReason, Fit, Found, Pack, Refusal, Reply, Request, Room, Show, Stop,
 }
 import ./report { LeftBehind, Report }
-import ./samples { abreast, carton, container, in_line, piece, set }
+import ./samples { abreast, carton, container, in_line, piece, set, slab }
 
 fn with_server(scenario: fn()) {
   scenarios.run(main, settings: ["--listen", "127.0.0.1:8090"], scenario)
@@ -455,9 +455,9 @@ test "a mistake in a request is explained, and the connection stays open" with s
   })
 }
 
-// Returns the final handle of a search of 500 tries.
-fn pack_fully(order: Order) -> Text {
-  replies = send_until_done("a", :pack(Pack { id: "1", order, tries: 500 }))
+// Returns the final handle of a search that uses up its tries.
+fn pack_fully(order: Order, tries: protocol.Tries = 500) -> Text {
+  replies = send_until_done("a", :pack(Pack { id: "1", order, tries }))
   some(:done(Done { handle: some(handle), reason: :out_of_tries, .. })) =
     replies.last() else panic("the search didn't end")
   handle
@@ -819,6 +819,116 @@ test "clients that delay one handle at once each get their own sequence" with sc
     }
 
     expect show(handle) == before
+  })
+}
+
+// The container has 1500 to spare.
+fn one_chair() -> Order {
+  Order { containers: [container(2000, 1000, 1000)], pieces: [slab("chair", 1, 500)] }
+}
+
+fn is_bad(request: Request) -> Bool {
+  send("a", request) is [:error(Refusal { code: :bad_request, .. })]
+}
+
+test "a firm counter stays behind where only two can stand, and a fit finds room for both"
+    with scenarios {
+  order = Order {
+    containers: [container(2000, 1000, 1200)],
+    pieces: [Piece { ..piece("counter", 1, samples.counter()), firm: 1 }],
+  }
+
+  with_server(() => {
+    handle = pack_fully(order, tries: 100)
+    packed = show(handle)
+    expect packed.containers[0].sequence == []
+    expect packed.left_behind == [LeftBehind { piece: "counter", quantity: 1, firm: 1 }]
+
+    room = ask("a", Fit { id: "q", handle, piece: "counter" })
+    expect room.extra == 2 and show(room.handle).left_behind == []
+  })
+}
+
+test "an up_to of 0 is at its limit, and keeps the handle" with scenarios {
+  with_server(() => {
+    handle = pack_fully(one_chair(), tries: 1)
+    expect ask("a", Fit { id: "q", handle, piece: "chair", up_to: 0 })
+      == Room { id: "q", extra: 0, by_container: [0], is_at_limit: true, handle }
+  })
+}
+
+test "a new piece is known only if one fits, and only under that answer's handle" with scenarios {
+  with_server(() => {
+    handle = pack_fully(one_chair(), tries: 1)
+    bench = Fit { id: "q", handle, piece: "bench" }
+    late_bench = Request.delay(Delay { id: "d", handle, pieces: ["bench"] })
+
+    too_long = ask("a", Fit { ..bench, cartons: slab("bench", 0, 1501).cartons })
+    expect (too_long.extra, too_long.handle) == (0, handle)
+    expect is_bad(late_bench)
+
+    room = ask("a", Fit { ..bench, cartons: slab("bench", 0, 1500).cartons })
+    expect room.extra == 1 and delay(room.handle, ["bench"]).handle == room.handle
+    expect is_bad(late_bench) and is_bad(:fit(bench))
+  })
+}
+
+test "a payload may be 0, and is kept to the gram even if a firm chair stays behind"
+    with scenarios {
+  order = Order {
+    containers: [0, 29_999].map(payload => Container { ..container(2000, 1000, 1000), payload }),
+    pieces: [Piece { ..slab("chair", 3, 500), firm: 3 }],
+  }
+
+  with_server(() => {
+    packed = show(pack_fully(order, tries: 100))
+    expect packed.containers.map(each => (each.sequence.size, each.weight, each.free_length))
+      == [(0, 0, 2000), (2, 20_000, 1000)]
+    expect packed.left_behind == [LeftBehind { piece: "chair", quantity: 1, firm: 1 }]
+  })
+}
+
+test "a name may have 64 bytes, however few characters that is" with scenarios {
+  name = "é".repeat(32)
+  var order = one_chair()
+  order.pieces[0].name = name
+  with_server(() => {
+    expect show(pack_fully(order, tries: 1)).containers[0].sequence.map(step => step.piece)
+      == [name]
+
+    request = json.encode(Request.pack(Pack { id: "1", order, tries: 1 }))
+    expect replies_in(send_text("a", "{request.replace(name, name + "a")}\n"))
+      is [:error(Refusal { code: :bad_request, .. })]
+  })
+}
+
+test "a search takes 1 to 600 seconds, 1 try or more, and a negative seed" with scenarios {
+  request = json.encode(Request.pack(Pack {
+    id: "1",
+    order: one_chair(),
+    seconds: 600,
+    tries: 1,
+    seed: -1,
+  }))
+
+  (right, wrong) = each(
+    (`"seconds":600`, `"seconds":0`),
+    (`"seconds":600`, `"seconds":601`),
+    (`"tries":1`, `"tries":0`),
+  )
+
+  with_server(() => {
+    expect replies_in(send_text("a", "{request.replace(right, wrong)}\n"))
+      is [:error(Refusal { code: :bad_request, .. })]
+    expect replies_in(send_text("a", "{request}\n"))
+      is [:arrangement(_), :done(Done { reason: :out_of_tries, .. })]
+  })
+}
+
+test "a missing or wrong option gives the exit code 2" with scenarios {
+  options = each("", "--listen 127.0.0.1:8090 --archive-mb 0")
+  scenarios.run(main, autostart: false, () => {
+    expect scenarios.run_command(options).exit_code == 2
   })
 }
 

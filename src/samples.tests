@@ -129,7 +129,8 @@ pub fn abreast(
   order
 }
 
-fn slab(name: Str, quantity: Quantity, length: Millimeters) -> Piece {
+// One carton of 10 kg, 1000 wide and 1000 high, which can't be turned and carries nothing.
+pub fn slab(name: Str, quantity: Quantity, length: Millimeters) -> Piece {
   piece(name, quantity, [
     Carton { ..packed(name, (length, 1000, 1000), 10, 0), orientations: [:lwh] },
   ])

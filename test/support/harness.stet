@@ -13,11 +13,8 @@ import /src/report { Report }
 pub const high_cube = Container { length: 12_032, width: 2352, height: 2698, payload: 26_500_000 }
 
 pub fn with_server<E>(script: fn(net.Port) fails E) {
-  program = Env.get("PROGRAM") else panic("PROGRAM isn't set")
   port = settings.port("PORT") else panic("PORT isn't set")
-  command = exec.any_program(program, ["--listen", "127.0.0.1:{port}"])
-  :started(server) = exec.start(command, exec.Start { output: :pipe, error: :inherit })
-    else panic("the server didn't start")
+  server = start_server(port)
   if Exec.stream(server, :output)?.next() is none { panic("the server didn't start") }
 
   script(port)
@@ -27,6 +24,14 @@ pub fn with_server<E>(script: fn(net.Port) fails E) {
   if stopped is not :exited(0) and Process.system() is not :windows {
     panic("the server didn't stop cleanly")
   }
+}
+
+pub fn start_server(port: net.Port) -> exec.Child {
+  program = Env.get("PROGRAM") else panic("PROGRAM isn't set")
+  command = exec.any_program(program, ["--listen", "127.0.0.1:{port}"])
+  :started(server) = exec.start(command, exec.Start { output: :pipe, error: :inherit })
+    else panic("the server didn't start")
+  server
 }
 
 // Returns the handle of the last arrangement.
