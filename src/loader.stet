@@ -1,4 +1,20 @@
-// Adds more of one loose piece or set to containers, without moving what's in them.
+// Adds more of one loose piece or set to containers, without moving what's in them. Each step here
+// calls the next, and keeps its own promise about counts.
+//
+//   load_all         Earlier containers are filled first.
+//   load             A container that's called full has no room that asking again would find.
+//   Loader.at_most   A larger `wanted` never gets fewer.
+//   Loader.at_least  Wanting the full count or more gets exactly the full count.
+//
+// Empty containers at the end of the list never lower the count in an earlier one, which is up to
+// Loader.new and FullCount.reduce_to.
+//
+// `at_least` may add too many, and extra ones may hold each other up, so some counts are hard to
+// reach. There are three ways down to `wanted`, and each is only tried if the one before fails.
+//
+//   Loader.trim          looks for just that many in the same container.
+//   Loader.fewer_than    settles for fewer there, and leaves the rest to later containers.
+//   FullCount.reduce_to  starts again from the full count, and takes some out of any container.
 import random
 import ./cargo { Cargo, Placement }
 import ./catalog { Catalog, Shape }
@@ -18,15 +34,15 @@ const max_work = 10_000_000
 // Filling the gaps may take this many times the work of the tries, since its steps are quicker.
 const gap_work_factor = 30
 
-// A container with `count` more of one of the catalog's lines. `has_spare_room` says that it was
-// found to take more than were wanted.
-pub data Gain { stack: Stack, count: Int, has_spare_room: Bool }
+// A container with `count` more of one of the catalog's lines. `had_too_many` says that a packing
+// had more than were wanted, so a `count` that falls short isn't for lack of room.
+pub data Gain { stack: Stack, count: Int, had_too_many: Bool }
 
 // Adds `wanted` to the containers from the first on, or as many as it can. The full count is what
 // it gives when that's all that are `allowed`. It stops at the last container that it needs.
 //
-// A larger `wanted` never gets fewer, since each step here and below either does just what it did
-// for one less, or else reaches `wanted`.
+// A larger `wanted` never gets fewer, so long as each step here and below either reaches `wanted`,
+// or else does just what it did for one less.
 pub fn load_all(
   cargoes: [Cargo],
   catalog: Catalog,
@@ -34,26 +50,15 @@ pub fn load_all(
   allowed: Int,
   wanted: Int,
 ) -> List<Gain> {
-  var gains = List<Gain>(), full = List<Gain>()
+  var gains = List<Gain>(), full = FullCount { cargoes, catalog, line, allowed }
   for position, held in cargoes {
     missing = wanted - total(gains)
     if missing == 0 { break }
     gains.push(load(held.container, held.placements, position, catalog, line, missing))
-    if total(gains) == wanted or not gains.any(gain => gain.has_spare_room) { continue }
 
-    // Some hold each other up, but others may come out of the full count in their place.
-    for at in full.size..=position {
-      (earlier, most) = (cargoes[at], allowed - total(full))
-      full.push(load(earlier.container, earlier.placements, at, catalog, line, most))
-    }
-
-    // An empty container at the end of the list never takes any from an earlier one.
-    start = if cargoes[position..].all(later => later.placements.is_empty()) { position } else { 0 }
-    surplus = total(gains[..start]) + total(full[start..]) - wanted
-    if surplus <= 0 { continue }
-    thinned =
-      thin_out(full[start..], cargoes[start..], catalog.cartons_of(line), surplus) else continue
-    gains = gains[..start] + thinned
+    // The full count comes before the next container, which may then not be needed.
+    is_held_up = total(gains) < wanted and gains.any(gain => gain.had_too_many)
+    if is_held_up and full.reduce_to(wanted, gains) is some(exact) { return exact }
   }
 
   gains
@@ -61,20 +66,51 @@ pub fn load_all(
 
 fn total(gains: [Gain]) -> Int { gains.sum(gain => gain.count) }
 
-// Takes the `surplus` out one after another, from the last container that will give them up.
-fn thin_out(full: [Gain], before: [Cargo], cartons: [(Size, Size)], surplus: Int) -> List<Gain>? {
-  var gains = copy full, left = surplus
-  for at in reverse 0..gains.size {
-    edit gain = gains[at]
-    if left == 0 or gain.count == 0 { continue }
-    extras = Pile.new(gain.stack, before[at].placements, cartons)
-    count = extras.count_removable(min(left, gain.count))
-    gain.stack = extras.without(count) else panic("they were removable")
-    gain.count -= count
-    left -= count
+// What each container takes when all that are `allowed` are wanted. Few questions need it, so it's
+// only worked out as far as they do.
+type FullCount {
+  cargoes: [Cargo],
+  catalog: read Catalog,
+  line: Size,
+  allowed: Int,
+  gains: List<Gain> = [],
+}
+
+// Returns just `wanted`, in the containers whose gains have fallen `short`, if that's reached by
+// taking extra ones out of their full count. They come out of the last that will give them up.
+fn FullCount.reduce_to(edit self, wanted: Int, short: [Gain]) -> List<Gain>? {
+  @extend_to(short.size)
+
+  // An empty container at the end of the list never takes any from an earlier one. So if the last
+  // of these is such a one, the others stay as they are.
+  last = short.size - 1
+  settled = if @cargoes[last..].all(held => held.placements.is_empty()) { last } else { 0 }
+
+  var gains = short[..settled] + @gains[settled..]
+  if total(gains) <= wanted { return none }
+  for position in reverse settled..gains.size {
+    surplus = total(gains) - wanted
+    @take_out(edit gains[position], position, surplus)
   }
 
-  if left == 0 { gains } else { none }
+  if total(gains) == wanted { gains } else { none }
+}
+
+// Works out the full count of the first `size` containers.
+fn FullCount.extend_to(edit self, size: Size) {
+  for position in @gains.size..size {
+    (held, wanted) = (@cargoes[position], @allowed - total(@gains))
+    @gains.push(load(held.container, held.placements, position, @catalog, @line, wanted))
+  }
+}
+
+// Takes up to `most` out of the container at this `position`, one after another.
+fn FullCount.take_out(self, edit gain: Gain, position: Size, most: Int) {
+  if most == 0 or gain.count == 0 { return }
+  extras = Pile.new(gain.stack, @cargoes[position].placements, @catalog.cartons_of(@line))
+  count = extras.count_removable(min(most, gain.count))
+  gain.stack = extras.without(count) else panic("they were removable")
+  gain.count -= count
 }
 
 // Adds `wanted` to the container at this `position` in the order, or as many as it can.
@@ -94,7 +130,7 @@ pub fn load(
   while 0 < gain.count < wanted {
     more = Loader.new(container, gain.stack.in_sequence(), position, own, line)
       .at_most(wanted - gain.count)
-    gain.has_spare_room = gain.has_spare_room or more.has_spare_room
+    gain.had_too_many = gain.had_too_many or more.had_too_many
     if more.count == 0 { break }
     (gain.stack, gain.count) = (more.stack, gain.count + more.count)
   }
@@ -122,18 +158,39 @@ fn Loader.new(
   Loader { base, catalog, line, work: max_work / (position + 1) }
 }
 
-// Where the pieces hold each other up, it tries each smaller count just as if that was wanted.
+// Adds `wanted`, or else the largest smaller count that it can reach.
 fn Loader.at_most(self, wanted: Int) -> Gain {
-  for count in reverse 1..=wanted {
-    ample = @at_least(count)
-    if @count(ample) <= count {
-      return Gain { count: @count(ample), stack: ample.stack, has_spare_room: count < wanted }
-    }
+  ample = if wanted == 0 { @base } else { @at_least(wanted) }
+  had_too_many = @count(ample.stack) > wanted
+  stack = @trim(ample, wanted) else @fewer_than(wanted)
+  Gain { count: @count(stack), stack, had_too_many }
+}
 
-    if @cut_down(ample, count) is some(stack) { return Gain { stack, count, has_spare_room: true } }
+// Returns `ample` if it doesn't have too many, and otherwise just `wanted`, if a way is found.
+// Packing afresh comes first, since taking cartons out leaves gaps.
+fn Loader.trim(self, take ample: Hold, wanted: Int) -> Stack? {
+  surplus = @count(ample.stack) - wanted
+  if surplus <= 0 { return ample.stack }
+
+  fresh = @best_try([], limit: wanted, enough: wanted)
+  if @count(fresh.stack) == wanted { return fresh.stack }
+
+  extras = Pile.new(ample.stack, @base.stack.placements, @catalog.cartons_of(@line))
+  if extras.without(surplus) is some(stack) { return stack }
+
+  rebuilt = @best_try(@most_burdened(ample, wanted), limit: wanted, enough: wanted)
+  fuller = if @count(rebuilt.stack) > @count(fresh.stack) { rebuilt } else { fresh }
+  filled = @fill_gaps(fuller, wanted)
+  if @count(filled.stack) == wanted { filled.stack } else { none }
+}
+
+// Tries each smaller count just as if that was wanted, and returns the first that's reached.
+fn Loader.fewer_than(self, wanted: Int) -> Stack {
+  for count in reverse 1..wanted {
+    if @trim(@at_least(count), count) is some(stack) { return stack }
   }
 
-  Gain { stack: @base.stack, count: 0, has_spare_room: wanted > 0 }
+  @base.stack
 }
 
 // Adds `enough` or more, or else as many as it can.
@@ -164,8 +221,8 @@ fn Loader.best_try(self, kept: [Placement], limit: Int, enough: Int) -> Hold {
 
     packed = packer.pack(@base, kept, @catalog, demands, style, edit rng)
     work_left -= packed.peak.pow(2)
-    if @count(packed.hold) > @count(best) { best = packed.hold }
-    if work_left <= 0 or @count(best) >= enough { break }
+    if @count(packed.hold.stack) > @count(best.stack) { best = packed.hold }
+    if work_left <= 0 or @count(best.stack) >= enough { break }
   }
 
   best
@@ -174,7 +231,7 @@ fn Loader.best_try(self, kept: [Placement], limit: Int, enough: Int) -> Hold {
 // Adds one piece or set at a time, in the gaps that a try left, until there are `enough`.
 fn Loader.fill_gaps(self, take loaded: Hold, enough: Int) -> Hold {
   var work_left = gap_work_factor * @work
-  while @count(loaded) < enough and work_left > 0 {
+  while @count(loaded.stack) < enough and work_left > 0 {
     loaded = @with_one_more(loaded, edit work_left) else break
   }
 
@@ -197,7 +254,7 @@ fn Loader.with_one_more(self, loaded: Hold, edit work_left: Int) -> Hold? {
   // One carton may have taken the only place for another, so try them in other orders.
   work_left -= @work
   packed = Loader { ..self, base: copy loaded }.best_try([], limit: 1, enough: 1)
-  if @count(packed) > @count(loaded) { packed } else { none }
+  if @count(packed.stack) > @count(loaded.stack) { packed } else { none }
 }
 
 fn Loader.shapes_by_carton(self) -> List<[Shape]> {
@@ -209,25 +266,11 @@ fn Loader.share_of(self, piece: Size) -> Int {
   @catalog.lines[@line].parts.sum(part => if part.piece == piece { part.count } else { 0 })
 }
 
-// Returns just `wanted`, which is fewer than `ample` has, if it can. Packing afresh comes first,
-// since taking cartons out leaves gaps.
-fn Loader.cut_down(self, ample: Hold, wanted: Int) -> Stack? {
-  fresh = @best_try([], limit: wanted, enough: wanted)
-  if @count(fresh) == wanted { return fresh.stack }
-
-  extras = Pile.new(ample.stack, @base.stack.placements, @catalog.cartons_of(@line))
-  if extras.without(@count(ample) - wanted) is some(stack) { return stack }
-
-  thinned = @best_try(@most_burdened(ample, wanted), limit: wanted, enough: wanted)
-  filled = @fill_gaps(if @count(thinned) > @count(fresh) { thinned } else { fresh }, wanted)
-  if @count(filled) == wanted { filled.stack } else { none }
-}
-
 // Returns, from the floor up, the extra cartons that carry the most, enough for `count` of the
 // line. Little rests on the others, so the packer has few cartons to find new places for.
 fn Loader.most_burdened(self, loaded: Hold, count: Int) -> List<Placement> {
   var kept = List<Placement>()
-  for (piece, _), alike in @extra_cartons(loaded)
+  for (piece, _), alike in @extra_cartons(loaded.stack)
       .group_by(placement => (placement.piece, placement.carton)) {
     kept.extend(alike.sorted_by(placement => -placement.load)[..count * @share_of(piece)])
   }
@@ -235,10 +278,10 @@ fn Loader.most_burdened(self, loaded: Hold, count: Int) -> List<Placement> {
   kept.sorted_by(placement => placement.box.z)
 }
 
-fn Loader.extra_cartons(self, loaded: Hold) -> [Placement] {
-  loaded.stack.placements[@base.stack.placements.size..]
+fn Loader.extra_cartons(self, loaded: Stack) -> [Placement] {
+  loaded.placements[@base.stack.placements.size..]
 }
 
-fn Loader.count(self, loaded: Hold) -> Int {
+fn Loader.count(self, loaded: Stack) -> Int {
   @extra_cartons(loaded).size / @catalog.lines[@line].totals.cartons
 }
