@@ -1,7 +1,7 @@
 // What the packer works out about an order's pieces and sets before it starts.
 import ./cargo { Placement }
 import ./geometry { Extent, Offset }
-import ./order { Container, Grams, Orientation, Percent, Piece, PieceSet, Weight }
+import ./order { Container, Grams, Item, Orientation, Percent, Piece, PieceSet, Weight }
 
 // One carton, turned one of its permitted ways.
 pub data Shape {
@@ -17,11 +17,11 @@ pub data Shape {
 // A whole piece or set.
 pub data Totals { cartons: Size, volume: Int, weight: Int }
 
-// What's loaded whole or not at all: a loose piece, or a set.
-pub data Line { quantity: Int, firm: Int, totals: Totals, parts: List<Part> }
+// One item of the order. The packer treats a loose piece as a set with one part.
+pub data Line { item: Item, quantity: Int, firm: Int, totals: Totals, parts: List<Part> }
 pub data Part { piece: Size, count: Int }
 
-// There's a line for each piece, with that piece's index, and then one for each set.
+// There's a line for each piece, and then one for each set.
 pub data Catalog { shapes: List<Shape>, pieces: List<Totals>, lines: List<Line> }
 
 pub fn Catalog.new(pieces: [Piece], sets: [PieceSet] = []) -> Catalog {
@@ -48,16 +48,18 @@ pub fn Catalog.new(pieces: [Piece], sets: [PieceSet] = []) -> Catalog {
 
   totals = pieces.map(totals_of)
   loose = List.filled_by(pieces.size, piece => Line {
+    item: :piece(piece),
     quantity: pieces[piece].quantity,
     firm: pieces[piece].firm,
     totals: totals[piece],
     parts: [Part { piece, count: 1 }],
   })
 
-  Catalog { shapes, lines: loose + sets.map(set => line_of(set, pieces, totals)), pieces: totals }
+  in_sets = List.filled_by(sets.size, index => line_for_set(index, sets[index], pieces, totals))
+  Catalog { shapes, lines: loose + in_sets, pieces: totals }
 }
 
-fn line_of(set: PieceSet, pieces: [Piece], totals: [Totals]) -> Line {
+fn line_for_set(index: Size, set: PieceSet, pieces: [Piece], totals: [Totals]) -> Line {
   parts = set.members.map(member => Part {
     piece: pieces.find_where(piece => piece.name == member.piece)
       else panic("a set has an unknown piece"),
@@ -65,6 +67,7 @@ fn line_of(set: PieceSet, pieces: [Piece], totals: [Totals]) -> Line {
   })
 
   Line {
+    item: :set(index),
     quantity: set.quantity,
     firm: set.firm,
     totals: Totals {
@@ -74,6 +77,10 @@ fn line_of(set: PieceSet, pieces: [Piece], totals: [Totals]) -> Line {
     },
     parts,
   }
+}
+
+pub fn Catalog.line_of(self, item: Item) -> Size {
+  @lines.find_where(line => line.item == item) else panic("the item isn't in the order")
 }
 
 pub fn Catalog.shapes_of(self, line: Size) -> List<Shape> {

@@ -6,7 +6,9 @@ import ./cargo { Cargo, Placement }
 import ./catalog { Catalog }
 import ./labels
 import ./loader
-import ./order { Carton, InvalidOrder, Name, Order, Piece, Quantity, cartons_in, members_named }
+import ./order {
+  Carton, InvalidOrder, Item, Name, Order, Piece, Quantity, cartons_in, members_named,
+}
 
 // The largest order still leaves room to ask about pieces that aren't in it.
 const max_carton_kinds = 2 * order.max_carton_kinds
@@ -43,80 +45,64 @@ pub fn find_room(before: Arrangement, question: Question) -> Answer fails Invali
   claim if succeeds { is_answer(result, before, question) }
 
   question.validate()
-  if question.piece is some(name) { return find_room_for_piece(before, name, question) }
-  find_room_for_set(before, question.set else panic("it has no subject"), question)
-}
-
-fn find_room_for_piece(before: Arrangement, name: Name, question: Question) -> Answer
-    fails InvalidOrder {
-  proved require question.piece == name and question.set is none
-  claim succeeds == can_be_asked(before.order, question)
-  claim if succeeds { is_answer(result, before, question) }
-
   var wider = before.order
-  piece = find_or_add(edit wider, name, question)
-  shares = List.filled_by(wider.pieces.size, each => Int(each == piece))
-  Added { cargoes, extra, is_at_limit } =
-    take add_checked(before, wider, piece, shares, wider.pieces[piece].cartons.size, question.up_to)
+  item = find_item(edit wider, question)
+  spec shares = shares_in(wider, item)
+  Added { cargoes, extra, is_at_limit } = take add_checked(before, wider, item, question.up_to)
 
-  // The extra pieces come out of what was left behind, and the order only grows beyond that.
-  wider.pieces[piece].quantity =
-    max(wider.pieces[piece].quantity, before.loaded(piece) + extra.sum())
-  after = arrangement.check(wider, cargoes, before.loaded_sets)
-    else panic("the packer split an extra piece")
+  // The extra ones come out of what was left behind, and the order only grows beyond that.
+  var loaded_sets = before.loaded_sets
+  match item {
+    :piece(piece) => {
+      wider.pieces[piece].quantity =
+        max(wider.pieces[piece].quantity, before.loaded(piece) + extra.sum())
+    }
+    :set(set) => {
+      wider.sets[set].quantity =
+        max(wider.sets[set].quantity, before.sets_loaded(set) + extra.sum())
+      loaded_sets += extra_sets(set, extra)
+    }
+  }
+
+  after = arrangement.check(wider, cargoes, loaded_sets)
+    else panic("the packer split an extra piece or set")
   answer = Answer { arrangement: after, extra, is_at_limit }
-  prove every index, each in answer.arrangement.order.pieces {
-    (each.name == name) == (index == piece)
+
+  // The rules go by the name that was asked about, and only the item has that name.
+  prove if item is :piece(piece) {
+    every index, each in answer.arrangement.order.pieces {
+      (each.name == question.piece) == (index == piece)
+    }
   }
 
-  prove adds_just_the_extra(answer, before, question) by {
-    whole_pieces_were_added(answer, before, question, shares, true)
+  prove if item is :set(set) {
+    every index, each in before.order.sets { (each.name == question.set) == (index == set) }
   }
 
-  prove if piece == before.order.pieces.size { loose_loaded(before.cargoes, piece) == 0 } by {
-    none_is_loaded(before, piece)
-  }
-
-  answer
-}
-
-fn find_room_for_set(before: Arrangement, name: Name, question: Question) -> Answer
-    fails InvalidOrder {
-  proved require question.set == name and question.piece is none and question.cartons is none
-  claim succeeds == can_be_asked(before.order, question)
-  claim if succeeds { is_answer(result, before, question) }
-
-  var wider = before.order
-  set = wider.sets.find_where(each => each.name == name)
-    else fail InvalidOrder { reason: "the order has no set named {name}" }
-  shares = wider.pieces.map(piece => wider.sets[set].count_of(piece))
-  Added { cargoes, extra, is_at_limit } = take add_checked(
-    before,
-    wider,
-    wider.pieces.size + set,
-    shares,
-    wider.sets[set].carton_count(wider.pieces),
-    question.up_to,
-  )
-
-  loaded_sets = before.loaded_sets + extra_sets(set, extra)
-  wider.sets[set].quantity = max(wider.sets[set].quantity, before.sets_loaded(set) + extra.sum())
-  after = arrangement.check(wider, cargoes, loaded_sets) else panic("the packer split an extra set")
-  answer = Answer { arrangement: after, extra, is_at_limit }
-  prove every index, each in before.order.sets { (each.name == name) == (index == set) }
-  prove every index, piece in before.order.pieces {
+  prove every index, piece in answer.arrangement.order.pieces {
     shares[index] == asked_share(before.order, question, piece.name)
   }
 
   prove adds_just_the_extra(answer, before, question) by {
-    whole_pieces_were_added(answer, before, question, shares, false)
+    whole_pieces_were_added(answer, before, question, shares, item is :piece(_))
   }
 
+  proof none_is_loaded(before, before.order.pieces.size)
   prove adds_just_the_sets(answer, before, question)
   prove keeps_the_pieces(answer, before, question)
   prove keeps_the_sets(answer, before, question)
   prove keeps_the_limits(answer, before, question)
   answer
+}
+
+// Returns what the question is about. A new piece is added to the order, with a quantity of 0.
+fn find_item(edit wider: Order, question: Question) -> Item fails InvalidOrder {
+  if question.piece is some(name) { return :piece(find_or_add(edit wider, name, question)) }
+
+  name = question.set else panic("it has no subject")
+  set = wider.sets.find_where(each => each.name == name)
+    else fail InvalidOrder { reason: "the order has no set named {name}" }
+  :set(set)
 }
 
 fn extra_sets(set: Size, extra: [Int]) -> List<LoadedSet> {
@@ -160,38 +146,32 @@ fn find_or_add(edit wider: Order, name: Name, question: Question) -> Size fails 
 
 data Added { cargoes: List<Cargo>, extra: List<Int>, is_at_limit: Bool }
 
-// Adds more of one of the catalog's lines, which has `shares` of each piece and so many `cartons`,
-// and checks the packer's work.
-fn add_checked(
-  before: Arrangement,
-  wider: Order,
-  line: Size,
-  shares: [Int],
-  cartons: Int,
-  up_to: Quantity,
-) -> Added {
-  require cartons > 0
+// Adds more of an item, and checks the packer's work.
+fn add_checked(before: Arrangement, wider: Order, item: Item, up_to: Quantity) -> Added {
+  require wider.cartons_per(item) > 0
   claim nothing_moved(before.cargoes, result.cargoes) and result.extra.size == before.cargoes.size
   claim every i, extra in result.extra {
-    gains(
-      before.cargoes[i].placements,
-      result.cargoes[i].placements,
-      extra,
-      shares,
-      line < shares.size,
-    )
+    (was, now) = (before.cargoes[i].placements, result.cargoes[i].placements)
+    gains(was, now, extra, shares_in(wider, item), item is :piece(_))
   }
 
   claim every extra in result.extra { extra >= 0 }
   claim result.extra.sum() <= up_to
-  claim is_limited(result.extra.sum(), result.is_at_limit, up_to, spare_cartons(before), cartons)
+  claim is_limited(
+    result.extra.sum(),
+    result.is_at_limit,
+    up_to,
+    spare_cartons(before),
+    cartons_in_one(wider, item),
+  )
 
+  (shares, cartons) = (wider.shares_of(item), wider.cartons_per(item))
   allowed = (order.max_cartons - before.carton_count()) / cartons
   wanted = min(up_to, allowed)
 
-  (cargoes, extra) = add_more(before, Catalog.new(wider.pieces, wider.sets), line, allowed, wanted)
+  (cargoes, extra) = add_more(before, wider, item, allowed, wanted)
   if not check_unmoved(before.cargoes, cargoes) { panic("the packer moved a carton") }
-  if not check_gains(before.cargoes, cargoes, extra, shares, is_loose: line < shares.size) {
+  if not check_gains(before.cargoes, cargoes, extra, shares, is_loose: item is :piece(_)) {
     panic("the packer added or lost some other piece")
   }
 
@@ -202,11 +182,13 @@ fn add_checked(
 // Returns the fuller cargoes, and how many each has gained.
 fn add_more(
   before: Arrangement,
-  catalog: Catalog,
-  line: Size,
+  wider: Order,
+  item: Item,
   allowed: Int,
   wanted: Int,
 ) -> (List<Cargo>, List<Int>) {
+  catalog = Catalog.new(wider.pieces, wider.sets)
+  line = catalog.line_of(item)
   var fuller = copy before.cargoes, extra = List.filled(before.cargoes.size, 0)
   var loaded_sets = copy before.loaded_sets
   for i, gain in loader.load_all(before.cargoes, catalog, line, allowed, wanted) {
@@ -281,6 +263,27 @@ fn check_gain(
   }
 
   extra >= 0
+}
+
+spec fn shares_in(order: Order, item: Item) -> [Int] {
+  match item {
+    :piece(index) => range_list(0, order.pieces.size).map(each => Int(each == index))
+    :set(index) => {
+      set = order.sets.get(index) else return []
+      order.pieces.map(piece => members_named(set, piece.name))
+    }
+  }
+}
+
+spec fn cartons_in_one(order: Order, item: Item) -> Int {
+  match item {
+    :piece(index) => if order.pieces.get(index) is some(piece) { piece.cartons.size } else { 0 }
+    :set(index) => if order.sets.get(index) is some(set) {
+      cartons_in(set, order.pieces)
+    } else {
+      0
+    }
+  }
 }
 
 spec fn gains(

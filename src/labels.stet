@@ -20,9 +20,10 @@ pub fn to_cargo(
   claim fill_of(result.container, result.placements) == fill_of(stack.container, stack.placements)
 
   var waiting = Map<(Size, Size), Deque<SetIndex>>()
-  for set, count in counts[catalog.pieces.size..] {
+  for line, count in counts {
+    :set(set) = catalog.lines[line].item else continue
     for _ in 0..count {
-      for (piece, carton) in catalog.cartons_of(catalog.pieces.size + set) {
+      for (piece, carton) in catalog.cartons_of(line) {
         waiting.get_or_insert((piece, carton), Deque()).push_back(loaded_sets.size)
       }
 

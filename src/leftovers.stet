@@ -32,7 +32,8 @@ pub fn load(take plan: Plan, catalog: Catalog) -> Plan {
 
 // Whether it has hundreds of kinds of carton and set, or thousands of small cartons.
 fn is_huge(plan: Plan, catalog: Catalog) -> Bool {
-  kinds = catalog.pieces.sum(piece => piece.cartons) + catalog.lines[catalog.pieces.size..].size
+  sets = catalog.lines.count(line => line.item is :set(_))
+  kinds = catalog.pieces.sum(piece => piece.cartons) + sets
   cartons = catalog.lines.sum(line => line.quantity * line.totals.cartons)
   kinds >= 200 or (cartons >= 2000 and plan.stacks.any(stack => stack.placements.size > 1000))
 }

@@ -52,6 +52,10 @@ pub data Container { length: Millimeters, width: Millimeters, height: Millimeter
 
 pub data Order { containers: List<Container>, pieces: List<Piece>, sets: List<PieceSet> = [] }
 
+// What's loaded whole or not at all: a loose piece, or a set. It holds an index into the order's
+// pieces or sets.
+pub type Item = piece(Size) | set(Size)
+
 pub Order is Json
 pub Carton is Json
 
@@ -147,6 +151,21 @@ pub fn PieceSet.carton_count(self, pieces: [Piece]) -> Int {
   claim result == cartons_in(self, pieces)
 
   pieces.sum(piece => @count_of(piece) * piece.cartons.size)
+}
+
+// How many of each piece there are in one of this item.
+pub fn Order.shares_of(self, item: Item) -> List<Int> {
+  match item {
+    :piece(index) => List.filled_by(@pieces.size, each => Int(each == index))
+    :set(index) => @pieces.map(piece => @sets[index].count_of(piece))
+  }
+}
+
+pub fn Order.cartons_per(self, item: Item) -> Int {
+  match item {
+    :piece(index) => @pieces[index].cartons.size
+    :set(index) => @sets[index].carton_count(@pieces)
+  }
 }
 
 pub fn Order.check_sets(self) -> Bool {

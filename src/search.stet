@@ -213,7 +213,7 @@ fn Search.demands_for(edit self, plan: Plan, index: Size) -> (List<Demand>, List
   var lines = List.filled_by(@catalog.lines.size, line => line)
   if not @order.sets.is_empty() {
     if @tries == 0 {
-      lines.sort_by(line => line < @order.pieces.size)
+      lines.sort_by(line => @catalog.lines[line].item is :piece(_))
     } else {
       @rng.shuffle(edit lines)
     }
