@@ -1,5 +1,6 @@
 // The arrangements that have handles. All connections share it, and it holds as many as its memory
 // allows.
+import codec
 import shared_state { KeyQueue, SharedState, Table, Visitor }
 import server/config
 import ./arrangement { Arrangement }
@@ -58,6 +59,9 @@ fn Holder.visit_tables(edit self, edit visitor: Visitor) {
 pub fn new(max_bytes: Int) -> SharedState<Archive> {
   shared_state.new(Archive { max_bytes }, Archive.visit_tables)
 }
+
+// Whoever has a handle may use it, so it mustn't be guessed.
+pub fn new_handle() -> Text { codec.hex(Random.bytes(16)) }
 
 // Forgets older arrangements if it has to, but never this one.
 fn Archive.keep(

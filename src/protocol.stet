@@ -1,5 +1,6 @@
 // The messages that clients send and receive. Each is one line of JSON.
 import json { Json }
+import ./arrangement { Arrangement }
 import ./delay
 import ./extra { Question }
 import ./order { Carton, Name, Order, Quantity }
@@ -106,4 +107,23 @@ pub fn Reply.line(self) -> Text {
   claim json.means(result, self)
 
   json.encode(self) + "\n"
+}
+
+// The line of an `arrangement` reply.
+pub fn describe(id: Str, handle: Str, found: Arrangement) -> Frozen<Text> {
+  claim shows(result.value, id, handle, found)
+
+  Frozen.of(Reply.arrangement(Found { id, handle, arrangement: report.of(found) }).line())
+}
+
+pub spec fn shows(line: Str, id: Str, handle: Str, arrangement: Arrangement) -> Bool {
+  opaque
+
+  any reply: Reply {
+    json.means(line, reply)
+      and reply is :arrangement(found)
+      and found.id == id
+      and found.handle == handle
+      and report.describes(found.arrangement, arrangement)
+  }
 }
