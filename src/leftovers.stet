@@ -1,11 +1,19 @@
-// Loads what a search has left behind, wherever `fit` would find room for it.
+// The top-up that ends a search. It loads what was left behind, wherever `fit` would find room.
 import ./catalog { Catalog }
 import ./loader
 import ./plan { Plan }
 
-// The work for an order that `is_huge`, which takes about half a second. README.md gives this
-// limit.
+// README.md gives these limits. An order is huge if it has so many kinds of carton and sets, or so
+// many cartons of which more than `crowded_cartons` are in one container.
+const huge_kinds = 200
+const huge_cartons = 2000
+const crowded_cartons = 1000
+
+// The work for a huge order, which takes about half a second.
 const max_work = 20_000_000
+
+// Even an empty container takes work, so each counts as holding this many more cartons.
+const overhead_cartons = 100
 
 type Leftovers {
   plan: Plan,
@@ -17,43 +25,47 @@ type Leftovers {
 // Whether to load just the firm ones, or all that were ordered.
 type Goal = firm | all
 
-pub fn load(take plan: Plan, catalog: Catalog) -> Plan {
+pub fn top_up(take plan: Plan, catalog: Catalog) -> Plan {
   var lines: List<Size> = List.filled_by(catalog.lines.size, line => line)
   lines.sort_by(line => -catalog.lines[line].totals.volume)
   work_left: Int? = if is_huge(plan, catalog) { max_work } else { none }
 
   var leftovers = Leftovers { plan, catalog, lines, work_left }
-  for goal in [Goal.firm, :all] {
-    for index in 0..leftovers.plan.stacks.size { leftovers.fill(index, goal) }
-  }
-
+  for index in 0..leftovers.plan.stacks.size { leftovers.fill_with_firm(index) }
+  for index in 0..leftovers.plan.stacks.size { leftovers.fill_with_rest(index) }
   leftovers.plan
 }
 
-// Whether it has hundreds of kinds of carton and set, or thousands of small cartons.
 fn is_huge(plan: Plan, catalog: Catalog) -> Bool {
   sets = catalog.lines.count(line => line.item is :set(_))
   kinds = catalog.pieces.sum(piece => piece.cartons) + sets
   cartons = catalog.lines.sum(line => line.quantity * line.totals.cartons)
-  kinds >= 200 or (cartons >= 2000 and plan.stacks.any(stack => stack.placements.size > 1000))
+  is_crowded = plan.stacks.any(stack => stack.placements.size > crowded_cartons)
+  kinds >= huge_kinds or (cartons >= huge_cartons and is_crowded)
 }
 
 // Goes round the lines until none finds room in this container, since one that goes in may give
 // another a place to stand.
-fn Leftovers.fill(edit self, index: Size, goal: Goal) {
-  var turn = 0, refused = 0
-  while refused < @lines.size {
-    if @add(index, @lines[turn % @lines.size], goal) {
-      refused = 0
+fn Leftovers.fill_with_firm(edit self, index: Size) {
+  var turn = 0
+  while @add_next(index, :firm, edit turn) {}
+}
 
-      // allow(may-not-terminate): a fill of the firm ones doesn't recurse.
-      if goal is :all { @fill(index, :firm) }
-    } else {
-      refused += 1
-    }
+// The same for all that were ordered. The firm ones get the first chance at each new place.
+fn Leftovers.fill_with_rest(edit self, index: Size) {
+  var turn = 0
+  while @add_next(index, :all, edit turn) { @fill_with_firm(index) }
+}
 
+// Tries the lines from `turn` on, until one finds room. Returns false after a round without any.
+fn Leftovers.add_next(edit self, index: Size, goal: Goal, edit turn: Int) -> Bool {
+  for _ in 0..@lines.size {
+    line = @lines[turn % @lines.size]
     turn += 1
+    if @add(index, line, goal) { return true }
   }
+
+  false
 }
 
 // Returns whether any went in.
@@ -63,7 +75,7 @@ fn Leftovers.add(edit self, index: Size, line: Size, goal: Goal) -> Bool {
   if wanted <= 0 or ordered.totals.volume > stack.free_volume() { return false }
 
   if edit @work_left is some(left) {
-    work = ordered.totals.cartons * (stack.placements.size + 100).pow(2)
+    work = ordered.totals.cartons * (stack.placements.size + overhead_cartons).pow(2)
     if work > left { return false }
     left -= work
   }

@@ -35,5 +35,5 @@ test "a firm vase gets the only place, though a larger one would fill more" {
   for x in [0, 2] { expect stools.add(catalog.shapes[0].at(x, 0, 0), [], []) }
   counts: List<Int> = [2, 0, 0]
   plan = Plan { stacks: [Frozen.of(stools)], counts: [Frozen.of(counts)] }
-  expect load(plan, catalog).counts[0][1..] == expected
+  expect top_up(plan, catalog).counts[0][1..] == expected
 }

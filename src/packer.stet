@@ -1,5 +1,6 @@
 // One try at packing one container. It fills space after space with the block of like cartons that
-// suits it best, takes out the cartons of pieces and sets that it couldn't finish, and tops up.
+// suits it best, takes out the cartons of pieces and sets that it couldn't finish, and then adds
+// whole ones in batches.
 import random { Rng }
 import ./cargo { Placement }
 import ./catalog { Catalog, Shape }
@@ -10,7 +11,7 @@ import ./tally { Demand, Tally }
 
 // The choices that make one try differ from another.
 pub data Style {
-  fill_percent: Int,  // how much of the container is promised to pieces, before topping up
+  fill_percent: Int,  // how much of the container is promised to pieces, before the batches
   sweep: Sweep = :front_first,
   max_rows: Int = 1,      // how long a block may be
   is_flat: Bool = false,  // whether a block grows across before it grows up
@@ -70,7 +71,7 @@ pub fn pack(
   rng.shuffle(edit turns)
   turns.sort_by(i => demands[i].reserved == 0)
   for i in turns {
-    loaded[i] += top_up(
+    loaded[i] += add_batches(
       edit hold,
       catalog,
       demands[i].line,
@@ -126,7 +127,7 @@ fn put_back(edit hold: Hold, edit tally: Tally, placements: [Placement]) {
 
 // Adds batches of one line, each whole or not at all, and returns how many that made. They double
 // in size until one doesn't fit, and then halve.
-fn top_up(
+fn add_batches(
   edit hold: Hold,
   catalog: Catalog,
   line: Size,

@@ -38,7 +38,7 @@ test "the payload limits the load" {
     == 3
 }
 
-test "topping up uses what a cautious fill leaves" {
+test "the batches use what a cautious fill leaves" {
   tables =
     piece("table", 99, [carton(100, 100, 100), Carton { ..carton(100, 100, 100), name: "legs" }])
   expect pack_once(container(500, 400, 300), [tables], Style { fill_percent: 10 }).loaded(0) == 30

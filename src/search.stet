@@ -81,7 +81,7 @@ pub fn Search.topped_up(self) -> Search {
   claim identical(result.order, @order) and result.tries == @tries and result.score >= @score
 
   var next = self
-  next.consider(leftovers.load(@best_plan, @catalog))
+  next.consider(leftovers.top_up(@best_plan, @catalog))
   next
 }
 
@@ -209,7 +209,7 @@ fn Search.repack(edit self, edit plan: Plan, index: Size, kept: [Placement], sty
 // rest.
 fn Search.demands_for(edit self, plan: Plan, index: Size) -> (List<Demand>, List<Demand>) {
   // Where lines share a piece, the first gets it. Sets begin ahead, since loose pieces are easier
-  // to top up with.
+  // to fit in afterward.
   var lines = List.filled_by(@catalog.lines.size, line => line)
   if not @order.sets.is_empty() {
     if @tries == 0 {
