@@ -1,5 +1,6 @@
 // Looks for better and better arrangements of an order. Each try unloads part of a container and
 // packs it again in a random style, and is kept unless it's worse. Some move its pieces to others.
+// turns.stet decides how many tries to make, and leftovers.stet has the top-up that follows them.
 import random { Rng }
 import ./arrangement { Arrangement, LoadedSet }
 import ./cargo { Cargo, Placement }
@@ -13,6 +14,35 @@ import ./plan { Plan }
 import ./ranking { Score, is_score, is_score_of, score_of, stack_fills, used_count }
 import ./stack { Stack }
 import ./tally { Demand }
+
+// The odds of a try's choices. Any would give safe arrangements, but changing one, or the order in
+// which they're drawn, changes what every seed gives.
+
+// For `repack_some`:
+const any_container_odds = 0.1  // An unused container may suit what's left better.
+const empty_later_odds = 0.5    // Emptying a later container too lets its pieces move forward.
+const aim_full_odds = 0.05      // The usual aim would never let in a very large piece.
+
+// Aiming a little above the container's last fill works best. One that held little is taken to have
+// been half full, so that it needn't creep up from nothing.
+const least_fill_percent = 50
+const aim_below_percent = 3
+const aim_above_percent = 10
+
+// For `make_way`:
+const make_way_odds = 0.1        // README.md gives this as one try in ten.
+const emptiest_first_odds = 0.7  // The emptiest container is likeliest to take the pieces.
+const keep_other_odds = 0.5      // Keeping all it holds loses nothing, but leaves less room.
+const last_offer_odds = 0.4      // Each further container is more work, and may be packed worse.
+const start_empty_odds = 0.5     // What was left behind may need the place of what is kept.
+
+// For `repack`. Packing the firm ones first gets more of them in, but mixing them with the rest
+// fills better. So it's usual while a firm one is missing, and rare once they're all in.
+const firm_first_odds_if_missing = 0.7
+const firm_first_odds_if_loaded = 0.05
+
+// The first try promises only this much of each container, so that what it begins can be finished.
+const first_fill_percent = 80
 
 pub type Search {
   pub readonly order: Order,
@@ -107,20 +137,23 @@ pub fn Search.best(self) -> Arrangement {
 
 fn Search.pack_all(edit self) -> Plan {
   var plan = @plan
-  for index in 0..plan.stacks.size { @repack(edit plan, index, [], Style { fill_percent: 80 }) }
+  for index in 0..plan.stacks.size {
+    @repack(edit plan, index, [], Style { fill_percent: first_fill_percent })
+  }
+
   plan
 }
 
+// The usual try, which packs part of one container again.
 fn Search.repack_some(edit self) -> Plan {
   var plan = @plan
 
   // What's firm may need some other container's room, even an empty one's.
   used = if plan.lacks_firm(@catalog) { plan.stacks.size } else { used_count(plan.stacks) }
-  index = @rng.below(if @rng.chance(0.1) { plan.stacks.size } else { max(used, 1) })
+  index = @rng.below(if @rng.chance(any_container_odds) { plan.stacks.size } else { max(used, 1) })
   before = plan.stacks[index]
 
-  // Emptying a later container too lets its pieces move forward.
-  later = if index + 1 < used and @rng.chance(0.5) {
+  later = if index + 1 < used and @rng.chance(empty_later_odds) {
     @rng.between(index + 1, used - 1)
   } else {
     index
@@ -128,9 +161,9 @@ fn Search.repack_some(edit self) -> Plan {
 
   if later != index { plan.unload(later) }
 
-  // Aiming a little above the last fill works best, but would never let in a very large piece.
-  usual_percent = max(before.fill_percent(), 50) + @rng.between(-3, 10)
-  fill_percent = if @rng.chance(0.05) { 100 } else { usual_percent }
+  usual_percent = max(before.fill_percent(), least_fill_percent)
+    + @rng.between(-aim_below_percent, aim_above_percent)
+  fill_percent = if @rng.chance(aim_full_odds) { 100 } else { usual_percent }
   @repack(edit plan, index, part_to_keep(before, edit @rng), Style.random(edit @rng, fill_percent))
   if later != index {
     @repack(edit plan, later, [], Style.random(edit @rng, fill_percent))
@@ -144,7 +177,7 @@ fn Search.needed_container(edit self) -> Size? {
   if @plan.stacks.size == 1 { return none }
   left =
     indexes(@catalog.lines.size).filter(line => @plan.loaded(line) < @catalog.lines[line].quantity)
-  if left.is_empty() or not @rng.chance(0.1) { return none }
+  if left.is_empty() or not @rng.chance(make_way_odds) { return none }
   line = try @rng.choice(left)
   @rng.choice(
     indexes(@plan.stacks.size).filter(index => @catalog.might_fit(line, @order.containers[index]))
@@ -159,12 +192,17 @@ fn Search.make_way(edit self, index: Size) -> Plan {
 
   var others = indexes(plan.stacks.size).filter(other => other != index)
   @rng.shuffle(edit others)
-  if @rng.chance(0.7) { others.sort_by(other => -plan.stacks[other].free_volume()) }
+  if @rng.chance(emptiest_first_odds) { others.sort_by(other => -plan.stacks[other].free_volume()) }
   for other in others {
     stack = plan.stacks[other]
-    kept = if @rng.chance(0.5) { stack.in_sequence() } else { part_to_keep(stack, edit @rng) }
+    kept = if @rng.chance(keep_other_odds) {
+      stack.in_sequence()
+    } else {
+      part_to_keep(stack, edit @rng)
+    }
+
     @repack(edit plan, other, kept, Style.random(edit @rng, 100))
-    if @rng.chance(0.4) { break }
+    if @rng.chance(last_offer_odds) { break }
   }
 
   // Whatever is still its own may stay in place.
@@ -172,7 +210,7 @@ fn Search.make_way(edit self, index: Size) -> Plan {
     min(@plan.counts[index][line], @catalog.lines[line].quantity - plan.loaded(line))
   }))
 
-  kept = if @rng.chance(0.5) {
+  kept = if @rng.chance(start_empty_odds) {
     List<Placement>()
   } else {
     part_to_keep(@plan.stacks[index], edit @rng)
@@ -191,11 +229,10 @@ fn Search.repack(edit self, edit plan: Plan, index: Size, kept: [Placement], sty
   empty = Hold.new(@order.containers[index], @catalog.shapes)
   packed = if firm.is_empty() {
     packer.pack(empty, kept, @catalog, demands, style, edit @rng)
-  } else if @tries == 0 or @rng.chance(if plan.lacks_firm(@catalog) { 0.7 } else { 0.05 }) {
+  } else if @puts_firm_first(plan) {
     packer.pack_firm_first(empty, kept, @catalog, demands, firm.size, style, edit @rng)
   } else {
-    // Mixing the firm ones with the rest fills better. They're all owed from the start, so any
-    // urgency would put them first again.
+    // The firm ones are all owed from the start, so any urgency would put them first again.
     packer.pack(empty, kept, @catalog, demands, Style { ..style, urgency: 1.0 }, edit @rng)
   }
 
@@ -203,6 +240,12 @@ fn Search.repack(edit self, edit plan: Plan, index: Size, kept: [Placement], sty
   for i, demand in demands { counts[demand.line] += packed.loaded[i] }
   plan.counts[index] = Frozen.of(counts)
   plan.stacks[index] = Frozen.of(packed.hold.stack)
+}
+
+fn Search.puts_firm_first(edit self, plan: Plan) -> Bool {
+  if @tries == 0 { return true }
+  is_missing = plan.lacks_firm(@catalog)
+  @rng.chance(if is_missing { firm_first_odds_if_missing } else { firm_first_odds_if_loaded })
 }
 
 // Returns the demands for what's firm, which reserve what the container had of it, and for the
@@ -239,7 +282,8 @@ fn Search.demands_for(edit self, plan: Plan, index: Size) -> (List<Demand>, List
   (firm, unsold)
 }
 
-// Keeps nothing, or what's in front of some point, or what's below some level.
+// Keeps nothing one time in ten, what's below some level two times, and otherwise what's in front
+// of some point, since a container is mostly packed from the front wall on.
 fn part_to_keep(stack: Stack, edit rng: Rng) -> List<Placement> {
   placements = stack.in_sequence()
   mark = (rng.choice(placements) else return []).box
