@@ -37,12 +37,12 @@ pub fn of(arrangement: Arrangement) -> Report {
   claim describes(result, arrangement)
 
   pieces = arrangement.order.pieces
-  var numbers = pieces.map(piece => List.filled(piece.cartons.size, 0))
+  var counts = pieces.map(piece => List.filled(piece.cartons.size, 0))
   var containers = List<Contents>()
   for i in 0..arrangement.cargoes.size {
-    invariant has_counted(numbers, pieces, arrangement.cargoes[..i], [])
+    invariant has_counted(counts, pieces, arrangement.cargoes[..i], [])
 
-    containers.push(contents_of(arrangement, i, edit numbers))
+    containers.push(contents_of(arrangement, i, edit counts))
   }
 
   Report {
@@ -78,22 +78,19 @@ fn firm_left(firm: Int, loaded: Int) -> Int? {
   if loaded < firm { firm - loaded } else { none }
 }
 
-// The nth carton of a kind belongs to the nth piece, counting set by set and then the loose ones.
-// Every set and every container has as many of one of a piece's cartons as of another, so a number
-// never spans two of them.
-fn contents_of(arrangement: Arrangement, i: Size, edit numbers: [List<Int>]) -> Contents {
+// `counts` is how many of each piece's cartons have been numbered, in the earlier containers.
+fn contents_of(arrangement: Arrangement, i: Size, edit counts: [List<Int>]) -> Contents {
   spec earlier = arrangement.cargoes[..i]
 
   proved require i < arrangement.cargoes.size
-  proved require has_counted(numbers, arrangement.order.pieces, earlier, [])
-  claim has_counted(numbers, arrangement.order.pieces, earlier, arrangement.cargoes[i].placements)
+  proved require has_counted(counts, arrangement.order.pieces, earlier, [])
+  claim has_counted(counts, arrangement.order.pieces, earlier, arrangement.cargoes[i].placements)
   claim describes_cargo(result, arrangement, i)
 
   (pieces, held) = (arrangement.order.pieces, arrangement.cargoes[i])
-  has_sets = held.placements.any(placement => placement.loaded_set is not none)
+  numbers = number_cartons(held.placements, edit counts)
   var sequence = List<Step>()
   for turn, placement in held.placements {
-    invariant has_counted(numbers, pieces, earlier, held.placements[..turn])
     invariant sequence.size == turn
     invariant every k in 0..turn { describes_carton(sequence[k], pieces, held.placements[k]) }
 
@@ -103,15 +100,10 @@ fn contents_of(arrangement: Arrangement, i: Size, edit numbers: [List<Int>]) -> 
 
     piece = pieces[placement.piece]
     box = placement.box
-    numbers[placement.piece][placement.carton] += 1
-    shift = if has_sets { shift_for_sets(held.placements, turn) } else { 0 }
-    proof loose_keep_their_turns(held.placements, turn)
-    prove numbers[placement.piece][placement.carton] + shift
-      == number_of(earlier, held.placements, turn)
     (set, set_number) = set_of(placement, arrangement)
     sequence.push(Step {
       piece: piece.name,
-      number: numbers[placement.piece][placement.carton] + shift,
+      number: numbers[turn],
       carton: piece.cartons[placement.carton].name,
       set,
       set_number,
@@ -134,20 +126,56 @@ fn contents_of(arrangement: Arrangement, i: Size, edit numbers: [List<Int>]) -> 
   }
 }
 
-// How far a carton moves among those of its kind, when they're sorted by set. Extra pieces may come
-// anywhere in the sequence.
-fn shift_for_sets(placements: [Placement], turn: Size) -> Int {
-  require turn < placements.size
-  claim count_of(placements[..turn], placements[turn].piece, placements[turn].carton) + 1 + result
-    == place_of(placements, turn)
+// Returns the number of each carton's piece. The nth carton of a kind belongs to the nth piece,
+// counting set by set and then the loose ones. Counting in the order of loading wouldn't do, since
+// extra pieces may come anywhere in it. Every set and every container has as many of one of a
+// piece's cartons as of another, so a number never spans two of them.
+fn number_cartons(placements: [Placement], edit counts: [List<Int>]) -> List<Int> {
+  claim result.size == placements.size and every turn, p in placements {
+    result[turn] == (old counts)[p.piece][p.carton] + place_of(placements, turn)
+  }
 
-  own = placements[turn]
-  proof splits_at(placements, turn, own)
-  placements[turn..].count(other => is_alike(other, own) and set_rank(other) < set_rank(own))
-    - placements[..turn].count(other => is_alike(other, own) and set_rank(other) > set_rank(own))
+  claim counts.size == (old counts).size and every piece, was in old counts {
+    counts[piece].size == was.size and every carton in 0..was.size {
+      counts[piece][carton] == was[carton] + count_of(placements, piece, carton)
+    }
+  }
+
+  turns = turns_by_set(placements)
+  var numbers = List.filled(placements.size, 0)
+  for done, turn in turns {
+    invariant numbers.size == placements.size
+    invariant has_added(counts, old counts, placements, turns[..done])
+    invariant every k in 0..done {
+      p = placements[turns[k]]
+      numbers[turns[k]] == (old counts)[p.piece][p.carton] + place_of(placements, turns[k])
+    }
+
+    placement = placements[turn]
+    counts[placement.piece][placement.carton] += 1
+    numbers[turn] = counts[placement.piece][placement.carton]
+    proof counting_gives_place(placements, turns, done)
+  }
+
+  prove every piece in 0..counts.size {
+    every carton in 0..counts[piece].size {
+      count_at(placements, turns, piece, carton) == count_of(placements, piece, carton)
+    }
+  } by {
+    counting_misses_none(placements, turns, piece, carton)
+  }
+
+  numbers
 }
 
-fn is_alike(a: Placement, b: Placement) -> Bool { a.piece == b.piece and a.carton == b.carton }
+// Returns the cartons' turns in the sequence, set by set and then the loose ones.
+fn turns_by_set(placements: [Placement]) -> List<Size> {
+  claim is_by_set(placements, result)
+
+  var turns: List<Size> = List.filled_by(placements.size, turn => turn)
+  turns.sort_by_int(turn => set_rank(placements[turn]))
+  turns
+}
 
 fn set_rank(placement: Placement) -> Int { placement.loaded_set else order.max_cartons }
 
@@ -260,14 +288,14 @@ spec fn is_the_rest(left: LeftBehind, quantity: Int, firm: Int, loaded: Int) -> 
 }
 
 spec fn has_counted(
-  numbers: [List<Int>],
+  counts: [List<Int>],
   pieces: [Piece],
   earlier: [Cargo],
   placements: [Placement],
 ) -> Bool {
-  numbers.size == pieces.size and every piece in 0..pieces.size {
-    numbers[piece].size == pieces[piece].cartons.size and every carton in 0..numbers[piece].size {
-      numbers[piece][carton]
+  counts.size == pieces.size and every piece in 0..pieces.size {
+    counts[piece].size == pieces[piece].cartons.size and every carton in 0..counts[piece].size {
+      counts[piece][carton]
         == count_in(earlier, piece, carton) + count_of(placements, piece, carton)
     }
   }

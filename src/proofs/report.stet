@@ -1,26 +1,101 @@
 // Why the numbers in a report put each piece in one container.
 part of report
 
-proof fn splits_at(placements: [Placement], turn: Int, own: Placement) {
-  spec rank = rank_of(own)
-
-  require 0 <= turn <= placements.size
-
-  claim count_ahead(placements, rank, own.piece, own.carton)
-    == count_ahead(placements[..turn], rank, own.piece, own.carton)
-      + placements[turn..].count(other => is_alike(other, own) and set_rank(other) < set_rank(own))
-  claim count_of(placements[..turn], own.piece, own.carton)
-    == count_ahead(placements[..turn], rank, own.piece, own.carton)
-      + count_in_set(placements[..turn], own.loaded_set, own.piece, own.carton)
-      + placements[..turn].count(other => is_alike(other, own) and set_rank(other) > set_rank(own))
+// Whether the carton at turn `a` is numbered before the one at `b`.
+spec fn is_ahead(placements: [Placement], a: Int, b: Int) -> Bool {
+  p = placements.get(a) else return false
+  q = placements.get(b) else return false
+  rank_of(p) < rank_of(q) or (rank_of(p) == rank_of(q) and a < b)
 }
 
-proof fn loose_keep_their_turns(placements: [Placement], turn: Int) {
-  require 0 <= turn < placements.size
-  claim if every p in placements { p.loaded_set is none } {
-    place_of(placements, turn)
-      == count_of(placements[..turn], placements[turn].piece, placements[turn].carton) + 1
+spec fn is_by_set(placements: [Placement], turns: [Int]) -> Bool {
+  is_permutation(turns, range_list(0, placements.size)) and every j in 0..turns.size {
+    every i in 0..j { is_ahead(placements, turns[i], turns[j]) }
   }
+}
+
+spec fn is_kind(placements: [Placement], turn: Int, piece: Int, carton: Int) -> Bool {
+  placements.get(turn) is some(p) and p.piece == piece and p.carton == carton
+}
+
+spec fn count_at(placements: [Placement], turns: [Int], piece: Int, carton: Int) -> Int {
+  turns.count(turn => is_kind(placements, turn, piece, carton))
+}
+
+// How many of the cartons at these `turns` are of the same kind as the one at `own`, and ahead of
+// it.
+spec fn count_ahead_at(placements: [Placement], turns: [Int], own: Int) -> Int {
+  p = placements.get(own) else return 0
+  turns.count(
+    turn => is_kind(placements, turn, p.piece, p.carton) and is_ahead(placements, turn, own)
+  )
+}
+
+spec fn has_added(
+  counts: [List<Int>],
+  was: [List<Int>],
+  placements: [Placement],
+  turns: [Int],
+) -> Bool {
+  counts.size == was.size and every piece in 0..was.size {
+    counts[piece].size == was[piece].size and every carton in 0..was[piece].size {
+      counts[piece][carton] == was[piece][carton] + count_at(placements, turns, piece, carton)
+    }
+  }
+}
+
+proof fn turns_count_all(placements: [Placement], piece: Int, carton: Int, end: Int) {
+  require 0 <= end <= placements.size
+  decreases end
+  claim count_at(placements, range_list(0, end), piece, carton)
+    == count_of(placements[..end], piece, carton)
+
+  if end > 0 { turns_count_all(placements, piece, carton, end - 1) }
+}
+
+proof fn turns_count_ahead(placements: [Placement], own: Int, end: Int) {
+  spec p = placements[own]
+
+  require 0 <= own < placements.size, 0 <= end <= placements.size
+  decreases end
+
+  claim count_ahead_at(placements, range_list(0, end), own)
+    == count_ahead(placements[..end], rank_of(p), p.piece, p.carton)
+      + count_in_set(placements[..min(own, end)], p.loaded_set, p.piece, p.carton)
+
+  if end > 0 { turns_count_ahead(placements, own, end - 1) }
+}
+
+proof fn only_earlier_are_ahead(placements: [Placement], turns: [Int], k: Int, end: Int) {
+  spec p = placements[turns[k]]
+
+  require is_by_set(placements, turns), 0 <= k < turns.size, 0 <= end <= turns.size
+  require 0 <= turns[k] < placements.size
+  decreases end
+
+  claim count_ahead_at(placements, turns[..end], turns[k])
+    == count_at(placements, turns[..min(k, end)], p.piece, p.carton)
+
+  if end > 0 { only_earlier_are_ahead(placements, turns, k, end - 1) }
+}
+
+// Counting the cartons set by set gives each its place.
+proof fn counting_gives_place(placements: [Placement], turns: [Int], k: Int) {
+  spec p = placements[turns[k]]
+
+  require is_by_set(placements, turns), 0 <= k < turns.size, 0 <= turns[k] < placements.size
+
+  claim place_of(placements, turns[k]) == count_at(placements, turns[..k], p.piece, p.carton) + 1
+
+  only_earlier_are_ahead(placements, turns, k, turns.size)
+  turns_count_ahead(placements, turns[k], placements.size)
+}
+
+proof fn counting_misses_none(placements: [Placement], turns: [Int], piece: Int, carton: Int) {
+  require is_by_set(placements, turns)
+  claim count_at(placements, turns, piece, carton) == count_of(placements, piece, carton)
+
+  turns_count_all(placements, piece, carton, placements.size)
 }
 
 // Whether the cartons of this rank take this place among those of their kind.
