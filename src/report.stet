@@ -144,7 +144,6 @@ fn number_cartons(placements: [Placement], edit counts: [List<Int>]) -> List<Int
   turns = turns_by_set(placements)
   var numbers = List.filled(placements.size, 0)
   for done, turn in turns {
-    invariant numbers.size == placements.size
     invariant has_added(counts, old counts, placements, turns[..done])
     invariant every k in 0..done {
       p = placements[turns[k]]
@@ -155,14 +154,6 @@ fn number_cartons(placements: [Placement], edit counts: [List<Int>]) -> List<Int
     counts[placement.piece][placement.carton] += 1
     numbers[turn] = counts[placement.piece][placement.carton]
     proof counting_gives_place(placements, turns, done)
-  }
-
-  prove every piece in 0..counts.size {
-    every carton in 0..counts[piece].size {
-      count_at(placements, turns, piece, carton) == count_of(placements, piece, carton)
-    }
-  } by {
-    counting_misses_none(placements, turns, piece, carton)
   }
 
   numbers

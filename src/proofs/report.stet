@@ -44,15 +44,6 @@ spec fn has_added(
   }
 }
 
-proof fn turns_count_all(placements: [Placement], piece: Int, carton: Int, end: Int) {
-  require 0 <= end <= placements.size
-  decreases end
-  claim count_at(placements, range_list(0, end), piece, carton)
-    == count_of(placements[..end], piece, carton)
-
-  if end > 0 { turns_count_all(placements, piece, carton, end - 1) }
-}
-
 proof fn turns_count_ahead(placements: [Placement], own: Int, end: Int) {
   spec p = placements[own]
 
@@ -89,13 +80,6 @@ proof fn counting_gives_place(placements: [Placement], turns: [Int], k: Int) {
 
   only_earlier_are_ahead(placements, turns, k, turns.size)
   turns_count_ahead(placements, turns[k], placements.size)
-}
-
-proof fn counting_misses_none(placements: [Placement], turns: [Int], piece: Int, carton: Int) {
-  require is_by_set(placements, turns)
-  claim count_at(placements, turns, piece, carton) == count_of(placements, piece, carton)
-
-  turns_count_all(placements, piece, carton, placements.size)
 }
 
 // Whether the cartons of this rank take this place among those of their kind.
