@@ -4,8 +4,9 @@ import ./hold { Hold }
 import ./inspector
 import ./order { Container }
 import ./report
-import ./samples { carton, container, forty_foot, piece, twenty_foot }
+import ./samples { carton, container, piece }
 import ./search { Search }
+import /test/support/furniture { crate, forty_foot, on_edge_too, sold, twenty_foot }
 
 const chair = carton(500, 500, 500)
 
@@ -159,8 +160,8 @@ fn ask(before: Arrangement, about: Piece, up_to: Quantity = order.max_cartons) -
 test "a 20-foot container takes any number of beds or wardrobes up to its full count" {
   set_time_limit(120s)
   (chairs, about, at_least) =
-    each((0, samples.beds(0), 84), (0, samples.wardrobes(0), 83), (40, samples.beds(0), 48))
-  before = packed([twenty_foot], if chairs == 0 { [] } else { [samples.chairs(chairs)] })
+    each((0, furniture.beds(0), 84), (0, furniture.wardrobes(0), 83), (40, furniture.beds(0), 48))
+  before = packed([twenty_foot], if chairs == 0 { [] } else { [furniture.chairs(chairs)] })
   expect before.carton_count() == chairs
   full = ask(before, about).extra.sum()
   expect full >= at_least
@@ -175,19 +176,20 @@ test "a 20-foot container takes any number of beds or wardrobes up to its full c
 }
 
 test "a part-filled 40-foot container takes fewer wardrobes than its full count" {
-  before = Search.new(samples.bedrooms(), 0).after(1).best()
-  expect ask(before, samples.wardrobes(0)).extra.sum() >= 77
+  before = Search.new(furniture.bedrooms(), 0).after(1).best()
+  expect ask(before, furniture.wardrobes(0)).extra.sum() >= 77
 
   up_to = each(71, 77)
-  answer = ask(before, samples.wardrobes(0), up_to)
+  answer = ask(before, furniture.wardrobes(0), up_to)
   expect answer.extra == [up_to]
   expect answer.arrangement.loaded(1) == 30 + up_to
   expect report.of(answer.arrangement).left_behind == []
 }
 
 test "beds are taken out of a full container where packing afresh gets too few in" {
-  before = packed([twenty_foot], [samples.beds(14), samples.wardrobes(14), samples.chairs(26)])
-  guest_beds = Piece { ..samples.beds(0), name: "guest bed" }
+  before =
+    packed([twenty_foot], [furniture.beds(14), furniture.wardrobes(14), furniture.chairs(26)])
+  guest_beds = Piece { ..furniture.beds(0), name: "guest bed" }
   expect ask(before, guest_beds).extra.sum() >= 24
 
   up_to = each(22, 23, 24)
@@ -202,7 +204,7 @@ test "a counter that can't stand alone in one container goes in the next" {
 }
 
 test "where pieces hold each other up, a count that was given is given again" {
-  before = packed([twenty_foot], [samples.beds(13), samples.wardrobes(24)])
+  before = packed([twenty_foot], [furniture.beds(13), furniture.wardrobes(24)])
   workbench = piece("workbench", 0, [
     Carton { ..carton(1648, 292, 186), weight: 59_000, max_load: 30_000 },
     Carton { ..carton(1162, 809, 332), weight: 15_000, max_load: 300_000 },
@@ -214,30 +216,21 @@ test "where pieces hold each other up, a count that was given is given again" {
   expect told.all(count => told[count] == count)
 }
 
-fn crate(size: (Int, Int, Int), kg: Int, max_kg: Int, ways: Size = 2) -> Carton {
-  Carton {
-    ..carton(size.0, size.1, size.2),
-    weight: 1000 * kg,
-    max_load: 1000 * max_kg,
-    orientations: copy order.Orientation.all[..ways],
-  }
-}
-
 test "one sideboard fits by itself where two do, though only in the gaps" {
   pieces: List<Piece> = [
     piece("a", 4, [crate((1120, 330, 600), 43, 60), crate((1120, 800, 560), 14, 300)]),
-    piece("b", 3, [crate((980, 630, 400), 24, 0, ways: 4), crate((1890, 400, 350), 38, 0)]),
+    piece("b", 3, [crate((980, 630, 400), 24, 0, on_edge_too), crate((1890, 400, 350), 38, 0)]),
     piece("c", 4, [crate((1100, 900, 790), 5, 150)]),
-    piece("d", 4, [crate((1370, 970, 570), 43, 150, ways: 4), crate((600, 840, 160), 31, 30)]),
+    piece("d", 4, [crate((1370, 970, 570), 43, 150, on_edge_too), crate((600, 840, 160), 31, 30)]),
     piece("e", 4, [crate((1570, 420, 890), 32, 150)]),
-    piece("f", 5, [crate((1780, 480, 340), 7, 30), crate((420, 470, 580), 11, 300, ways: 4)]),
+    piece("f", 5, [crate((1780, 480, 340), 7, 30), crate((420, 470, 580), 11, 300, on_edge_too)]),
   ]
 
   before = Search.new(Order { containers: [twenty_foot], pieces }, 0).after(10).best()
   sideboard = piece("sideboard", 0, [
     crate((1870, 840, 240), 46, 60),
-    crate((780, 830, 810), 48, 150, ways: 4),
-    crate((1040, 510, 780), 30, 150, ways: 4),
+    crate((780, 830, 810), 48, 150, on_edge_too),
+    crate((1040, 510, 780), 30, 150, on_edge_too),
   ])
   expect ask(before, sideboard).extra == [2]
   expect ask(before, sideboard, 1).extra == [1]
@@ -288,12 +281,12 @@ test "part-filled containers take exactly the furniture that's asked for, near t
   set_time_limit(120s)
   var rng = random.new(each(0..30))
   before = packed(List.filled(rng.between(1, 2), twenty_foot), [
-    samples.beds(rng.between(0, 30)),
-    samples.wardrobes(rng.between(0, 30)),
-    samples.chairs(rng.between(0, 30)),
+    furniture.beds(rng.between(0, 30)),
+    furniture.wardrobes(rng.between(0, 30)),
+    furniture.chairs(rng.between(0, 30)),
   ])
 
-  about = each(samples.beds(0), samples.wardrobes(0))
+  about = each(furniture.beds(0), furniture.wardrobes(0))
   full = ask(before, about).extra
   for up_to in max(full.sum() - 3, 0)..=full.sum() + 1 {
     expect ask(before, about, up_to).extra == first_of(full, up_to)
@@ -301,9 +294,9 @@ test "part-filled containers take exactly the furniture that's asked for, near t
 }
 
 test "no more wardrobes fit once the full count of them is in" {
-  before = packed([twenty_foot], [samples.beds(14), samples.wardrobes(4), samples.chairs(30)])
-  full = ask(before, samples.wardrobes(0))
-  expect ask(full.arrangement, samples.wardrobes(0)).extra == [0]
+  before = packed([twenty_foot], [furniture.beds(14), furniture.wardrobes(4), furniture.chairs(30)])
+  full = ask(before, furniture.wardrobes(0))
+  expect ask(full.arrangement, furniture.wardrobes(0)).extra == [0]
 }
 
 test "asking again about a full count's arrangement finds no more, whatever the piece" {
@@ -460,7 +453,7 @@ fn is_mixed(loaded: Arrangement) -> Bool {
 }
 
 test "a 20-foot container takes any number of dining sets up to its full count" {
-  before = Search.new(samples.dining_rooms(each(0, 5)), 0).after(1).best()
+  before = Search.new(furniture.dining_rooms(each(0, 5)), 0).after(1).best()
   full = ask_for_set(before, "dining").extra.sum()
   expect before.sets_loaded(0) + full >= 13
   for up_to in 0..=full + 1 {
@@ -510,7 +503,7 @@ fn empty(take containers: List<Container>) -> Arrangement { packed(containers, [
 test "the first of several empty containers takes as many as it would alone" {
   drawers = piece("drawers", 0, [crate((1120, 410, 250), 36, 612)])
   (about, listed, count) =
-    each((samples.beds(0), 2, 169), (samples.tables(0), 20, 255), (drawers, 10, 522))
+    each((furniture.beds(0), 2, 169), (furniture.tables(0), 20, 255), (drawers, 10, 522))
   expect ask(empty(List.filled(listed, forty_foot)), about, count).extra
     == [count] + List.filled(listed - 1, 0)
 }
@@ -559,24 +552,24 @@ test "nor do they lower the count of furniture in a 40-foot container" {
 }
 
 test "tables go in the first container for as long as it has room" {
-  pieces: List<Piece> = [samples.beds(11), samples.tables(0)]
-  expect ask(packed([twenty_foot, twenty_foot], pieces), samples.tables(0), 94).extra == [94, 0]
+  pieces: List<Piece> = [furniture.beds(11), furniture.tables(0)]
+  expect ask(packed([twenty_foot, twenty_foot], pieces), furniture.tables(0), 94).extra == [94, 0]
 }
 
 test "no more tables fit once the full count of them is in" {
   bedrooms: List<Piece> = [
-    samples.wardrobes(15),
-    samples.nightstands(20),
-    samples.beds(0),
-    samples.chairs(14),
+    furniture.wardrobes(15),
+    furniture.nightstands(20),
+    furniture.beds(0),
+    furniture.chairs(14),
   ]
   (before, at_least) = each(
-    (packed([twenty_foot], [samples.beds(11), samples.tables(0)]), 94),
+    (packed([twenty_foot], [furniture.beds(11), furniture.tables(0)]), 94),
     (Search.new(Order { containers: [forty_foot], pieces: bedrooms }, 508).after(20).best(), 190),
   )
 
-  full = ask(before, samples.tables(0))
-  expect full.extra.sum() >= at_least and ask(full.arrangement, samples.tables(0)).extra == [0]
+  full = ask(before, furniture.tables(0))
+  expect full.extra.sum() >= at_least and ask(full.arrangement, furniture.tables(0)).extra == [0]
 }
 
 test "a full count leaves no room that asking again would find, for any piece or set" {
@@ -588,35 +581,33 @@ test "a full count leaves no room that asking again would find, for any piece or
   expect find_room(full.arrangement, question).extra.sum() == 0
 }
 
-fn sold(take ordered: Piece, firm: Quantity) -> Piece { Piece { ..ordered, firm } }
-
 test "asking for more beds never gets fewer" {
   before = packed(
     [twenty_foot],
     [
-      samples.wardrobes(0),
-      samples.sideboards(4),
-      samples.beds(0),
-      sold(samples.tables(6), 3),
-      samples.sofas(3),
-      samples.nightstands(24),
-      sold(samples.chairs(29), 26),
+      furniture.wardrobes(0),
+      furniture.sideboards(4),
+      furniture.beds(0),
+      sold(furniture.tables(6), 3),
+      furniture.sofas(3),
+      furniture.nightstands(24),
+      sold(furniture.chairs(29), 26),
     ],
   )
 
-  full = ask(before, samples.beds(0)).extra.sum()
-  told = List.filled_by(full + 1, up_to => ask(before, samples.beds(0), up_to).extra.sum())
+  full = ask(before, furniture.beds(0)).extra.sum()
+  told = List.filled_by(full + 1, up_to => ask(before, furniture.beds(0), up_to).extra.sum())
   expect full >= 12 and told[..6] == [0, 1, 2, 3, 4, 5] and told.is_sorted()
 }
 
 test "eight sets fit where one of nine has nothing on it" {
   pieces: List<Piece> = [
-    samples.wardrobes(2),
-    samples.nightstands(13),
-    sold(samples.beds(7), 2),
-    samples.sofas(4),
-    sold(samples.tables(10), 8),
-    samples.sideboards(3),
+    furniture.wardrobes(2),
+    furniture.nightstands(13),
+    sold(furniture.beds(7), 2),
+    furniture.sofas(4),
+    sold(furniture.tables(10), 8),
+    furniture.sideboards(3),
   ]
 
   suites = order.PieceSet { ..samples.set("s", 3, [("table", 1), ("bed", 1)]), firm: 2 }

@@ -8,7 +8,8 @@ import ./protocol {
   Delay, Done, EndReason, Fit, Found, Pack, Refusal, Reply, Request, Room, Show, Stop,
 }
 import ./report { LeftBehind, Report }
-import ./samples { abreast, carton, container, in_line, piece, set, slab }
+import ./samples { abreast, carton, container, in_line, piece, set }
+import /test/support/furniture { one_chair, slab }
 
 fn with_server(scenario: fn()) {
   scenarios.run(main, settings: ["--listen", "127.0.0.1:8090"], scenario)
@@ -820,11 +821,6 @@ test "clients that delay one handle at once each get their own sequence" with sc
 
     expect show(handle) == before
   })
-}
-
-// The container has 1500 to spare.
-fn one_chair() -> Order {
-  Order { containers: [container(2000, 1000, 1000)], pieces: [slab("chair", 1, 500)] }
 }
 
 fn is_bad(request: Request) -> Bool {

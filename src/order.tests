@@ -1,4 +1,5 @@
-import ./samples { carton, piece, set, twenty_foot }
+import ./samples { carton, piece, set }
+import /test/support/furniture { twenty_foot }
 
 fn refusal(take pieces: List<Piece>, containers: Size = 1, take sets: List<PieceSet> = []) -> Text {
   Order { containers: List.filled(containers, twenty_foot), pieces, sets }.validate() catch e {

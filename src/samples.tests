@@ -1,11 +1,13 @@
-// Orders that the tests of several modules use.
+// Orders that the tests of several modules use. The showroom's furniture is in
+// test/support/furniture.stet, which the scripts use too.
 import random
 import ./order {
   Carton, Container, Member, Millimeters, Order, Orientation, Piece, PieceSet, Quantity,
 }
-
-pub const twenty_foot = Container { length: 5898, width: 2352, height: 2393, payload: 28_200_000 }
-pub const forty_foot = Container { length: 12_032, width: 2352, height: 2393, payload: 26_700_000 }
+import /test/support/furniture {
+  beds, chairs, crate, named, nightstands, on_edge_too, sideboards, slab, sofas, tables,
+  twenty_foot, wardrobes,
+}
 
 pub fn container(length: Millimeters, width: Millimeters, height: Millimeters) -> Container {
   Container { length, width, height, payload: 1_000_000 }
@@ -129,67 +131,6 @@ pub fn abreast(
   order
 }
 
-// One carton of 10 kg, 1000 wide and 1000 high, which can't be turned and carries nothing.
-pub fn slab(name: Str, quantity: Quantity, length: Millimeters) -> Piece {
-  piece(name, quantity, [
-    Carton { ..packed(name, (length, 1000, 1000), 10, 0), orientations: [:lwh] },
-  ])
-}
-
-fn packed(
-  name: Str,
-  size: (Millimeters, Millimeters, Millimeters),
-  kg: Int,
-  max_kg: Int,
-) -> Carton {
-  Carton { ..carton(size.0, size.1, size.2), name, weight: kg * 1000, max_load: max_kg * 1000 }
-}
-
-fn on_edge_too(described: Carton) -> Carton {
-  Carton { ..described, orientations: [:lwh, :wlh, :lhw, :hlw] }
-}
-
-pub fn beds(quantity: Quantity) -> Piece {
-  piece("bed", quantity, [
-    on_edge_too(packed("headboard", (1680, 1150, 120), 32, 250)),
-    packed("rails", (2080, 260, 140), 18, 300),
-    packed("slats", (1560, 300, 110), 12, 200),
-  ])
-}
-
-pub fn wardrobes(quantity: Quantity) -> Piece {
-  piece("wardrobe", quantity, [
-    on_edge_too(packed("sides", (2080, 620, 130), 44, 350)),
-    on_edge_too(packed("doors", (2020, 520, 110), 35, 250)),
-    Carton { ..packed("mirror", (1700, 480, 60), 14, 0), orientations: [:lhw, :hlw] },
-  ])
-}
-
-pub fn chairs(quantity: Quantity) -> Piece {
-  piece("chair", quantity, [packed("chair", (560, 520, 920), 8, 30)])
-}
-
-pub fn tables(quantity: Quantity) -> Piece {
-  piece("table", quantity, [
-    on_edge_too(packed("top", (1860, 960, 110), 42, 200)),
-    packed("legs", (780, 320, 220), 12, 150),
-  ])
-}
-
-pub fn sofas(quantity: Quantity) -> Piece {
-  piece("sofa", quantity, [
-    Carton { ..packed("sofa", (2150, 930, 720), 58, 70), orientations: [:lwh, :wlh, :whl, :hwl] },
-  ])
-}
-
-pub fn nightstands(quantity: Quantity) -> Piece {
-  piece("nightstand", quantity, [packed("nightstand", (520, 450, 590), 16, 80)])
-}
-
-pub fn sideboards(quantity: Quantity) -> Piece {
-  piece("sideboard", quantity, [packed("sideboard", (1660, 510, 860), 62, 120)])
-}
-
 // Up to `most` of each of the showroom's pieces, some of them sold, and a set of two of the kinds.
 // It's all in one 20-foot container.
 pub fn random_showroom(seed: u32, most: Quantity) -> Order {
@@ -216,25 +157,11 @@ pub fn random_showroom(seed: u32, most: Quantity) -> Order {
   }
 }
 
-// Each is a table and six chairs.
-pub fn dining_rooms(quantity: Quantity) -> Order {
-  Order {
-    containers: [twenty_foot],
-    pieces: [tables(0), chairs(0)],
-    sets: [set("dining", quantity, [("table", 1), ("chair", 6)])],
-  }
-}
-
-// It fills less than half of its container.
-pub fn bedrooms() -> Order {
-  Order { containers: [forty_foot], pieces: [beds(30), wardrobes(30), chairs(30)] }
-}
-
 // Its top can't carry its base, and needs two bases under it.
 pub fn counter() -> List<Carton> {
   [
-    Carton { ..packed("base", (1000, 1000, 1000), 100, 100), orientations: [:lwh] },
-    Carton { ..packed("top", (2000, 1000, 100), 1, 1), orientations: [:lwh], min_support: 100 },
+    named("base", crate((1000, 1000, 1000), 100, 100, [:lwh])),
+    Carton { ..crate((2000, 1000, 100), 1, 1, [:lwh]), name: "top", min_support: 100 },
   ]
 }
 
@@ -254,7 +181,7 @@ pub fn random_counters(seed: u32) -> Order {
   }
 
   legs = slim("legs", rng.between(1, 3), rng.between(1, 2), rng.between(1, 10), 20, edit rng)
-  crate = slim("crate", rng.between(1, 4), rng.between(1, 3), 1, 100, edit rng)
+  filler = slim("crate", rng.between(1, 4), rng.between(1, 3), 1, 100, edit rng)
   Order {
     containers: List.filled_by(
       rng.between(1, 3),
@@ -262,7 +189,7 @@ pub fn random_counters(seed: u32) -> Order {
     ),
     pieces: [
       piece("counter", 0, if rng.chance(0.5) { [base, top] } else { [base, top, legs] }),
-      piece("crate", rng.between(0, 8), [crate]),
+      piece("crate", rng.between(0, 8), [filler]),
     ],
     sets: [set("bar", 0, [("counter", 1), ("crate", 1)])],
   }
@@ -277,7 +204,7 @@ fn slim(
   max_kg: Int,
   edit rng: random.Rng,
 ) -> Carton {
-  Carton { ..packed(name, (length, 1, height), kg, rng.between(0, max_kg)), orientations: [:lwh] }
+  named(name, crate((length, 1, height), kg, rng.between(0, max_kg), [:lwh]))
 }
 
 // Neither stool can carry the vase alone, and no try puts it where it's flush with neither.
@@ -289,23 +216,25 @@ pub fn vase_on_two_stools() -> Order {
   }
 }
 
-// About 4.4 cubic meters for each `lot`.
-pub fn furniture(lots: Int) -> List<Piece> {
+// About 4.4 cubic meters for each `lot`. These were made up before there was a showroom to copy, so
+// the bed, table and nightstand differ a little from its own. They stay as they are, since the
+// fills that search.tests expects are for just these sizes.
+pub fn made_up_furniture(lots: Int) -> List<Piece> {
   [
     piece("bed", 2 * lots, [
-      on_edge_too(packed("headboard", (1680, 1150, 120), 32, 250)),
-      on_edge_too(packed("rails", (2080, 260, 140), 18, 300)),
-      on_edge_too(packed("slats", (1560, 320, 110), 12, 200)),
+      named("headboard", crate((1680, 1150, 120), 32, 250, on_edge_too)),
+      named("rails", crate((2080, 260, 140), 18, 300, on_edge_too)),
+      named("slats", crate((1560, 320, 110), 12, 200, on_edge_too)),
     ]),
     piece("table", 2 * lots, [
-      on_edge_too(packed("top", (1860, 960, 110), 38, 300)),
-      on_edge_too(packed("legs", (780, 240, 240), 11, 150)),
+      named("top", crate((1860, 960, 110), 38, 300, on_edge_too)),
+      named("legs", crate((780, 240, 240), 11, 150, on_edge_too)),
     ]),
     chairs(8 * lots),
-    piece("nightstand", 3 * lots, [packed("nightstand", (520, 450, 590), 17, 90)]),
+    piece("nightstand", 3 * lots, [named("nightstand", crate((520, 450, 590), 17, 90))]),
     piece("dresser", lots, [
-      packed("body", (1240, 520, 860), 55, 160),
-      on_edge_too(packed("mirror", (1050, 780, 70), 12, 0)),
+      named("body", crate((1240, 520, 860), 55, 160)),
+      named("mirror", crate((1050, 780, 70), 12, 0, on_edge_too)),
     ]),
   ]
 }

@@ -1,7 +1,8 @@
 import ./inspector
 import ./order { Carton, Container, Piece }
 import ./report
-import ./samples { carton, container, piece, set, twenty_foot }
+import ./samples { carton, container, piece, set }
+import /test/support/furniture { forty_foot, high_cube, twenty_foot }
 
 fn search(take order: Order, tries: Int, seed: Int = 0) -> Search {
   Search.new(order, seed).after(tries)
@@ -114,7 +115,7 @@ test "the last better arrangement is the same, however the tries are split into 
 
 test "a container of mixed furniture is filled well" {
   set_time_limit(120s)
-  run = search(Order { containers: [twenty_foot], pieces: samples.furniture(8) }, 200)
+  run = search(Order { containers: [twenty_foot], pieces: samples.made_up_furniture(8) }, 200)
   expect run.plan.stacks[0].fill_percent() >= 80
 }
 
@@ -130,7 +131,7 @@ test "loose chairs go though the set that shares them can't" {
 
 test "a 20-foot container takes fourteen tables with their six chairs each" {
   set_time_limit(120s)
-  best = search(samples.dining_rooms(20), 200).best()
+  best = search(furniture.dining_rooms(20), 200).best()
   expect best.sets_loaded(0) >= 14 and best.carton_count() == 8 * best.sets_loaded(0)
 }
 
@@ -154,7 +155,7 @@ test "a firm table goes, though two sofas would fill more" {
 }
 
 test "even the first arrangement has all the firm furniture, and filler around it" {
-  var order = Order { containers: [twenty_foot], pieces: samples.furniture(8) }
+  var order = Order { containers: [twenty_foot], pieces: samples.made_up_furniture(8) }
   index = each(0..order.pieces.size)
   order.pieces[index].firm = order.pieces[index].quantity
   run = search(order, 1)
@@ -211,11 +212,10 @@ test "in a single row, the search finds the best choice of sets, firm pieces and
 // Only the high cube can take the armoires, and the other container has just room for the rest.
 test "sold pieces move out of the high cube within 3,000 tries, to make way for armoires" {
   set_time_limit(120s)
-  sold = each(samples.chairs(168), samples.nightstands(460))
+  sold = each(furniture.chairs(168), furniture.nightstands(460))
   armoire = Carton { ..carton(1200, 650, 2450), weight: 90_000, max_load: 0 }
-  high_cube = Container { ..samples.forty_foot, height: 2698, payload: 26_500_000 }
   order = Order {
-    containers: [high_cube, samples.forty_foot],
+    containers: [high_cube, forty_foot],
     pieces: [Piece { ..sold, firm: sold.quantity }, piece("armoire", 30, [armoire])],
   }
 

@@ -1,15 +1,10 @@
 // Runs the built server on orders that it could leave behind, though there's room for them.
-import json
 import net
 import server/listener { Connection }
-import /src/order { Container, Order, Piece, Quantity }
+import /src/order { Container, Order, Piece }
 import /src/protocol { Done, Fit, Pack, Stop }
-import ./support/harness {
-  ask, high_cube, pack, receive, search, send, show, two_carton_pieces, with_server,
-}
-
-const showroom_json: [u8] = embed "showroom.json"
-const forty_foot = Container { ..high_cube, height: 2393, payload: 26_700_000 }
+import ./support/furniture { forty_foot, high_cube, nightstands, showroom, sideboards, sold }
+import ./support/harness { ask, pack, receive, search, send, show, two_carton_pieces, with_server }
 
 fn main() {
   with_server(port => {
@@ -24,7 +19,7 @@ fn main() {
 fn load_sold_nightstands(edit client: Connection) {
   order = Order {
     containers: [high_cube, forty_foot],
-    pieces: [furniture("sideboard", 71, firm: 35), furniture("nightstand", 771, firm: 771)],
+    pieces: [sold(sideboards(71), 35), sold(nightstands(771), 771)],
   }
 
   handle = pack(edit client, order, tries: 3000)
@@ -75,12 +70,4 @@ fn expect_no_room(edit client: Connection, handle: Str) {
       panic("{left.quantity} stayed behind, with room for {room.extra}")
     }
   }
-}
-
-fn showroom() -> Order { json.decode<Order>(showroom_json) }
-
-fn furniture(name: Str, quantity: Quantity, firm: Quantity = 0) -> Piece {
-  pieces = showroom().pieces
-  found = pieces.first_where(piece => piece.name == name) else panic("there's no {name}")
-  Piece { ..found, quantity, firm }
 }

@@ -7,11 +7,10 @@ import server/listener { Connection }
 import /src/order { Carton, Container, Order, Orientation, Piece }
 import /src/protocol { Delay, Fit, Found, Pack, Refusal, Request, Show, Stop }
 import /src/report { Report }
+import ./support/furniture { bedrooms, high_cube }
 import ./support/harness {
-  ask, cube, delay, high_cube, pack, receive, send, show, two_carton_pieces, with_server,
+  ask, cube, delay, pack, receive, send, show, two_carton_pieces, with_server,
 }
-
-const bedrooms_json: [u8] = embed "bedrooms.json"
 
 fn main() {
   with_server(port => {
@@ -304,5 +303,3 @@ fn odd_pieces(count: Size, quantity: order.Quantity, cartons: Size) -> List<Piec
     }),
   })
 }
-
-fn bedrooms() -> Order { json.decode<Order>(bedrooms_json) }

@@ -1,14 +1,12 @@
 // Runs the built server on the largest orders of sets, and on real furniture that's in sets or
 // firm.
-import json
 import net
 import server/listener { Connection }
-import /src/order { Container, Member, Order, Piece, PieceSet }
+import /src/order { Member, Order, Piece, PieceSet }
 import /src/protocol { Fit }
 import /src/report { LeftBehind }
-import ./support/harness { ask, cube, high_cube, pack, show, two_carton_pieces, with_server }
-
-const showroom_json: [u8] = embed "showroom.json"
+import ./support/furniture { dining_rooms, high_cube, showroom }
+import ./support/harness { ask, cube, pack, show, two_carton_pieces, with_server }
 
 fn main() {
   with_server(port => {
@@ -60,17 +58,7 @@ fn pack_largest_sets(edit client: Connection) {
 }
 
 fn pack_dining_sets(edit client: Connection) {
-  members: List<Member> = [
-    Member { piece: "table", quantity: 1 },
-    Member { piece: "chair", quantity: 6 },
-  ]
-  order = Order {
-    containers: [Container { length: 5898, width: 2352, height: 2393, payload: 28_200_000 }],
-    pieces: showroom().pieces[1..3].map(piece => Piece { ..piece, quantity: 0 }),
-    sets: [PieceSet { name: "dining", quantity: 20, members }],
-  }
-
-  shown = show(edit client, pack(edit client, order, tries: 2000))
+  shown = show(edit client, pack(edit client, dining_rooms(20), tries: 2000))
   steps = shown.containers[0].sequence
   tables = steps.count(step => step.carton == "top")
   chairs = steps.count(step => step.carton == "chair")
@@ -104,5 +92,3 @@ fn pack_firm_furniture(edit client: Connection) {
     panic("a firm order didn't repeat")
   }
 }
-
-fn showroom() -> Order { json.decode<Order>(showroom_json) }

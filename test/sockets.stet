@@ -4,8 +4,8 @@ import exec
 import net
 import tasks
 import server/listener
-import /src/order { Carton, Container, Order, Piece }
 import /src/protocol { Pack }
+import ./support/furniture { one_chair }
 import ./support/harness { receive, send, show, start_server, with_server }
 
 fn main() {
@@ -38,22 +38,5 @@ fn start_second_copy(port: net.Port) {
   second = start_server(port)
   if tasks.limit_waits(20s, () => exec.wait_for_end(second)) is not :exited(1) {
     panic("a second copy on the same port didn't exit with 1")
-  }
-}
-
-fn one_chair() -> Order {
-  chair = Carton {
-    name: "chair",
-    length: 500,
-    width: 1000,
-    height: 1000,
-    weight: 10_000,
-    max_load: 0,
-    orientations: [:lwh],
-  }
-
-  Order {
-    containers: [Container { length: 2000, width: 1000, height: 1000, payload: 1_000_000 }],
-    pieces: [Piece { name: "chair", quantity: 1, cartons: [chair] }],
   }
 }

@@ -6,11 +6,9 @@ import random
 import settings
 import unix
 import server/listener { Connection }
-import /src/order { Carton, Container, Name, Order, Orientation, Piece }
+import /src/order { Carton, Name, Order, Orientation, Piece }
 import /src/protocol { Delay, Done, Fit, Found, Pack, Reply, Request, Room, Show }
 import /src/report { Report }
-
-pub const high_cube = Container { length: 12_032, width: 2352, height: 2698, payload: 26_500_000 }
 
 pub fn with_server<E>(script: fn(net.Port) fails E) {
   port = settings.port("PORT") else panic("PORT isn't set")
