@@ -4,8 +4,7 @@ import ./extra { Question }
 import ./inspector
 import ./order { Order }
 import ./report
-import ./samples { carton, container, piece }
-import ./search { Search }
+import ./samples { carton, container, piece, searched }
 
 // A late crate is at the front wall, with a lamp on it and a long bench behind it. The bench
 // reaches into the next lane, where a stool is behind it. A vase is at that lane's front wall.
@@ -53,7 +52,7 @@ test "a delay has to name pieces of the order, each once" {
 
 test "delays and questions in turn give the sequences that the crew would work out" (seed: u32) {
   var rng = random.new(seed)
-  var before = Search.new(samples.random_firm_order(seed), seed).after(3).best()
+  var before = searched(samples.random_firm_order(seed), seed, tries: 3)
   for _ in 0..2 {
     names = before.order.pieces.map(each => each.name)
     late = rng.sample(names, rng.between(1, min(names.size, 2)))

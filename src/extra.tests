@@ -4,15 +4,10 @@ import ./hold { Hold }
 import ./inspector
 import ./order { Container }
 import ./report
-import ./samples { carton, container, piece }
-import ./search { Search }
+import ./samples { carton, container, packed, piece, searched }
 import /test/support/furniture { crate, forty_foot, on_edge_too, sold, twenty_foot }
 
 const chair = carton(500, 500, 500)
-
-fn packed(take containers: List<Container>, take pieces: List<Piece>) -> Arrangement {
-  Search.new(Order { containers, pieces }, 0).after(1).best()
-}
 
 fn three_chairs() -> Arrangement {
   packed([container(1000, 1000, 1000)], [piece("chair", 3, [chair])])
@@ -120,7 +115,7 @@ test "the largest order can be asked about a new piece, though not without end" 
 }
 
 test "the crew can load the extra pieces, with everything else where it was" (seed: u32) {
-  before = Search.new(samples.random_order(seed), seed).after(2).best()
+  before = searched(samples.random_order(seed), seed, tries: 2)
   other = samples.random_order(seed +% 1).pieces[0]
   question = if seed % 2 == 0 {
     Question { piece: "piece 0", up_to: 12 }
@@ -176,7 +171,7 @@ test "a 20-foot container takes any number of beds or wardrobes up to its full c
 }
 
 test "a part-filled 40-foot container takes fewer wardrobes than its full count" {
-  before = Search.new(furniture.bedrooms(), 0).after(1).best()
+  before = searched(furniture.bedrooms())
   expect ask(before, furniture.wardrobes(0)).extra.sum() >= 77
 
   up_to = each(71, 77)
@@ -226,7 +221,7 @@ test "one sideboard fits by itself where two do, though only in the gaps" {
     piece("f", 5, [crate((1780, 480, 340), 7, 30), crate((420, 470, 580), 11, 300, on_edge_too)]),
   ]
 
-  before = Search.new(Order { containers: [twenty_foot], pieces }, 0).after(10).best()
+  before = searched(Order { containers: [twenty_foot], pieces }, tries: 10)
   sideboard = piece("sideboard", 0, [
     crate((1870, 840, 240), 46, 60),
     crate((780, 830, 810), 48, 150, on_edge_too),
@@ -241,16 +236,18 @@ fn first_of(full: [Int], up_to: Int) -> List<Int> {
   List.filled_by(full.size, i => (up_to - full[..i].sum()).clamp(0, full[i]))
 }
 
-// Whether a carton of the order's last piece rests on a different carton of that piece.
-fn is_interlocked(loaded: Arrangement) -> Bool {
+// Whether one of the cartons that `is_asked_about` rests on a different kind of them.
+fn is_interlocked(loaded: Arrangement, is_asked_about: fn(Placement) -> Bool) -> Bool {
   loaded.cargoes.any(held => {
-    own = held.placements.filter(placement => placement.piece == loaded.order.pieces.size - 1)
-    own.any(a => own.any(b => a.carton != b.carton and a.box.contact_with(b.box) > 0))
+    own = held.placements.filter(is_asked_about)
+    own.any(a => own.any(b => {
+      (a.piece, a.carton) != (b.piece, b.carton) and a.box.contact_with(b.box) > 0
+    }))
   })
 }
 
 test "the answers about one piece never contradict each other" (seed: u32) {
-  before = Search.new(samples.random_order(seed), seed).after(1).best()
+  before = searched(samples.random_order(seed), seed)
   about = Piece { ..samples.random_order(seed +% 1).pieces[0], name: "new" }
   full = ask(before, about)
   count = full.extra.sum()
@@ -268,7 +265,8 @@ test "the answers about one piece never contradict each other" (seed: u32) {
     answer = ask(before, about, up_to)
     told = answer.extra.sum()
     expect answer.extra == first_of(full.extra, up_to)
-      or (told <= up_to < count and is_interlocked(full.arrangement))
+      or (told <= up_to < count
+        and is_interlocked(full.arrangement, each => each.piece == before.order.pieces.size))
     expect answer.is_at_limit == (told == up_to)
     expect answer.arrangement.loaded(before.order.pieces.size) == told
     expect ask(before, about, told).extra == answer.extra
@@ -303,7 +301,7 @@ test "asking again about a full count's arrangement finds no more, whatever the 
   set_time_limit(120s)
   var contradicted = List<Int>()
   for seed in 0..3000 {
-    before = Search.new(samples.random_order(u32(seed)), seed).after(1).best()
+    before = searched(samples.random_order(u32(seed)), seed)
     about = Piece { ..samples.random_order(u32(seed + 5000)).pieces[0], name: "new" }
     if ask(ask(before, about).arrangement, about).extra.sum() > 0 { contradicted.push(seed) }
   }
@@ -334,7 +332,7 @@ test "a carton that fits somewhere isn't refused" {
   set_time_limit(120s)
   var fitting = 0, missed = 0
   for seed in 0..3000 {
-    before = Search.new(samples.random_order(u32(seed)), seed).after(1).best()
+    before = searched(samples.random_order(u32(seed)), seed)
     described = samples.random_order(u32(seed + 5000)).pieces[0].cartons[0]
     if not before.cargoes.any(held => has_room_anywhere(held, described)) { continue }
     fitting += 1
@@ -349,7 +347,7 @@ test "a container that's called full has no room anywhere for another carton" {
   set_time_limit(120s)
   var missed = 0
   for seed in 0..3000 {
-    before = Search.new(samples.random_order(u32(seed)), seed).after(1).best()
+    before = searched(samples.random_order(u32(seed)), seed)
     described = samples.random_order(u32(seed + 5000)).pieces[0].cartons[0]
     full = find_room(before, Question { piece: "new", cartons: [described] }).arrangement
     if full.cargoes.any(held => has_room_anywhere(held, described)) { missed += 1 }
@@ -366,7 +364,7 @@ test "any size, weight and seed that the protocol allows can be packed and asked
 ) {
   both: List<Carton> = [Carton { ..first, name: "first" }, Carton { ..second, name: "second" }]
   pieces: List<Piece> = [piece("set", 6, both), piece("single", 6, [first])]
-  before = Search.new(Order { containers: [room], pieces }, seed).after(3).best()
+  before = searched(Order { containers: [room], pieces }, seed, tries: 3)
   expect find_room(before, Question { piece: "new", cartons: [second], up_to: 6 }).extra.sum() <= 6
 }
 
@@ -384,7 +382,7 @@ fn in_place(contents: report.Contents) -> List<report.Step> {
 test "extra sets and pieces are whole, and leave every carton in its place and its set" (
   seed: u32,
 ) {
-  var before = Search.new(samples.random_firm_order(seed), seed).after(2).best()
+  var before = searched(samples.random_firm_order(seed), seed, tries: 2)
 
   // A piece and a set both have this name.
   for question in [
@@ -425,7 +423,7 @@ fn ask_for_set(before: Arrangement, name: Str, up_to: Quantity = order.max_carto
 }
 
 test "the answers about one set never contradict each other" (seed: u32) {
-  before = Search.new(samples.random_order_with_sets(seed), seed).after(1).best()
+  before = searched(samples.random_order_with_sets(seed), seed)
   full = ask_for_set(before, "piece 0")
   count = full.extra.sum()
   expect ask_for_set(full.arrangement, "piece 0").extra.sum() == 0
@@ -434,26 +432,15 @@ test "the answers about one set never contradict each other" (seed: u32) {
     answer = ask_for_set(before, "piece 0", up_to)
     told = answer.extra.sum()
     expect answer.extra == first_of(full.extra, up_to)
-      or (told <= up_to < count and is_mixed(full.arrangement))
+      or (told <= up_to < count
+        and is_interlocked(full.arrangement, each => each.loaded_set is not none))
     expect answer.is_at_limit == (told == up_to)
     expect ask_for_set(before, "piece 0", told).extra == answer.extra
   }
 }
 
-// Whether a carton of a set rests on a different carton of a set.
-fn is_mixed(loaded: Arrangement) -> Bool {
-  loaded.cargoes.any(held => {
-    own = held.placements.filter(placement => placement.loaded_set is not none)
-    own.any(
-      a => own.any(
-        b => (a.piece, a.carton) != (b.piece, b.carton) and a.box.contact_with(b.box) > 0
-      )
-    )
-  })
-}
-
 test "a 20-foot container takes any number of dining sets up to its full count" {
-  before = Search.new(furniture.dining_rooms(each(0, 5)), 0).after(1).best()
+  before = searched(furniture.dining_rooms(each(0, 5)))
   full = ask_for_set(before, "dining").extra.sum()
   expect before.sets_loaded(0) + full >= 13
   for up_to in 0..=full + 1 {
@@ -463,7 +450,7 @@ test "a 20-foot container takes any number of dining sets up to its full count" 
 }
 
 test "a question has to name one of the order's sets, or else a piece" {
-  before = Search.new(samples.in_line([4000]), 0).after(1).best()
+  before = searched(samples.in_line([4000]))
   question = each(
     Question {},
     Question { set: "chair" },
@@ -477,7 +464,7 @@ test "a question has to name one of the order's sets, or else a piece" {
 
 test "asking again about a full count of sets finds no more, where one pass missed some" {
   seed: u32 = each(7198, 13_127, 18_489)
-  before = Search.new(samples.random_order_with_sets(seed), seed).after(1).best()
+  before = searched(samples.random_order_with_sets(seed), seed)
   expect ask_for_set(ask_for_set(before, "piece 0").arrangement, "piece 0").extra.sum() == 0
 }
 
@@ -539,7 +526,7 @@ fn expect_no_fewer_with(before: Arrangement, more: [Container], question: Questi
 test "empty containers at the end of the list never lower the count in an earlier one" (seed: u32) {
   order = samples.random_order_with_sets(seed)
   more = samples.random_order(seed +% 1).containers
-  expect_no_fewer_with(Search.new(order, seed).after(1).best(), more, random_question(order, seed))
+  expect_no_fewer_with(searched(order, seed), more, random_question(order, seed))
 }
 
 // A question only runs short of work where hundreds of cartons fit.
@@ -548,7 +535,7 @@ test "nor do they lower the count of furniture in a 40-foot container" {
   seed = u32(each(0..12))
   order = Order { ..samples.random_showroom(seed, 6), containers: [forty_foot] }
   more = List.filled(19, twenty_foot)
-  expect_no_fewer_with(Search.new(order, seed).after(1).best(), more, random_question(order, seed))
+  expect_no_fewer_with(searched(order, seed), more, random_question(order, seed))
 }
 
 test "tables go in the first container for as long as it has room" {
@@ -565,7 +552,7 @@ test "no more tables fit once the full count of them is in" {
   ]
   (before, at_least) = each(
     (packed([twenty_foot], [furniture.beds(11), furniture.tables(0)]), 94),
-    (Search.new(Order { containers: [forty_foot], pieces: bedrooms }, 508).after(20).best(), 190),
+    (searched(Order { containers: [forty_foot], pieces: bedrooms }, 508, tries: 20), 190),
   )
 
   full = ask(before, furniture.tables(0))
@@ -577,7 +564,7 @@ test "a full count leaves no room that asking again would find, for any piece or
   seed = u32(each(0..300))
   order = samples.random_roomy_order(seed)
   question = random_question(order, seed)
-  full = find_room(Search.new(order, seed).after(1).best(), question)
+  full = find_room(searched(order, seed), question)
   expect find_room(full.arrangement, question).extra.sum() == 0
 }
 
@@ -611,8 +598,7 @@ test "eight sets fit where one of nine has nothing on it" {
   ]
 
   suites = order.PieceSet { ..samples.set("s", 3, [("table", 1), ("bed", 1)]), firm: 2 }
-  before =
-    Search.new(Order { containers: [twenty_foot], pieces, sets: [suites] }, 0).after(1).best()
+  before = searched(Order { containers: [twenty_foot], pieces, sets: [suites] })
   expect ask_for_set(before, "s").extra.sum() >= 9
 
   eight = ask_for_set(before, "s", 8)
@@ -669,7 +655,7 @@ test "a larger up_to never gets fewer, and gets just that if the rest can be tak
   set_time_limit(120s)
   seed = u32(each(0..2000))
   order = samples.random_counters(seed)
-  before = Search.new(order, seed).after(1).best()
+  before = searched(order, seed)
   question = random_question(order, seed)
   full = find_room(before, question)
   count = full.extra.sum()

@@ -1,11 +1,10 @@
 import ./inspector
 import ./catalog { Catalog }
-import ./samples { carton, container, piece, set }
-import ./search { Search }
+import ./samples { carton, container, piece, searched, set }
 
 test "the crew can load what a report says, and finds every piece whole or listed" (seed: u32) {
   order = samples.random_order(seed)
-  inspector.inspect(order, of(Search.new(order, seed).after(4).best()))
+  inspector.inspect(order, of(searched(order, seed, tries: 4)))
 }
 
 test "a piece's cartons share a number and a set, however the sequence mixes the sets" {
@@ -30,5 +29,5 @@ test "the crew finds every set whole in one container or listed, and the firm on
   seed: u32,
 ) {
   order = each(samples.random_order_with_sets(seed), samples.random_firm_order(seed))
-  inspector.inspect(order, of(Search.new(order, seed).after(each(1, 8)).best()))
+  inspector.inspect(order, of(searched(order, seed, tries: each(1, 8))))
 }

@@ -1,9 +1,11 @@
-// Orders that the tests of several modules use. The showroom's furniture is in
+// Orders and arrangements that the tests of several modules use. The showroom's furniture is in
 // test/support/furniture.stet, which the scripts use too.
 import random
+import ./arrangement { Arrangement }
 import ./order {
   Carton, Container, Member, Millimeters, Order, Orientation, Piece, PieceSet, Quantity,
 }
+import ./search { Search }
 import /test/support/furniture {
   beds, chairs, crate, named, nightstands, on_edge_too, sideboards, slab, sofas, tables,
   twenty_foot, wardrobes,
@@ -35,6 +37,16 @@ pub fn set(name: Str, quantity: Quantity, members: [(Str, Int)]) -> PieceSet {
     quantity,
     members: members.map(((member, count)) => Member { piece: member, quantity: count }),
   }
+}
+
+// The best arrangement after so many tries, without the top-up.
+pub fn searched(take order: Order, seed: Int = 0, tries: Int = 1) -> Arrangement {
+  Search.new(order, seed).after(tries).best()
+}
+
+// The first arrangement of these loose pieces.
+pub fn packed(take containers: List<Container>, take pieces: List<Piece>) -> Arrangement {
+  searched(Order { containers, pieces })
 }
 
 // A small order of odd cartons, where support, strength and payload all get in the way.
