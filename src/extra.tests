@@ -1,13 +1,12 @@
 import random
 import ./geometry
-import ./hold { Hold }
 import ./inspector
 import ./order { Container }
 import ./report
 import ./samples { carton, container, packed, piece, searched }
 import /test/support/furniture { crate, forty_foot, on_edge_too, sold, twenty_foot }
 
-const chair = carton(500, 500, 500)
+pub const chair = carton(500, 500, 500)
 
 fn three_chairs() -> Arrangement {
   packed([container(1000, 1000, 1000)], [piece("chair", 3, [chair])])
@@ -21,56 +20,6 @@ test "extra chairs are counted, up to the number that was asked for" {
 
   one = find_room(three_chairs(), Question { piece: "chair", up_to: 1 })
   expect one.extra == [1] and one.is_at_limit
-}
-
-test "chairs go on top of a wardrobe only as far as it can carry them" {
-  (max_load, expected) = each((0, 0), (2999, 2), (4000, 4))
-  wardrobe = piece("wardrobe", 1, [Carton { ..carton(1000, 1000, 500), max_load }])
-  before = packed([container(1000, 1000, 1000)], [wardrobe])
-  expect find_room(before, Question { piece: "chair", cartons: [chair] }).extra == [expected]
-}
-
-test "a stool fits under a table's overhang, whether or not it touches it" {
-  table = piece("table", 1, [
-    Carton { ..carton(750, 500, 500), orientations: [:lwh] },
-    Carton { ..carton(1000, 500, 100), max_load: 0 },
-  ])
-
-  before = packed([container(1000, 500, 600)], [table])
-  expect before.loaded(0) == 1
-  stool = carton(250, 500, each(499, 500))
-  expect find_room(before, Question { piece: "stool", cartons: [stool] }).extra == [1]
-}
-
-test "a shelf goes on a chest between two mirrors, where it's flush with neither end" {
-  room = container(700, 500, 600)
-  mirror = Carton { ..carton(150, 500, 500), max_load: 0, orientations: [:lwh] }
-  pieces: List<Piece> = [piece("mirror", 2, [mirror]), piece("chest", 1, [carton(300, 500, 500)])]
-  shapes = Catalog.new(pieces).shapes
-  held = cargo.check(room, [
-    shapes[0].at(0, 0, 0),
-    shapes[1].at(200, 0, 0),
-    shapes[0].at(550, 0, 0),
-  ]) else panic("it isn't safe")
-  before = arrangement.check(Order { containers: [room], pieces }, [held]) else panic("not valid")
-  shelf = Carton { ..carton(400, 500, 100), orientations: [:lwh] }
-  expect find_room(before, Question { piece: "shelf", cartons: [shelf] }).extra == [1]
-}
-
-test "an extra table isn't split between two containers that each have room for half" {
-  before =
-    packed([container(500, 500, 500), container(500, 500, 500), container(1500, 500, 500)], [])
-  table = Question { piece: "table", cartons: [chair, Carton { ..chair, name: "legs" }] }
-  expect find_room(before, table).extra == [0, 0, 1]
-}
-
-test "a fragile carton goes on top of its sturdy partner, whichever is larger" {
-  glass = Carton { ..carton(500, 500, each(100, 400)), max_load: 0 }
-  before = packed([container(500, 500, 700)], [])
-  expect find_room(before, Question {
-    piece: "cabinet",
-    cartons: [glass, carton(500, 500, 300)],
-  }).extra == [1]
 }
 
 test "a question has to say what its piece is, and can't contradict the order" {
@@ -148,7 +97,7 @@ test "the crew can load the extra pieces, with everything else where it was" (se
   }
 }
 
-fn ask(before: Arrangement, about: Piece, up_to: Quantity = order.max_cartons) -> Answer {
+pub fn ask(before: Arrangement, about: Piece, up_to: Quantity = order.max_cartons) -> Answer {
   find_room(before, Question { piece: about.name, cartons: about.cartons, up_to })
 }
 
@@ -309,72 +258,6 @@ test "asking again about a full count's arrangement finds no more, whatever the 
   expect contradicted == []
 }
 
-// Tries every place and orientation. stack.tests shows that `restore` accepts all that the rules
-// do.
-fn has_room_anywhere(held: Cargo, described: Carton) -> Bool {
-  shapes = Catalog.new([piece("any", 1, [described])]).shapes
-  var hold = Hold.new(held.container, shapes)
-  for placement in held.placements { expect hold.restore(placement) }
-  for shape in shapes {
-    for x in 0..held.container.length {
-      for y in 0..held.container.width {
-        for z in 0..held.container.height {
-          if hold.restore(shape.at(x, y, z)) { return true }
-        }
-      }
-    }
-  }
-
-  false
-}
-
-test "a carton that fits somewhere isn't refused" {
-  set_time_limit(120s)
-  var fitting = 0, missed = 0
-  for seed in 0..3000 {
-    before = searched(samples.random_order(u32(seed)), seed)
-    described = samples.random_order(u32(seed + 5000)).pieces[0].cartons[0]
-    if not before.cargoes.any(held => has_room_anywhere(held, described)) { continue }
-    fitting += 1
-    question = Question { piece: "new", cartons: [described], up_to: 1 }
-    if find_room(before, question).extra.sum() == 0 { missed += 1 }
-  }
-
-  expect fitting > 2000 and missed == 0
-}
-
-test "a container that's called full has no room anywhere for another carton" {
-  set_time_limit(120s)
-  var missed = 0
-  for seed in 0..3000 {
-    before = searched(samples.random_order(u32(seed)), seed)
-    described = samples.random_order(u32(seed + 5000)).pieces[0].cartons[0]
-    full = find_room(before, Question { piece: "new", cartons: [described] }).arrangement
-    if full.cargoes.any(held => has_room_anywhere(held, described)) { missed += 1 }
-  }
-
-  expect missed == 0
-}
-
-test "any size, weight and seed that the protocol allows can be packed and asked about" (
-  room: Container,
-  first: Carton,
-  second: Carton,
-  seed: Int,
-) {
-  both: List<Carton> = [Carton { ..first, name: "first" }, Carton { ..second, name: "second" }]
-  pieces: List<Piece> = [piece("set", 6, both), piece("single", 6, [first])]
-  before = searched(Order { containers: [room], pieces }, seed, tries: 3)
-  expect find_room(before, Question { piece: "new", cartons: [second], up_to: 6 }).extra.sum() <= 6
-}
-
-test "the largest and heaviest cartons stack without overflow" {
-  room = Container { length: 20_000, width: 20_000, height: 20_000, payload: 100_000_000 }
-  slab = Carton { ..carton(20_000, 20_000, 10_000), weight: 50_000_000, max_load: 100_000_000 }
-  expect find_room(packed([room], [piece("slab", 1, [slab])]), Question { piece: "slab" }).extra
-    == [1]
-}
-
 fn in_place(contents: report.Contents) -> List<report.Step> {
   contents.sequence.map(step => report.Step { ..step, number: 0, load: 0 })
 }
@@ -418,7 +301,7 @@ test "extra sets and pieces are whole, and leave every carton in its place and i
   }
 }
 
-fn ask_for_set(before: Arrangement, name: Str, up_to: Quantity = order.max_cartons) -> Answer {
+pub fn ask_for_set(before: Arrangement, name: Str, up_to: Quantity = order.max_cartons) -> Answer {
   find_room(before, Question { set: name, up_to })
 }
 
