@@ -1,10 +1,11 @@
 import random
 import ./geometry
 import ./inspector
+import ./loader { random_question }
 import ./order { Container }
 import ./report
 import ./samples { carton, container, packed, piece, searched }
-import /test/support/furniture { crate, forty_foot, on_edge_too, sold, twenty_foot }
+import /test/support/furniture { crate, on_edge_too, sold, twenty_foot }
 
 pub const chair = carton(500, 500, 500)
 
@@ -240,24 +241,6 @@ test "part-filled containers take exactly the furniture that's asked for, near t
   }
 }
 
-test "no more wardrobes fit once the full count of them is in" {
-  before = packed([twenty_foot], [furniture.beds(14), furniture.wardrobes(4), furniture.chairs(30)])
-  full = ask(before, furniture.wardrobes(0))
-  expect ask(full.arrangement, furniture.wardrobes(0)).extra == [0]
-}
-
-test "asking again about a full count's arrangement finds no more, whatever the piece" {
-  set_time_limit(120s)
-  var contradicted = List<Int>()
-  for seed in 0..3000 {
-    before = searched(samples.random_order(u32(seed)), seed)
-    about = Piece { ..samples.random_order(u32(seed + 5000)).pieces[0], name: "new" }
-    if ask(ask(before, about).arrangement, about).extra.sum() > 0 { contradicted.push(seed) }
-  }
-
-  expect contradicted == []
-}
-
 fn in_place(contents: report.Contents) -> List<report.Step> {
   contents.sequence.map(step => report.Step { ..step, number: 0, load: 0 })
 }
@@ -345,12 +328,6 @@ test "a question has to name one of the order's sets, or else a piece" {
   expect find_room(before, question) fails InvalidOrder { .. }
 }
 
-test "asking again about a full count of sets finds no more, where one pass missed some" {
-  seed: u32 = each(7198, 13_127, 18_489)
-  before = searched(samples.random_order_with_sets(seed), seed)
-  expect ask_for_set(ask_for_set(before, "piece 0").arrangement, "piece 0").extra.sum() == 0
-}
-
 test "extra ones come out of the firm ones that were left behind, and no more become firm" {
   var order = samples.in_line([9000], chairs: 4, dining: 3)
   (order.pieces[1].firm, order.sets[0].firm) = (3, 2)
@@ -366,89 +343,6 @@ test "extra ones come out of the firm ones that were left behind, and no more be
   full = find_room(two_sets, Question { piece: "chair" }).arrangement
   expect report.of(full).left_behind == [report.LeftBehind { set: "dining", quantity: 1 }]
   expect (full.order.pieces[1].quantity, full.order.pieces[1].firm) == (8, 3)
-}
-
-fn empty(take containers: List<Container>) -> Arrangement { packed(containers, []) }
-
-test "the first of several empty containers takes as many as it would alone" {
-  drawers = piece("drawers", 0, [crate((1120, 410, 250), 36, 612)])
-  (about, listed, count) =
-    each((furniture.beds(0), 2, 169), (furniture.tables(0), 20, 255), (drawers, 10, 522))
-  expect ask(empty(List.filled(listed, forty_foot)), about, count).extra
-    == [count] + List.filled(listed - 1, 0)
-}
-
-fn with_empty(before: Arrangement, more: [Container]) -> Arrangement {
-  arrangement.check(
-    Order { ..before.order, containers: before.order.containers + more },
-    before.cargoes + empty(more).cargoes,
-    before.loaded_sets,
-  ) else panic("not valid")
-}
-
-// About a set, or about a piece of several cartons if the order has one.
-fn random_question(order: Order, seed: u32) -> Question {
-  var rng = random.new(seed)
-  if rng.chance(0.4) { return Question { set: order.sets[0].name } }
-  Question {
-    piece: (rng.choice(order.pieces.filter(each => each.cartons.size > 1))
-      else order.pieces[0]).name,
-  }
-}
-
-fn expect_no_fewer_with(before: Arrangement, more: [Container], question: Question) {
-  full = find_room(before, question).extra.sum()
-  for up_to in [full / 2, full, full + 1] {
-    counts = find_room(with_empty(before, more), Question { ..question, up_to }).extra
-    for i, count in find_room(before, Question { ..question, up_to }).extra {
-      expect counts[i] >= count
-    }
-  }
-}
-
-test "empty containers at the end of the list never lower the count in an earlier one" (seed: u32) {
-  order = samples.random_order_with_sets(seed)
-  more = samples.random_order(seed +% 1).containers
-  expect_no_fewer_with(searched(order, seed), more, random_question(order, seed))
-}
-
-// A question only runs short of work where hundreds of cartons fit.
-test "nor do they lower the count of furniture in a 40-foot container" {
-  set_time_limit(120s)
-  seed = u32(each(0..12))
-  order = Order { ..samples.random_showroom(seed, 6), containers: [forty_foot] }
-  more = List.filled(19, twenty_foot)
-  expect_no_fewer_with(searched(order, seed), more, random_question(order, seed))
-}
-
-test "tables go in the first container for as long as it has room" {
-  pieces: List<Piece> = [furniture.beds(11), furniture.tables(0)]
-  expect ask(packed([twenty_foot, twenty_foot], pieces), furniture.tables(0), 94).extra == [94, 0]
-}
-
-test "no more tables fit once the full count of them is in" {
-  bedrooms: List<Piece> = [
-    furniture.wardrobes(15),
-    furniture.nightstands(20),
-    furniture.beds(0),
-    furniture.chairs(14),
-  ]
-  (before, at_least) = each(
-    (packed([twenty_foot], [furniture.beds(11), furniture.tables(0)]), 94),
-    (searched(Order { containers: [forty_foot], pieces: bedrooms }, 508, tries: 20), 190),
-  )
-
-  full = ask(before, furniture.tables(0))
-  expect full.extra.sum() >= at_least and ask(full.arrangement, furniture.tables(0)).extra == [0]
-}
-
-test "a full count leaves no room that asking again would find, for any piece or set" {
-  set_time_limit(120s)
-  seed = u32(each(0..300))
-  order = samples.random_roomy_order(seed)
-  question = random_question(order, seed)
-  full = find_room(searched(order, seed), question)
-  expect find_room(full.arrangement, question).extra.sum() == 0
 }
 
 test "asking for more beds never gets fewer" {

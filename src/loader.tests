@@ -1,8 +1,20 @@
 // These tests ask through `find_room`, so that each answer is checked as a client's would be.
-import ./arrangement
-import ./extra { Question, chair, find_room }
+import random
+import ./arrangement { Arrangement }
+import ./extra { Question, ask, ask_for_set, chair, find_room }
 import ./order { Carton, Order, Piece }
 import ./samples { carton, container, packed, piece, searched }
+import /test/support/furniture { crate, forty_foot, twenty_foot }
+
+// About a set, or about a piece of several cartons if the order has one.
+pub fn random_question(order: Order, seed: u32) -> Question {
+  var rng = random.new(seed)
+  if rng.chance(0.4) { return Question { set: order.sets[0].name } }
+  Question {
+    piece: (rng.choice(order.pieces.filter(each => each.cartons.size > 1))
+      else order.pieces[0]).name,
+  }
+}
 
 // What room is found.
 
@@ -120,4 +132,106 @@ test "a container that's called full has no room anywhere for another carton" {
   }
 
   expect missed == 0
+}
+
+// A full count leaves no room that asking again would find.
+
+test "no more wardrobes fit once the full count of them is in" {
+  before = packed([twenty_foot], [furniture.beds(14), furniture.wardrobes(4), furniture.chairs(30)])
+  full = ask(before, furniture.wardrobes(0))
+  expect ask(full.arrangement, furniture.wardrobes(0)).extra == [0]
+}
+
+test "no more tables fit once the full count of them is in" {
+  bedrooms: List<Piece> = [
+    furniture.wardrobes(15),
+    furniture.nightstands(20),
+    furniture.beds(0),
+    furniture.chairs(14),
+  ]
+  (before, at_least) = each(
+    (packed([twenty_foot], [furniture.beds(11), furniture.tables(0)]), 94),
+    (searched(Order { containers: [forty_foot], pieces: bedrooms }, 508, tries: 20), 190),
+  )
+
+  full = ask(before, furniture.tables(0))
+  expect full.extra.sum() >= at_least and ask(full.arrangement, furniture.tables(0)).extra == [0]
+}
+
+test "asking again about a full count of sets finds no more, where one pass missed some" {
+  seed: u32 = each(7198, 13_127, 18_489)
+  before = searched(samples.random_order_with_sets(seed), seed)
+  expect ask_for_set(ask_for_set(before, "piece 0").arrangement, "piece 0").extra.sum() == 0
+}
+
+test "asking again about a full count's arrangement finds no more, whatever the piece" {
+  set_time_limit(120s)
+  var contradicted = List<Int>()
+  for seed in 0..3000 {
+    before = searched(samples.random_order(u32(seed)), seed)
+    about = Piece { ..samples.random_order(u32(seed + 5000)).pieces[0], name: "new" }
+    if ask(ask(before, about).arrangement, about).extra.sum() > 0 { contradicted.push(seed) }
+  }
+
+  expect contradicted == []
+}
+
+test "a full count leaves no room that asking again would find, for any piece or set" {
+  set_time_limit(120s)
+  seed = u32(each(0..300))
+  order = samples.random_roomy_order(seed)
+  question = random_question(order, seed)
+  full = find_room(searched(order, seed), question)
+  expect find_room(full.arrangement, question).extra.sum() == 0
+}
+
+// Earlier containers are filled first, and empty ones at the end of the list take nothing from
+// them.
+
+test "tables go in the first container for as long as it has room" {
+  pieces: List<Piece> = [furniture.beds(11), furniture.tables(0)]
+  expect ask(packed([twenty_foot, twenty_foot], pieces), furniture.tables(0), 94).extra == [94, 0]
+}
+
+fn empty(take containers: List<Container>) -> Arrangement { packed(containers, []) }
+
+test "the first of several empty containers takes as many as it would alone" {
+  drawers = piece("drawers", 0, [crate((1120, 410, 250), 36, 612)])
+  (about, listed, count) =
+    each((furniture.beds(0), 2, 169), (furniture.tables(0), 20, 255), (drawers, 10, 522))
+  expect ask(empty(List.filled(listed, forty_foot)), about, count).extra
+    == [count] + List.filled(listed - 1, 0)
+}
+
+fn with_empty(before: Arrangement, more: [Container]) -> Arrangement {
+  arrangement.check(
+    Order { ..before.order, containers: before.order.containers + more },
+    before.cargoes + empty(more).cargoes,
+    before.loaded_sets,
+  ) else panic("not valid")
+}
+
+fn expect_no_fewer_with(before: Arrangement, more: [Container], question: Question) {
+  full = find_room(before, question).extra.sum()
+  for up_to in [full / 2, full, full + 1] {
+    counts = find_room(with_empty(before, more), Question { ..question, up_to }).extra
+    for i, count in find_room(before, Question { ..question, up_to }).extra {
+      expect counts[i] >= count
+    }
+  }
+}
+
+test "empty containers at the end of the list never lower the count in an earlier one" (seed: u32) {
+  order = samples.random_order_with_sets(seed)
+  more = samples.random_order(seed +% 1).containers
+  expect_no_fewer_with(searched(order, seed), more, random_question(order, seed))
+}
+
+// A question only runs short of work where hundreds of cartons fit.
+test "nineteen empty containers don't lower the count of furniture in a 40-foot one" {
+  set_time_limit(120s)
+  seed = u32(each(0..12))
+  order = Order { ..samples.random_showroom(seed, 6), containers: [forty_foot] }
+  more = List.filled(19, twenty_foot)
+  expect_no_fewer_with(searched(order, seed), more, random_question(order, seed))
 }
