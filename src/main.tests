@@ -1,52 +1,17 @@
 // These tests run the real main on a simulated network and clock.
 import json
 import tasks
-import server/scenarios { checkpoint, send_sigterm, write_bytes, write_bytes_until }
+import server/scenarios { checkpoint, send_sigterm, write_bytes }
 import ./inspector
 import ./order { Container, Name, Order, Piece, Quantity }
-import ./protocol {
-  Delay, Done, EndReason, Fit, Found, Pack, Refusal, Reply, Request, Room, Show, Stop,
-}
+import ./protocol { Delay, Done, EndReason, Fit, Pack, Refusal, Request, Room, Show, Stop }
 import ./report { LeftBehind, Report }
 import ./samples { abreast, carton, container, in_line, piece, set }
+import ./scenes/client {
+  ask, chairs, delay, is_bad, long_search, pack_fully, replies_in, reports_in, send, send_text,
+  send_until_done, show, start_search, with_server, with_small_archive,
+}
 import /test/support/furniture { one_chair, slab }
-
-fn with_server(scenario: fn()) {
-  scenarios.run(main, settings: ["--listen", "127.0.0.1:8090"], scenario)
-}
-
-// Sends text on the named connection, which stays open, and returns what arrives before a pause.
-fn send_text(connection: Str, text: Str) -> Text {
-  write_bytes(connection, text, 1s).bytes().utf8_lossy()
-}
-
-fn replies_in(text: [u8]) -> List<Reply> {
-  text.utf8_lossy().lines().map(line => json.decode<Reply>(line))
-}
-
-fn send(connection: Str, request: Request) -> List<Reply> {
-  replies_in(send_text(connection, "{json.encode(request)}\n"))
-}
-
-// Returns all that arrives until a search ends.
-fn send_until_done(connection: Str, request: Request) -> List<Reply> {
-  reply = write_bytes_until(connection, "{json.encode(request)}\n", 30s, so_far => {
-    so_far.bytes().contains(`"type":"done"`) and so_far.bytes().ends_with("\n")
-  })
-
-  replies_in(reply.bytes())
-}
-
-fn reports_in(replies: [Reply]) -> List<Report> {
-  replies.filter_map(reply => if reply is :arrangement(found) { found.arrangement } else { none })
-}
-
-// The container has room for eight chairs. They're tiny, so that the inspector is quick.
-fn chairs(quantity: order.Quantity) -> Order {
-  Order { containers: [container(8, 8, 8)], pieces: [piece("chair", quantity, [carton(4, 4, 4)])] }
-}
-
-fn long_search(id: Str) -> Request { :pack(Pack { id, order: chairs(1), seconds: 600 }) }
 
 test "a search sends an arrangement, lists what's left behind, and ends" with scenarios {
   with_server(() => {
@@ -206,16 +171,6 @@ test "a handle outlasts its connection, and only the right one works" with scena
   })
 }
 
-fn start_search(connection: Str) -> Text {
-  [:arrangement(found)] = send(connection, long_search("search")) else panic("no arrangement")
-  found.handle
-}
-
-fn ask(connection: Str, question: Fit) -> Room {
-  [:room(room)] = send(connection, :fit(question)) else panic("no answer")
-  room
-}
-
 test "a question is answered while the search goes on, and its answer has a handle" with scenarios {
   with_server(() => {
     handle = start_search("a")
@@ -358,10 +313,6 @@ test "a full archive forgets the oldest handles, and the rest show what they did
   })
 }
 
-fn with_small_archive(scenario: fn()) {
-  scenarios.run(main, settings: ["--listen", "127.0.0.1:8090", "--archive-mb", "1"], scenario)
-}
-
 // Gets more handles than a small archive holds, in about six seconds.
 fn flood_archive(connection: Str, kind: protocol.CallKind = :question) {
   [:arrangement(found), _] = send_until_done(connection, :pack(Pack {
@@ -455,16 +406,6 @@ test "a mistake in a request is explained, and the connection stays open" with s
     expect not reply.is_closed()
   })
 }
-
-// Returns the final handle of a search that uses up its tries.
-fn pack_fully(order: Order, tries: protocol.Tries = 500) -> Text {
-  replies = send_until_done("a", :pack(Pack { id: "1", order, tries }))
-  some(:done(Done { handle: some(handle), reason: :out_of_tries, .. })) =
-    replies.last() else panic("the search didn't end")
-  handle
-}
-
-fn show(handle: Str) -> Report { reports_in(send("a", :show(Show { id: "1", handle })))[0] }
 
 // The cartons in order of name, each with its set's name and number if it has them.
 fn labels_in(contents: report.Contents) -> List<Text> {
@@ -668,17 +609,6 @@ test "a question that isn't about just one piece or one of the order's sets is r
   })
 }
 
-// Also checks the reply against the crew's model, and what the old and the new handle show.
-fn delay(handle: Str, take pieces: List<Name>) -> Found {
-  before = show(handle)
-  [:arrangement(found)] =
-    send("a", :delay(Delay { id: "d", handle, pieces })) else panic("no answer")
-  inspector.inspect_delay(before, found.arrangement, pieces)
-  expect found.id == "d" and (found.handle == handle) == (found.arrangement == before)
-  expect show(handle) == before and show(found.handle) == found.arrangement
-  found
-}
-
 // Each container's sequence, as each carton's piece and y.
 fn sequences_in(shown: Report) -> Text {
   shown.containers
@@ -821,10 +751,6 @@ test "clients that delay one handle at once each get their own sequence" with sc
 
     expect show(handle) == before
   })
-}
-
-fn is_bad(request: Request) -> Bool {
-  send("a", request) is [:error(Refusal { code: :bad_request, .. })]
 }
 
 test "a firm counter stays behind where only two can stand, and a fit finds room for both"
