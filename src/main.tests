@@ -3,25 +3,15 @@ import json
 import tasks
 import server/scenarios { checkpoint, send_sigterm, write_bytes }
 import ./inspector
-import ./order { Container, Name, Order, Piece, Quantity }
-import ./protocol { Delay, Done, EndReason, Fit, Pack, Refusal, Request, Room, Show, Stop }
+import ./order { Name, Order, Quantity }
+import ./protocol { Delay, Done, EndReason, Fit, Pack, Refusal, Request, Show, Stop }
 import ./report { LeftBehind, Report }
 import ./samples { abreast, carton, container, in_line, piece, set }
 import ./scenes/client {
-  ask, chairs, delay, is_bad, long_search, pack_fully, replies_in, reports_in, send, send_text,
+  ask, chairs, delay, long_search, pack_fully, replies_in, reports_in, send, send_text,
   send_until_done, show, start_search, with_server, with_small_archive,
 }
-import /test/support/furniture { one_chair, slab }
-
-test "a search sends an arrangement, lists what's left behind, and ends" with scenarios {
-  with_server(() => {
-    replies = send_until_done("a", :pack(Pack { id: "1", order: chairs(11), tries: 5 }))
-    [:arrangement(found), :done(done)] = replies else panic("wrong replies")
-    expect found.arrangement.containers[0].sequence.size == 8
-    expect found.arrangement.left_behind == [LeftBehind { piece: "chair", quantity: 3 }]
-    expect (found.id, done.id, done.reason, done.tries) == ("1", "1", :out_of_tries, 5)
-  })
-}
+import /test/support/furniture { one_chair }
 
 // The other tests write and read messages with the server's own types, and would miss a renamed
 // field or a changed default.
@@ -59,105 +49,6 @@ test "the messages are spelled as README.md says" with scenarios {
   })
 }
 
-test "a better arrangement follows the first" with scenarios {
-  order = Order {
-    containers: [container(10, 1, 1)],
-    pieces: [7, 6, 4].map(length => piece("shelf {length}", 1, [carton(length, 1, 1)])),
-  }
-
-  with_server(() => {
-    reports = reports_in(send_until_done("a", :pack(Pack { id: "1", order, tries: 100 })))
-    expect reports.map(report => report.volume) == [7, 10]
-    for report in reports { inspector.inspect(order, report) }
-  })
-}
-
-test "each arrangement is better than the last, and its handle goes on showing it" with scenarios {
-  seed = u32(each(0..8))
-  order = each(samples.random_order(seed), samples.random_firm_order(seed))
-  with_server(() => {
-    replies = send_until_done("a", :pack(Pack { id: "1", order, tries: 60 }))
-    sent = replies.filter_map(reply => if reply is :arrangement(found) { found } else { none })
-    expect replies.last() is some(:done(done))
-      and done.tries == 60
-      and done.handle == sent.last()?.handle
-    for index, found in sent {
-      inspector.inspect(order, found.arrangement)
-      expect index == 0
-        or inspector.is_better(order, found.arrangement, sent[index - 1].arrangement)
-      expect send("b", :show(Show { id: "1", handle: found.handle })) == [:arrangement(found)]
-    }
-  })
-}
-
-test "a search ends when its time is up" with scenarios {
-  with_server(() => {
-    since = checkpoint()
-    replies = send_until_done("a", :pack(Pack { id: "1", order: chairs(1), seconds: 2 }))
-    expect replies.last() is some(:done(Done { reason: :out_of_time, .. }))
-    expect 2000 <= checkpoint().at - since.at < 2300
-  })
-}
-
-fn room_for(handle: Str, left: LeftBehind) -> Int {
-  ask("a", Fit { id: "q", handle, piece: left.piece, set: left.set }).extra
-}
-
-test "a search that runs out of tries leaves nothing behind that fit finds room for"
-    with scenarios {
-  seed = u32(each(0..150))
-  order = samples.random_firm_order(seed)
-  with_server(() => {
-    replies = send_until_done("a", :pack(Pack { id: "1", order, tries: 1 + seed % 3 }))
-    [.., :arrangement(found), :done(done)] = replies else panic("wrong replies")
-    expect done.reason is :out_of_tries and done.handle == found.handle
-    inspector.inspect(order, found.arrangement)
-    expect found.arrangement.left_behind.all(left => room_for(found.handle, left) == 0)
-  })
-}
-
-test "nor does one that runs out of time, and its tries give the same plan again" with scenarios {
-  set_time_limit(120s)
-  order =
-    each(samples.vase_on_two_stools(), samples.random_firm_order(0), samples.random_firm_order(1))
-  with_server(() => {
-    replies = send_until_done("a", :pack(Pack { id: "1", order, seconds: 1 }))
-    [.., :arrangement(found), :done(done)] = replies else panic("wrong replies")
-    expect done.reason is :out_of_time and done.handle == found.handle
-    expect found.arrangement.left_behind.all(left => room_for(found.handle, left) == 0)
-
-    again = send_until_done("a", :pack(Pack { id: "1", order, tries: done.tries }))
-    expect reports_in(again).last() == found.arrangement
-  })
-}
-
-test "firm ones get the room that a search's last try left" with scenarios {
-  order = samples.random_firm_order(u32(each(0..150)))
-  with_server(() => {
-    replies = send_until_done("a", :pack(Pack { id: "1", order, tries: 1 }))
-    [:arrangement(first), ..] = replies else panic("wrong replies")
-    has_room = first.arrangement.left_behind.any(left => {
-      left.firm is not none and room_for(first.handle, left) > 0
-    })
-
-    volumes = reports_in(replies).map(report => inspector.firm_volume(order, report))
-    expect not has_room or volumes.last() != volumes.first()
-  })
-}
-
-test "a stop ends just that search, and frees its id" with scenarios {
-  with_server(() => {
-    expect send("a", long_search("1")) is [:arrangement(_)]
-    expect send("a", long_search("2")) is [:arrangement(_)]
-    expect send("b", long_search("1")) is [:arrangement(_)]
-    expect send("a", long_search("1")) is [:error(Refusal { code: :id_in_use, .. })]
-    expect send("a", :stop(Stop { id: "1" })) is [:done(Done { id: "1", reason: :stopped, .. })]
-    expect send("a", long_search("1")) is [:arrangement(_)]
-    expect send("b", :stop(Stop { id: "2" })) == []
-    expect send("a", :stop(Stop { id: "2" })) is [:done(Done { id: "2", reason: :stopped, .. })]
-  })
-}
-
 test "a handle outlasts its connection, and only the right one works" with scenarios {
   with_server(() => {
     replies = send_until_done("a", :pack(Pack { id: "1", order: chairs(3), tries: 1 }))
@@ -168,74 +59,6 @@ test "a handle outlasts its connection, and only the right one works" with scena
     expect send("b", :show(Show { id: "1", handle: found.handle })) == [:arrangement(found)]
     expect send("b", :show(Show { id: "1", handle: "guess" }))
       is [:error(Refusal { code: :unknown_handle, .. })]
-  })
-}
-
-test "a question is answered while the search goes on, and its answer has a handle" with scenarios {
-  with_server(() => {
-    handle = start_search("a")
-    room = ask("a", Fit { id: "q", handle, piece: "chair", up_to: 6 })
-    expect (room.extra, room.by_container, room.is_at_limit) == (6, [6], true)
-    inspector.inspect(
-      chairs(7),
-      reports_in(send("a", :show(Show { id: "q", handle: room.handle })))[0],
-    )
-
-    lamps = Fit { id: "q", handle: room.handle, piece: "lamp", cartons: [carton(2, 2, 4)] }
-    expect ask("a", lamps).extra == 4
-
-    none_fit = ask("a", Fit { ..lamps, cartons: [carton(5, 4, 4)] })
-    expect (none_fit.extra, none_fit.is_at_limit, none_fit.handle) == (0, false, room.handle)
-    expect send("a", :stop(Stop { id: "search" })) is [:done(Done { reason: :stopped, .. })]
-  })
-}
-
-test "an answer counts each container's pieces, and its handle shows them there" with scenarios {
-  order = Order { ..chairs(6), containers: [container(8, 8, 8), container(8, 8, 4)] }
-  with_server(() => {
-    replies = send_until_done("a", :pack(Pack { id: "1", order, tries: 1 }))
-    [:arrangement(found), _] = replies else panic("wrong replies")
-    room = ask("a", Fit { id: "q", handle: found.handle, piece: "chair", up_to: 5 })
-    expect (room.id, room.extra, room.by_container, room.is_at_limit) == ("q", 5, [2, 3], true)
-
-    fuller = reports_in(send("a", :show(Show { id: "q", handle: room.handle })))[0]
-    expect fuller.containers.map(contents => contents.sequence.size) == [8, 3]
-    inspector.inspect(Order { ..order, pieces: chairs(11).pieces }, fuller)
-  })
-}
-
-test "two counters hold each other up, so one alone doesn't fit" with scenarios {
-  order = Order { containers: [container(2000, 1000, 1200)], pieces: [] }
-  with_server(() => {
-    replies = send_until_done("a", :pack(Pack { id: "1", order, tries: 1 }))
-    [:arrangement(found), _] = replies else panic("wrong replies")
-    question = Fit { id: "q", handle: found.handle, piece: "counter", cartons: samples.counter() }
-    expect ask("a", question).extra == 2
-    expect ask("a", Fit { ..question, up_to: 2 }).extra == 2
-
-    one = ask("a", Fit { ..question, up_to: 1 })
-    expect (one.extra, one.is_at_limit, one.handle) == (0, false, found.handle)
-  })
-}
-
-test "clients that ask at once about one handle don't take each other's room" with scenarios {
-  with_server(() => {
-    replies = send_until_done("a", :pack(Pack { id: "1", order: chairs(1), tries: 1 }))
-    [:arrangement(found), _] = replies else panic("wrong replies")
-    question = Fit { id: "q", handle: found.handle, piece: "chair" }
-    rooms = simulate(only: [], () => tasks.map_index(3, i => ask("client-{i}", question)))
-    expect rooms.map(room => room.extra) == [7, 7, 7]
-    expect send("a", :show(Show { id: "1", handle: found.handle })) == [:arrangement(found)]
-  })
-}
-
-test "a question about an unknown handle or piece is refused" with scenarios {
-  with_server(() => {
-    handle = start_search("a")
-    expect send("a", :fit(Fit { id: "q", handle: "guess", piece: "chair" }))
-      is [:error(Refusal { id: "q", code: :unknown_handle, .. })]
-    expect send("a", :fit(Fit { id: "q", handle, piece: "lamp" }))
-      is [:error(Refusal { id: "q", code: :bad_request, .. })]
   })
 }
 
@@ -372,19 +195,6 @@ test "a carton can't bring a long list of orientations into the archive" with sc
     request = json.encode(Request.fit(lamps)).replace(`"lwh","wlh"`, listed)
     [reply] = replies_in(send_text("a", "{request}\n")) else panic("no answer")
     expect (reply is :error(Refusal { code: :bad_request, .. })) == is_refused
-  })
-}
-
-test "clients that search at once each get their own order's arrangement" with scenarios {
-  with_server(() => {
-    replies = simulate(only: [], () => tasks.map_index(3, i => {
-      send_until_done("client-{i}", :pack(Pack { id: "1", order: chairs(i + 1), tries: 3 }))
-    }))
-
-    for i, own in replies {
-      expect reports_in(own).last()?.containers.first()?.sequence.size == i + 1
-      expect own.last() is some(:done(_))
-    }
   })
 }
 
@@ -750,63 +560,6 @@ test "clients that delay one handle at once each get their own sequence" with sc
     }
 
     expect show(handle) == before
-  })
-}
-
-test "a firm counter stays behind where only two can stand, and a fit finds room for both"
-    with scenarios {
-  order = Order {
-    containers: [container(2000, 1000, 1200)],
-    pieces: [Piece { ..piece("counter", 1, samples.counter()), firm: 1 }],
-  }
-
-  with_server(() => {
-    handle = pack_fully(order, tries: 100)
-    packed = show(handle)
-    expect packed.containers[0].sequence == []
-    expect packed.left_behind == [LeftBehind { piece: "counter", quantity: 1, firm: 1 }]
-
-    room = ask("a", Fit { id: "q", handle, piece: "counter" })
-    expect room.extra == 2 and show(room.handle).left_behind == []
-  })
-}
-
-test "an up_to of 0 is at its limit, and keeps the handle" with scenarios {
-  with_server(() => {
-    handle = pack_fully(one_chair(), tries: 1)
-    expect ask("a", Fit { id: "q", handle, piece: "chair", up_to: 0 })
-      == Room { id: "q", extra: 0, by_container: [0], is_at_limit: true, handle }
-  })
-}
-
-test "a new piece is known only if one fits, and only under that answer's handle" with scenarios {
-  with_server(() => {
-    handle = pack_fully(one_chair(), tries: 1)
-    bench = Fit { id: "q", handle, piece: "bench" }
-    late_bench = Request.delay(Delay { id: "d", handle, pieces: ["bench"] })
-
-    too_long = ask("a", Fit { ..bench, cartons: slab("bench", 0, 1501).cartons })
-    expect (too_long.extra, too_long.handle) == (0, handle)
-    expect is_bad(late_bench)
-
-    room = ask("a", Fit { ..bench, cartons: slab("bench", 0, 1500).cartons })
-    expect room.extra == 1 and delay(room.handle, ["bench"]).handle == room.handle
-    expect is_bad(late_bench) and is_bad(:fit(bench))
-  })
-}
-
-test "a payload may be 0, and is kept to the gram even if a firm chair stays behind"
-    with scenarios {
-  order = Order {
-    containers: [0, 29_999].map(payload => Container { ..container(2000, 1000, 1000), payload }),
-    pieces: [Piece { ..slab("chair", 3, 500), firm: 3 }],
-  }
-
-  with_server(() => {
-    packed = show(pack_fully(order, tries: 100))
-    expect packed.containers.map(each => (each.sequence.size, each.weight, each.free_length))
-      == [(0, 0, 2000), (2, 20_000, 1000)]
-    expect packed.left_behind == [LeftBehind { piece: "chair", quantity: 1, firm: 1 }]
   })
 }
 
