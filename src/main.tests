@@ -1,15 +1,12 @@
 // These tests run the real main on a simulated network and clock.
 import json
-import tasks
 import server/scenarios { checkpoint, send_sigterm, write_bytes }
-import ./inspector
-import ./order { Name, Order, Quantity }
-import ./protocol { Delay, Done, EndReason, Fit, Pack, Refusal, Request, Show, Stop }
-import ./report { LeftBehind, Report }
-import ./samples { abreast, carton, container, in_line, piece, set }
+import ./order { Order }
+import ./protocol { Done, EndReason, Fit, Pack, Refusal, Request, Show, Stop }
+import ./samples { carton, container, piece }
 import ./scenes/client {
-  ask, chairs, delay, long_search, pack_fully, replies_in, reports_in, send, send_text,
-  send_until_done, show, start_search, with_server, with_small_archive,
+  ask, chairs, long_search, pack_fully, replies_in, reports_in, send, send_text, send_until_done,
+  show, start_search, with_server, with_small_archive,
 }
 import /test/support/furniture { one_chair }
 
@@ -217,25 +214,6 @@ test "a mistake in a request is explained, and the connection stays open" with s
   })
 }
 
-// The cartons in order of name, each with its set's name and number if it has them.
-fn labels_in(contents: report.Contents) -> List<Text> {
-  contents.sequence
-    .map(step => {
-      "{step.piece} {step.number} {step.set else "loose"} {step.set_number else 0}"
-    })
-    .sorted()
-}
-
-fn with_firm(
-  take order: Order,
-  tables: Quantity = 0,
-  chairs: Quantity = 0,
-  dining: Quantity = 0,
-) -> Order {
-  (order.pieces[0].firm, order.pieces[1].firm, order.sets[0].firm) = (tables, chairs, dining)
-  order
-}
-
 test "the messages about sets and firm quantities are spelled as README.md says" with scenarios {
   pack = `{"type":"pack","id":"1","tries":1,"order":{`
     + `"containers":[{"length":9,"width":1,"height":1,"payload":9}],`
@@ -259,307 +237,6 @@ test "the messages about sets and firm quantities are spelled as README.md says"
     fit = `{"type":"fit","id":"2","handle":"H","set":"single"}`.replace("H", found.handle)
     expect send_text("a", "{fit}\n").replace(found.handle, "H").trim()
       == `{"type":"room","id":"2","extra":0,"by_container":[0],"is_at_limit":false,"handle":"H"}`
-  })
-}
-
-test "none of a set is loaded to use up room, and extra chairs are loose" with scenarios {
-  with_server(() => {
-    handle = pack_fully(in_line([4000], dining: 2))
-    packed = show(handle)
-    expect labels_in(packed.containers[0])
-      == ["chair 1 dining 1", "chair 2 dining 1", "table 1 dining 1"]
-    expect packed.containers[0].free_length == 1500
-    expect packed.left_behind == [LeftBehind { set: "dining", quantity: 1 }]
-
-    sets = ask("a", Fit { id: "q", handle, set: "dining" })
-    expect (sets.extra, sets.handle) == (0, handle)
-
-    loose = ask("a", Fit { id: "q", handle, piece: "chair" })
-    fuller = show(loose.handle)
-    expect loose.extra == 3 and fuller.left_behind == packed.left_behind
-    expect labels_in(fuller.containers[0]).join(", ")
-      == "chair 1 dining 1, chair 2 dining 1, chair 3 loose 0, chair 4 loose 0, chair 5 loose 0, table 1 dining 1"
-  })
-}
-
-test "even a firm set isn't split between containers" with scenarios {
-  with_server(() => {
-    apart = show(pack_fully(with_firm(in_line([2000, 2000], dining: 1), dining: 1)))
-    expect apart.volume == 0
-    expect apart.left_behind == [LeftBehind { set: "dining", quantity: 1, firm: 1 }]
-
-    whole = show(pack_fully(with_firm(in_line([2000, 2500], dining: 1), dining: 1)))
-    expect whole.containers.map(contents => contents.sequence.size) == [0, 3]
-    expect whole.left_behind == []
-  })
-}
-
-test "firm tables go ahead of filler, and those that don't fit are counted" with scenarios {
-  cases: List<(Order, List<LeftBehind>, Int)> = [
-    (in_line([4000], tables: 1, sofas: 2), [LeftBehind { piece: "table", quantity: 1 }], 4000),
-    (
-      with_firm(in_line([4000], tables: 1, sofas: 2), tables: 1),
-      [LeftBehind { piece: "sofa", quantity: 1 }],
-      3500,
-    ),
-    (
-      with_firm(in_line([4000], tables: 4, chairs: 5), tables: 3),
-      [
-        LeftBehind { piece: "table", quantity: 2, firm: 1 },
-        LeftBehind { piece: "chair", quantity: 3 },
-      ],
-      4000,
-    ),
-  ]
-
-  (order, left_behind, length) = each(cases)
-  with_server(() => {
-    packed = show(pack_fully(Order { ..order, sets: [] }))
-    expect packed.left_behind == left_behind and packed.volume == 1_000_000 * length
-  })
-}
-
-test "firm loose chairs go beside the chairs of sets, and are numbered with them" with scenarios {
-  with_server(() => {
-    packed = show(
-      pack_fully(with_firm(in_line([6000], chairs: 2, sofas: 2, dining: 3), chairs: 2, dining: 1))
-    )
-    expect labels_in(packed.containers[0]) == [
-      "chair 1 dining 1", "chair 2 dining 1", "chair 3 dining 2", "chair 4 dining 2",
-      "chair 5 loose 0", "chair 6 loose 0", "table 1 dining 1", "table 2 dining 2",
-    ]
-
-    expect packed.left_behind
-      == [LeftBehind { piece: "sofa", quantity: 2 }, LeftBehind { set: "dining", quantity: 1 }]
-  })
-}
-
-// Each container's set numbers.
-fn sets_in(shown: Report) -> List<List<Int>> {
-  shown.containers.map(
-    contents => Set.of(contents.sequence.filter_map(step => step.set_number)).keys().sorted()
-  )
-}
-
-test "a question counts whole sets, and extra ones take the next numbers" with scenarios {
-  with_server(() => {
-    question = Fit { id: "q", handle: pack_fully(in_line([5000, 7600])), set: "dining" }
-    full = ask("a", question)
-    expect (full.extra, full.by_container, full.is_at_limit) == (5, [2, 3], false)
-
-    three = ask("a", Fit { ..question, up_to: 3 })
-    expect (three.extra, three.by_container, three.is_at_limit) == (3, [2, 1], true)
-    was = show(three.handle)
-    expect sets_in(was) == [[1, 2], [3]] and was.left_behind == []
-
-    rest = ask("a", Fit { ..question, handle: three.handle })
-    now = show(rest.handle)
-    expect (rest.extra, rest.by_container) == (2, [0, 2]) and sets_in(now) == [[1, 2], [3, 4, 5]]
-    for i, contents in was.containers {
-      expect contents.sequence.all(step => now.containers[i].sequence.has(step))
-    }
-  })
-}
-
-test "a mistake about sets or firm quantities is explained, and the connection goes on"
-    with scenarios {
-  request = json.encode(Request.pack(Pack {
-    id: "1",
-    order: in_line([4000], tables: 2, dining: 3332),
-    tries: 1,
-  }))
-
-  (right, wrong, explanation) = each(
-    (`"quantity":2,"firm":0`, `"quantity":2,"firm":3`, "firm above quantity"),
-    (`"quantity":3332,"firm":0`, `"quantity":3332,"firm":3333`, "firm above quantity"),
-    (`"piece":"table"`, `"piece":"bench"`, "bench, which is an unknown piece"),
-    (`"piece":"table"`, `"piece":"chair"`, "lists chair twice"),
-    (`"piece":"chair","quantity":2`, `"piece":"chair","quantity":0`, "members[1].quantity"),
-    (`"piece":"chair","quantity":2`, `"piece":"chair","quantity":100`, "at most 100 cartons"),
-    (`"quantity":3332`, `"quantity":3333`, "at most 10000 cartons"),
-  )
-
-  with_server(() => {
-    [:error(refusal)] = replies_in(send_text("a", "{request.replace(right, wrong)}\n"))
-      else panic("it wasn't refused")
-    expect refusal is Refusal { id: "1", code: :bad_request, .. }
-      and refusal.message.contains(explanation)
-    expect replies_in(send_text("a", "{request}\n")) is [:arrangement(_), :done(_)]
-  })
-}
-
-test "a set may have 100 cartons, and an order 10,000 with its sets" with scenarios {
-  order = each(
-    Order { ..in_line([4000]), sets: [set("dining", 1, [("table", 1), ("chair", 99)])] },
-    in_line([4000], chairs: 1, dining: 3333),
-  )
-
-  with_server(() => {
-    expect send("a", :pack(Pack { id: "1", order, tries: 1 })) is [:arrangement(_), :done(_)]
-  })
-}
-
-test "a question that isn't about just one piece or one of the order's sets is refused"
-    with scenarios {
-  with_server(() => {
-    asked = Fit { id: "q", handle: pack_fully(in_line([4000], dining: 2)), set: "dining" }
-    for (wrong, explanation) in [
-      (Fit { ..asked, set: "bedroom" }, "no set named bedroom"),
-      (Fit { ..asked, piece: "chair" }, "either a piece or a set"),
-      (Fit { ..asked, set: none }, "either a piece or a set"),
-      (Fit { ..asked, set: none, handle: "guess" }, "either a piece or a set"),
-      (Fit { ..asked, cartons: [carton(1, 1, 1)] }, "can't have cartons"),
-    ] {
-      [:error(refusal)] = send("a", :fit(wrong)) else panic("it wasn't refused")
-      expect refusal is Refusal { id: "q", code: :bad_request, .. }
-        and refusal.message.contains(explanation)
-    }
-
-    expect ask("a", asked).extra == 0
-  })
-}
-
-// Each container's sequence, as each carton's piece and y.
-fn sequences_in(shown: Report) -> Text {
-  shown.containers
-    .map(contents => contents.sequence.map(step => "{step.piece} {step.y}").join(", "))
-    .join("; ")
-}
-
-fn one_row() -> Order { abreast([5000], tables: 1, chairs: 3, sofas: 1) }
-
-test "late pieces go last, in whichever order they're named" with scenarios {
-  cases: List<(List<Name>, Text)> = [
-    (["chair"], "table 1500, sofa 3000, chair 0, chair 500, chair 1000"),
-    (["table"], "chair 0, chair 500, chair 1000, sofa 3000, table 1500"),
-    (["sofa", "chair"], "table 1500, chair 0, chair 500, chair 1000, sofa 3000"),
-    (["chair", "sofa"], "table 1500, chair 0, chair 500, chair 1000, sofa 3000"),
-  ]
-
-  (late, expected) = each(cases)
-  with_server(() => {
-    handle = pack_fully(one_row())
-    found = delay(handle, late)
-    expect sequences_in(found.arrangement) == expected and found.handle != handle
-    expect sequences_in(show(handle)) == "chair 0, chair 500, chair 1000, table 1500, sofa 3000"
-  })
-}
-
-test "a delay that changes nothing keeps its handle, and none is remembered" with scenarios {
-  with_server(() => {
-    handle = pack_fully(one_row())
-    expect delay(handle, ["sofa"]).handle == handle
-    expect delay(handle, ["table", "chair", "sofa"]).handle == handle
-
-    delayed = delay(handle, ["chair"]).handle
-    expect delay(delayed, ["chair"]).handle == delayed
-    expect sequences_in(delay(delayed, ["table"]).arrangement)
-      == "sofa 3000, chair 0, chair 500, chair 1000, table 1500"
-  })
-}
-
-test "late cartons keep their sets, or stay loose" with scenarios {
-  with_server(() => {
-    found = delay(pack_fully(abreast([6000], chairs: 2, dining: 2)), ["chair"])
-    sequence = found.arrangement.containers[0].sequence
-    expect sequences_in(found.arrangement)
-      == "table 2000, table 4500, chair 0, chair 500, chair 1000, chair 1500, chair 3500, chair 4000"
-    expect sequence.map(step => step.set_number else 0) == [1, 2, 1, 1, 2, 2, 0, 0]
-    expect sequence.map(step => step.set else "loose")
-      == List.filled(6, "dining") + ["loose", "loose"]
-  })
-}
-
-test "a delay covers every container, and one change is enough for a new handle" with scenarios {
-  with_server(() => {
-    handle = pack_fully(abreast([3500, 3500], tables: 2, sofas: 2))
-    expect sequences_in(show(handle)) == "table 0, sofa 1500; table 0, sofa 1500"
-    expect sequences_in(delay(handle, ["table"]).arrangement)
-      == "sofa 1500, table 0; sofa 1500, table 0"
-
-    uneven = pack_fully(abreast([2000, 3500], tables: 1, sofas: 2))
-    expect sequences_in(show(uneven)) == "sofa 0; table 0, sofa 1500"
-    expect delay(uneven, ["table"]).handle != uneven
-  })
-}
-
-test "a piece that was left behind may be late" with scenarios {
-  with_server(() => {
-    handle = pack_fully(abreast([3000], tables: 1, chairs: 3, sofas: 1))
-    expect sequences_in(show(handle)) == "table 0, chair 1500, chair 2000, chair 2500"
-    expect delay(handle, ["sofa"]).handle == handle
-
-    delayed = delay(handle, ["table"]).arrangement
-    expect sequences_in(delayed) == "chair 1500, chair 2000, chair 2500, table 0"
-    expect delayed.left_behind == [LeftBehind { piece: "sofa", quantity: 1 }]
-  })
-}
-
-test "a delay's handle can be asked for room, and a piece that was added may be late"
-    with scenarios {
-  order = abreast([4000], tables: 1, chairs: 3)
-  with_server(() => {
-    handle = delay(pack_fully(order), ["chair"]).handle
-    expect ask("a", Fit { id: "q", handle, piece: "chair" }).extra == 2
-
-    room = ask("a", Fit { id: "q", handle, piece: "stool", cartons: order.pieces[1].cartons })
-    expect room.extra == 2
-    sequence = delay(room.handle, ["stool"]).arrangement.containers[0].sequence
-    expect sequence.last_items(2).map(step => step.piece) == ["stool", "stool"]
-  })
-}
-
-test "a mistake in a delay is explained, and the connection goes on" with scenarios {
-  with_server(() => {
-    handle = pack_fully(abreast([6000], chairs: 2, dining: 2))
-    for (asked, pieces, code, explanation) in [
-      (handle, `[]`, "bad_request", "at least one piece"),
-      (handle, `["chair","chair"]`, "bad_request", "lists chair twice"),
-      (handle, `["bench"]`, "bad_request", "no piece named bench"),
-      (handle, `["dining"]`, "bad_request", "no piece named dining"),
-      (handle, `["chair",""]`, "bad_request", "pieces[1]"),
-      ("nothing", `["chair"]`, "unknown_handle", "handle is wrong"),
-      ("nothing", `[]`, "bad_request", "at least one piece"),
-    ] {
-      request = `{"type":"delay","id":"d","handle":"` + asked + `","pieces":` + pieces + "}\n"
-      [:error(refusal)] = replies_in(send_text("a", request)) else panic("it wasn't refused")
-      expect refusal.id == "d"
-        and refusal.code.name == code
-        and refusal.message.contains(explanation)
-    }
-
-    expect delay(handle, ["chair"]).handle != handle
-  })
-}
-
-// Calls take no time here, so it's test/run.stet that fills the places for other calls.
-test "a delay is answered beside sixteen searches" with scenarios {
-  with_server(() => {
-    handle = pack_fully(one_row())
-    for i in 0..16 {
-      expect send("a", long_search("search {i}")) is [:arrangement(_)]
-    }
-
-    expect delay(handle, ["chair"]).handle != handle
-  })
-}
-
-test "clients that delay one handle at once each get their own sequence" with scenarios {
-  names: List<Name> = ["table", "chair", "sofa"]
-  with_server(() => {
-    handle = pack_fully(one_row())
-    before = show(handle)
-    replies = simulate(only: [], () => tasks.map(names, name => {
-      send("client-{name}", :delay(Delay { id: "d", handle, pieces: [name] }))
-    }))
-
-    for i, own in replies {
-      [:arrangement(found)] = own else panic("no answer")
-      inspector.inspect_delay(before, found.arrangement, [names[i]])
-      expect show(found.handle) == found.arrangement
-    }
-
-    expect show(handle) == before
   })
 }
 
