@@ -80,7 +80,7 @@ pub fn delay(handle: Str, take pieces: List<Name>) -> Found {
   found
 }
 
-pub fn is_bad(request: Request) -> Bool {
+pub fn is_bad_request(request: Request) -> Bool {
   send("a", request) is [:error(Refusal { code: :bad_request, .. })]
 }
 

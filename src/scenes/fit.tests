@@ -6,7 +6,7 @@ import ../order { Order }
 import ../protocol { Delay, Done, Fit, Pack, Refusal, Request, Room, Show, Stop }
 import ../samples { carton, container }
 import ./client {
-  ask, chairs, delay, is_bad, pack_fully, reports_in, send, send_until_done, start_search,
+  ask, chairs, delay, is_bad_request, pack_fully, reports_in, send, send_until_done, start_search,
   with_server,
 }
 import /test/support/furniture { one_chair, slab }
@@ -74,11 +74,11 @@ test "a new piece is known only if one fits, and only under that answer's handle
 
     too_long = ask("a", Fit { ..bench, cartons: slab("bench", 0, 1501).cartons })
     expect (too_long.extra, too_long.handle) == (0, handle)
-    expect is_bad(late_bench)
+    expect is_bad_request(late_bench)
 
     room = ask("a", Fit { ..bench, cartons: slab("bench", 0, 1500).cartons })
     expect room.extra == 1 and delay(room.handle, ["bench"]).handle == room.handle
-    expect is_bad(late_bench) and is_bad(:fit(bench))
+    expect is_bad_request(late_bench) and is_bad_request(:fit(bench))
   })
 }
 

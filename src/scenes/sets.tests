@@ -5,7 +5,7 @@ import ../order { Order, Quantity }
 import ../protocol { Fit, Pack, Refusal, Request }
 import ../report { LeftBehind, Report }
 import ../samples { carton, in_line, set }
-import ./client { ask, chairs, pack_fully, replies_in, send, send_text, show, with_server }
+import ./client { ask, pack_fully, replies_in, send, send_text, show, with_server }
 
 fn with_firm(
   take order: Order,
