@@ -19,6 +19,7 @@ fn main() {
     var searcher = listener.wrap_outgoing(searcher_socket.id(), 60s)
     var asker = listener.wrap_outgoing(asker_socket.id(), 60s)
     largest = pack_largest_order(edit asker)
+    stop_slow_question(edit asker)
     delay_largest_order(edit asker, largest)
     delay_behind_questions(edit asker, largest)
     delay_fullest_container(edit asker)
@@ -40,17 +41,28 @@ fn pack_largest_order(edit client: Connection) -> Text {
   left = 2 * shown.left_behind.sum(each => each.quantity)
   if loaded + left != 10_000 or loaded < 8000 { panic("{loaded} were loaded, and {left} left") }
 
-  // Work takes no time in a scene, so only here can a stop arrive during a question.
-  dice = Fit { id: "fit", handle, piece: "dice", cartons: [cube(1)] }
-  client.send("{json.encode(Request.fit(dice))}\n{json.encode(Request.stop(Stop { id: "fit" }))}\n")
-  client.flush()
+  room = ask(edit client, Fit { id: "fit", handle, piece: "dice", cartons: [cube(1)] })
+  if room.extra != left or not room.is_at_limit { panic("{room.extra} dice fit") }
+  handle
+}
+
+// Work takes no time in a scene, so only here can a stop arrive during a question. This one would
+// take ten seconds or more, so its answer doesn't race with the stop.
+fn stop_slow_question(edit client: Connection) {
+  handle = pack(edit client, Order { containers: List.filled(20, high_cube), pieces: [] })
+  kit = Fit { id: "fit", handle, piece: "kit", cartons: odd_pieces(1, 0, cartons: 100)[0].cartons }
+  send(edit client, :fit(kit))
+
+  // Once a later call is answered, the question has begun.
+  _ = show(edit client, handle)
+  send(edit client, :stop(Stop { id: "fit" }))
   if receive(edit client) is not :error(Refusal { id: "fit", code: :stopped, .. }) {
     panic("a question wasn't stopped")
   }
 
-  room = ask(edit client, dice)
-  if room.extra != left or not room.is_at_limit { panic("{room.extra} dice fit") }
-  handle
+  if ask(edit client, Fit { ..kit, cartons: [cube(1)], up_to: 1 }).extra != 1 {
+    panic("a stopped question's id and handle didn't work again")
+  }
 }
 
 fn delay_largest_order(edit client: Connection, handle: Str) {
