@@ -56,7 +56,7 @@ pub fn load_all(
     if missing == 0 { break }
     gains.push(load(held.container, held.placements, position, catalog, line, missing))
 
-    // The full count comes before the next container, which may then not be needed.
+    // Taking some out of the full count is tried first, since it may spare the next container.
     is_held_up = total(gains) < wanted and gains.any(gain => gain.had_too_many)
     if is_held_up and full.reduce_to(wanted, gains) is some(exact) { return exact }
   }
